@@ -1,0 +1,86 @@
+// Branching rules, and the path that a set of answers takes through them. A record is a list of
+// entries, with one for each rule, and a rule only sees the entries that come before its own.
+import ./answers { Amount, Answer, Entry }
+
+pub type Check =
+  | one_of(List<Answer>)
+  | none_of(List<Answer>)
+  | below(Amount)
+  | at_most(Amount)
+  | above(Amount)
+  | at_least(Amount)
+
+// A check of the answer at the position `source`.
+pub data Test { source: Size, check: Check }
+
+// A condition is met if any of its tests passes.
+pub data Condition { tests: List<Test> }
+
+// A question is asked if all of its conditions are met.
+pub data Rule { conditions: List<Condition> = [] }
+
+pub fn Check.accepts(self, answer: Answer) -> Bool {
+  // A refusal or a "don't know" only opens a branch that names it.
+  claim if result and answer is :refused | :unknown { self is :one_of(named) and named.has(answer) }
+
+  match self {
+    :one_of(named) => named.has(answer)
+    :none_of(named) => answer is :words(_) | :number(_) and not named.has(answer)
+    :below(limit) => answer is :number(amount) and amount < limit
+    :at_most(limit) => answer is :number(amount) and amount <= limit
+    :above(limit) => answer is :number(amount) and amount > limit
+    :at_least(limit) => answer is :number(amount) and amount >= limit
+  }
+}
+
+pub fn Test.passes(self, earlier: [Entry]) -> Bool {
+  @source < earlier.size and earlier[@source] is :answered(answer) and @check.accepts(answer)
+}
+
+// Whether the test has failed, on an entry that isn't still to be decided.
+pub fn Test.has_failed(self, earlier: [Entry]) -> Bool {
+  not @passes(earlier) and not (@source < earlier.size and earlier[@source].is_undecided())
+}
+
+pub fn Condition.has_failed(self, earlier: [Entry]) -> Bool {
+  @tests.all(test => test.has_failed(earlier))
+}
+
+pub fn Rule.is_met(self, earlier: [Entry]) -> Bool {
+  @conditions.all(condition => condition.tests.any(test => test.passes(earlier)))
+}
+
+pub fn Rule.has_failed(self, earlier: [Entry]) -> Bool {
+  @conditions.any(condition => condition.has_failed(earlier))
+}
+
+// Whether a record is consistent: its path is the one that its own answers lead along.
+pub spec fn follows(rules: [Rule], record: [Entry]) -> Bool {
+  record.size == rules.size
+    and every at in 0..rules.size { fits(rules[at], record[..at], record[at]) }
+}
+
+pub spec fn fits(rule: Rule, earlier: [Entry], entry: Entry) -> Bool {
+  entry.is_on_path() == rule.is_met(earlier) and if entry is :skipped { rule.has_failed(earlier) }
+}
+
+// Turns what was written down in one call into a record. An answer that's off the call's own path
+// is left out, and opens no branch.
+pub fn walk(rules: [Rule], written: [Answer?]) -> List<Entry> {
+  require written.size == rules.size
+  claim follows(rules, result)
+  claim every at, entry in result {
+    not entry.is_undecided() and if entry.is_on_path() { entry.answer() == written[at] }
+  }
+
+  var record = List<Entry>()
+  for at, rule in rules {
+    record.push(match written[at] {
+      _ if not rule.is_met(record) => :skipped
+      some(answer) => :answered(answer)
+      none => :unasked
+    })
+  }
+
+  record
+}
