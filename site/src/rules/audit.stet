@@ -1,0 +1,75 @@
+// Everything that the page shows about a household's answers comes from an Audit.
+import ./answers { Answer, Entry }
+import ./causes { Link, explains, is_cause, trace }
+import ./paths { Rule, follows, walk }
+import ./settling { settle }
+import ./slips { Slip, find_slips, is_slip }
+
+pub type Audit {
+  pub readonly rules: List<Rule>,
+  pub readonly interview: List<Entry>,
+  pub readonly callback: List<Entry>,
+  pub readonly links: List<Link?>,
+  pub readonly settled: List<Entry>,
+  pub readonly slips: List<Slip>,
+}
+  claim follows(@rules, @interview) and follows(@rules, @callback) and follows(@rules, @settled)
+  claim @links.size == @rules.size
+  claim every at in 0..@rules.size { explains(@links, at, @rules, @interview, @callback) }
+  claim @slips.map(slip => Int(slip.at))
+    == range_list(0, @rules.size).filter(at => is_slip(@interview[at], @settled[at]))
+
+// Takes what each call wrote down and what the supervisor has ruled, with an item for each rule.
+pub fn Audit.new(
+  rules: List<Rule>,
+  in_interview: [Answer?],
+  in_callback: [Answer?],
+  rulings: [Answer?],
+) -> Audit {
+  require in_interview.size == rules.size and in_callback.size == rules.size
+  require rulings.size == rules.size
+
+  // A skipped question stays without an answer, and a refusal or a "don't know" stays what it was.
+  claim every at, entry in result.settled {
+    if entry is :answered(answer) {
+      in_interview[at] == answer or in_callback[at] == answer or rulings[at] == answer
+    }
+  }
+
+  interview = walk(rules, in_interview)
+  callback = walk(rules, in_callback)
+  links = trace(rules, interview, callback)
+  settled = settle(rules, interview, callback, rulings)
+  slips = find_slips(rules, in_interview, interview, settled)
+  Audit { rules, interview, callback, links, settled, slips }
+}
+
+fn Audit.positions(self, is_wanted: fn(Size) -> Bool) -> List<Size> {
+  var found = List<Size>()
+  for at in 0..@rules.size {
+    if is_wanted(at) { found.push(at) }
+  }
+
+  found
+}
+
+pub fn Audit.difference_count(self) -> Size { @links.count(link => link is not none) }
+
+pub fn Audit.causes(self) -> List<Size> {
+  claim every at in 0..@rules.size { result.has(at) == is_cause(@interview[at], @callback[at]) }
+
+  @positions(at => is_cause(@interview[at], @callback[at]))
+}
+
+// The differences that follow from a cause, not counting the cause itself.
+pub fn Audit.effects_of(self, cause: Size) -> List<Size> {
+  @positions(at => at != cause and @links[at]?.cause == cause)
+}
+
+pub fn Audit.unasked(self) -> List<Size> {
+  claim every at in 0..@rules.size { result.has(at) == (@settled[at] is :unasked) }
+
+  @positions(at => @settled[at] is :unasked)
+}
+
+pub fn Audit.slip_at(self, at: Size) -> Slip? { @slips.first_where(slip => slip.at == at) }
