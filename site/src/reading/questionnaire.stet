@@ -1,0 +1,119 @@
+// Reads a questionnaire. README.md describes how one is written.
+import unicode
+import ../rules/questions {
+  Kind, Question, Questionnaire, means_no_answer, plain, read_nonresponse,
+}
+import ./conditions { name_letters, read_conditions }
+import ./problems { Mistake, Problem, mistake }
+
+// The columns that an answer sheet has besides its questions.
+pub const reserved_names: List<Text> = ["household", "interviewer", "person"]
+
+type Reader {
+  questions: List<Question> = [],
+  first_of_person: Size? = none,
+  // The line of the latest question, until a line below it has said what kind of answer it takes.
+  awaiting_kind: Size? = none,
+  problems: List<Problem> = [],
+}
+
+// The questionnaire is only complete if there are no problems.
+pub fn read_questionnaire(text: Str) -> (Questionnaire, List<Problem>) {
+  var reader = Reader {}
+  for index, line in (text.strip_prefix("\u{feff}") else text).lines() {
+    _ = reader.read_line(unicode.trim(line), index + 1) catch Mistake { message } {
+      reader.problems.push(Problem { line: index + 1, message })
+    }
+  }
+
+  reader.end_question()
+  split = reader.first_of_person else reader.questions.size
+  (
+    Questionnaire { household: reader.questions[..split], person: reader.questions[split..] },
+    reader.problems.sorted_by(problem => problem.line),
+  )
+}
+
+fn Reader.read_line(edit self, line: Str, number: Size) {
+  if line.is_empty() or line.starts_with("#") { return }
+  if line.starts_with("[") { return @begin_section(plain(line)) }
+
+  name_size = line.bytes.skip(0, name_letters)
+  (name, rest) = (line[..name_size], line[name_size..].trim())
+  if name_size > 0 and rest.strip_prefix(":") is some(wording) {
+    return @begin_question(name, wording.trim(), number)
+  }
+
+  match plain(name) {
+    "if" => @add_conditions(rest)
+    "choose" => @set_choices(rest)
+    "number" if rest.is_empty() => @set_kind(:number)
+    "text" if rest.is_empty() => @set_kind(:text)
+    else => fail mistake("Expected “name: wording”, “choose …”, “number”, “text” or “if …”.")
+  }
+}
+
+fn Reader.begin_section(edit self, heading: Str) {
+  match heading {
+    "[household]" if @questions.is_empty() and @first_of_person is none => {}
+    "[each person]" if @first_of_person is none => @first_of_person = @questions.size
+    else => fail mistake("The sections are [Household] and then [Each person], once each.")
+  }
+}
+
+fn Reader.begin_question(edit self, name: Str, wording: Str, line: Size) {
+  @end_question()
+  is_taken = @questions.any(question => plain(question.name) == plain(name))
+
+  // The question is added even if it's faulty, so that the lines below aren't read as another's.
+  @questions.push(Question { name, wording, kind: :text })
+  @awaiting_kind = line
+  if is_taken { fail mistake("There's already a question called {name}.") }
+  if reserved_names.has(plain(name)) { fail mistake("The answer sheets use the name {name}.") }
+  if wording.is_empty() { fail mistake("Write the question after the colon.") }
+}
+
+fn Reader.end_question(edit self) {
+  line = @awaiting_kind.take() else return
+  message = "Below this question, write “choose yes, no”, “number” or “text”."
+  @problems.push(Problem { line, message })
+}
+
+fn Reader.latest(self) -> Size {
+  Size.of(@questions.size - 1)
+    else fail mistake("Begin with a question, such as “rooms: How many rooms are there?”")
+}
+
+fn Reader.set_kind(edit self, kind: Kind) {
+  at = @latest()
+  if @awaiting_kind.take() is none {
+    fail mistake("{@questions[at].name} already has a kind of answer.")
+  }
+
+  @questions[at].kind = kind
+}
+
+fn Reader.set_choices(edit self, listed: Str) {
+  choices = listed.split(',').list().map(choice => unicode.words(choice).join(" "))
+  @set_kind(:choice(choices))
+  for at, choice in choices {
+    if choice.is_empty() {
+      fail mistake("List the choices, with a comma between each two.")
+    }
+
+    if means_no_answer(choice) or read_nonresponse(choice) is not none {
+      fail mistake("Leave out “{choice}”, which any question can have.")
+    }
+
+    if choices[..at].any(other => plain(other) == plain(choice)) {
+      fail mistake("“{choice}” is listed twice.")
+    }
+  }
+}
+
+fn Reader.add_conditions(edit self, text: Str) {
+  at = @latest()
+  conditions = read_conditions(text, @questions[..at])
+  @questions[at].rule.conditions.append(conditions)
+  @questions[at].asked_if.push(text)
+}

@@ -1,0 +1,89 @@
+import ../rules/paths { Check }
+
+const opening = """
+  [Household]
+  travel: How do you get to town?
+    choose Bus or train, on foot, car
+  rooms: How many rooms?
+    number
+
+  # These are asked of everyone.
+  [Each person]
+  job: What is your job?
+    text
+  last: Anything else?
+    text
+  """
+
+// The tests of each condition, for a last question that has these lines below it.
+fn rule_for(lines: Str) -> List<List<(Size, Check)>> {
+  (questionnaire, problems) = read_questionnaire("{opening}\n{lines}")
+  expect problems == []
+  questionnaire.person[1].rule.conditions.map(it => it.tests.map(test => (test.source, test.check)))
+}
+
+fn complaints(text: Str) -> List<Text> {
+  read_questionnaire(text).1.map(problem => "{problem.line}: {problem.message}")
+}
+
+test "questions go in their sections, with their kinds" {
+  (questionnaire, problems) = read_questionnaire(opening.replace("\n", "\r\n"))
+  expect problems == []
+  expect questionnaire.household.map(it => it.kind)
+    == [:choice(["Bus or train", "on foot", "car"]), :number]
+  expect questionnaire.person.map(it => it.wording) == ["What is your job?", "Anything else?"]
+}
+
+test "each operator is read as itself" {
+  expect rule_for("if rooms<1 and rooms <= 2 and rooms > 3 and rooms >= 4 and rooms != 5")
+      .flat_map(it => it)
+    == [
+      (1, :below(1)),
+      (1, :at_most(2)),
+      (1, :above(3)),
+      (1, :at_least(4)),
+      (1, :none_of([:number(5)])),
+    ]
+}
+
+test "“or” joins tests, unless it's part of a choice, and each line is a condition" {
+  expect rule_for("if travel = bus or train, car or rooms > 2\nif JOB = refused") == [
+    [(0, :one_of([:words("Bus or train"), :words("car")])), (1, :above(2))],
+    [(2, :one_of([:refused]))],
+  ]
+}
+
+test "a faulty condition is explained" {
+  case = each(
+    ("if last = refused", "No question above this one is called last."),
+    ("if rooms", "Write a condition such as"),
+    ("if rooms =", "Say which answer to rooms leads here."),
+    ("if travel = bike", "“bike” isn't an answer to travel"),
+    ("if travel > car", "“>” needs a number question"),
+    ("if rooms > 1, 2", "“>” needs a number question"),
+    ("if job = nurse", "job is free text"),
+    ("if rooms > 1 and rooms < 4 or travel = car", "Don't mix"),
+    ("number", "last already has a kind"),
+    ("[Household]", "The sections are"),
+    ("skip to 4", "Expected"),
+  )
+
+  found = complaints("{opening}\n{case.0}")
+  expect found.size == 1 and found[0].starts_with("13: {case.1}")
+}
+
+test "every faulty question is reported, in order" {
+  expect complaints("number\na: A?\nA: Again?\nchoose x, X\nperson: Who?\nchoose x, refused") == [
+    "1: Begin with a question, such as “rooms: How many rooms are there?”",
+    "2: Below this question, write “choose yes, no”, “number” or “text”.",
+    "3: There's already a question called A.",
+    "4: “X” is listed twice.",
+    "5: The answer sheets use the name person.",
+    "6: Leave out “refused”, which any question can have.",
+  ]
+}
+
+test "no text makes the reader panic" (line: Text) {
+  start = each("", "if ", "if rooms ", "choose ")
+  _ = read_questionnaire("{opening}\n{start}{line}")
+}

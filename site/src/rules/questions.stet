@@ -1,0 +1,80 @@
+// A questionnaire, and how an answer to one of its questions is spelled.
+import unicode
+import ./answers { Amount, Answer }
+import ./paths { Rule }
+
+pub type Kind = choice(List<Text>) | number | text
+
+pub data Question {
+  name: Text,
+  wording: Text,
+  kind: Kind,
+  rule: Rule = Rule {},  // Its sources count through the household's questions, then the person's.
+  asked_if: List<Text> = [],  // The rule's lines, as its author wrote them.
+}
+
+pub data Questionnaire { household: List<Question> = [], person: List<Question> = [] }
+
+pub fn Questionnaire.all(self) -> List<Question> { @household + @person }
+
+// The form in which two things that people typed are compared. It ignores case and spacing.
+pub fn plain(typed: Str) -> Text {
+  unicode.lower(unicode.words(typed).join(" ")).replace("’", "'")
+}
+
+// Whether a cell says that there's no answer. The rules then decide if it was skipped or unasked.
+pub fn means_no_answer(typed: Str) -> Bool { plain(typed) is "" | "skipped" | "unasked" }
+
+// Reads the two answers that any question can have.
+pub fn read_nonresponse(typed: Str) -> Answer? {
+  match plain(typed) {
+    "refused" => Answer.refused
+    "unknown" | "don't know" => Answer.unknown
+    else => none
+  }
+}
+
+// Returns none unless the text is an answer to a question of this kind.
+pub fn Kind.read(self, typed: Str) -> Answer? {
+  if means_no_answer(typed) { return none }
+  if read_nonresponse(typed) is some(answer) { return answer }
+
+  match self {
+    :choice(choices) => Answer.words(try choices.first_where(it => plain(it) == plain(typed)))
+    :number => Answer.number(try Amount.read(unicode.trim(typed)))
+    :text => Answer.words(unicode.words(typed).join(" "))
+  }
+}
+
+pub fn Kind.allows(self, answer: Answer) -> Bool {
+  match answer {
+    :words(words) => self is :text or (self is :choice(choices) and choices.has(words))
+    :number(_) => self is :number
+    :refused | :unknown => true
+  }
+}
+
+// Says why `read` gave none.
+pub fn Question.explain_misfit(self, typed: Str) -> Text {
+  expected = match @kind {
+    :choice(choices) => choices.join(", ")
+    :number => "a number such as 1200 or 2.5"
+    :text => "any other words"
+  }
+
+  "“{unicode.trim(typed)}” isn't an answer to {@name}, which takes {expected}, refused or unknown."
+}
+
+test "an answer is read whatever its case and spacing" {
+  expect Kind.choice(["Rent-free", "Owned"]).read("  rent-FREE ") == Answer.words("Rent-free")
+  expect Kind.number.read(" 40.0") == Answer.number(40)
+  expect Kind.text.read(" bus   driver") == Answer.words("bus driver")
+  expect Kind.number.read("forty") is none and Kind.choice(["yes"]).read("no") is none
+}
+
+test "refused, unknown and skipped are told apart for every kind of question" {
+  kind = each(Kind.number, Kind.text, Kind.choice(["yes"]))
+  expect kind.read("Refused") == Answer.refused
+  expect kind.read("unknown") == Answer.unknown and kind.read("Don’t know") == Answer.unknown
+  expect kind.read("skipped") is none
+}
