@@ -1,0 +1,188 @@
+// Reads a sheet of answers, which has a column for each question and a row for each person. The
+// household's own answers may be on any of its rows.
+import csv
+import unicode
+import ../rules/answers { Answer }
+import ../rules/questions { Question, Questionnaire, means_no_answer, plain }
+import ../rules/visits { Person, Visit }
+import ./problems { Mistake, Problem, mistake }
+
+// The visits are only complete if there are no problems.
+pub data Sheet {
+  visits: List<Visit> = [],
+  ignored_columns: List<Text> = [],
+  problems: List<Problem> = [],
+}
+
+// Where each thing is in a row.
+type Columns {
+  count: Size,
+  household: Size,
+  interviewer: Size?,
+  person: Size?,
+  of_household: List<Size>,
+  of_person: List<Size>,
+}
+
+pub fn read_sheet(text: Str, questionnaire: Questionnaire, needs_interviewer: Bool) -> Sheet {
+  var sheet = Sheet {}
+  _ = sheet.read_rows(text, questionnaire, needs_interviewer) catch failure {
+    sheet.problems.push(match failure {
+      csv.ParseError { line, kind } => Problem {
+        line,
+        message: "This isn't CSV: {kind.message()}.",
+      }
+      Mistake { message } => Problem { line: 1, message }
+    })
+  }
+
+  sheet
+}
+
+fn Sheet.read_rows(edit self, text: Str, questionnaire: Questionnaire, needs_interviewer: Bool) {
+  separator = csv.guess_separator(text)
+  repaired = csv.repair(text, separator)
+  var reader = csv.reader(repaired, separator)
+  if not reader.next() { return }
+
+  columns = find_columns(reader.row, questionnaire, needs_interviewer)
+  for at, name in reader.row {
+    if not columns.uses(at) and not name.is_blank() { @ignored_columns.push(name.trim()) }
+  }
+
+  var visits = Map<Text, Visit>()
+  while reader.next() {
+    if reader.row.all(cell => cell.is_blank()) { continue }
+    _ = add_row(edit visits, reader.row, columns, questionnaire) catch Mistake { message } {
+      @problems.push(Problem { line: reader.line, message })
+    }
+  }
+
+  @visits = visits.values()
+}
+
+fn find_columns(header: [Text], questionnaire: Questionnaire, needs_interviewer: Bool) -> Columns {
+  names = header.map(plain)
+  var needed: List<Text> = ["household"]
+  if needs_interviewer { needed.push("interviewer") }
+  if not questionnaire.person.is_empty() { needed.push("person") }
+  needed.append(questionnaire.all().map(question => copy question.name))
+
+  missing = needed.filter(name => not names.has(plain(name)))
+  if not missing.is_empty() {
+    fail mistake("The first row has no column for {missing.join(", ")}.")
+  }
+
+  if needed.first_where(name => names.count(it => it == plain(name)) > 1) is some(repeated) {
+    fail mistake("The first row has two columns for {repeated}.")
+  }
+
+  Columns {
+    count: header.size,
+    household: position(names, "household"),
+    interviewer: if needs_interviewer { position(names, "interviewer") } else { none },
+    person: names.find("person"),
+    of_household: questionnaire.household.map(question => position(names, question.name)),
+    of_person: questionnaire.person.map(question => position(names, question.name)),
+  }
+}
+
+fn position(names: [Text], name: Str) -> Size {
+  names.find(plain(name)) else panic("the columns have been checked")
+}
+
+fn Columns.uses(self, at: Size) -> Bool {
+  [some(@household), @interviewer, @person].has(at) or @of_household.has(at) or @of_person.has(at)
+}
+
+// A row may stop short of its last columns, which are then blank.
+fn cell(row: [Text], column: Size?) -> Text {
+  at = column else return ""
+  unicode.words(row.get(at) else "").join(" ")
+}
+
+fn add_row(
+  edit visits: Map<Text, Visit>,
+  row: [Text],
+  columns: Columns,
+  questionnaire: Questionnaire,
+) {
+  if row.size > columns.count and row[columns.count..].any(extra => not extra.is_blank()) {
+    fail mistake("This row has more cells than the first. Put quotes round a cell with a comma.")
+  }
+
+  household = cell(row, columns.household)
+  if household.is_empty() { fail mistake("Say which household this row belongs to.") }
+
+  no_answers = List<Answer?>.filled(questionnaire.household.size, none)
+  edit visit = visits.get_or_insert(plain(household), Visit {
+    household,
+    interviewer: "",
+    answers: no_answers,
+    people: [],
+  })
+
+  if columns.interviewer is not none { set_interviewer(edit visit, cell(row, columns.interviewer)) }
+  add_answers(
+    edit visit,
+    read_answers(row, columns.of_household, questionnaire.household),
+    questionnaire,
+  )
+  add_person(
+    edit visit,
+    cell(row, columns.person),
+    read_answers(row, columns.of_person, questionnaire.person),
+  )
+}
+
+fn read_answers(row: [Text], columns: [Size], questions: [Question]) -> List<Answer?> {
+  var answers = List<Answer?>()
+  for at, question in questions {
+    typed = cell(row, columns[at])
+    answer = question.kind.read(typed)
+    if answer is none and not means_no_answer(typed) {
+      fail mistake(question.explain_misfit(typed))
+    }
+
+    answers.push(answer)
+  }
+
+  answers
+}
+
+fn set_interviewer(edit visit: Visit, name: Str) {
+  if visit.interviewer.is_empty() {
+    if name.is_empty() { fail mistake("Say who interviewed {visit.household}.") }
+    visit.interviewer = name
+  } else if not name.is_empty() and plain(name) != plain(visit.interviewer) {
+    fail mistake("An earlier row says that {visit.interviewer} interviewed {visit.household}.")
+  }
+}
+
+fn add_answers(edit visit: Visit, answers: [Answer?], questionnaire: Questionnaire) {
+  for at, answer in answers {
+    if answer is none { continue }
+    if visit.answers[at] is not none and visit.answers[at] != answer {
+      name = questionnaire.household[at].name
+      fail mistake("An earlier row for {visit.household} has a different answer to {name}.")
+    }
+
+    visit.answers[at] = answer
+  }
+}
+
+fn add_person(edit visit: Visit, name: Str, answers: List<Answer?>) {
+  if name.is_empty() {
+    if answers.all(answer => answer is none) { return }
+    fail mistake("This row has a person's answers, so name them in the person column.")
+  }
+
+  // Namesakes are numbered, since pairings and rulings are saved by name.
+  var unique_name: Text = name, number = 1
+  while visit.people.any(person => plain(person.name) == plain(unique_name)) {
+    number += 1
+    unique_name = "{name} ({number})"
+  }
+
+  visit.people.push(Person { name: unique_name, answers })
+}

@@ -1,0 +1,79 @@
+import ./questionnaire { read_questionnaire }
+
+const header = "household,interviewer,person,rooms,age"
+
+fn read_text(text: Str, needs_interviewer: Bool = true) -> Sheet {
+  questionnaire = read_questionnaire("rooms: Rooms?\nnumber\n[Each person]\nage: Age?\nnumber").0
+  read_sheet(text, questionnaire, needs_interviewer)
+}
+
+fn complaints(text: Str) -> List<Text> {
+  read_text(text).problems.map(problem => "{problem.line}: {problem.message}")
+}
+
+test "a household's rows are gathered, wherever they are" {
+  sheet = read_text("{header}\nA1,Kim,Ana,,30\nB2,Lee\n,,,,\na1,,Bo,3,refused\nA1,kim,,3,skipped")
+  expect sheet.problems == []
+  expect sheet.visits == [
+    Visit {
+      household: "A1",
+      interviewer: "Kim",
+      answers: [Answer.number(3)],
+      people: [
+        Person { name: "Ana", answers: [Answer.number(30)] },
+        Person { name: "Bo", answers: [Answer.refused] },
+      ],
+    },
+    Visit { household: "B2", interviewer: "Lee", answers: [none], people: [] },
+  ]
+}
+
+test "cells pasted from a spreadsheet are read by their columns' names" {
+  sheet = read_text(
+    "\u{feff}AGE\tgps\tPerson\tRooms\tHousehold\r\n7\t1,2\tBo\tunknown\tA1\r\n",
+    needs_interviewer: false,
+  )
+  expect sheet.problems == [] and sheet.ignored_columns == ["gps"]
+  expect sheet.visits[0].answers == [Answer.unknown]
+  expect sheet.visits[0].people == [Person { name: "Bo", answers: [Answer.number(7)] }]
+}
+
+test "namesakes stay two people" {
+  people = read_text("{header}\nA1,Kim,Ana,,60\nA1,Kim,Ana,,6").visits[0].people
+  expect people.map(person => person.name) == ["Ana", "Ana (2)"]
+}
+
+test "an empty sheet has no visits" {
+  expect read_text("") == Sheet {} and read_text(header) == Sheet {}
+}
+
+test "a faulty first row is explained" {
+  expect complaints("household,age")
+    == ["1: The first row has no column for interviewer, person, rooms."]
+  expect complaints("{header},Age") == ["1: The first row has two columns for age."]
+}
+
+test "each faulty row is reported with its line" {
+  rows = [
+    "A1,Kim,Ana,3,old", "", "A1,Kim,Bo,4", "A1,Lee", ",Kim", "B2", "A1,Kim,,,9",
+    "A1,Kim,Cy,3,1,200",
+  ]
+  expect complaints("{header}\n{rows.join("\n")}") == [
+    "2: “old” isn't an answer to age, which takes a number such as 1200 or 2.5, refused or unknown.",
+    "4: An earlier row for A1 has a different answer to rooms.",
+    "5: An earlier row says that Kim interviewed A1.",
+    "6: Say which household this row belongs to.",
+    "7: Say who interviewed B2.",
+    "8: This row has a person's answers, so name them in the person column.",
+    "9: This row has more cells than the first. Put quotes round a cell with a comma.",
+  ]
+}
+
+test "an unclosed quote is reported" {
+  expect complaints("{header}\nA1,Kim,\"Ana,3,4")[0].starts_with("2: This isn't CSV: ")
+}
+
+test "no text makes the reader panic" (rows: Text) {
+  _ = read_text("{header}\n{rows}")
+  _ = read_text(rows)
+}
