@@ -1,0 +1,102 @@
+// Guesses who is who, from people's names and from the answers that everyone is asked for.
+import text_search
+import ./answers { Answer }
+import ./pairing { Pairing }
+import ./questions { Question, plain }
+import ./visits { Person }
+
+// Names and answers each score up to this. A pair needs as much from the two together.
+const full_marks = 100
+
+// Names that have less than this in common are simply different names.
+const least_name_score = 60
+
+// Pairs the most alike first. A tie goes to those who were listed first.
+pub fn guess_pairing(interview: [Person], callback: [Person], questions: [Question]) -> Pairing {
+  var candidates = List<(Int, Size, Size)>()
+  for person, first in interview {
+    for partner, second in callback {
+      score = name_score(first.name, second.name) + answer_score(first, second, questions)
+      if score >= full_marks { candidates.push((score, person, partner)) }
+    }
+  }
+
+  var pairing = Pairing(interview.size, callback.size)
+  for (_, person, partner) in candidates.sorted_by(candidate => -candidate.0) {
+    if pairing.partners[person] is none and not pairing.partners.has(partner) {
+      pairing.set(person, partner)
+    }
+  }
+
+  pairing
+}
+
+pub fn have_like_names(first: Person, second: Person) -> Bool {
+  name_score(first.name, second.name) > 0
+}
+
+// Relatives share a family name, so only the words that aren't in both names are compared.
+fn name_score(first: Str, second: Str) -> Int {
+  (left, right) = (words_not_in(first, second), words_not_in(second, first))
+  if left.is_empty() and right.is_empty() { return full_marks }
+  if left.is_empty() or right.is_empty() { return 90 }
+  if is_short_for(left, right) or is_short_for(right, left) { return 75 }
+
+  longest = max(left.char_count(), right.char_count())
+  score = full_marks * (longest - edit_distance(left, right)) / longest
+  if score >= least_name_score { score } else { 0 }
+}
+
+fn words_not_in(name: Str, other: Str) -> Text {
+  others = words_of(other)
+  words_of(name).filter(word => not others.has(word)).join(" ")
+}
+
+fn words_of(name: Str) -> List<Text> {
+  text_search.fold(name).replace(",", " ").words().list().map(word => Text(word))
+}
+
+fn is_short_for(short: Str, long: Str) -> Bool {
+  short.char_count() >= 3 and long.starts_with(short)
+}
+
+// The fewest letters to add, drop or change, to turn one text into the other.
+fn edit_distance(from: Str, to: Str) -> Int {
+  letters = to.chars.list()
+  var row = List.filled_by(letters.size + 1, at => Int(at))
+  for letter in from.chars {
+    var diagonal = row[0]
+    row[0] += 1
+    for at, other in letters {
+      changed = if letter == other { diagonal } else { diagonal + 1 }
+      diagonal = row[at + 1]
+      row[at + 1] = min(changed, min(row[at], row[at + 1]) + 1)
+    }
+  }
+
+  row[letters.size]
+}
+
+// Only questions with no rule count, since one slip can change all the rest.
+fn answer_score(first: Person, second: Person, questions: [Question]) -> Int {
+  var compared = 0, alike = 0
+  for at, question in questions {
+    if not question.rule.conditions.is_empty() { continue }
+    is_alike = are_alike(first.answers[at], second.answers[at]) else continue
+    compared += 1
+    if is_alike { alike += 1 }
+  }
+
+  // One shared answer, such as a sex, is too little to pair two people by.
+  if compared == 0 { full_marks / 2 } else { full_marks * alike / max(compared, 2) }
+}
+
+// Is none unless both people gave an answer that says something about them.
+fn are_alike(first: Answer?, second: Answer?) -> Bool? {
+  match (try first, try second) {
+    (:words(left), :words(right)) => plain(left) == plain(right)
+    // Someone may have had a birthday between the calls.
+    (:number(left), :number(right)) => left.checked_sub(right) is some(gap) and -1 <= gap <= 1
+    else => none
+  }
+}
