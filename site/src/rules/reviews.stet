@@ -1,0 +1,106 @@
+// One household's interview and callback, compared and settled as far as the decisions go.
+import ./answers { Answer }
+import ./audit { Audit }
+import ./decisions { Decisions, Ruling }
+import ./likeness { guess_pairing, have_like_names }
+import ./pairing { Member, Pairing }
+import ./questions { Questionnaire }
+import ./slips { Slip }
+import ./steps { Step, lay_out }
+import ./visits { Visit }
+
+// `steps`, `rulings` and the audit's lists all go by the same positions.
+pub type Review {
+  pub readonly interview: Visit,
+  pub readonly callback: Visit,
+  pub readonly pairing: Pairing,
+  pub readonly members: List<Member>,
+  pub readonly doubtful_pairs: List<Member>,
+  pub readonly steps: List<Step>,
+  pub readonly rulings: List<Ruling?>,
+  pub readonly audit: Audit,
+}
+
+pub type Progress = to_settle(Size) | to_ask(Size) | to_pair | settled | agreed
+
+pub fn Review.new(
+  questionnaire: Questionnaire,
+  interview: Visit,
+  callback: Visit,
+  decisions: Decisions,
+) -> Review {
+  pairing = pair_people(questionnaire, interview, callback, decisions)
+  members = pairing.members()
+  doubtful_pairs = members.filter(member => is_doubtful(member, interview, callback, decisions))
+  steps = lay_out(questionnaire, interview, callback, members)
+  rulings = steps.map(step => ruling_on(step, decisions))
+  audit = Audit(
+    steps.map(step => copy step.rule),
+    steps.map(step => copy step.in_interview),
+    steps.map(step => copy step.in_callback),
+    rulings.map(ruling => copy ruling?.answer),
+  )
+
+  Review { interview, callback, pairing, members, doubtful_pairs, steps, rulings, audit }
+}
+
+fn pair_people(
+  questionnaire: Questionnaire,
+  interview: Visit,
+  callback: Visit,
+  decisions: Decisions,
+) -> Pairing {
+  var pairing = guess_pairing(interview.people, callback.people, questionnaire.person)
+  for at, person in interview.people {
+    chosen = decisions.partners.get(person.name) else continue
+    partner = callback.people.find_where(other => chosen == other.name)
+
+    // If the chosen partner is no longer in the sheet, the guess stands.
+    if chosen is none or partner is not none { pairing.set(at, partner) }
+  }
+
+  pairing
+}
+
+// Whether two people were paired on their answers alone, and nobody has confirmed it.
+fn is_doubtful(member: Member, interview: Visit, callback: Visit, decisions: Decisions) -> Bool {
+  first = interview.people[member.in_interview else return false]
+  second = callback.people[member.in_callback else return false]
+  is_confirmed = decisions.partners.get(first.name) is some(some(name)) and name == second.name
+  not is_confirmed and not have_like_names(first, second)
+}
+
+fn ruling_on(step: Step, decisions: Decisions) -> Ruling? {
+  ruling = try decisions.rulings.get(step.spot)
+  if step.admits(ruling) { ruling } else { none }
+}
+
+pub fn Review.household(self) -> Str { @interview.household }
+
+// The causes with no ruling, apart from those that the settled path has left behind.
+pub fn Review.open_causes(self) -> List<Size> {
+  @audit.causes().filter(at => @rulings[at] is none and @audit.settled[at].is_undecided())
+}
+
+// The slips that count against the interviewer.
+pub fn Review.slips(self) -> List<Slip> {
+  @audit.slips.filter(slip => @rulings[slip.at]?.is_excused != true)
+}
+
+pub fn Review.progress(self) -> Progress {
+  (open, unasked) = (@open_causes().size, @audit.unasked().size)
+  if open > 0 { return :to_settle(open) }
+  if unasked > 0 { return :to_ask(unasked) }
+  if not @doubtful_pairs.is_empty() { return :to_pair }
+  if @audit.causes().is_empty() { :agreed } else { :settled }
+}
+
+// A pairing of this household's people, in the form that's saved.
+pub fn Review.partner_names(self, pairing: Pairing) -> Map<Text, Text?> {
+  var names = Map<Text, Text?>()
+  for at, partner in pairing.partners {
+    names[@interview.people[at].name] = partner.map(it => copy @callback.people[it].name)
+  }
+
+  names
+}

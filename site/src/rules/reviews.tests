@@ -1,0 +1,96 @@
+import ../reading/questionnaire { read_questionnaire }
+import ../reading/sheets { read_sheet }
+import ./steps { listed, not_listed }
+
+const questions_text = """
+  farm: Do you farm?
+    choose yes, no
+  [Each person]
+  age: Age?
+    number
+  job: Job?
+    text
+    if age >= 15
+  helps: Do you help on the farm?
+    choose yes, no
+    if farm = yes and age >= 15
+  """
+
+// Each row has a person, farm, age, job and helps.
+fn review_of(interview: [Text], callback: [Text], decisions: Decisions = Decisions {}) -> Review {
+  questionnaire = read_questionnaire(questions_text).0
+  visits = [interview, callback].map(rows => {
+    text = "household,person,farm,age,job,helps\n{rows.map(row => "A1,{row}").join("\n")}"
+    copy read_sheet(text, questionnaire, false).visits[0]
+  })
+
+  Review(questionnaire, visits[0], visits[1], decisions)
+}
+
+fn label(review: Review, at: Size) -> Text {
+  "{review.steps[at].who()} {review.steps[at].question.name}"
+}
+
+fn groups(review: Review) -> List<Text> {
+  review.audit.causes().map(
+    cause => "{label(review, cause)}: {review.audit.effects_of(cause).map(at => label(review, at)).join(", ")}"
+  )
+}
+
+fn ruling(review: Review, at: Size, answer: Answer) -> Decisions {
+  var decisions = Decisions {}
+  decisions.rulings[review.steps[at].spot] = review.steps[at].ruling_for(answer)
+  decisions
+}
+
+test "each member's rules read their own answers, in whatever order the calls list them" {
+  review = review_of(["Ana,no,40,Cook", "Bo,,14"], ["Bo,no,15,Porter", "Ana,,40, cook"])
+  expect groups(review) == ["Bo age: Bo job"]
+}
+
+test "a household's answer can cause differences for every member" {
+  review = review_of(["Ana,no,40,Cook", "Bo,,20,Cook"], ["Ana,yes,40,Cook,no", "Bo,,20,Cook,yes"])
+  expect groups(review) == ["Household farm: Ana helps, Bo helps"]
+}
+
+test "a member who was left out is one cause and one slip" {
+  interview: List<Text> = ["Ana,no,40,Cook"]
+  callback: List<Text> = ["Ana,no,40,Cook", "Bo,,20,Porter"]
+  open = review_of(interview, callback)
+  expect groups(open) == ["Bo person: Bo age, Bo job"] and open.progress() == :to_settle(1)
+
+  added = review_of(interview, callback, ruling(open, 5, listed))
+  expect added.slips() == [Slip { at: 5, missed: 2, needless: 0 }] and added.progress() == :settled
+
+  dropped = review_of(interview, callback, ruling(open, 5, not_listed))
+  expect dropped.slips() == [] and dropped.audit.settled[6..] == [:skipped, :skipped, :skipped]
+}
+
+test "a third answer can reach questions that neither call asked" {
+  decisions = ruling(review_of(["Bo,no,13"], ["Bo,no,14"]), 2, :number(15))
+  expect review_of(["Bo,no,13"], ["Bo,no,14"], decisions).progress() == :to_ask(1)
+}
+
+test "a ruling lapses when an answer that it was about is changed" {
+  decisions = ruling(review_of(["Bo,no,13"], ["Bo,no,14"]), 2, :number(14))
+  expect review_of(["Bo,no,13"], ["Bo,no,14"], decisions).progress() == :settled
+  expect review_of(["Bo,no,13"], ["Bo,no,12"], decisions).progress() == :to_settle(1)
+  expect review_of(["Bo,no,12"], ["Bo,no,14"], decisions).progress() == :to_settle(1)
+}
+
+test "a ruling lapses when the question no longer takes its answer" {
+  decisions = ruling(review_of(["Bo,no,13"], ["Bo,yes,13"]), 0, :words("sometimes"))
+  expect review_of(["Bo,no,13"], ["Bo,yes,13"], decisions).progress() == :to_settle(1)
+}
+
+test "typing the interview's answer in another case upholds it" {
+  decisions = ruling(review_of(["Bo,no,20,Cook"], ["Bo,no,20,Chef"]), 3, :words("COOK"))
+  expect review_of(["Bo,no,20,Cook"], ["Bo,no,20,Chef"], decisions).slips() == []
+}
+
+test "a chosen pairing replaces the guess, until its partner leaves the sheet" {
+  decisions = Decisions { partners: Map.of(["Nana"], name => (Text(name), some(Text("Rosa")))) }
+  expect review_of(["Nana,no,9"], ["Rosa,no,9"]).progress() == :to_settle(2)
+  expect review_of(["Nana,no,9"], ["Rosa,no,9"], decisions).progress() == :agreed
+  expect review_of(["Nana,no,9"], ["Nana,no,9"], decisions).progress() == :agreed
+}
