@@ -75,6 +75,8 @@ fn ruling_on(step: Step, decisions: Decisions) -> Ruling? {
   if step.admits(ruling) { ruling } else { none }
 }
 
+pub fn Review.id(self) -> Text { @interview.id() }
+
 pub fn Review.household(self) -> Str { @interview.household }
 
 // The causes with no ruling, apart from those that the settled path has left behind.

@@ -1,0 +1,103 @@
+// Reads the three texts that make up a survey, and matches each interview with its callback.
+import json { Json }
+import ../rules/decisions { Decisions }
+import ../rules/questions { Questionnaire }
+import ../rules/reviews { Review }
+import ../rules/visits { Visit }
+import ./problems { Problem }
+import ./questionnaire { read_questionnaire }
+import ./sheets { Sheet, read_sheet }
+
+pub table Source | title: Str      | file_name: Str {
+  questionnaire  | "Questionnaire" | "questionnaire.txt"
+  interviews     | "Interviews"    | "interviews.csv"
+  callbacks      | "Callbacks"     | "callbacks.csv"
+}
+
+pub data Sources { questionnaire: Text = "", interviews: Text = "", callbacks: Text = "" }
+pub Sources is Json
+
+pub fn Sources.text(self, source: Source) -> edit Text {
+  match source {
+    :questionnaire => @questionnaire
+    :interviews => @interviews
+    :callbacks => @callbacks
+  }
+}
+
+pub data Survey {
+  questionnaire: Questionnaire,
+  questionnaire_problems: List<Problem>,
+  interviews: Sheet = Sheet {},
+  callbacks: Sheet = Sheet {},
+}
+
+// The sheets are left unread until there's a sound questionnaire to read them by.
+pub fn read_survey(sources: Sources) -> Survey {
+  (questionnaire, questionnaire_problems) = read_questionnaire(sources.questionnaire)
+  var survey = Survey { questionnaire, questionnaire_problems }
+  if survey.has_questionnaire() {
+    survey.interviews = read_sheet(sources.interviews, questionnaire, needs_interviewer: true)
+    survey.callbacks = read_sheet(sources.callbacks, questionnaire, needs_interviewer: false)
+  }
+
+  survey
+}
+
+pub fn Survey.has_questionnaire(self) -> Bool {
+  @questionnaire_problems.is_empty() and not @questionnaire.all().is_empty()
+}
+
+pub fn Survey.problems(self, source: Source) -> [Problem] {
+  match source {
+    :questionnaire => @questionnaire_problems
+    :interviews => @interviews.problems
+    :callbacks => @callbacks.problems
+  }
+}
+
+pub fn Survey.problem_count(self) -> Int { Source.all.sum(source => @problems(source).size) }
+
+// Nothing is compared while there's a problem, since a row that wasn't read would look like a slip.
+// `decisions` goes by each household's id.
+pub fn Survey.reviews(self, decisions: Map<Text, Decisions>) -> List<Review> {
+  if @problem_count() > 0 { return [] }
+
+  positions = positions_by_id(@callbacks.visits)
+  @interviews.visits.filter_map(interview => {
+    callback = @callbacks.visits[try positions.get(interview.id())]
+    Review(@questionnaire, interview, callback, decisions.get(interview.id()) else Decisions {})
+  })
+}
+
+// The names of the households that are in one sheet and not in the other.
+pub fn households_only_in(sheet: Sheet, other: Sheet) -> List<Text> {
+  positions = positions_by_id(other.visits)
+  sheet.visits.filter(visit => not positions.has(visit.id())).map(visit => copy visit.household)
+}
+
+fn positions_by_id(visits: [Visit]) -> Map<Text, Size> {
+  var positions = Map<Text, Size>()
+  for at, visit in visits { positions[visit.id()] = at }
+
+  positions
+}
+
+const small = Sources {
+  questionnaire: "rooms: Rooms?\nnumber",
+  interviews: "household,interviewer,rooms\nA1,Kim,1\nB2,Kim,2\nC3,Kim,3",
+  callbacks: "household,rooms\nD4,4\nc3,3\nA1,9",
+}
+
+test "only households with both calls are reviewed" {
+  survey = read_survey(small)
+  expect survey.reviews(Map()).map(review => (Text(review.household()), review.progress()))
+    == [("A1", :to_settle(1)), ("C3", :agreed)]
+  expect households_only_in(survey.interviews, survey.callbacks) == ["B2"]
+  expect households_only_in(survey.callbacks, survey.interviews) == ["D4"]
+}
+
+test "nothing is reviewed while a row can't be read" {
+  survey = read_survey(Sources { ..small, callbacks: "{small.callbacks}\nB2,two" })
+  expect survey.problem_count() == 1 and survey.reviews(Map()).is_empty()
+}
