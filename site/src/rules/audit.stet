@@ -66,6 +66,11 @@ pub fn Audit.effects_of(self, cause: Size) -> List<Size> {
   @positions(at => at != cause and @links[at]?.cause == cause)
 }
 
+// How many branching answers lie between a difference and its cause, counting the cause.
+pub fn Audit.depth_of(self, at: Size) -> Int {
+  if @links[at] is some(link) and link.parent < at { @depth_of(link.parent) + 1 } else { 0 }
+}
+
 pub fn Audit.unasked(self) -> List<Size> {
   claim every at in 0..@rules.size { result.has(at) == (@settled[at] is :unasked) }
 

@@ -18,6 +18,7 @@ test "five differences with one cause are one slip, which shortened the call" {
   audit = Audit(fork, short_way, long_way, ruling(yes))
   expect audit.difference_count() == 5
   expect audit.causes() == [0] and audit.effects_of(0) == [1, 2, 3, 4]
+  expect audit.effects_of(0).map(at => audit.depth_of(at)) == [1, 2, 1, 1]
   expect audit.slips == [Slip { at: 0, missed: 3, needless: 1 }]
   expect audit.slips[0].shortened_the_call()
 }

@@ -1,0 +1,4 @@
+.household { display: grid; gap: 1.25rem; grid-template-columns: minmax(0, 1fr) }
+
+header p { margin: 0 }
+h1 { font-size: clamp(1.75rem, 4vw, 2.5rem); font-weight: 600; line-height: 1.15; margin: 0.15rem 0 0 }
