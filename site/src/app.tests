@@ -32,3 +32,79 @@ test "refused and unknown differ, but the case of free text doesn't" {
   expect tab.texts(css("h1")) == ["2 differences, 2 causes"]
   expect tab.texts(css(".choice strong")) == ["Refused", "Unknown", "36", "38"]
 }
+
+test "siding with the callback counts one slip, and strikes out the other branch" {
+  tab = open_tab("/")
+  tab.click(css("#cause-3 .callback button"))
+  expect tab.texts(css("#cause-3 .verdict p"))
+    == ["One slip by Dana Reyes. Shortened the call by 6 questions."]
+  expect tab.texts(css(".dropped")) == ["Are they looking for work? No"]
+  expect tab.texts(css("nav [aria-current] .badge")) == ["3 to settle"]
+
+  tab.click(css("#cause-3 .interview button"))
+  expect tab.texts(css("#cause-3 .verdict p")) == ["The interview stands, so there's no slip."]
+  expect tab.count(css(".dropped")) == 7
+
+  tab.click("Reopen")
+  expect tab.count(css(".dropped")) == 0
+  expect tab.texts(css("nav [aria-current] .badge")) == ["4 to settle"]
+}
+
+test "another answer is checked before it's taken" {
+  tab = open_tab("/?household=navarro")
+  tab.click("Another answer")
+  tab.click("Save")
+  expect tab.is_visible("Type an answer first.")
+  tab.type("Answer", "fifteen")
+  tab.press("enter")
+  expect tab.has_text(css(".answer-form [role=alert]"), "“fifteen” isn't an answer to age")
+  tab.type("Answer", "13")
+  tab.press("enter")
+  expect tab.texts(css(".third")) == ["Settled as 13"] and tab.count(css(".answer-form")) == 0
+  expect tab.texts(css(".verdict p")) == ["One slip by Dana Reyes. Left the call the same length."]
+}
+
+test "a half-typed answer doesn't follow to another household" {
+  tab = open_tab("/?household=navarro")
+  tab.click("Another answer")
+  tab.type("Answer", "13")
+  tab.click(css("nav strong", text: "Haddad"))
+  expect tab.count(css(".answer-form")) == 0
+}
+
+test "a question that the interview left unasked can't be settled in its favor" {
+  tab = open_tab("/?household=tran")
+  expect tab.texts(css(".choice strong")) == ["Unasked", "Yes"]
+  expect tab.is_disabled(css(".interview .choice"))
+}
+
+test "an excused slip stays excused after a second click and a reload" {
+  tab = open_tab("/?household=haddad")
+  tab.click(css(".callback .choice"))
+  expect tab.texts(css(".verdict p"))
+    == ["One slip by Tomás Silva. Lengthened the call by 1 question."]
+  tab.click("Not the interviewer's fault")
+  tab.click(css(".callback .choice"))
+  tab.reload()
+  expect tab.texts(css(".verdict p")) == ["Corrected, and not counted against Tomás Silva."]
+}
+
+test "a double click is one step of Undo, which names its household" {
+  tab = open_tab("/")
+  tab.double_click(css("#cause-1 .callback button"))
+  tab.click(css("nav strong", text: "Haddad"))
+  tab.click("Undo")
+  expect tab.is_visible("Undid a decision about Okafor.") and tab.is_disabled("Undo")
+  expect tab.texts(css("nav .badge"))[0] == "4 to settle"
+  tab.press("control+shift+z")
+  expect tab.texts(css("nav .badge"))[0] == "3 to settle"
+}
+
+test "two tabs keep each other's decisions, and Undo stops at the other tab's" {
+  (first, second) = (open_tab("/"), open_tab("/"))
+  first.click(css("#cause-1 .callback button"))
+  second.click(css("#cause-2 .callback button"))
+  expect first.texts(css("nav .badge"))[0] == "2 to settle"
+  expect second.texts(css("nav .badge"))[0] == "2 to settle"
+  expect first.is_disabled("Undo") and not second.is_disabled("Undo")
+}

@@ -10,7 +10,10 @@ pub data Slip {
   needless: Size,  // Questions that the interview answers, and the settled path leads past.
 }
 
-pub fn Slip.shortened_the_call(self) -> Bool { @missed > @needless }
+// This is negative if the slip made the call longer.
+pub fn Slip.questions_cut(self) -> Int { @missed - @needless }
+
+pub fn Slip.shortened_the_call(self) -> Bool { @questions_cut() > 0 }
 
 // The interview reached the question, and doesn't have the answer that was settled on.
 pub fn is_slip(interview: Entry, settled: Entry) -> Bool {
