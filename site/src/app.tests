@@ -38,15 +38,15 @@ test "siding with the callback counts one slip, and strikes out the other branch
   tab.click(css("#cause-3 .callback button"))
   expect tab.texts(css("#cause-3 .verdict p"))
     == ["One slip by Dana Reyes. Shortened the call by 6 questions."]
-  expect tab.texts(css(".dropped")) == ["Are they looking for work? No"]
+  expect tab.texts(css("li.dropped")) == ["Are they looking for work? No"]
   expect tab.texts(css("nav [aria-current] .badge")) == ["3 to settle"]
 
   tab.click(css("#cause-3 .interview button"))
   expect tab.texts(css("#cause-3 .verdict p")) == ["The interview stands, so there's no slip."]
-  expect tab.count(css(".dropped")) == 7
+  expect tab.count(css("li.dropped")) == 7
 
   tab.click("Reopen")
-  expect tab.count(css(".dropped")) == 0
+  expect tab.count(css("li.dropped")) == 0
   expect tab.texts(css("nav [aria-current] .badge")) == ["4 to settle"]
 }
 

@@ -1,13 +1,20 @@
 // One household's review.
 import ../rules/reviews { Review }
 import ./cause_card { CauseCard }
+import ./route_map { RouteMap }
 
 pub view Household(review: Review) {
+  fn go_to_cause(number: Size) {
+    Window.focus("cause-{number}")
+    Window.scroll_to("cause-{number}")
+  }
+
   <article class="household">
     <header>
       <p class="eyebrow">"{review.household()} · interviewed by {review.interview.interviewer}"</p>
       <h1>{headline(review)}</h1>
     </header>
+    <RouteMap review={review} on.pick={go_to_cause(value)}/>
     <div class="stack">
       for index, cause in review.audit.causes() key review.steps[cause].spot {
         <CauseCard review={review} cause={cause} number={index + 1}/>

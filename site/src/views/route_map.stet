@@ -1,0 +1,87 @@
+// The map of both calls' paths through the questionnaire.
+import unicode
+import ../drawing/routes { Route, Stop }
+import ../rules/reviews { Review }
+import ../rules/sides { Side }
+import ../rules/wording { show_entry }
+
+// `on.pick` is given the number of a cause.
+pub view RouteMap(review: Review, on.pick: Size) {
+  <figure class="map panel">
+    <div class="routes">
+      for member in [none] + List.filled_by(review.members.size, at => some(at)) key member {
+        route = Route(review, member)
+        first = route.stops.first() else continue
+        if member is none or member == 0 { <Names review={review} route={route}/> }
+        <div class="route">
+          <span class="who">{review.steps[first.at].who()}</span>
+          <Lines review={review} route={route} on.pick={on.pick(value)}/>
+        </div>
+      }
+    </div>
+    <figcaption>
+      for side in Side.all { <span class="key-line {side.name}">{side.title}</span> }
+      <span class="key-line skipping">"Skipped by one call"</span>
+      <span class="key-agreed">"The same in both"</span>
+      <span class="key-cause">"A cause"</span>
+    </figcaption>
+  </figure>
+}
+
+view Names(review: Review, route: Route) {
+  <div class="names" aria-hidden="true" style.width="{route.width()}px">
+    for stop in route.stops {
+      <span style.left="{stop.x}px">
+        {unicode.first_graphemes(review.steps[stop.at].question.name, 12)}
+      </span>
+    }
+  </div>
+}
+
+view Lines(review: Review, route: Route, on.pick: Size) {
+  <div class="lines">
+    <svg width={route.width()} height="40" viewBox="0 -20 {route.width()} 40" aria-hidden="true">
+      <path class="gap" d={route.gap()}/>
+      for side in Side.all {
+        <path class="line {side.name}" d={route.line(side, false)}/>
+        <path class="line skipping {side.name}" d={route.line(side, true)}/>
+      }
+      for stop in route.stops { <Dot review={review} stop={stop}/> }
+    </svg>
+    for stop in route.stops {
+      :cause(number) = stop.mark else continue
+      <button
+        class="pin plain"
+        class.closed={not review.open_causes().has(stop.at)}
+        style.left="{stop.x}px"
+        aria-label="Go to cause {number}"
+        data-tip={tip_for(review, stop.at)}
+        on.click={on.pick(number)}
+      >
+        "{number}"
+      </button>
+    }
+  </div>
+}
+
+view Dot(review: Review, stop: Stop) {
+  live settled = review.audit.settled[stop.at]
+
+  <g
+    class.dropped={@settled is :skipped}
+    class.unasked={@settled is :unasked}
+    data-tip={tip_for(review, stop.at)}
+  >
+    match stop.mark {
+      :agreed => <circle class="agreed" cx={stop.x} cy="0" r="5.5"/>
+      :only_in(side) => <circle class="lone {side.name}" cx={stop.x} cy={stop.y(side)} r="5"/>
+      :newly_reached => <circle class="new" cx={stop.x} cy="0" r="7"/>
+      :cause(_) | :bypassed => {}
+    }
+  </g>
+}
+
+fn tip_for(review: Review, at: Size) -> Text {
+  calls = Side.all.map(side => "{side.title}: {show_entry(side.record(review.audit)[at])}.")
+  "{review.steps[at].question.wording} {calls.join(" ")} Settled: {show_entry(review.audit.settled[at])}."
+}
