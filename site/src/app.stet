@@ -4,7 +4,13 @@ import widgets/shortcuts
 import widgets/toasts
 import widgets/tooltips
 import ./desk
+import ./views/follow_ups { CallSheet }
 import ./views/households { Households }
+
+table Screen | title: Str {
+  households | "Households"
+  ask        | "Still to ask"
+}
 
 type Shortcut = undo | redo
 
@@ -13,7 +19,7 @@ const commands: List<shortcuts.Command<Shortcut>> = [
   shortcuts.Command { id: :redo, label: "Redo", keys: "mod+shift+z" },
 ]
 
-view Page(household: Text = "") at "/" {
+view Page(screen: Screen = :households, household: Text = "") at "/" {
   var listener = shortcuts.Listener()
 
   fn press(key: KeyEvent) {
@@ -27,12 +33,36 @@ view Page(household: Text = "") at "/" {
   <div class="shell" on.keydown={press(event)}>
     <header>
       <a class="brand" href="/"><Icon name={icons.split}/>"Interview and Callback"</a>
+      <nav aria-label="Screens">
+        for each_screen in Screen.all {
+          <ScreenLink screen={each_screen} is_open={each_screen == screen}/>
+        }
+      </nav>
       <UndoButtons/>
     </header>
-    <Households chosen={household}/>
+    <title>"{screen.title} · Interview and Callback"</title>
+    match screen {
+      :households => <Households chosen={household}/>
+      :ask => <CallSheet/>
+    }
     <toasts.ToastList/>
     <tooltips.Tooltips/>
   </div>
+}
+
+view ScreenLink(screen: Screen, is_open: Bool) {
+  <a href="/?screen={screen.name}" aria-current={if is_open { "page" }}>
+    <Icon name={icon_for(screen)}/>
+    {screen.title}
+    if screen is :ask and desk.unasked_count > 0 {
+      <span class="badge warning">"{desk.unasked_count}"</span>
+    }
+  </a>
+}
+
+table icon_for(screen: Screen) -> icons.Drawing {
+  :households => icons.house
+  :ask        => icons.phone
 }
 
 view UndoButtons() {

@@ -21,7 +21,7 @@ test "the first household's differences are grouped under their causes" {
 
 test "a household is opened from the list, and Back returns" {
   tab = open_tab("/")
-  tab.click(css("nav strong", text: "Mensah"))
+  tab.click(css(".households nav strong", text: "Mensah"))
   expect tab.texts(css("h1")) == ["The two calls agree"]
   tab.back()
   expect tab.texts(css("h1")) == ["27 differences, 4 causes"]
@@ -39,7 +39,7 @@ test "siding with the callback counts one slip, and strikes out the other branch
   expect tab.texts(css("#cause-3 .verdict p"))
     == ["One slip by Dana Reyes. Shortened the call by 6 questions."]
   expect tab.texts(css("li.dropped")) == ["Are they looking for work? No"]
-  expect tab.texts(css("nav [aria-current] .badge")) == ["3 to settle"]
+  expect tab.texts(css(".households nav [aria-current] .badge")) == ["3 to settle"]
 
   tab.click(css("#cause-3 .interview button"))
   expect tab.texts(css("#cause-3 .verdict p")) == ["The interview stands, so there's no slip."]
@@ -47,7 +47,7 @@ test "siding with the callback counts one slip, and strikes out the other branch
 
   tab.click("Reopen")
   expect tab.count(css("li.dropped")) == 0
-  expect tab.texts(css("nav [aria-current] .badge")) == ["4 to settle"]
+  expect tab.texts(css(".households nav [aria-current] .badge")) == ["4 to settle"]
 }
 
 test "another answer is checked before it's taken" {
@@ -68,7 +68,7 @@ test "a half-typed answer doesn't follow to another household" {
   tab = open_tab("/?household=navarro")
   tab.click("Another answer")
   tab.type("Answer", "13")
-  tab.click(css("nav strong", text: "Haddad"))
+  tab.click(css(".households nav strong", text: "Haddad"))
   expect tab.count(css(".answer-form")) == 0
 }
 
@@ -92,19 +92,19 @@ test "an excused slip stays excused after a second click and a reload" {
 test "a double click is one step of Undo, which names its household" {
   tab = open_tab("/")
   tab.double_click(css("#cause-1 .callback button"))
-  tab.click(css("nav strong", text: "Haddad"))
+  tab.click(css(".households nav strong", text: "Haddad"))
   tab.click("Undo")
   expect tab.is_visible("Undid a decision about Okafor.") and tab.is_disabled("Undo")
-  expect tab.texts(css("nav .badge"))[0] == "4 to settle"
+  expect tab.texts(css(".households nav .badge"))[0] == "4 to settle"
   tab.press("control+shift+z")
-  expect tab.texts(css("nav .badge"))[0] == "3 to settle"
+  expect tab.texts(css(".households nav .badge"))[0] == "3 to settle"
 }
 
 test "two tabs keep each other's decisions, and Undo stops at the other tab's" {
   (first, second) = (open_tab("/"), open_tab("/"))
   first.click(css("#cause-1 .callback button"))
   second.click(css("#cause-2 .callback button"))
-  expect first.texts(css("nav .badge"))[0] == "2 to settle"
-  expect second.texts(css("nav .badge"))[0] == "2 to settle"
+  expect first.texts(css(".households nav .badge"))[0] == "2 to settle"
+  expect second.texts(css(".households nav .badge"))[0] == "2 to settle"
   expect first.is_disabled("Undo") and not second.is_disabled("Undo")
 }

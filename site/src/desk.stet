@@ -18,6 +18,7 @@ live saved_decisions =
 
 pub live loaded = read_survey(@saved_sources.value)
 pub live reviews = @loaded.reviews(@saved_decisions.value)
+pub live unasked_count = @reviews.sum(review => review.audit.unasked().size)
 pub live can_undo = @history.can_undo()
 pub live can_redo = @history.can_redo()
 
@@ -37,6 +38,10 @@ pub fn excuse(review: Review, at: Size, is_excused: Bool) {
   decide(review, it => {
     if edit it.rulings.get(review.steps[at].spot) is some(ruling) { ruling.is_excused = is_excused }
   })
+}
+
+pub fn pair(review: Review, person: Size, partner: Size?) {
+  decide(review, it => review.record_partner(person, partner, edit it))
 }
 
 // Makes one change to a household's decisions, as one step of Undo.
@@ -59,7 +64,9 @@ pub fn step_forward() {
 // The household that changes may not be the one on the screen, so a toast names it.
 fn restore(restored: Map<Text, Decisions>, verb: Str) {
   current = copy @saved_decisions.value
-  changed = @reviews.first_where(review => restored.get(review.id()) != current.get(review.id()))
-  toasts.show("{verb} a decision about {changed?.household() else "a household that has gone"}.")
+  if @reviews.first_where(it => restored.get(it.id()) != current.get(it.id())) is some(review) {
+    toasts.show("{verb} a decision about {review.household()}.")
+  }
+
   @saved_decisions.set(restored)
 }

@@ -77,4 +77,25 @@ pub fn Audit.unasked(self) -> List<Size> {
   @positions(at => @settled[at] is :unasked)
 }
 
+// The questions on the settled path that neither call answered, even if they've been asked since.
+pub fn Audit.follow_ups(self) -> List<Size> {
+  claim every at in 0..@rules.size {
+    result.has(at)
+      == (@settled[at].is_on_path()
+        and @interview[at].answer() is none
+        and @callback[at].answer() is none)
+  }
+
+  @positions(
+    at => @settled[at].is_on_path()
+      and @interview[at].answer() is none
+      and @callback[at].answer() is none
+  )
+}
+
+// Whether other questions are waiting for this one's answer.
+pub fn Audit.is_awaited(self, source: Size) -> Bool {
+  @positions(at => @settled[at] is :waiting).any(at => @rules[at].reads(source))
+}
+
 pub fn Audit.slip_at(self, at: Size) -> Slip? { @slips.first_where(slip => slip.at == at) }

@@ -81,7 +81,7 @@ fn edit_distance(from: Str, to: Str) -> Int {
 fn answer_score(first: Person, second: Person, questions: [Question]) -> Int {
   var compared = 0, alike = 0
   for at, question in questions {
-    if not question.rule.conditions.is_empty() { continue }
+    if not question.is_always_asked() { continue }
     is_alike = are_alike(first.answers[at], second.answers[at]) else continue
     compared += 1
     if is_alike { alike += 1 }

@@ -54,6 +54,10 @@ pub fn Rule.has_failed(self, earlier: [Entry]) -> Bool {
   @conditions.any(condition => condition.has_failed(earlier))
 }
 
+pub fn Rule.reads(self, source: Size) -> Bool {
+  @conditions.any(condition => condition.tests.any(test => test.source == source))
+}
+
 // Whether a record is consistent: its path is the one that its own answers lead along.
 pub spec fn follows(rules: [Rule], record: [Entry]) -> Bool {
   record.size == rules.size

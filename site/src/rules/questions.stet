@@ -13,6 +13,8 @@ pub data Question {
   asked_if: List<Text> = [],  // The rule's lines, as its author wrote them.
 }
 
+pub fn Question.is_always_asked(self) -> Bool { @rule.conditions.is_empty() }
+
 pub data Questionnaire { household: List<Question> = [], person: List<Question> = [] }
 
 pub fn Questionnaire.all(self) -> List<Question> { @household + @person }

@@ -23,6 +23,8 @@ pub type Review {
 
 pub type Progress = to_settle(Size) | to_ask(Size) | to_pair | settled | agreed
 
+pub fn Progress.is_finished(self) -> Bool { self is :settled | :agreed }
+
 pub fn Review.new(
   questionnaire: Questionnaire,
   interview: Visit,
@@ -97,12 +99,12 @@ pub fn Review.progress(self) -> Progress {
   if @audit.causes().is_empty() { :agreed } else { :settled }
 }
 
-// A pairing of this household's people, in the form that's saved.
-pub fn Review.partner_names(self, pairing: Pairing) -> Map<Text, Text?> {
-  var names = Map<Text, Text?>()
-  for at, partner in pairing.partners {
-    names[@interview.people[at].name] = partner.map(it => copy @callback.people[it].name)
+// Pairs someone in the interview by hand. Whoever loses their partner by it is recorded too.
+pub fn Review.record_partner(self, person: Size, partner: Size?, edit decisions: Decisions) {
+  var pairing = copy @pairing
+  pairing.set(person, partner)
+  for at, now in pairing.partners {
+    if at != person and now == @pairing.partners[at] { continue }
+    decisions.partners[@interview.people[at].name] = now.map(it => copy @callback.people[it].name)
   }
-
-  names
 }

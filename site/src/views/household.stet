@@ -1,10 +1,26 @@
 // One household's review.
+import icons { Icon }
+import widgets/tabs
 import ../rules/reviews { Review }
 import ./cause_card { CauseCard }
+import ./follow_ups { FollowUps }
+import ./people { DoubtfulPairs, People }
 import ./route_map { RouteMap }
 
-pub view Household(review: Review) {
-  fn go_to_cause(number: Size) {
+table Part | title: Str {
+  causes   | "Causes"
+  people   | "People"
+}
+
+// `next` is the household to go on to, once this one is finished.
+pub view Household(review: Review, next: Text?) {
+  var part = Part.causes
+
+  action go_to_cause(number: Size) {
+    restart if running
+
+    @part = :causes
+    await next_draw()
     Window.focus("cause-{number}")
     Window.scroll_to("cause-{number}")
   }
@@ -15,11 +31,22 @@ pub view Household(review: Review) {
       <h1>{headline(review)}</h1>
     </header>
     <RouteMap review={review} on.pick={go_to_cause(value)}/>
-    <div class="stack">
-      for index, cause in review.audit.causes() key review.steps[cause].spot {
-        <CauseCard review={review} cause={cause} number={index + 1}/>
+    <DoubtfulPairs review={review}/>
+    <tabs.Tabs
+      id="parts"
+      aria-label="Parts of the review"
+      items={Part.all}
+      selected={@part}
+      on.select={@part = value}
+    >
+      view label(tab) { {tab.title} }
+    </tabs.Tabs>
+    <tabs.Panel id="parts" class="stack">
+      match @part {
+        :causes => <Causes review={review} next={next}/>
+        :people => <People review={review}/>
       }
-    </div>
+    </tabs.Panel>
   </article>
 }
 
@@ -28,4 +55,24 @@ fn headline(review: Review) -> Text {
   if differences == 0 { return "The two calls agree" }
 
   "{differences.with_noun("difference", "differences")}, {causes.with_noun("cause", "causes")}"
+}
+
+view Causes(review: Review, next: Text?) {
+  for index, cause in review.audit.causes() key review.steps[cause].spot {
+    <CauseCard review={review} cause={cause} number={index + 1}/>
+  }
+  if not review.audit.follow_ups().is_empty() {
+    <FollowUps review={review}>"Still to ask"</FollowUps>
+  }
+  if review.progress().is_finished() {
+    <div class="finished panel" role="status">
+      <Icon name={icons.circle_check}/>
+      <p>"This household's record is complete."</p>
+      if next is some(id) {
+        <a class="button primary" href="/?household={id}">
+          "Next household" <Icon name={icons.arrow_right}/>
+        </a>
+      }
+    </div>
+  }
 }

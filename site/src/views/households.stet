@@ -16,9 +16,19 @@ pub view Households(chosen: Str) {
       </ul>
     </nav>
     if desk.reviews.get(@position) is some(review) {
-      <Household key={review.id()} review={review}/>
+      <Household key={review.id()} review={review} next={next_unfinished(desk.reviews, @position)}/>
     }
   </main>
+}
+
+// Looks down the list from `position`, and then round from its top.
+fn next_unfinished(reviews: [Review], position: Size) -> Text? {
+  for offset in 1..reviews.size {
+    review = reviews[(position + offset) % reviews.size]
+    if not review.progress().is_finished() { return review.id() }
+  }
+
+  none
 }
 
 view HouseholdLink(review: Review, is_open: Bool) {

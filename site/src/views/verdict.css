@@ -2,4 +2,5 @@
 
 p { font-weight: 600; margin: 0 }
 p.muted { font-weight: 400 }
-label { color: var(--muted-foreground); font-weight: 400 }
+small { color: var(--muted-foreground) }
+label { margin-inline-start: auto; color: var(--muted-foreground); font-weight: 400 }

@@ -2,13 +2,20 @@
 import ../desk
 import ../rules/reviews { Review }
 import ../rules/slips { Slip }
-import ../rules/wording { show_effect }
+import ../rules/wording { count_questions, show_effect }
 
 pub view Verdict(review: Review, at: Size) {
   <div class="verdict">
     if review.audit.slip_at(at) is some(slip) {
       is_excused = review.rulings[at]?.is_excused == true
-      <p>{describe_slip(review, slip, is_excused)}</p>
+      <div>
+        <p>{describe_slip(review, slip, is_excused)}</p>
+        if slip.missed + slip.needless > 0 {
+          <small>
+            "The interview missed {count_questions(slip.missed)} on the settled path, and asked {slip.needless} off it."
+          </small>
+        }
+      </div>
       <label>
         <input type="checkbox" checked={is_excused} on.change={desk.excuse(review, at, checked)}/>
         "Not the interviewer's fault"
@@ -31,8 +38,6 @@ fn describe_without_slip(review: Review, at: Size) -> Text {
     :waiting =>
       "This only counts if the path reaches it, which an earlier answer has yet to decide."
     :skipped => "The settled path leads past this question, so there's nothing to settle."
-    _ if review.audit.interview[at] is :skipped =>
-      "The interview's path didn't reach this question."
     else => "The interview stands, so there's no slip."
   }
 }

@@ -1,0 +1,51 @@
+import test_tabs { BrowserTab, css, open_tab }
+
+with test_tabs
+
+// The Okafors farm, by the callback, and have a loan, by the interview. Neither call had both.
+fn reach_farm_loan() -> BrowserTab {
+  tab = open_tab("/")
+  tab.click(css("#cause-1 .callback button"))
+  tab.click(css("#cause-2 .interview button"))
+  tab
+}
+
+fn questions(tab: BrowserTab) -> List<Text> { tab.texts(css(".question strong")) }
+
+test "there's nothing to ask until a settled path reaches something new" {
+  tab = open_tab("/?screen=ask")
+  expect tab.texts(css("h1")) == ["0 questions still to ask"] and tab.count(css(".empty")) == 1
+}
+
+test "a newly reached question is listed, and its answer can reach another" {
+  tab = reach_farm_loan()
+  expect questions(tab) == ["Was any of the loan for the farm?"]
+  expect tab.texts(css(".question small"))
+    == ["Newly reached. Asked if farms = Yes and loan = Yes. More questions may follow."]
+
+  tab.click(css("header nav a", showing: "Still to ask"))
+  expect tab.texts(css("h1")) == ["1 question still to ask"]
+  expect tab.texts(css("header nav .badge")) == ["1"]
+  tab.click("Yes")
+  expect questions(tab) == ["Was any of the loan for the farm?", "Who lent the money for the farm?"]
+  tab.click("Refused")
+  expect tab.texts(css("h1")) == ["0 questions still to ask"]
+  expect tab.texts(css(".follow-ups .entry")) == ["Yes", "Refused"]
+
+  tab.click("Clear farm_loan for Household")
+  expect questions(tab) == ["Was any of the loan for the farm?"]
+}
+
+test "the questions that were newly reached count toward the slip that hid them" {
+  tab = reach_farm_loan()
+  tab.click(css(".follow-ups button", text: "Yes"))
+  expect tab.texts(css("#cause-1 .verdict small"))
+    == ["The interview missed 6 questions on the settled path, and asked 0 off it."]
+}
+
+test "settling the other way takes the question off the list, along with its answer" {
+  tab = reach_farm_loan()
+  tab.click(css(".follow-ups button", text: "Yes"))
+  tab.click(css("#cause-2 .callback button"))
+  expect questions(tab) == [] and tab.count(css("header nav .badge")) == 0
+}

@@ -1,0 +1,100 @@
+// Who in the interview is who in the callback.
+import icons { Icon }
+import ../desk
+import ../rules/questions { Question }
+import ../rules/reviews { Review }
+import ../rules/visits { Person }
+import ../rules/wording { show_answer }
+
+// Asks about each pair that was guessed from their answers alone.
+pub view DoubtfulPairs(review: Review) {
+  for member in review.doubtful_pairs key member {
+    (some(person), some(partner)) = (member.in_interview, member.in_callback) else continue
+    (first, second) = (review.interview.people[person].name, review.callback.people[partner].name)
+    <div class="doubt panel">
+      <p>
+        "Is “{first}” in the interview the same person as “{second}” in the callback? Their details match."
+      </p>
+      <button on.click={desk.pair(review, person, partner)}>"Same person"</button>
+      <button on.click={desk.pair(review, person, none)}>"Two people"</button>
+    </div>
+  }
+}
+
+pub view People(review: Review) {
+  <div class="people panel">
+    if review.members.is_empty() {
+      <p class="muted">"Neither call lists anyone in this household."</p>
+    } else {
+      <p class="muted">
+        "People are paired by their names and details. A new pairing is compared and settled afresh."
+      </p>
+    }
+    <ul>
+      for member in review.members
+          key (
+            member.in_interview,
+            if member.in_interview is none { member.in_callback } else { none },
+          ) {
+        <li>
+          <div class="interview">
+            <span class="eyebrow">"Interview"</span>
+            if member.in_interview is some(person) {
+              <strong>{review.interview.people[person].name}</strong>
+              <Details person={review.interview.people[person]}/>
+            } else {
+              <span class="muted">"Not listed"</span>
+            }
+          </div>
+          <Icon
+            name={
+              if member.in_interview is none or member.in_callback is none {
+                icons.unlink
+              } else {
+                icons.link
+              }
+            }
+          />
+          <div class="callback">
+            <span class="eyebrow">"Callback"</span>
+            if member.in_interview is some(person) {
+              <PartnerChoice review={review} person={person}/>
+            } else if member.in_callback is some(partner) {
+              <strong>{review.callback.people[partner].name}</strong>
+            }
+            if member.in_callback is some(partner) {
+              <Details person={review.callback.people[partner]}/>
+            }
+          </div>
+        </li>
+      }
+    </ul>
+  </div>
+}
+
+view PartnerChoice(review: Review, person: Size) {
+  <select
+    aria-label="{review.interview.people[person].name} in the callback"
+    value={review.pairing.partners[person]}
+    on.change={desk.pair(review, person, value)}
+  >
+    <option value="">"Not listed"</option>
+    for at, other in review.callback.people key at { <option value="{at}">{other.name}</option> }
+  </select>
+}
+
+view Details(person: Person) {
+  <small>{details_of(person, desk.loaded.questionnaire.person).join(" · ")}</small>
+}
+
+// The answers that people are paired by.
+fn details_of(person: Person, questions: [Question]) -> List<Text> {
+  var details = List<Text>()
+  for at, question in questions {
+    if question.is_always_asked() and person.answers.get(at) is some(some(answer)) {
+      details.push("{question.name} {show_answer(answer)}")
+    }
+  }
+
+  details
+}
