@@ -20,7 +20,7 @@ type Reader {
 // The questionnaire is only complete if there are no problems.
 pub fn read_questionnaire(text: Str) -> (Questionnaire, List<Problem>) {
   var reader = Reader {}
-  for index, line in (text.strip_prefix("\u{feff}") else text).lines() {
+  for index, line in text.lines() {
     _ = reader.read_line(unicode.trim(line), index + 1) catch Mistake { message } {
       reader.problems.push(Problem { line: index + 1, message })
     }

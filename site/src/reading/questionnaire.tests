@@ -27,7 +27,7 @@ fn complaints(text: Str) -> List<Text> {
 }
 
 test "questions go in their sections, with their kinds" {
-  (questionnaire, problems) = read_questionnaire(opening.replace("\n", "\r\n"))
+  (questionnaire, problems) = read_questionnaire("\u{feff}" + opening.replace("\n", "\r\n"))
   expect problems == []
   expect questionnaire.household.map(it => it.kind)
     == [:choice(["Bus or train", "on foot", "car"]), :number]

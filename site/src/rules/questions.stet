@@ -25,7 +25,9 @@ pub fn plain(typed: Str) -> Text {
 }
 
 // Whether a cell says that there's no answer. The rules then decide if it was skipped or unasked.
-pub fn means_no_answer(typed: Str) -> Bool { plain(typed) is "" | "skipped" | "unasked" }
+pub fn means_no_answer(typed: Str) -> Bool {
+  plain(typed) is "" | "skipped" | "unasked" | "unsettled"
+}
 
 // Reads the two answers that any question can have.
 pub fn read_nonresponse(typed: Str) -> Answer? {

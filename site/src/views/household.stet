@@ -5,11 +5,13 @@ import ../rules/reviews { Review }
 import ./cause_card { CauseCard }
 import ./follow_ups { FollowUps }
 import ./people { DoubtfulPairs, People }
+import ./record { Record }
 import ./route_map { RouteMap }
 
 table Part | title: Str {
   causes   | "Causes"
   people   | "People"
+  record   | "Settled record"
 }
 
 // `next` is the household to go on to, once this one is finished.
@@ -45,6 +47,7 @@ pub view Household(review: Review, next: Text?) {
       match @part {
         :causes => <Causes review={review} next={next}/>
         :people => <People review={review}/>
+        :record => <Record review={review}/>
       }
     </tabs.Panel>
   </article>

@@ -1,0 +1,91 @@
+// The settled records, as rows to show and as a sheet like those that were read.
+import fields
+import ../rules/answers { Entry }
+import ../rules/questions { Questionnaire }
+import ../rules/reviews { Review }
+import ../rules/steps { not_listed }
+import ../rules/wording { show_answer, show_entry }
+import ./files { write_csv }
+
+pub data RecordRow {
+  at: Size,
+  who: Text,
+  question: Text,
+  interview: Text,
+  callback: Text,
+  settled: Text,
+  basis: Text,
+}
+
+pub RecordRow is fields.Fields
+
+pub fn record_rows(review: Review) -> List<RecordRow> {
+  List.filled_by(review.steps.size, at => RecordRow {
+    at,
+    who: review.steps[at].who(),
+    question: review.steps[at].question.wording,
+    interview: show_entry(review.audit.interview[at]),
+    callback: show_entry(review.audit.callback[at]),
+    settled: show_entry(review.audit.settled[at]),
+    basis: basis(review.audit.interview[at], review.audit.callback[at], review.audit.settled[at]),
+  })
+}
+
+// Where a settled entry came from.
+table basis(interview: Entry, callback: Entry, settled: Entry) -> Text {
+  _                    | _                    | :skipped              => "Off the path"
+  _                    | _                    | :unasked              => "Still to ask"
+  _                    | _                    | :disputed or :waiting => "Not yet settled"
+  :answered(_)         | :skipped             | _                     => "Interview only"
+  :skipped             | :answered(_)         | _                     => "Callback only"
+  :skipped or :unasked | :skipped or :unasked | _                     => "Asked since"
+  _                    | _                    | _                     => if interview == callback { "Both calls" } else { "Your ruling" }
+}
+
+// Has a row for each member, which repeats their household's answers. Someone who was settled as
+// not belonging is left out.
+pub fn records_csv(questionnaire: Questionnaire, reviews: [Review]) -> Text {
+  var header: List<Text> = ["household", "interviewer", "person"]
+  header.append(questionnaire.all().map(question => copy question.name))
+  write_csv(header, reviews.flat_map(review => sheet_rows(review, questionnaire.person.size)))
+}
+
+fn sheet_rows(review: Review, person_size: Size) -> List<List<Text>> {
+  start: List<Text> = [review.household(), review.interview.interviewer]
+  household = cells(review, none)
+  var rows = List<List<Text>>()
+  for at, step in review.steps {
+    if step.is_membership() and review.audit.settled[at] != Entry.answered(not_listed) {
+      rows.push(start + [step.who()] + household + cells(review, step.member))
+    }
+  }
+
+  if rows.is_empty() {
+    rows.push(start + [""] + household + List.filled(person_size, Text("")))
+  }
+
+  rows
+}
+
+fn cells(review: Review, member: Size?) -> List<Text> {
+  var found = List<Text>()
+  for at, step in review.steps {
+    if step.member == member and not step.is_membership() {
+      found.push(cell(review.audit.settled[at]))
+    }
+  }
+
+  found
+}
+
+// No answer in words can be spelled like the rest, since the questionnaire reserves them.
+fn cell(entry: Entry) -> Text {
+  match entry {
+    :answered(:refused) => "refused"
+    :answered(:unknown) => "unknown"
+    :answered(answer) => show_answer(answer)
+    :skipped => "skipped"
+    :unasked => "unasked"
+    :disputed | :waiting => "unsettled"
+  }
+}

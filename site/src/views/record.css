@@ -1,0 +1,1 @@
+.differs { color: var(--side); font-weight: 600 }

@@ -1,0 +1,41 @@
+import test_tabs { BrowserTab, css, open_tab, wait }
+
+with test_tabs
+
+// The cells of each row that the search finds, without the question.
+fn rows_about(tab: BrowserTab, words: Str) -> List<Text> {
+  tab.type(css("input[type=search]"), words)
+  wait(1s)
+  tab.texts(css("tbody td")).chunks(6).map(row => [row[0]] + row[2..]).map(row => row.join(" | "))
+}
+
+test "the record shows each call beside what was settled, and why" {
+  tab = open_tab("/")
+  tab.click(css("#cause-1 .callback button"))
+  tab.click(css("#cause-2 .interview button"))
+  tab.click(css("#cause-3 .callback button"))
+  tab.click("Settled record")
+  expect rows_about(tab, "Household farm") == [
+    "Household | No | Yes | Yes | Your ruling",
+    "Household | Skipped | Skipped | Unasked | Still to ask",
+  ]
+  expect rows_about(tab, "looking") == ["Ngozi | No | Skipped | Skipped | Off the path"]
+  expect rows_about(tab, "kind of work") == [
+    "Emeka | Bus driver | Bus driver | Bus driver | Both calls",
+    "Ngozi | Skipped | Cook | Cook | Callback only",
+    "Chidi | Skipped | Phone repairs | Waiting | Not yet settled",
+  ]
+
+  tab.click("Show what every path skips")
+  expect rows_about(tab, "looking").size == 4
+}
+
+test "the download has the settled answers of every household" {
+  tab = open_tab("/?household=haddad")
+  tab.click(css(".callback .choice"))
+  tab.click("Settled record")
+  tab.click("All settled records")
+  file = tab.downloads()[0]
+  expect file.name == "settled-records.csv" and file.text().lines().size == 1 + 18
+  expect file.text().contains("Haddad,Tomás Silva,Omar,Owned,skipped,skipped,No,No,skipped,")
+}
