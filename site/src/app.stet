@@ -6,10 +6,12 @@ import widgets/tooltips
 import ./desk
 import ./views/follow_ups { CallSheet }
 import ./views/households { Households }
+import ./views/interviewers { Interviewers }
 
-table Screen | title: Str {
-  households | "Households"
-  ask        | "Still to ask"
+table Screen   | title: Str {
+  households   | "Households"
+  ask          | "Still to ask"
+  interviewers | "Interviewers"
 }
 
 type Shortcut = undo | redo
@@ -44,6 +46,7 @@ view Page(screen: Screen = :households, household: Text = "") at "/" {
     match screen {
       :households => <Households chosen={household}/>
       :ask => <CallSheet/>
+      :interviewers => <Interviewers/>
     }
     <toasts.ToastList/>
     <tooltips.Tooltips/>
@@ -61,8 +64,9 @@ view ScreenLink(screen: Screen, is_open: Bool) {
 }
 
 table icon_for(screen: Screen) -> icons.Drawing {
-  :households => icons.house
-  :ask        => icons.phone
+  :households   => icons.house
+  :ask          => icons.phone
+  :interviewers => icons.users
 }
 
 view UndoButtons() {
