@@ -1,5 +1,6 @@
 // The frame of the page. Its address is all in the query string, so any static host can serve it.
 import icons { Icon }
+import widgets/dialog
 import widgets/shortcuts
 import widgets/toasts
 import widgets/tooltips
@@ -7,11 +8,13 @@ import ./desk
 import ./views/follow_ups { CallSheet }
 import ./views/households { Households }
 import ./views/interviewers { Interviewers }
+import ./views/survey_screen { NothingToCompare, SurveyScreen }
 
 table Screen   | title: Str {
   households   | "Households"
   ask          | "Still to ask"
   interviewers | "Interviewers"
+  survey       | "Survey"
 }
 
 type Shortcut = undo | redo
@@ -44,10 +47,13 @@ view Page(screen: Screen = :households, household: Text = "") at "/" {
     </header>
     <title>"{screen.title} · Interview and Callback"</title>
     match screen {
+      :survey => <SurveyScreen/>
+      _ if desk.reviews.is_empty() => <NothingToCompare/>
       :households => <Households chosen={household}/>
       :ask => <CallSheet/>
       :interviewers => <Interviewers/>
     }
+    <dialog.ConfirmDialog/>
     <toasts.ToastList/>
     <tooltips.Tooltips/>
   </div>
@@ -67,6 +73,7 @@ table icon_for(screen: Screen) -> icons.Drawing {
   :households   => icons.house
   :ask          => icons.phone
   :interviewers => icons.users
+  :survey       => icons.file_text
 }
 
 view UndoButtons() {

@@ -2,7 +2,7 @@
 import storage
 import extra/undo
 import widgets/toasts
-import ./reading/survey { read_survey }
+import ./reading/survey { Source, Sources, read_survey }
 import ./rules/answers { Answer }
 import ./rules/decisions { Decisions }
 import ./rules/reviews { Review }
@@ -16,11 +16,27 @@ live saved_sources = storage.slot("sources", sample.sources)
 live saved_decisions =
   storage.slot("decisions", sample.first_decisions, on.outside_change: @history.clear())
 
-pub live loaded = read_survey(@saved_sources.value)
+pub live sources = @saved_sources.value
+pub live is_sample = @sources == sample.sources
+pub live loaded = read_survey(@sources)
 pub live reviews = @loaded.reviews(@saved_decisions.value)
 pub live unasked_count = @reviews.sum(review => review.audit.unasked().size)
 pub live can_undo = @history.can_undo()
 pub live can_redo = @history.can_redo()
+
+pub fn set_source(source: Source, text: Str) {
+  @saved_sources.change(it => it.set_text(source, text))
+}
+
+pub fn start_blank() { start_over(Sources {}, Map()) }
+
+pub fn load_sample() { start_over(sample.sources, sample.first_decisions) }
+
+fn start_over(fresh: Sources, decided: Map<Text, Decisions>) {
+  @saved_sources.set(fresh)
+  @saved_decisions.set(decided)
+  @history.clear()
+}
 
 // Giving the same answer again changes nothing, so an excused slip stays excused.
 pub fn rule(review: Review, at: Size, answer: Answer) {

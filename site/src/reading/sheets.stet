@@ -61,13 +61,17 @@ fn Sheet.read_rows(edit self, text: Str, questionnaire: Questionnaire, needs_int
   @visits = visits.values()
 }
 
+// The columns that a sheet has to have.
+pub fn column_names(questionnaire: Questionnaire, needs_interviewer: Bool) -> List<Text> {
+  var names: List<Text> = ["household"]
+  if needs_interviewer { names.push("interviewer") }
+  if not questionnaire.person.is_empty() { names.push("person") }
+  names + questionnaire.all().map(question => copy question.name)
+}
+
 fn find_columns(header: [Text], questionnaire: Questionnaire, needs_interviewer: Bool) -> Columns {
   names = header.map(plain)
-  var needed: List<Text> = ["household"]
-  if needs_interviewer { needed.push("interviewer") }
-  if not questionnaire.person.is_empty() { needed.push("person") }
-  needed.append(questionnaire.all().map(question => copy question.name))
-
+  needed = column_names(questionnaire, needs_interviewer)
   missing = needed.filter(name => not names.has(plain(name)))
   if not missing.is_empty() {
     fail mistake("The first row has no column for {missing.join(", ")}.")

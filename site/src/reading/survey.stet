@@ -17,11 +17,19 @@ pub table Source | title: Str      | file_name: Str {
 pub data Sources { questionnaire: Text = "", interviews: Text = "", callbacks: Text = "" }
 pub Sources is Json
 
-pub fn Sources.text(self, source: Source) -> edit Text {
+pub fn Sources.text(self, source: Source) -> Str {
   match source {
     :questionnaire => @questionnaire
     :interviews => @interviews
     :callbacks => @callbacks
+  }
+}
+
+pub fn Sources.set_text(edit self, source: Source, text: Str) {
+  match source {
+    :questionnaire => @questionnaire = text
+    :interviews => @interviews = text
+    :callbacks => @callbacks = text
   }
 }
 

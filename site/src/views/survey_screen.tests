@@ -1,0 +1,122 @@
+import test_tabs { BrowserTab, css, open_tab }
+
+with test_tabs
+
+const pets =
+  "pet: Do you have a pet?\n  choose Yes, No\nname: What's its name?\n  text\n  if pet = Yes"
+
+fn start_blank() -> BrowserTab {
+  tab = open_tab("/?screen=survey")
+  tab.click("Start blank")
+  tab.click("Start over")
+  tab
+}
+
+fn fill(tab: BrowserTab, source: Source, text: Str) {
+  tab.click(css("[role=tab]", showing: source.title))
+  tab.type("Text of the {source.name}", "")
+  tab.paste("Text of the {source.name}", text)
+}
+
+fn reading(tab: BrowserTab) -> List<Text> { tab.texts(css(".reading p")) }
+
+test "the sample is summed up" {
+  tab = open_tab("/?screen=survey")
+  expect reading(tab) == ["Read 12 questions for the household, and 17 for each person."]
+  tab.click(css("[role=tab]", text: "Interviews"))
+  expect reading(tab) == ["Read 9 households and 18 people.", "Not called back: Castillo."]
+}
+
+test "a survey of one's own is typed in, compared and kept" {
+  tab = start_blank()
+  expect tab.value("Text of the questionnaire") == ""
+  fill(tab, :questionnaire, pets)
+  fill(tab, :interviews, "household,interviewer,pet,name\nFlat 4 & 5,Kim,no")
+  fill(tab, :callbacks, "household,pet,name,gps\nFlat 4 & 5,yes,Rex\nFlat 9,no")
+  expect reading(tab) == [
+    "Read 2 households and 0 people.",
+    "No interview to compare with: Flat 9.",
+    "Columns that aren't used: gps.",
+  ]
+
+  tab.reload()
+  tab.click("Households")
+  expect tab.texts(css("h1")) == ["2 differences, 1 cause"]
+}
+
+test "a mistake is pointed out, and holds up the comparison until it's fixed" {
+  tab = open_tab("/?screen=survey")
+  original = tab.value("Text of the questionnaire")
+  fill(tab, :questionnaire, original.replace("if sold = Yes", "if sould = Yes"))
+  expect reading(tab) == ["Line 37: No question above this one is called sould."]
+  tab.click("Interviewers")
+  expect tab.is_visible("The survey has 1 problem to fix first.")
+  tab.click("Open the survey")
+  fill(tab, :questionnaire, original)
+  tab.click("Interviewers")
+  expect tab.texts(css("h1")) == ["3 slips shortened a call"]
+}
+
+test "only the first few of many problems are listed" {
+  tab = start_blank()
+  fill(tab, :questionnaire, "oops\n".repeat(8))
+  expect reading(tab).size == 6 and reading(tab)[5] == "And 3 more."
+}
+
+test "an opened file replaces the text, until it's put back" {
+  tab = start_blank()
+  fill(tab, :questionnaire, "# Mine")
+  tab.add_file("pets.txt", "text/plain", pets.bytes)
+  tab.drop_files(css(".editor"), ["pets.txt"])
+  expect tab.value("Text of the questionnaire") == pets
+  tab.click("Put back")
+  expect tab.value("Text of the questionnaire") == "# Mine"
+}
+
+test "a file that isn't text changes nothing" {
+  tab = open_tab("/?screen=survey")
+  tab.add_file("book.xlsx", "application/zip", [0x50, 0x4b, 0xff, 0xfe])
+  tab.drop_files(css(".editor"), ["book.xlsx"])
+  expect tab.has_text(css(".toast"), "book.xlsx isn't UTF-8 text.")
+  expect reading(tab) == ["Read 12 questions for the household, and 17 for each person."]
+}
+
+test "starting over asks first, and forgets the decisions" {
+  tab = open_tab("/")
+  tab.click(css("#cause-1 .callback button"))
+  tab.click("Survey")
+  tab.click("Start blank")
+  tab.press("escape")
+  expect not tab.is_disabled("Undo")
+  tab.click("Load the sample")
+  tab.click("Start over")
+  tab.click("Households")
+  expect tab.is_disabled("Undo") and tab.texts(css(".households nav .badge"))[0] == "4 to settle"
+}
+
+test "the blank sheet has the columns that the questionnaire needs" {
+  tab = start_blank()
+  fill(tab, :questionnaire, pets)
+  tab.click(css("[role=tab]", text: "Interviews"))
+  tab.click("Blank sheet")
+  expect tab.downloads()[0].text().lines() == ["household,interviewer,pet,name"]
+}
+
+test "an edit that's made by a key of the editor is saved too" {
+  tab = start_blank()
+  fill(tab, :questionnaire, "  a")
+  tab.press("enter")
+  tab.press("tab")
+  typed = tab.value("Text of the questionnaire")
+  tab.reload()
+  expect typed.size > 4 and tab.value("Text of the questionnaire") == typed
+}
+
+test "a browser with no room says so, and keeps what was typed on the screen" {
+  tab = start_blank()
+  tab.set_storage_full(true)
+  fill(tab, :questionnaire, pets)
+  expect tab.value("Text of the questionnaire") == pets
+  expect reading(tab) == ["Read 2 questions for the household, and 0 for each person."]
+  expect tab.screen().contains("saved")
+}
