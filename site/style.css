@@ -6,12 +6,15 @@
 :root {
   --font-heading: "Iowan Old Style", "Palatino Linotype", Charter, Georgia, serif;
   --radius: 10px;
+  --page-margin: max(clamp(0.75rem, 2vw, 1.5rem), (100% - 78rem) / 2);
   --paper: light-dark(#f8f6f1, #161514);
   --interview: light-dark(#b84a0a, #f59a56);
   --callback: light-dark(#1d62c2, #7db3ff);
 }
 
 body { background: var(--paper) }
+
+.shell > header { padding-inline: var(--page-margin) }
 
 .interview { --side: var(--interview) }
 .callback { --side: var(--callback) }

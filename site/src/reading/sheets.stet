@@ -142,16 +142,15 @@ fn add_row(
 fn read_answers(row: [Text], columns: [Size], questions: [Question]) -> List<Answer?> {
   var answers = List<Answer?>()
   for at, question in questions {
-    typed = cell(row, columns[at])
-    answer = question.kind.read(typed)
-    if answer is none and not means_no_answer(typed) {
-      fail mistake(question.explain_misfit(typed))
-    }
-
-    answers.push(answer)
+    answers.push(read_answer(row.get(columns[at]) else "", question))
   }
 
   answers
+}
+
+fn read_answer(typed: Str, question: Question) -> Answer? {
+  if means_no_answer(typed) { return none }
+  question.kind.read(typed) else fail mistake(question.explain_misfit(typed))
 }
 
 fn set_interviewer(edit visit: Visit, name: Str) {

@@ -21,6 +21,9 @@ pub fn Questionnaire.all(self) -> List<Question> { @household + @person }
 
 // The form in which two things that people typed are compared. It ignores case and spacing.
 pub fn plain(typed: Str) -> Text {
+  // Most of a sheet's cells are blank or one plain word, and this is many times quicker for those.
+  if typed.bytes.all(byte => byte is '!'..='~') { return typed.lower_ascii() }
+
   unicode.lower(unicode.words(typed).join(" ")).replace("’", "'")
 }
 

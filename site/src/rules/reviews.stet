@@ -1,5 +1,4 @@
 // One household's interview and callback, compared and settled as far as the decisions go.
-import ./answers { Answer }
 import ./audit { Audit }
 import ./decisions { Decisions, Ruling }
 import ./likeness { guess_pairing, have_like_names }

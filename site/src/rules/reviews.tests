@@ -1,5 +1,6 @@
 import ../reading/questionnaire { read_questionnaire }
 import ../reading/sheets { read_sheet }
+import ./answers { Answer }
 import ./steps { listed, not_listed }
 
 const questions_text = """

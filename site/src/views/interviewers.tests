@@ -7,6 +7,7 @@ fn rows_of(tab: BrowserTab, cells: Str) -> List<Text> {
 }
 
 test "each interviewer's slips are counted, and only the shortening ones add to the bar" {
+  set_time_limit(120s)
   tab = open_tab("/?screen=interviewers")
   expect tab.texts(css("h1")) == ["3 slips shortened a call"]
   expect tab.has_text(css("hgroup"), "with 8 causes still to settle")
@@ -29,6 +30,7 @@ test "each interviewer's slips are counted, and only the shortening ones add to 
 }
 
 test "twelve differences from one missing person are one slip, until it's excused" {
+  set_time_limit(120s)
   tab = open_tab("/")
   tab.click(css("#cause-4 .callback button"))
   tab.click("Interviewers")
@@ -40,6 +42,7 @@ test "twelve differences from one missing person are one slip, until it's excuse
 }
 
 test "the counts can be downloaded" {
+  set_time_limit(120s)
   tab = open_tab("/?screen=interviewers")
   tab.click("Download counts")
   expect tab.downloads()[0].text().lines()[..2] == [

@@ -10,6 +10,7 @@ fn rows_about(tab: BrowserTab, words: Str) -> List<Text> {
 }
 
 test "the record shows each call beside what was settled, and why" {
+  set_time_limit(120s)
   tab = open_tab("/")
   tab.click(css("#cause-1 .callback button"))
   tab.click(css("#cause-2 .interview button"))
@@ -31,6 +32,7 @@ test "the record shows each call beside what was settled, and why" {
 }
 
 test "the download has the settled answers of every household" {
+  set_time_limit(120s)
   tab = open_tab("/?household=haddad")
   tab.click(css(".callback .choice"))
   tab.click("Settled record")

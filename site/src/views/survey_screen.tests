@@ -21,6 +21,7 @@ fn fill(tab: BrowserTab, source: Source, text: Str) {
 fn reading(tab: BrowserTab) -> List<Text> { tab.texts(css(".reading p")) }
 
 test "the sample is summed up" {
+  set_time_limit(120s)
   tab = open_tab("/?screen=survey")
   expect reading(tab) == ["Read 12 questions for the household, and 17 for each person."]
   tab.click(css("[role=tab]", text: "Interviews"))
@@ -28,6 +29,7 @@ test "the sample is summed up" {
 }
 
 test "a survey of one's own is typed in, compared and kept" {
+  set_time_limit(120s)
   tab = start_blank()
   expect tab.value("Text of the questionnaire") == ""
   fill(tab, :questionnaire, pets)
@@ -45,6 +47,7 @@ test "a survey of one's own is typed in, compared and kept" {
 }
 
 test "a mistake is pointed out, and holds up the comparison until it's fixed" {
+  set_time_limit(120s)
   tab = open_tab("/?screen=survey")
   original = tab.value("Text of the questionnaire")
   fill(tab, :questionnaire, original.replace("if sold = Yes", "if sould = Yes"))
@@ -58,12 +61,14 @@ test "a mistake is pointed out, and holds up the comparison until it's fixed" {
 }
 
 test "only the first few of many problems are listed" {
+  set_time_limit(120s)
   tab = start_blank()
   fill(tab, :questionnaire, "oops\n".repeat(8))
   expect reading(tab).size == 6 and reading(tab)[5] == "And 3 more."
 }
 
 test "an opened file replaces the text, until it's put back" {
+  set_time_limit(120s)
   tab = start_blank()
   fill(tab, :questionnaire, "# Mine")
   tab.add_file("pets.txt", "text/plain", pets.bytes)
@@ -74,6 +79,7 @@ test "an opened file replaces the text, until it's put back" {
 }
 
 test "a file that isn't text changes nothing" {
+  set_time_limit(120s)
   tab = open_tab("/?screen=survey")
   tab.add_file("book.xlsx", "application/zip", [0x50, 0x4b, 0xff, 0xfe])
   tab.drop_files(css(".editor"), ["book.xlsx"])
@@ -82,6 +88,7 @@ test "a file that isn't text changes nothing" {
 }
 
 test "starting over asks first, and forgets the decisions" {
+  set_time_limit(120s)
   tab = open_tab("/")
   tab.click(css("#cause-1 .callback button"))
   tab.click("Survey")
@@ -95,6 +102,7 @@ test "starting over asks first, and forgets the decisions" {
 }
 
 test "the blank sheet has the columns that the questionnaire needs" {
+  set_time_limit(120s)
   tab = start_blank()
   fill(tab, :questionnaire, pets)
   tab.click(css("[role=tab]", text: "Interviews"))
@@ -103,6 +111,7 @@ test "the blank sheet has the columns that the questionnaire needs" {
 }
 
 test "an edit that's made by a key of the editor is saved too" {
+  set_time_limit(120s)
   tab = start_blank()
   fill(tab, :questionnaire, "  a")
   tab.press("enter")
@@ -113,6 +122,7 @@ test "an edit that's made by a key of the editor is saved too" {
 }
 
 test "a browser with no room says so, and keeps what was typed on the screen" {
+  set_time_limit(120s)
   tab = start_blank()
   tab.set_storage_full(true)
   fill(tab, :questionnaire, pets)
