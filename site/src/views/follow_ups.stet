@@ -1,10 +1,12 @@
 // The questions that a settled path reaches and neither call answered.
 import icons { Icon }
 import ../desk
+import ../reports/call_sheet { call_sheet_csv }
 import ../rules/reviews { Review }
 import ../rules/sides { Side }
 import ../rules/wording { count_questions, show_answer }
 import ./answer_form { AnswerForm }
+import ./download { DownloadButton, download }
 import ./entries { EntryText }
 import ./verdict { Verdict }
 
@@ -18,6 +20,12 @@ pub view CallSheet() {
         <h1>"{count_questions(desk.unasked_count)} still to ask"</h1>
         <p>"A settled path can reach questions that neither call asked. Enter each answer here."</p>
       </hgroup>
+      <DownloadButton
+        disabled={desk.unasked_count == 0}
+        on.click={download("still-to-ask.csv", call_sheet_csv(desk.reviews))}
+      >
+        "Download the list"
+      </DownloadButton>
     </header>
     if @due.is_empty() {
       <div class="empty">

@@ -1,4 +1,6 @@
+import json
 import test_tabs { BrowserTab, css, open_tab }
+import ../reading/survey
 
 with test_tabs
 
@@ -48,4 +50,34 @@ test "settling the other way takes the question off the list, along with its ans
   tab.click(css(".follow-ups button", text: "Yes"))
   tab.click(css("#cause-2 .callback button"))
   expect questions(tab) == [] and tab.count(css("header nav .badge")) == 0
+}
+
+test "the download lists just the questions that have no answer yet" {
+  tab = reach_farm_loan()
+  tab.click(css(".follow-ups button", text: "Yes"))
+  tab.visit("/?screen=ask")
+  tab.click("Download the list")
+  expect tab.downloads()[0].text().lines()
+    == ["household,person,question,wording", "Okafor,,lender,Who lent the money for the farm?"]
+}
+
+test "an answer that's off its call's path is only a hint, and a blank is a slip once it's filled" {
+  tab = open_tab("/")
+  tab.store(:local, "sources", json.encode(survey.Sources {
+    questionnaire: "a: A?\nnumber\nb: B?\nnumber\nif a > 2\nc: C?\nnumber",
+    interviews: "household,interviewer,a,b,c\nH1,Kim,1,77,skipped",
+    callbacks: "household,a,b,c\nH1,2",
+  }))
+
+  tab.click("Another answer")
+  tab.type(css(".cause input"), "3")
+  tab.press("enter")
+  expect tab.texts(css(".question small"))
+    == ["Newly reached. Asked if a > 2. The interview has “77”, off its own path.", "Left blank."]
+
+  expect tab.count(css(".follow-ups .verdict")) == 0
+  tab.type(css("form[aria-label='C?'] input"), "5")
+  tab.press("enter")
+  expect tab.texts(css(".follow-ups .verdict p"))
+    == ["One slip by Kim. Shortened the call by 1 question."]
 }
