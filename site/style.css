@@ -5,14 +5,12 @@
 /* Each call keeps its color everywhere: orange for the interview, and blue for the callback. */
 :root {
   --font-heading: "Iowan Old Style", "Palatino Linotype", Charter, Georgia, serif;
+  --background: light-dark(#faf8f4, #161514);
   --radius: 10px;
   --page-margin: max(clamp(0.75rem, 2vw, 1.5rem), (100% - 78rem) / 2);
-  --paper: light-dark(#f8f6f1, #161514);
   --interview: light-dark(#b84a0a, #f59a56);
   --callback: light-dark(#1d62c2, #7db3ff);
 }
-
-body { background: var(--paper) }
 
 .shell > header { padding-inline: var(--page-margin) }
 
@@ -26,6 +24,8 @@ body { background: var(--paper) }
   letter-spacing: 0.06em;
   text-transform: uppercase;
 }
+
+td.wraps { white-space: normal }
 
 .panel {
   background: var(--card);

@@ -27,6 +27,12 @@ const commands: List<shortcuts.Command<Shortcut>> = [
 view Page(screen: Screen = :households, household: Text = "") at "/" {
   var listener = shortcuts.Listener()
 
+  // A change to the query string scrolls nothing by itself.
+  task start_at_top {
+    restart on screen, household
+    Window.scroll_to("top")
+  }
+
   fn press(key: KeyEvent) {
     shortcut = @listener.press(key, commands) else return
     match shortcut {
@@ -35,7 +41,7 @@ view Page(screen: Screen = :households, household: Text = "") at "/" {
     }
   }
 
-  <div class="shell" on.keydown={press(event)}>
+  <div class="shell" id="top" on.keydown={press(event)}>
     <header>
       <a class="brand" href="/"><Icon name={icons.split}/>"Interview and Callback"</a>
       <nav aria-label="Screens">

@@ -108,3 +108,24 @@ test "two tabs keep each other's decisions, and Undo stops at the other tab's" {
   expect second.texts(css(".households nav .badge"))[0] == "2 to settle"
   expect first.is_disabled("Undo") and not second.is_disabled("Undo")
 }
+
+test "every screen fits a phone" {
+  set_time_limit(120s)
+  tab = open_tab("/")
+  tab.resize(360, 740)
+  tab.click(css("#cause-1 .callback button"))
+  tab.click(css("#cause-2 .interview button"))
+  for label in ["People", "Settled record", "Interviewers", "Survey"] {
+    expect not tab.overflows_horizontally(css("html"))
+    tab.click(label)
+  }
+
+  expect not tab.overflows_horizontally(css("html"))
+  tab.visit("/?screen=ask")
+  expect not tab.overflows_horizontally(css("html"))
+}
+
+test "random clicks and typing never break the page" {
+  set_time_limit(180s)
+  open_tab("/").run_random_steps(80)
+}

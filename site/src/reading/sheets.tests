@@ -59,7 +59,7 @@ test "each faulty row is reported with its line" {
     "A1,Kim,Cy,3,1,200",
   ]
   expect complaints("{header}\n{rows.join("\n")}") == [
-    "2: “old” isn't an answer to age, which takes a number such as 1200 or 2.5, refused or unknown.",
+    "2: “old” isn't an answer to age, which takes a number such as 1200 or 2.5 (to at most 4 places), refused or unknown.",
     "4: An earlier row for A1 has a different answer to rooms.",
     "5: An earlier row says that Kim interviewed A1.",
     "6: Say which household this row belongs to.",

@@ -65,7 +65,7 @@ pub fn Kind.allows(self, answer: Answer) -> Bool {
 pub fn Question.explain_misfit(self, typed: Str) -> Text {
   expected = match @kind {
     :choice(choices) => choices.join(", ")
-    :number => "a number such as 1200 or 2.5"
+    :number => "a number such as 1200 or 2.5 (to at most 4 places)"
     :text => "any other words"
   }
 
@@ -76,6 +76,7 @@ test "an answer is read whatever its case and spacing" {
   expect Kind.choice(["Rent-free", "Owned"]).read("  rent-FREE ") == Answer.words("Rent-free")
   expect Kind.number.read(" 40.0") == Answer.number(40)
   expect Kind.text.read(" bus   driver") == Answer.words("bus driver")
+  expect Kind.number.read("0.12345") is none and Kind.number.read("1,200") is none
   expect Kind.number.read("forty") is none and Kind.choice(["yes"]).read("no") is none
 }
 

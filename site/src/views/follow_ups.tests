@@ -1,6 +1,6 @@
 import json
 import test_tabs { BrowserTab, css, open_tab }
-import ../reading/survey
+import ../reading/survey { Sources }
 
 with test_tabs
 
@@ -63,7 +63,7 @@ test "the download lists just the questions that have no answer yet" {
 
 test "an answer that's off its call's path is only a hint, and a blank is a slip once it's filled" {
   tab = open_tab("/")
-  tab.store(:local, "sources", json.encode(survey.Sources {
+  tab.store(:local, "sources", json.encode(Sources {
     questionnaire: "a: A?\nnumber\nb: B?\nnumber\nif a > 2\nc: C?\nnumber",
     interviews: "household,interviewer,a,b,c\nH1,Kim,1,77,skipped",
     callbacks: "household,a,b,c\nH1,2",

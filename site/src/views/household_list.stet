@@ -24,13 +24,11 @@ pub view HouseholdList(open: Str) {
   live found =
     @listings.filter(it => text_search.contains("{it.household} {it.interviewer}", @search))
 
-  // Only the query string changes from one household to the next, which scrolls nothing by itself.
   task show_open {
     restart on open
 
     await next_draw()
     Window.scroll_into_view("open-household")
-    Window.scroll_to("households")
   }
 
   <nav aria-label="Households">

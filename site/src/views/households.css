@@ -5,7 +5,6 @@
   gap: 1.25rem 2rem;
   grid-template-columns: 14rem minmax(0, 1fr);
   padding: 1.5rem var(--page-margin) 5rem;
-  scroll-margin-top: 10rem;
 }
 
 .welcome { color: var(--muted-foreground); grid-column: 1 / -1; margin: 0; max-width: none }

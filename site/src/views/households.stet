@@ -8,7 +8,7 @@ import ./household_list { HouseholdList }
 pub view Households(chosen: Str) {
   live position = desk.reviews.find_where(review => review.id() == chosen) else 0
 
-  <main class="households" id="households">
+  <main class="households">
     if desk.is_sample {
       <p class="welcome">
         "One wrong answer can send an interview down the wrong path, and look like twenty. "

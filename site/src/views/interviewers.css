@@ -1,7 +1,7 @@
 .cut { align-items: center; display: flex; gap: 0.75rem }
 .cut .number { min-width: 2em; text-align: end }
 
-.bar { display: flex; height: 1rem; width: min(16rem, 35vw) }
+.bar { display: flex; flex: 1; height: 1rem; min-width: 8rem }
 
 .bar span {
   background: var(--interview) padding-box;

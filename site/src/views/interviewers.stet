@@ -37,13 +37,13 @@ pub view Interviewers() {
 view TallyTable(counts: List<Tally>, slips: List<SlipRow>) {
   live most_cut = counts.map(it => it.questions_cut).max() else 0
   live columns = [
-    column("interviewer", "Interviewer"),
+    column("interviewer", "Interviewer", width: 170),
     column("households", "Called back", numeric: true),
     column("differences", "Differences", numeric: true),
     column("open_causes", "To settle", numeric: true),
     column("slips", "Slips", numeric: true),
-    column("shortening_slips", "Shortened a call", numeric: true),
-    column("questions_cut", "Questions that those cut"),
+    column("shortening_slips", "Shortened a call", width: 150, numeric: true),
+    column("questions_cut", "Questions cut by those slips", width: 320),
   ]
   live table = data_table.table(counts, it => copy it.interviewer, @columns, is_paged: false)
 
@@ -61,7 +61,6 @@ view TallyTable(counts: List<Tally>, slips: List<SlipRow>) {
 // A bar with a piece for each slip, as long as the questions that it cut.
 view CutBar(count: Tally, slips: [SlipRow], most: Int) {
   <div class="cut">
-    <span class="number">"{count.questions_cut}"</span>
     <div class="bar" aria-hidden="true">
       for slip in slips key slip.id {
         if slip.questions_cut <= 0 or plain(slip.interviewer) != plain(count.interviewer) {
@@ -73,6 +72,7 @@ view CutBar(count: Tally, slips: [SlipRow], most: Int) {
         ></span>
       }
     </div>
+    <span class="number">"{count.questions_cut}"</span>
   </div>
 }
 

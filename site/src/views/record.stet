@@ -13,11 +13,11 @@ pub view Record(review: Review) {
 
   live rows = record_rows(review).filter(row => @shows_all or is_worth_showing(review, row.at))
   live columns = [
-    column("who", "Who", sortable: false, filter: true),
-    column("question", "Question", sortable: false),
-    column("interview", "Interview", sortable: false),
-    column("callback", "Callback", sortable: false),
-    column("settled", "Settled", sortable: false),
+    column("who", "Who", sortable: false, filter: true, width: 110),
+    column("question", "Question", sortable: false, width: 330, cell_class: "wraps"),
+    column("interview", "Interview", sortable: false, cell_class: "wraps"),
+    column("callback", "Callback", sortable: false, cell_class: "wraps"),
+    column("settled", "Settled", sortable: false, cell_class: "wraps"),
     column("basis", "Basis", sortable: false, filter: true),
   ]
   live table = data_table.table(@rows, row => "{row.at}", @columns, is_paged: false)

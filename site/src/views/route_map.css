@@ -78,3 +78,4 @@ figcaption span::before { content: "" }
 .key-line.skipping::before { border-top: 3px dotted }
 .key-agreed::before, .key-cause::before { border: 2px solid var(--foreground); border-radius: 50%; height: 12px; width: 12px }
 .key-cause::before { background: var(--foreground) }
+.key-unasked::before { border: 2px dashed var(--warning); border-radius: 50%; height: 14px; width: 14px }

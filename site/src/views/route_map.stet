@@ -24,6 +24,7 @@ pub view RouteMap(review: Review, on.pick: Size) {
       <span class="key-line skipping">"Skipped by one call"</span>
       <span class="key-agreed">"The same in both"</span>
       <span class="key-cause">"A cause"</span>
+      if not review.audit.unasked().is_empty() { <span class="key-unasked">"Still to ask"</span> }
     </figcaption>
   </figure>
 }
