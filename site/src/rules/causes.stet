@@ -46,17 +46,41 @@ pub spec fn explains(
     and above.cause == link.cause
 }
 
+pub spec fn has_first_cause(
+  links: [Link?],
+  at: Size,
+  rules: [Rule],
+  left: [Entry],
+  right: [Entry],
+) -> Bool {
+  link = links[at] else return true
+  every source in 0..at {
+    if decided(rules[at], source, left[..at], right[..at]) and links[source] is some(above) {
+      link.cause <= above.cause
+    }
+  }
+}
+
 // Gives a link for each difference, and none where the records agree.
 pub fn trace(rules: [Rule], left: [Entry], right: [Entry]) -> List<Link?> {
   proved require follows(rules, left) and follows(rules, right)
+  claim never panics
   claim result.size == rules.size
   claim every at in 0..rules.size { explains(result, at, rules, left, right) }
   claim every at, link in result {
     if link is some(it) { it.cause <= at and is_cause(left[it.cause], right[it.cause]) }
   }
 
+  // Of the answers that decided whether a question was asked, none has an earlier cause than its
+  // own.
+  claim every at in 0..rules.size { has_first_cause(result, at, rules, left, right) }
+
   var links = List<Link?>()
   for at, rule in rules {
+    invariant links.size == at
+    invariant every done in 0..at { (links[done] is not none) == differ(left[done], right[done]) }
+    invariant every done in 0..at { has_first_cause(links, done, rules, left, right) }
+
     links.push(
       if not differ(left[at], right[at]) {
         none
@@ -74,8 +98,27 @@ pub fn trace(rules: [Rule], left: [Entry], right: [Entry]) -> List<Link?> {
 // Links a question that only one record reached. If several answers each kept the other record
 // away, it goes under the one with the first cause.
 fn inherit(rule: Rule, left: [Entry], right: [Entry], links: [Link?]) -> Link {
+  proved require any source in 0..links.size {
+    links[source] is not none and decided(rule, source, left, right)
+  }
+
+  claim never panics
+  claim result.parent < links.size and decided(rule, result.parent, left, right)
+  claim links[result.parent] is some(above) and above.cause == result.cause
+  claim every source in 0..links.size {
+    if decided(rule, source, left, right) and links[source] is some(above) {
+      result.cause <= above.cause
+    }
+  }
+
   var first: Link? = none
   for source, link in links {
+    invariant every done in 0..source {
+      if decided(rule, done, left, right) and links[done] is some(above) {
+        first is some(found) and found.cause <= above.cause
+      }
+    }
+
     above = link else continue
     is_earlier = first is not some(found) or above.cause < found.cause
     if is_earlier and decided(rule, source, left, right) {
