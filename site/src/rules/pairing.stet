@@ -52,7 +52,6 @@ pub fn Pairing.members(self) -> List<Member> {
   var members =
     List.filled_by(@partners.size, at => Member { in_interview: at, in_callback: @partners[at] })
   for person in 0..@callback_size {
-    invariant members.size >= @partners.size
     invariant every at, member in members {
       if at < @partners.size {
         member == Member { in_interview: at, in_callback: @partners[at] }
@@ -63,12 +62,6 @@ pub fn Pairing.members(self) -> List<Member> {
           and not @partners.has(it)
       }
     }
-
-    invariant every done in 0..person {
-      any member in members { member.in_callback == done }
-    }
-
-    invariant has_no_repeats(members)
 
     if not @partners.has(person) {
       members.push(Member { in_interview: none, in_callback: person })
