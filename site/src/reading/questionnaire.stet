@@ -79,9 +79,13 @@ fn Reader.end_question(edit self) {
   @problems.push(Problem { line, message })
 }
 
+// The question that a line of detail belongs to, which has to be in the same section.
 fn Reader.latest(self) -> Size {
-  Size.of(@questions.size - 1)
-    else fail mistake("Begin with a question, such as “rooms: How many rooms are there?”")
+  if @questions.size <= (@first_of_person else 0) {
+    fail mistake("Begin with a question, such as “rooms: How many rooms are there?”")
+  }
+
+  @questions.size - 1
 }
 
 fn Reader.set_kind(edit self, kind: Kind) {

@@ -83,6 +83,11 @@ test "every faulty question is reported, in order" {
   ]
 }
 
+test "a rule below a heading isn't given to the question above that heading" {
+  expect complaints("a: A?\nnumber\nb: B?\nnumber\n[Each person]\nif a > 1")
+    == ["6: Begin with a question, such as “rooms: How many rooms are there?”"]
+}
+
 test "no text makes the reader panic" (line: Text) {
   start = each("", "if ", "if rooms ", "choose ")
   _ = read_questionnaire("{opening}\n{start}{line}")
