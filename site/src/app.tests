@@ -1,4 +1,6 @@
+import json
 import test_tabs { css, open_tab }
+import ./reading/survey { Sources }
 
 with test_tabs
 
@@ -128,4 +130,32 @@ test "every screen fits a phone" {
 test "random clicks and typing never break the page" {
   set_time_limit(180s)
   open_tab("/").run_random_steps(80)
+}
+
+test "a cause that the settled path leaves behind needs no ruling, and is no slip" {
+  tab = open_tab("/")
+  tab.store(:local, "sources", json.encode(Sources {
+    questionnaire: "age: Age?\nnumber\njob: Job?\ntext\nif age >= 15",
+    interviews: "household,interviewer,age,job\nH1,Kim,41,Cook",
+    callbacks: "household,age,job\nH1,44,Nurse",
+  }))
+
+  expect tab.has_text(css("#cause-2 .verdict"), "This only counts if the path reaches it")
+  tab.click(css("#cause-2 .callback button"))
+  expect tab.has_text(css("#cause-2 .verdict"), "This only counts if the path reaches it")
+  tab.click("Undo")
+
+  tab.click(css("#cause-1 button", text: "Another answer"))
+  tab.click("Refused")
+  expect tab.has_text(css("#cause-2 .verdict"), "there's nothing to settle")
+  expect tab.is_disabled(css("#cause-2 .callback button"))
+  expect tab.texts(css(".households nav .badge")) == ["Settled"]
+  expect tab.is_visible("This household's record is complete.")
+    and not tab.is_visible("Next household")
+}
+
+test "the next household is the next that's unfinished, round from the top" {
+  tab = open_tab("/?household=mwangi")
+  tab.click("Next household")
+  expect tab.texts(css(".households nav [aria-current] strong")) == ["Okafor"]
 }

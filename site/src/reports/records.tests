@@ -47,3 +47,11 @@ test "settled records read back as interviews that agree with the callbacks they
 
   expect again.reviews(Map()).map(review => review.progress()) == [:agreed, :agreed, :agreed]
 }
+
+test "an answer's basis says who gave it" {
+  said = Entry.answered(:number(1))
+  expect basis(said, :skipped, said) == "Interview only"
+    and basis(:skipped, said, said) == "Callback only"
+  expect basis(:unasked, :skipped, said) == "Asked since"
+    and basis(:unasked, said, said) == "Your ruling"
+}

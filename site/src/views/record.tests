@@ -41,3 +41,17 @@ test "the download has the settled answers of every household" {
   expect file.name == "settled-records.csv" and file.text().lines().size == 1 + 18
   expect file.text().contains("Haddad,Tomás Silva,Omar,Owned,skipped,skipped,No,No,skipped,")
 }
+
+test "the record follows an Undo that takes a member away" {
+  set_time_limit(120s)
+  tab = open_tab("/?household=navarro")
+  tab.click("Two people")
+  tab.click("Settled record")
+  expect rows_about(tab, "How old are they?").size == 4
+  tab.click("Undo")
+  expect rows_about(tab, "How old are they?") == [
+    "Lucía | 44 | 44 | 44 | Both calls",
+    "Mateo | 14 | 16 | Disputed | Not yet settled",
+    "Abuela | 71 | 71 | 71 | Both calls",
+  ]
+}
