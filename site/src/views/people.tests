@@ -28,6 +28,14 @@ test "pairing by hand takes a partner from someone else, and can be put back" {
   expect tab.texts(css("h1")) == ["The two calls agree"]
 }
 
+test "the latest pairing by hand wins over an earlier one" {
+  tab = open_tab("/?household=mensah")
+  tab.click("People")
+  tab.type("Samuel in the callback", "Kofi")
+  tab.type("Kofi in the callback", "Kofi")
+  expect tab.value("Kofi in the callback") == "1" and tab.value("Samuel in the callback") == ""
+}
+
 test "a household isn't finished until a doubtful pair is confirmed" {
   tab = open_tab("/?household=navarro")
   tab.click(css(".callback .choice"))

@@ -16,6 +16,17 @@ test "the map has a stop for each question that a call reached" {
     == "Did they do any paid work last week? Interview: No. Callback: Yes. Settled: Disputed."
 }
 
+// The Haddads' lines part at the first question. The interview goes on to the rent and the arrears,
+// and the callback to the mortgage.
+test "each call's line is solid through its own questions, and broken past the other's" {
+  tab = open_tab("/?household=haddad")
+  solid =
+    tab.attribute(css(".names:first-child + .route .line.interview:not(.skipping)"), "d") else ""
+  broken = tab.attribute(css(".names:first-child + .route .line.interview.skipping"), "d")
+  expect solid.starts_with("M22 -2C44 -2 44 -12 66 -12M66 -12C88 -12 88 -12 110 -12M198 -2")
+  expect broken == "M110 -12C132 -12 132 -12 154 -12M154 -12C176 -12 176 -2 198 -2"
+}
+
 test "settling shows which stops were dropped, and which are newly reached" {
   tab = open_tab("/")
   expect tab.count(css(".pin.closed")) == 0 and tab.count(css("circle.new")) == 0
