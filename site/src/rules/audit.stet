@@ -1,6 +1,6 @@
 // Everything that the page shows about a household's answers comes from an Audit.
 import ./answers { Answer, Entry }
-import ./causes { Link, explains, is_cause, trace }
+import ./causes { Link, explains, has_first_cause, is_cause, trace }
 import ./paths { Rule, follows, walk }
 import ./settling { settle }
 import ./slips { Slip, find_slips, is_slip }
@@ -16,6 +16,7 @@ pub type Audit {
   claim follows(@rules, @interview) and follows(@rules, @callback) and follows(@rules, @settled)
   claim @links.size == @rules.size
   claim every at in 0..@rules.size { explains(@links, at, @rules, @interview, @callback) }
+  claim every at in 0..@rules.size { has_first_cause(@links, at, @rules, @interview, @callback) }
   claim @slips.map(slip => Int(slip.at))
     == range_list(0, @rules.size).filter(at => is_slip(@interview[at], @settled[at]))
 
@@ -28,6 +29,11 @@ pub fn Audit.new(
 ) -> Audit {
   require in_interview.size == rules.size and in_callback.size == rules.size
   require rulings.size == rules.size
+
+  claim result.rules == rules
+  claim result.interview == walk(rules, in_interview)
+    and result.callback == walk(rules, in_callback)
+  claim result.settled == settle(rules, result.interview, result.callback, rulings)
 
   // A skipped question stays without an answer, and a refusal or a "don't know" stays what it was.
   claim every at, entry in result.settled {

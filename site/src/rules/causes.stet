@@ -7,6 +7,11 @@ import ./paths { Rule, follows, walk }
 pub data Link { parent: Size, cause: Size }
 
 pub fn differ(left: Entry, right: Entry) -> Bool {
+  // No two answers are taken for the same, and no answer is taken for a gap.
+  claim if left is :answered(_) and right is :answered(_) | :skipped | :unasked {
+    result == (left != right)
+  }
+
   left != right and not left.is_undecided() and not right.is_undecided()
 }
 
