@@ -18,7 +18,11 @@ h2 { font-size: 1.2rem; font-weight: 600; margin: 0 }
   width: 2rem;
 }
 
-.marker.closed { background: var(--success-soft); box-shadow: inset 0 0 0 2px; color: var(--success) }
+.marker.closed {
+  background: var(--success-soft);
+  box-shadow: inset 0 0 0 2px;
+  color: var(--success);
+}
 
 .fork { display: grid; gap: 1rem; grid-template-columns: repeat(2, minmax(0, 1fr)) }
 
@@ -38,7 +42,15 @@ h2 { font-size: 1.2rem; font-weight: 600; margin: 0 }
 }
 
 .choice strong { font-size: 1.15rem }
-.choice :global(svg) { color: var(--side); height: 1.4rem; inset-inline-end: 0.9rem; position: absolute; width: 1.4rem }
+
+.choice :global(svg) {
+  color: var(--side);
+  height: 1.4rem;
+  inset-inline-end: 0.9rem;
+  position: absolute;
+  width: 1.4rem;
+}
+
 .choice:disabled { opacity: 1 }
 .choice:disabled :global(svg) { display: none }
 .choice.passed-over, .choice:disabled { background: none; border-color: var(--border) }
@@ -91,7 +103,14 @@ li :global(.entry) { align-self: start; font-weight: 600; text-align: end }
   padding: 0.6rem 1rem 0.3rem;
 }
 
-.third { align-items: center; color: var(--success); display: flex; font-size: 1.1rem; gap: 0.4rem; margin: 0 }
+.third {
+  align-items: center;
+  color: var(--success);
+  display: flex;
+  font-size: 1.1rem;
+  gap: 0.4rem;
+  margin: 0;
+}
 
 footer {
   align-items: center;

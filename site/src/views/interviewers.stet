@@ -18,7 +18,7 @@ pub view Interviewers() {
         <p>
           "A slip is one wrong or missing answer in an interview, however many differences came from it."
           if @open > 0 {
-            " These counts may grow, with {@open.with_noun("cause", "causes")} still to settle."
+            " These counts may change, with {@open.with_noun("cause", "causes")} still to settle."
           }
         </p>
       </hgroup>

@@ -1,6 +1,14 @@
 p { margin: 0 }
 
-.doubt { align-items: center; background: var(--warning-soft); display: flex; flex-wrap: wrap; gap: 0.5rem; padding-block: 0.75rem }
+.doubt {
+  align-items: center;
+  background: var(--warning-soft);
+  display: flex;
+  flex-wrap: wrap;
+  gap: 0.5rem;
+  padding-block: 0.75rem;
+}
+
 .doubt p { flex: 1 1 18rem }
 
 ul { list-style: none; margin: 0.75rem 0 0; padding: 0 }

@@ -40,7 +40,13 @@ circle { stroke-width: 2; transition: fill 200ms, opacity 200ms }
 .lone { fill: var(--side); stroke: var(--card) }
 .new { fill: var(--success-mark); stroke: var(--card) }
 .dropped circle { fill: var(--card); r: 3.5px; stroke: var(--input); stroke-width: 1.5 }
-.unasked circle { fill: var(--warning-soft); r: 7px; stroke: var(--warning); stroke-dasharray: 3 2.5 }
+
+.unasked circle {
+  fill: var(--warning-soft);
+  r: 7px;
+  stroke: var(--warning);
+  stroke-dasharray: 3 2.5;
+}
 
 .pin {
   background: var(--foreground);
@@ -76,6 +82,19 @@ figcaption span { align-items: center; display: flex; gap: 0.4rem }
 figcaption span::before { content: "" }
 .key-line::before { border-top: 3px solid var(--side); width: 1.25rem }
 .key-line.skipping::before { border-top: 3px dotted }
-.key-agreed::before, .key-cause::before { border: 2px solid var(--foreground); border-radius: 50%; height: 12px; width: 12px }
+
+.key-agreed::before, .key-cause::before {
+  border: 2px solid var(--foreground);
+  border-radius: 50%;
+  height: 12px;
+  width: 12px;
+}
+
 .key-cause::before { background: var(--foreground) }
-.key-unasked::before { border: 2px dashed var(--warning); border-radius: 50%; height: 14px; width: 14px }
+
+.key-unasked::before {
+  border: 2px dashed var(--warning);
+  border-radius: 50%;
+  height: 14px;
+  width: 14px;
+}

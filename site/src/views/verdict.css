@@ -1,4 +1,10 @@
-.verdict { align-items: center; display: flex; flex: 1 1 20rem; flex-wrap: wrap; gap: 0.25rem 1.25rem }
+.verdict {
+  align-items: center;
+  display: flex;
+  flex: 1 1 20rem;
+  flex-wrap: wrap;
+  gap: 0.25rem 1.25rem;
+}
 
 p { font-weight: 600; margin: 0 }
 p.muted { font-weight: 400 }
