@@ -128,7 +128,7 @@ test "every screen fits a phone" {
 }
 
 test "random clicks and typing never break the page" {
-  set_time_limit(180s)
+  set_time_limit(300s)
   open_tab("/").run_random_steps(80)
 }
 

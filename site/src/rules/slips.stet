@@ -43,6 +43,10 @@ pub fn find_slips(
   links = trace(rules, interview, settled)
   var slips = List<Slip>()
   for at in 0..rules.size {
+    // The prover can find this by itself, but takes many times longer.
+    invariant slips.map(slip => Int(slip.at))
+      == range_list(0, at).filter(done => is_slip(interview[done], settled[done]))
+
     if is_slip(interview[at], settled[at]) { slips.push(measure(at, links, written, settled)) }
   }
 
