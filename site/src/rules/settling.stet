@@ -18,6 +18,18 @@ fn merge(interview: Entry, callback: Entry, ruling: Answer?) -> Entry {
   }
 }
 
+// The question may yet be given an answer.
+pub spec fn is_open(entry: Entry) -> Bool { entry is :disputed | :unasked | :waiting }
+
+// Each of the rule's conditions has a test that passes, or that reads an open question.
+pub spec fn could_be_met(rule: Rule, earlier: [Entry]) -> Bool {
+  every condition in rule.conditions {
+    any test in condition.tests {
+      test.passes(earlier) or (test.source < earlier.size and is_open(earlier[test.source]))
+    }
+  }
+}
+
 // Walks the questionnaire again, along the answers that are agreed or ruled on.
 pub fn settle(
   rules: [Rule],
@@ -40,6 +52,21 @@ pub fn settle(
     }
   }
 
+  // A question waits just when its own rule isn't met, and the open answers could still meet it.
+  // It's skipped just when they couldn't.
+  claim every at, entry in result {
+    (entry is :waiting)
+        == (not rules[at].is_met(result[..at]) and could_be_met(rules[at], result[..at]))
+      and (entry is :skipped) == not could_be_met(rules[at], result[..at])
+  }
+
+  // Nothing waits on a question that its rule doesn't read.
+  claim every at, entry in result {
+    if entry is :waiting {
+      any source in 0..at { rules[at].reads(source) and is_open(result[source]) }
+    }
+  }
+
   // No answer is made up, or turned into another. Each was given to that very question.
   claim every at, entry in result {
     if entry is :answered(answer) {
@@ -52,6 +79,11 @@ pub fn settle(
     if entry.is_on_path() and is_cause(interview[at], callback[at]) {
       entry.answer() == rulings[at] and if rulings[at] is none { entry is :disputed }
     }
+  }
+
+  // Nothing else is called a dispute.
+  claim every at, entry in result {
+    if entry is :disputed { is_cause(interview[at], callback[at]) }
   }
 
   // An answer that nobody disputes is kept, whatever the rulings say.
@@ -93,4 +125,45 @@ fn is_ruled_out(rule: Rule, earlier: [Entry]) -> Bool {
     condition => condition.has_failed(earlier)
       and not condition.tests.any(test => earlier.get(test.source) == Entry.unasked)
   )
+}
+
+// Nothing is skipped or answered too soon: however the open questions are then ruled on, it stays
+// as it is. This is about the first `count` questions, which may be all of them.
+pub proof fn what_is_settled_stays(
+  rules: [Rule],
+  interview: [Entry],
+  callback: [Entry],
+  so_far: [Answer?],
+  later: [Answer?],
+  count: Size,
+) {
+  require interview.size == rules.size and callback.size == rules.size
+  require every entry in interview { not entry.is_undecided() }
+  require every entry in callback { not entry.is_undecided() }
+  require so_far.size == rules.size and later.size == rules.size and count <= rules.size
+  require every at, ruling in so_far { ruling is none or later[at] == ruling }
+
+  claim only_fills_in(
+    settle(rules, interview, callback, so_far)[..count],
+    settle(rules, interview, callback, later)[..count],
+  )
+
+  if count > 0 {
+    at = count - 1
+    before = settle(rules, interview, callback, so_far)
+    after = settle(rules, interview, callback, later)
+    what_is_settled_stays(rules, interview, callback, so_far, later, at)
+    verdict_stays(rules[at], before[..at], after[..at])
+    prove is_open(before[at]) or after[at] == before[at]
+  }
+}
+
+spec fn only_fills_in(before: [Entry], after: [Entry]) -> Bool {
+  after.size == before.size and every at, entry in before { is_open(entry) or after[at] == entry }
+}
+
+proof fn verdict_stays(rule: Rule, before: [Entry], after: [Entry]) {
+  require only_fills_in(before, after)
+  claim if rule.is_met(before) { rule.is_met(after) }
+  claim if could_be_met(rule, after) { could_be_met(rule, before) }
 }

@@ -41,6 +41,14 @@ test "one settled answer can decide a question while another is still disputed" 
     == [:disputed, :answered(no), :skipped, :answered(yes)]
 }
 
+test "an open question holds up only the questions that it could lead to" {
+  rules = [always, always, if_all([is_yes(1)]), if_any([is_yes(0), is_yes(1)]), if_all([is_no(3)])]
+  unruled = List<Answer?>.filled(5, none)
+  first = each(some(yes), none)
+  expect settled(rules, [first, no, none, no, no], [none, no, none, none, none], unruled)[1..]
+    == [:answered(no), :skipped, :waiting, :waiting]
+}
+
 test "siding with a complete callback every time gives the callback" (sketches: List<Sketch>) {
   rules = rules_for(sketches)
   interview = sketches.map(sketch => answer_for(sketch.interview))
