@@ -51,8 +51,12 @@ pub fn Audit.new(
 }
 
 fn Audit.positions(self, is_wanted: fn(Size) -> Bool) -> List<Size> {
+  claim result.map(at => Int(at)) == range_list(0, @rules.size).filter(at => is_wanted(at))
+
   var found = List<Size>()
   for at in 0..@rules.size {
+    invariant found.map(done => Int(done)) == range_list(0, at).filter(done => is_wanted(done))
+
     if is_wanted(at) { found.push(at) }
   }
 
@@ -63,12 +67,17 @@ pub fn Audit.difference_count(self) -> Size { @links.count(link => link is not n
 
 pub fn Audit.causes(self) -> List<Size> {
   claim every at in 0..@rules.size { result.has(at) == is_cause(@interview[at], @callback[at]) }
+  claim result.map(at => Int(at))
+    == range_list(0, @rules.size).filter(at => is_cause(@interview[at], @callback[at]))
 
   @positions(at => is_cause(@interview[at], @callback[at]))
 }
 
 // The differences that follow from a cause, not counting the cause itself.
 pub fn Audit.effects_of(self, cause: Size) -> List<Size> {
+  claim result.map(at => Int(at)) == range_list(0, @rules.size)
+    .filter(at => at != cause and @links[at] is some(link) and link.cause == cause)
+
   @positions(at => at != cause and @links[at]?.cause == cause)
 }
 
@@ -79,6 +88,8 @@ pub fn Audit.depth_of(self, at: Size) -> Int {
 
 pub fn Audit.unasked(self) -> List<Size> {
   claim every at in 0..@rules.size { result.has(at) == (@settled[at] is :unasked) }
+  claim result.map(at => Int(at))
+    == range_list(0, @rules.size).filter(at => @settled[at] is :unasked)
 
   @positions(at => @settled[at] is :unasked)
 }

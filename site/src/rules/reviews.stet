@@ -19,6 +19,20 @@ pub type Review {
   pub readonly rulings: List<Ruling?>,
   pub readonly audit: Audit,
 }
+  claim @rulings.size == @steps.size
+  // The audit is of these very steps and rulings, so all that's proved of an audit holds here.
+  claim @audit == Audit(
+    @steps.map(step => step.rule),
+    @steps.map(step => step.in_interview),
+    @steps.map(step => step.in_callback),
+    @rulings.map(ruling => ruling?.answer),
+  )
+  // A ruling is only used on the answers that it was about.
+  claim every at, ruling in @rulings {
+    if ruling is some(it) {
+      it.in_interview == @steps[at].in_interview and it.in_callback == @steps[at].in_callback
+    }
+  }
 
 pub type Progress = to_settle(Size) | to_ask(Size) | to_pair | settled | agreed
 
@@ -82,15 +96,34 @@ pub fn Review.household(self) -> Str { @interview.household }
 
 // The causes with no ruling, apart from those that the settled path has left behind.
 pub fn Review.open_causes(self) -> List<Size> {
+  // A cause that's waiting is open too, since the path may yet reach it.
+  claim result
+    == @audit.causes().filter(at => @rulings[at] is none and @audit.settled[at] is not :skipped)
+
   @audit.causes().filter(at => @rulings[at] is none and @audit.settled[at].is_undecided())
 }
 
 // The slips that count against the interviewer.
 pub fn Review.slips(self) -> List<Slip> {
+  // Each is one that the supervisor has ruled on, and hasn't excused.
+  claim result == @audit.slips.filter(slip => @rulings[slip.at] is some(it) and not it.is_excused)
+
   @audit.slips.filter(slip => @rulings[slip.at]?.is_excused != true)
 }
 
 pub fn Review.progress(self) -> Progress {
+  // A household is complete just when nothing is disputed, waiting or unasked, and no pair is in
+  // doubt.
+  spec is_complete = @doubtful_pairs.is_empty()
+    and every entry in @audit.settled { entry is :answered(_) | :skipped }
+  claim result.is_finished() == is_complete and (result is :settled | :agreed) == is_complete
+
+  // The calls are only said to agree if they have no difference at all.
+  claim if is_complete { (result is :agreed) == (@audit.interview == @audit.callback) }
+
+  claim if result is :to_settle(count) { count == @open_causes().size }
+  claim if result is :to_ask(count) { count == @audit.unasked().size }
+
   (open, unasked) = (@open_causes().size, @audit.unasked().size)
   if open > 0 { return :to_settle(open) }
   if unasked > 0 { return :to_ask(unasked) }

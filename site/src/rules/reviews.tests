@@ -72,6 +72,22 @@ test "a third answer can reach questions that neither call asked" {
   expect review_of(["Bo,no,13"], ["Bo,no,14"], decisions).progress() == :to_ask(1)
 }
 
+test "a cause that's waiting is still to settle, until it's ruled on or left behind" {
+  (interview, callback) = ([Text("Bo,no,20,Cook,no")], [Text("Bo,no,21,Chef,no")])
+  open = review_of(interview, callback)
+  expect open.audit.settled[2..4] == [:disputed, :waiting]
+  expect open.open_causes() == [2, 3] and open.progress() == :to_settle(2)
+
+  expect review_of(interview, callback, ruling(open, 3, :words("Chef"))).open_causes() == [2]
+  expect review_of(interview, callback, ruling(open, 2, :number(21))).open_causes() == [3]
+  expect review_of(interview, callback, ruling(open, 2, :number(12))).progress() == :settled
+}
+
+test "calls that agree in leaving a question blank aren't complete" {
+  review = review_of(["Bo,no,"], ["Bo,no,"])
+  expect review.audit.settled[2..4] == [:unasked, :waiting] and review.progress() == :to_ask(1)
+}
+
 test "a ruling lapses when an answer that it was about is changed" {
   decisions = ruling(review_of(["Bo,no,13"], ["Bo,no,14"]), 2, :number(14))
   expect review_of(["Bo,no,13"], ["Bo,no,14"], decisions).progress() == :settled
