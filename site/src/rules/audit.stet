@@ -34,6 +34,7 @@ pub fn Audit.new(
   claim result.interview == walk(rules, in_interview)
     and result.callback == walk(rules, in_callback)
   claim result.settled == settle(rules, result.interview, result.callback, rulings)
+  claim result.slips == find_slips(rules, in_interview, result.interview, result.settled)
 
   // A skipped question stays without an answer, and a refusal or a "don't know" stays what it was.
   claim every at, entry in result.settled {

@@ -45,6 +45,19 @@ test "questions that the interviewer asked off the path aren't missed" {
   expect not audit.slips[0].shortened_the_call()
 }
 
+test "a question that two slips each hid is counted once, under the first" {
+  rules = [always, always, if_all([is_yes(0), is_yes(1)]), if_all([is_yes(1)])]
+  audit = Audit(rules, [no, no, none, none], [yes, yes, no, no], [yes, yes, none, none])
+  expect audit.slips
+    == [Slip { at: 0, missed: 1, needless: 0 }, Slip { at: 1, missed: 1, needless: 0 }]
+}
+
+test "a question that's still to ask is missed, and one that's waiting for it isn't yet" {
+  audit = Audit(fork, short_way, [yes, none, none, no, none], ruling(yes))
+  expect audit.settled[1..3] == [:unasked, :waiting]
+  expect audit.slips == [Slip { at: 0, missed: 2, needless: 1 }]
+}
+
 test "the slips account for each missed question once" (sketches: List<Sketch>) {
   interview = sketches.map(sketch => answer_for(sketch.interview))
   callback = sketches.map(sketch => answer_for(sketch.callback))
