@@ -2,6 +2,7 @@
 import fields
 import ../rules/questions { plain }
 import ../rules/reviews { Review }
+import ../rules/slips { Slip }
 import ../rules/wording { show_entry }
 import ./files { write_csv }
 
@@ -32,31 +33,128 @@ pub data SlipRow {
 
 pub SlipRow is fields.Fields
 
+// The figures of one household.
+fn tally_of(review: Review) -> Tally {
+  claim result.interviewer == review.interview.interviewer and result.households == 1
+  claim result.differences == review.audit.difference_count()
+  claim result.open_causes == review.open_causes().size
+  claim result.slips == review.slips().size
+  claim result.shortening_slips == review.slips().count(slip => slip.missed > slip.needless)
+  claim result.questions_cut == review.slips().sum(slip => max(slip.missed - slip.needless, 0))
+
+  slips = review.slips()
+  shortening = slips.filter(slip => slip.shortened_the_call())
+  Tally {
+    interviewer: review.interview.interviewer,
+    households: 1,
+    differences: review.audit.difference_count(),
+    open_causes: review.open_causes().size,
+    slips: slips.size,
+    shortening_slips: shortening.size,
+    questions_cut: shortening.sum(slip => slip.questions_cut()),
+  }
+}
+
+// Whether each figure is the sum over these households.
+spec fn is_sum_of(total: Tally, households: [Tally]) -> Bool {
+  total.households == households.sum(it => it.households)
+    and total.differences == households.sum(it => it.differences)
+    and total.open_causes == households.sum(it => it.open_causes)
+    and total.slips == households.sum(it => it.slips)
+    and total.shortening_slips == households.sum(it => it.shortening_slips)
+    and total.questions_cut == households.sum(it => it.questions_cut)
+}
+
+// The households that someone interviewed, however their name was typed.
+spec fn interviewed_by(name: Str, households: [Tally]) -> [Tally] {
+  households.filter(it => plain(it.interviewer) == name)
+}
+
+// Whether every interviewer has one total, which is of their own households and nobody else's.
+spec fn adds_up(totals: [Tally], households: [Tally]) -> Bool {
+  (every total in totals {
+    is_sum_of(total, interviewed_by(plain(total.interviewer), households))
+  })
+    and (every household in households {
+      any total in totals { plain(total.interviewer) == plain(household.interviewer) }
+    })
+    and every later in 0..totals.size {
+      every earlier in 0..later {
+        plain(totals[earlier].interviewer) != plain(totals[later].interviewer)
+      }
+    }
+}
+
 // Has the interviewers with the most shortening slips first.
 pub fn tally(reviews: [Review]) -> List<Tally> {
+  claim adds_up(result, reviews.map(tally_of))
+
+  add_up(reviews.map(tally_of))
+}
+
+fn add_up(households: [Tally]) -> List<Tally> {
+  claim adds_up(result, households)
+  claim every at in 1..result.size {
+    result[at - 1].shortening_slips >= result[at].shortening_slips
+  }
+
   var by_name = Map<Text, Tally>()
-  for review in reviews {
-    interviewer = review.interview.interviewer
-    by_name.get_or_insert(plain(interviewer), Tally { interviewer }).add(review)
+  for at, household in households {
+    invariant every name, total in by_name { name == plain(total.interviewer) }
+    invariant every name, total in by_name {
+      is_sum_of(total, interviewed_by(name, households[..at]))
+    }
+
+    invariant every done in households[..at] { by_name.has(plain(done.interviewer)) }
+
+    interviewer = household.interviewer
+    spec name = plain(interviewer)
+    spec was = by_name.get(name) else Tally { interviewer }
+    spec own = interviewed_by(name, households[..at])
+    prove if not by_name.has(name) { own.size == 0 }
+    prove is_sum_of(was, own)
+    prove every other, _ in by_name {
+      other == name
+        or identical(
+          interviewed_by(other, households[..at + 1]),
+          interviewed_by(other, households[..at]),
+        )
+    }
+
+    prove identical(interviewed_by(name, households[..at + 1]), own + [household])
+    by_name.get_or_insert(plain(interviewer), Tally { interviewer }).add(household)
+    prove is_sum_of(by_name[name], own + [household])
   }
 
   by_name.values().sorted_by(it => (-it.shortening_slips, -it.questions_cut))
 }
 
-fn Tally.add(edit self, review: Review) {
-  slips = review.slips()
-  shortening = slips.filter(slip => slip.shortened_the_call())
-  @households += 1
-  @differences += review.audit.difference_count()
-  @open_causes += review.open_causes().size
-  @slips += slips.size
-  @shortening_slips += shortening.size
-  @questions_cut += shortening.sum(slip => slip.questions_cut())
+fn Tally.add(edit self, other: Tally) {
+  @households += other.households
+  @differences += other.differences
+  @open_causes += other.open_causes
+  @slips += other.slips
+  @shortening_slips += other.shortening_slips
+  @questions_cut += other.questions_cut
 }
 
 // Has the slips that cut the most questions first.
 pub fn slip_rows(reviews: [Review]) -> List<SlipRow> {
-  rows = reviews.flat_map(review => review.slips().map(slip => SlipRow {
+  // There's a row for each slip that counts, and none for one that's excused.
+  claim is_permutation(
+    result,
+    reviews.flat_map(review => review.slips().map(slip => slip_row(review, slip))),
+  )
+
+  rows = reviews.flat_map(review => review.slips().map(slip => slip_row(review, slip)))
+  rows.sorted_by(row => -row.questions_cut)
+}
+
+fn slip_row(review: Review, slip: Slip) -> SlipRow {
+  claim result.interviewer == review.interview.interviewer
+  claim result.questions_cut == slip.missed - slip.needless
+
+  SlipRow {
     id: "{slip.at} {review.id()}",
     household_id: review.id(),
     household: review.household(),
@@ -66,9 +164,7 @@ pub fn slip_rows(reviews: [Review]) -> List<SlipRow> {
     written: show_entry(review.audit.interview[slip.at]),
     settled: show_entry(review.audit.settled[slip.at]),
     questions_cut: slip.questions_cut(),
-  }))
-
-  rows.sorted_by(row => -row.questions_cut)
+  }
 }
 
 pub fn tallies_csv(tallies: [Tally]) -> Text {

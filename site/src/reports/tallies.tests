@@ -1,0 +1,79 @@
+import ../reading/survey { Sources, read_survey }
+import ../rules/decisions { Decisions }
+
+// A yes leads to two more questions, and a no leads to none. `d` is asked of everyone.
+const forks = Sources {
+  questionnaire: """
+    a: A?
+      choose yes, no
+    b: B?
+      number
+      if a = yes
+    c: C?
+      number
+      if a = yes
+    d: D?
+      number
+    """,
+  interviews: """
+    household,interviewer,a,b,c,d
+    H1,Lee,yes,1,1,1
+    H2,Dana Reyes,no,,,1
+    H3,dana  reyes,no,,,
+    H4,DANA REYES,yes,1,1,1
+    """,
+  callbacks: """
+    household,a,b,c,d
+    H1,yes,1,1,2
+    H2,yes,1,1,1
+    H3,yes,1,1,1
+    H4,no,,,1
+    """,
+}
+
+// Settles every cause in the callback's favor, and excuses the slips in one household.
+fn settled_reviews(excused: Str) -> List<Review> {
+  survey = read_survey(forks)
+  var decisions = Map<Text, Decisions>()
+  for review in survey.reviews(Map()) {
+    edit chosen = decisions.get_or_insert(review.id(), Decisions {})
+    for cause in review.audit.causes() {
+      step = review.steps[cause]
+      var ruling = step.ruling_for(step.in_callback else panic("the callbacks have no gaps"))
+      ruling.is_excused = review.household() == excused
+      chosen.rulings[step.spot] = ruling
+    }
+  }
+
+  survey.reviews(decisions)
+}
+
+fn counts(reviews: [Review]) -> List<Text> {
+  tallies_csv(tally(reviews)).lines()[1..].map(line => Text(line))
+}
+
+fn listed(reviews: [Review]) -> List<Text> {
+  slip_rows(reviews).map(row => "{row.household} {row.question} {row.questions_cut}")
+}
+
+test "an interviewer has one row however their name is typed, and a longer call offsets nothing" {
+  expect counts(settled_reviews("")) == ["Dana Reyes,3,10,0,4,3,5", "Lee,1,1,0,1,0,0"]
+  expect listed(settled_reviews("")) == ["H2 a 2", "H3 a 2", "H3 d 1", "H1 d 0", "H4 a -2"]
+}
+
+test "an excused slip is neither counted nor listed" {
+  expect counts(settled_reviews("H3")) == ["Dana Reyes,3,10,0,2,1,2", "Lee,1,1,0,1,0,0"]
+  expect listed(settled_reviews("H3")) == ["H2 a 2", "H1 d 0", "H4 a -2"]
+}
+
+test "a cause counts against nobody until it's settled" {
+  open = read_survey(forks).reviews(Map())
+  expect counts(open) == ["Lee,1,1,1,0,0,0", "Dana Reyes,3,10,4,0,0,0"] and listed(open) == []
+}
+
+test "of two interviewers with as many shortening slips, the one who cut more comes first" {
+  al = Tally { interviewer: "Al", shortening_slips: 1, questions_cut: 1 }
+  bo = Tally { interviewer: "Bo", shortening_slips: 1, questions_cut: 9 }
+  cy = Tally { interviewer: "Cy", shortening_slips: 2, questions_cut: 2 }
+  expect add_up([al, bo, cy]) == [cy, bo, al] and add_up([]) == []
+}
