@@ -1,6 +1,6 @@
 // Reads what follows `if` in a questionnaire, such as `age >= 15 and works = no, refused`.
 import ../rules/answers { Answer }
-import ../rules/paths { Check, Condition, Test }
+import ../rules/paths { Check, Condition, Test, test_only_first }
 import ../rules/questions { Question, plain }
 import ./problems { mistake }
 
@@ -20,6 +20,8 @@ data Comparison { name: Text, operator: Operator, operand: Text }
 
 // `earlier` has the questions that the condition may name.
 pub fn read_conditions(text: Str, earlier: [Question]) -> List<Condition> {
+  claim if succeeds { test_only_first(result, earlier.size) }
+
   (all_of, any_of) = (split_at(text, " and "), split_at(text, " or "))
   if all_of.size > 1 and any_of.size > 1 {
     fail mistake("Don't mix “and” with “or”. Use several “if” lines, which must all be true.")
@@ -57,6 +59,8 @@ fn split_comparison(text: Str) -> Comparison? {
 }
 
 fn read_test(text: Str, earlier: [Question]) -> Test {
+  claim if succeeds { result.source < earlier.size }
+
   comparison = split_comparison(text)
     else fail mistake("Write a condition such as “works = yes” or “age >= 15”.")
   source = earlier.find_where(question => plain(question.name) == plain(comparison.name))

@@ -1,5 +1,6 @@
 // Reads a questionnaire. README.md describes how one is written.
 import unicode
+import ../rules/paths { test_only_first }
 import ../rules/questions {
   Kind, Question, Questionnaire, means_no_answer, plain, read_nonresponse,
 }
@@ -16,6 +17,7 @@ type Reader {
   awaiting_kind: Size? = none,
   problems: List<Problem> = [],
 }
+  claim every at, question in @questions { test_only_first(question.rule.conditions, at) }
 
 // The questionnaire is only complete if there are no problems.
 pub fn read_questionnaire(text: Str) -> (Questionnaire, List<Problem>) {
@@ -28,10 +30,7 @@ pub fn read_questionnaire(text: Str) -> (Questionnaire, List<Problem>) {
 
   reader.end_question()
   split = reader.first_of_person else reader.questions.size
-  (
-    Questionnaire { household: reader.questions[..split], person: reader.questions[split..] },
-    reader.problems.sorted_by(problem => problem.line),
-  )
+  (Questionnaire(reader.questions, split), reader.problems.sorted_by(problem => problem.line))
 }
 
 fn Reader.read_line(edit self, line: Str, number: Size) {

@@ -58,6 +58,13 @@ pub fn Rule.reads(self, source: Size) -> Bool {
   @conditions.any(condition => condition.tests.any(test => test.source == source))
 }
 
+// Whether the conditions test only the first `count` questions.
+pub spec fn test_only_first(conditions: [Condition], count: Int) -> Bool {
+  every condition in conditions {
+    every test in condition.tests { test.source < count }
+  }
+}
+
 // Whether a record is consistent: its path is the one that its own answers lead along.
 pub spec fn follows(rules: [Rule], record: [Entry]) -> Bool {
   record.size == rules.size

@@ -1,7 +1,7 @@
 // A questionnaire, and how an answer to one of its questions is spelled.
 import unicode
 import ./answers { Amount, Answer }
-import ./paths { Rule }
+import ./paths { Rule, test_only_first }
 
 pub type Kind = choice(List<Text>) | number | text
 
@@ -15,7 +15,22 @@ pub data Question {
 
 pub fn Question.is_always_asked(self) -> Bool { @rule.conditions.is_empty() }
 
-pub data Questionnaire { household: List<Question> = [], person: List<Question> = [] }
+pub type Questionnaire {
+  pub readonly household: List<Question>,
+  pub readonly person: List<Question>,
+}
+  // A rule tests only the questions above its own.
+  claim every at, question in @household { test_only_first(question.rule.conditions, at) }
+  claim every at, question in @person {
+    test_only_first(question.rule.conditions, @household.size + at)
+  }
+
+// The first `household_size` questions are the household's, and the rest are for each person.
+pub fn Questionnaire.new(questions: [Question], household_size: Size) -> Questionnaire {
+  proved require every at, question in questions { test_only_first(question.rule.conditions, at) }
+
+  Questionnaire { household: questions[..household_size], person: questions[household_size..] }
+}
 
 pub fn Questionnaire.all(self) -> List<Question> { @household + @person }
 
