@@ -49,6 +49,11 @@ pub fn Pairing.members(self) -> List<Member> {
 
   claim has_no_repeats(result)
 
+  // Each is listed with their own partner.
+  claim every at, partner in @partners {
+    at < result.size and result[at].in_interview == at and result[at].in_callback == partner
+  }
+
   var members =
     List.filled_by(@partners.size, at => Member { in_interview: at, in_callback: @partners[at] })
   for person in 0..@callback_size {

@@ -1,6 +1,7 @@
 // One household's interview and callback, compared and settled as far as the decisions go.
 import ./audit { Audit }
 import ./decisions { Decisions, Ruling }
+import ./layout { is_laid_out, keeps_members_apart }
 import ./likeness { guess_pairing, have_like_names }
 import ./pairing { Member, Pairing }
 import ./questions { Questionnaire }
@@ -19,7 +20,7 @@ pub type Review {
   pub readonly rulings: List<Ruling?>,
   pub readonly audit: Audit,
 }
-  claim @rulings.size == @steps.size
+  claim @rulings.size == @steps.size and keeps_members_apart(@steps)
   // The audit is of these very steps and rulings, so all that's proved of an audit holds here.
   claim @audit == Audit(
     @steps.map(step => step.rule),
@@ -44,6 +45,16 @@ pub fn Review.new(
   callback: Visit,
   decisions: Decisions,
 ) -> Review {
+  claim result.interview == interview and result.callback == callback
+  claim result.members == result.pairing.members()
+  claim is_laid_out(result.steps, questionnaire, interview, callback, result.members)
+
+  // A step has the ruling that was saved for that question and that member, unless it has lapsed.
+  claim every at, step in result.steps {
+    saved = decisions.rulings.get(step.spot)
+    result.rulings[at] == if saved is some(it) and step.admits(it) { saved } else { none }
+  }
+
   pairing = pair_people(questionnaire, interview, callback, decisions)
   members = pairing.members()
   doubtful_pairs = members.filter(member => is_doubtful(member, interview, callback, decisions))

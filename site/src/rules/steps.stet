@@ -3,6 +3,10 @@
 // was left out is one cause, like any other branching answer.
 import ./answers { Answer }
 import ./decisions { Ruling, Spot }
+import ./layout {
+  are_household_steps, are_steps_of, is_laid_out, is_moved, keeps_members_apart, means_the_same,
+  one_more_member,
+}
 import ./pairing { Member }
 import ./paths { Condition, Rule, Test }
 import ./questions { Question, Questionnaire, plain }
@@ -11,7 +15,7 @@ import ./visits { Person, Visit }
 pub const listed = Answer.words("Listed")
 pub const not_listed = Answer.words("Not listed")
 
-const membership = Question {
+pub const membership = Question {
   name: "person",
   wording: "Does this person belong to the household?",
   kind: :choice(["Listed", "Not listed"]),
@@ -54,45 +58,63 @@ pub fn lay_out(
   callback: Visit,
   members: [Member],
 ) -> List<Step> {
+  claim is_laid_out(result, questionnaire, interview, callback, members)
+  claim keeps_members_apart(result)
+
+  var steps = household_steps(questionnaire, interview, callback)
+  for at, member in members {
+    invariant is_laid_out(steps, questionnaire, interview, callback, members[..at])
+    invariant keeps_members_apart(steps)
+
+    first = person_in(interview, member.in_interview)
+    second = person_in(callback, member.in_callback)
+    own = member_steps(steps.size, questionnaire, at, first, second)
+    proof one_more_member(steps, own, questionnaire, interview, callback, members[..at + 1])
+    steps.append(own)
+  }
+
+  steps
+}
+
+fn household_steps(questionnaire: Questionnaire, interview: Visit, callback: Visit) -> List<Step> {
+  claim are_household_steps(result, questionnaire.household, interview, callback)
+
   var steps = List<Step>()
   for at, question in questionnaire.household {
+    invariant are_household_steps(steps, questionnaire.household[..at], interview, callback)
+
     steps.push(Step {
       member: none,
       spot: Spot { question: question.name },
       question,
       rule: question.rule,
       in_interview: interview.answers[at],
-      in_callback: callback.answers[at],
+      in_callback: respell_like(callback.answers[at], interview.answers[at]),
     })
-  }
-
-  for at, member in members {
-    first = member.in_interview.map(person => copy interview.people[person])
-    second = member.in_callback.map(person => copy callback.people[person])
-    add_member(edit steps, questionnaire, at, first, second)
-  }
-
-  for edit step in steps {
-    step.in_callback = step.in_callback.map(answer => respell(answer, step.in_interview))
   }
 
   steps
 }
 
-fn add_member(
-  edit steps: List<Step>,
+fn person_in(visit: Visit, person: Size?) -> Person? { visit.people[try person] }
+
+fn member_steps(
+  start: Size,
   questionnaire: Questionnaire,
   member: Size,
   first: Person?,
   second: Person?,
-) {
-  start = steps.size
+) -> List<Step> {
+  require start >= questionnaire.household.size
+  claim are_steps_of(result, start, questionnaire, member, first, second)
+
   spot = Spot {
     question: membership.name,
     interview_name: first?.name else "",
     callback_name: second?.name else "",
   }
 
+  var steps = List<Step>()
   steps.push(Step {
     member,
     spot,
@@ -109,28 +131,39 @@ fn add_member(
       question,
       rule: rule_for_member(question.rule, questionnaire.household.size, start),
       in_interview: answer_of(first, at),
-      in_callback: answer_of(second, at),
+      in_callback: respell_like(answer_of(second, at), answer_of(first, at)),
     })
   }
+
+  steps
 }
 
 fn answer_of(person: Person?, at: Size) -> Answer? { (try person).answers[at] }
 
 // Points a rule at the answers of the member whose steps begin at `start`.
 fn rule_for_member(rule: Rule, household_size: Size, start: Size) -> Rule {
-  var conditions = copy rule.conditions
-  for edit condition in conditions {
-    for edit test in condition.tests {
-      if test.source >= household_size { test.source += start + 1 - household_size }
-    }
-  }
+  claim is_moved(result, rule, household_size, start)
+
+  var conditions = rule.conditions.map(condition => Condition {
+    tests: condition.tests.map(test => test_for_member(test, household_size, start)),
+  })
 
   conditions.push(Condition { tests: [Test { source: start, check: :one_of([listed]) }] })
   Rule { conditions }
 }
 
+fn test_for_member(test: Test, household_size: Size, start: Size) -> Test {
+  if test.source < household_size { return test }
+  Test { ..test, source: start + 1 + test.source - household_size }
+}
+
+fn respell_like(answer: Answer?, model: Answer?) -> Answer? { respell(try answer, model) }
+
 // Free text that differs from `model` only in its case or spacing is the same answer.
 fn respell(answer: Answer, model: Answer?) -> Answer {
+  claim means_the_same(result, answer)
+  claim (model == result) == means_the_same(answer, model)
+
   match (answer, model) {
     (:words(typed), some(:words(words))) if typed != words and plain(typed) == plain(words) =>
       :words(words)
