@@ -68,6 +68,12 @@ fn sheet_rows(review: Review, person_size: Size) -> List<List<Text>> {
 }
 
 fn cells(review: Review, member: Size?) -> List<Text> {
+  // A row has the settled entries, and not either call's, of that member and nobody else.
+  claim result
+    == range_list(0, review.steps.size)
+      .filter(at => review.steps[at].member == member and not review.steps[at].is_membership())
+      .map(at => cell(review.audit.settled[at]))
+
   var found = List<Text>()
   for at, step in review.steps {
     if step.member == member and not step.is_membership() {
@@ -80,6 +86,17 @@ fn cells(review: Review, member: Size?) -> List<Text> {
 
 // No answer in words can be spelled like the rest, since the questionnaire reserves them.
 fn cell(entry: Entry) -> Text {
+  claim if entry is :answered(:words(words)) { result == words }
+
+  // Each kind of gap, a refusal and an unknown have a word of their own.
+  claim if entry is not :answered(:words(_) | :number(_)) {
+    (result == "refused") == (entry is :answered(:refused))
+      and (result == "unknown") == (entry is :answered(:unknown))
+      and (result == "skipped") == (entry is :skipped)
+      and (result == "unasked") == (entry is :unasked)
+      and (result == "unsettled") == (entry is :disputed | :waiting)
+  }
+
   match entry {
     :answered(:refused) => "refused"
     :answered(:unknown) => "unknown"

@@ -1,7 +1,8 @@
 import csv
-import ../rules/answers { Answer }
+import ../rules/answers { Amount, Answer }
 import ../reading/survey { Sources, read_survey }
 import ../rules/decisions { Decisions }
+import ../rules/questions { Kind }
 import ../rules/steps { listed }
 import ../sample/sample
 
@@ -30,6 +31,37 @@ test "the sheet keeps each kind of gap apart, and leaves out answers that are of
     "H2,Kim,Al,2,refused,unasked,'=1+1",
     "H2,Kim,Bo,2,refused,unasked,unsettled",
   ]
+}
+
+test "refused, unknown, skipped and unasked are written apart, and read back as they were" {
+  sheet = "household,interviewer,a,b,c\nH1,Kim,unknown,,refused\nH2,Kim,refused,,Don't know\nH3,Kim,2.50,,Cook"
+  sources = Sources {
+    questionnaire: "a: A?\nnumber\nb: B?\ntext\nif a > 1\nc: C?\ntext",
+    interviews: sheet,
+    callbacks: sheet,
+  }
+
+  survey = read_survey(sources)
+  text = records_csv(survey.questionnaire, survey.reviews(Map()))
+  expect text.lines()[1..] == [
+    "H1,Kim,,unknown,skipped,refused",
+    "H2,Kim,,refused,skipped,unknown",
+    "H3,Kim,,2.5,unasked,Cook",
+  ]
+  expect read_survey(Sources { ..sources, interviews: text }).interviews == survey.interviews
+}
+
+test "nothing that's typed is written as a gap, or as another answer" (
+  typed: Text,
+  amount: Amount,
+) {
+  padded = each("", " Skipped", "UNASKED\u{a0}", "unsettled", "refused ", "Unknown")
+  for words in [typed, padded, "{padded}{typed}"] {
+    answer = Kind.text.read(words) else continue
+    expect Kind.text.read(cell(:answered(answer))) == answer
+  }
+
+  expect Kind.number.read(cell(:answered(:number(amount)))) == Answer.number(amount)
 }
 
 test "a member has a row unless they're settled as not belonging" {
