@@ -18,7 +18,11 @@ pub fn Entry.answer(self) -> Answer? {
   if self is :answered(answer) { answer } else { none }
 }
 
-pub fn Entry.is_on_path(self) -> Bool { self is :answered(_) | :unasked | :disputed }
+pub fn Entry.is_on_path(self) -> Bool {
+  claim result == (self is not :skipped | :waiting)
+
+  self is :answered(_) | :unasked | :disputed
+}
 
 pub fn Entry.is_undecided(self) -> Bool { self is :disputed | :waiting }
 

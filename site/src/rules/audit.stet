@@ -14,6 +14,9 @@ pub type Audit {
   pub readonly slips: List<Slip>,
 }
   claim follows(@rules, @interview) and follows(@rules, @callback) and follows(@rules, @settled)
+  claim every at in 0..@rules.size {
+    not @interview[at].is_undecided() and not @callback[at].is_undecided()
+  }
   claim @links.size == @rules.size
   claim every at in 0..@rules.size { explains(@links, at, @rules, @interview, @callback) }
   claim every at in 0..@rules.size { has_first_cause(@links, at, @rules, @interview, @callback) }
@@ -64,7 +67,11 @@ fn Audit.positions(self, is_wanted: fn(Size) -> Bool) -> List<Size> {
   found
 }
 
-pub fn Audit.difference_count(self) -> Size { @links.count(link => link is not none) }
+pub fn Audit.difference_count(self) -> Size {
+  claim result == range_list(0, @rules.size).count(at => @interview[at] != @callback[at])
+
+  @links.count(link => link is not none)
+}
 
 pub fn Audit.causes(self) -> List<Size> {
   claim every at in 0..@rules.size { result.has(at) == is_cause(@interview[at], @callback[at]) }

@@ -12,11 +12,19 @@ pub fn differ(left: Entry, right: Entry) -> Bool {
     result == (left != right)
   }
 
+  // A question that one record skips and the other leaves unasked is a difference too.
+  claim if left is :skipped | :unasked and right is not :disputed | :waiting {
+    result == (left != right)
+  }
+
   left != right and not left.is_undecided() and not right.is_undecided()
 }
 
 // Both records reached the question, so nothing earlier can explain why they differ there.
 pub fn is_cause(left: Entry, right: Entry) -> Bool {
+  claim result
+    == (left != right and left is :answered(_) | :unasked and right is :answered(_) | :unasked)
+
   differ(left, right) and left.is_on_path() and right.is_on_path()
 }
 
@@ -30,6 +38,14 @@ pub fn kept_away(rule: Rule, source: Size, taken: [Entry], missed: [Entry]) -> B
 }
 
 pub fn decided(rule: Rule, source: Size, left: [Entry], right: [Entry]) -> Bool {
+  // An answer is only blamed if the rule reads it, the records differ on it, and one of them was
+  // led past the question.
+  claim if result {
+    rule.reads(source)
+      and left.get(source) != right.get(source)
+      and not (rule.is_met(left) and rule.is_met(right))
+  }
+
   kept_away(rule, source, left, right) or kept_away(rule, source, right, left)
 }
 

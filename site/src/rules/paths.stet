@@ -23,6 +23,17 @@ pub fn Check.accepts(self, answer: Answer) -> Bool {
   // A refusal or a "don't know" only opens a branch that names it.
   claim if result and answer is :refused | :unknown { self is :one_of(named) and named.has(answer) }
 
+  // = and != split the real answers between them, and so do < and >=, and <= and >.
+  claim if self is :one_of(named) { result == named.has(answer) }
+  claim if self is :none_of(named) and answer is not :refused | :unknown {
+    result != named.has(answer)
+  }
+
+  claim if self is :below(limit) { result == (answer is :number(it) and not it >= limit) }
+  claim if self is :at_least(limit) { result == (answer is :number(it) and not it < limit) }
+  claim if self is :at_most(limit) { result == (answer is :number(it) and not it > limit) }
+  claim if self is :above(limit) { result == (answer is :number(it) and not it <= limit) }
+
   match self {
     :one_of(named) => named.has(answer)
     :none_of(named) => answer is :words(_) | :number(_) and not named.has(answer)
@@ -47,6 +58,13 @@ pub fn Condition.has_failed(self, earlier: [Entry]) -> Bool {
 }
 
 pub fn Rule.is_met(self, earlier: [Entry]) -> Bool {
+  // Only an answer opens a branch, and never a gap or a dispute.
+  claim result == every condition in @conditions {
+    any test in condition.tests {
+      earlier.get(test.source) is some(:answered(answer)) and test.check.accepts(answer)
+    }
+  }
+
   @conditions.all(condition => condition.tests.any(test => test.passes(earlier)))
 }
 

@@ -136,6 +136,20 @@ pub fn Review.progress(self) -> Progress {
   claim if result is :to_ask(count) { count == @audit.unasked().size }
 
   (open, unasked) = (@open_causes().size, @audit.unasked().size)
+  prove if open > 0 { @audit.settled[@open_causes()[0]].is_undecided() }
+  prove if unasked > 0 { @audit.settled[@audit.unasked()[0]] is :unasked }
+  prove if open == 0 {
+    every entry in @audit.settled { entry is not :disputed }
+  }
+
+  prove if unasked == 0 {
+    every entry in @audit.settled { entry is not :unasked }
+  }
+
+  prove if open == 0 and unasked == 0 {
+    every entry in @audit.settled { entry is not :waiting }
+  }
+
   if open > 0 { return :to_settle(open) }
   if unasked > 0 { return :to_ask(unasked) }
   if not @doubtful_pairs.is_empty() { return :to_pair }

@@ -25,6 +25,11 @@ pub fn Slip.shortened_the_call(self) -> Bool {
 
 // The interview reached the question, and doesn't have the answer that was settled on.
 pub fn is_slip(interview: Entry, settled: Entry) -> Bool {
+  // A blank is a slip too, once there's an answer. Nothing is a slip while it's open.
+  claim if interview is :answered(_) | :unasked {
+    result == (settled is :answered(answer) and interview != :answered(answer))
+  }
+
   interview.is_on_path() and settled is :answered(_) and interview != settled
 }
 
