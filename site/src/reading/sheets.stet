@@ -4,6 +4,7 @@ import csv
 import unicode
 import ../rules/answers { Answer }
 import ../rules/questions { Question, Questionnaire, means_no_answer, plain }
+import ../rules/steps { respell }
 import ../rules/visits { Person, Visit }
 import ./problems { Mistake, Problem, mistake }
 
@@ -163,8 +164,8 @@ fn set_interviewer(edit visit: Visit, name: Str) {
 }
 
 fn add_answers(edit visit: Visit, answers: [Answer?], questionnaire: Questionnaire) {
-  for at, answer in answers {
-    if answer is none { continue }
+  for at, written in answers {
+    answer = respell(written else continue, visit.answers[at])
     if visit.answers[at] is not none and visit.answers[at] != answer {
       name = questionnaire.household[at].name
       fail mistake("An earlier row for {visit.household} has a different answer to {name}.")

@@ -38,6 +38,14 @@ test "cells pasted from a spreadsheet are read by their columns' names" {
   expect sheet.visits[0].people == [Person { name: "Bo", answers: [Answer.number(7)] }]
 }
 
+test "a household's words may be repeated on its rows in another case, but not changed" {
+  questionnaire = read_questionnaire("crop: Crop?\ntext").0
+  sheet =
+    read_sheet("household,crop\nA1,Sweet potato\nA1,SWEET  potato\nA1,Yam", questionnaire, false)
+  expect sheet.visits[0].answers == [Answer.words("Sweet potato")]
+  expect sheet.problems.map(problem => problem.line) == [4]
+}
+
 test "namesakes stay two people" {
   people = read_text("{header}\nA1,Kim,Ana,,60\nA1,Kim,Ana,,6").visits[0].people
   expect people.map(person => person.name) == ["Ana", "Ana (2)"]

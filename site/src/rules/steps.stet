@@ -160,7 +160,7 @@ fn test_for_member(test: Test, household_size: Size, start: Size) -> Test {
 fn respell_like(answer: Answer?, model: Answer?) -> Answer? { respell(try answer, model) }
 
 // Free text that differs from `model` only in its case or spacing is the same answer.
-fn respell(answer: Answer, model: Answer?) -> Answer {
+pub fn respell(answer: Answer, model: Answer?) -> Answer {
   claim means_the_same(result, answer)
   claim (model == result) == means_the_same(answer, model)
 
