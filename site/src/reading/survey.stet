@@ -1,7 +1,7 @@
 // Reads the three texts that make up a survey, and matches each interview with its callback.
 import json { Json }
 import ../rules/decisions { Decisions }
-import ../rules/questions { Questionnaire }
+import ../rules/questions { Questionnaire, plain }
 import ../rules/reviews { Review }
 import ../rules/visits { Visit }
 import ./problems { Problem }
@@ -71,22 +71,24 @@ pub fn Survey.problem_count(self) -> Int { Source.all.sum(source => @problems(so
 pub fn Survey.reviews(self, decisions: Map<Text, Decisions>) -> List<Review> {
   if @problem_count() > 0 { return [] }
 
-  positions = positions_by_id(@callbacks.visits)
+  positions = positions_by_name(@callbacks.visits)
   @interviews.visits.filter_map(interview => {
-    callback = @callbacks.visits[try positions.get(interview.id())]
+    callback = @callbacks.visits[try positions.get(plain(interview.household))]
     Review(@questionnaire, interview, callback, decisions.get(interview.id()) else Decisions {})
   })
 }
 
 // The names of the households that are in one sheet and not in the other.
 pub fn households_only_in(sheet: Sheet, other: Sheet) -> List<Text> {
-  positions = positions_by_id(other.visits)
-  sheet.visits.filter(visit => not positions.has(visit.id())).map(visit => copy visit.household)
+  positions = positions_by_name(other.visits)
+  sheet.visits
+    .filter(visit => not positions.has(plain(visit.household)))
+    .map(visit => copy visit.household)
 }
 
-fn positions_by_id(visits: [Visit]) -> Map<Text, Size> {
+fn positions_by_name(visits: [Visit]) -> Map<Text, Size> {
   var positions = Map<Text, Size>()
-  for at, visit in visits { positions[visit.id()] = at }
+  for at, visit in visits { positions[plain(visit.household)] = at }
 
   positions
 }

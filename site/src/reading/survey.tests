@@ -16,3 +16,14 @@ test "nothing is reviewed while a row can't be read" {
   survey = read_survey(Sources { ..small, callbacks: "{small.callbacks}\nB2,two" })
   expect survey.problem_count() == 1 and survey.reviews(Map()).is_empty()
 }
+
+test "calls are matched however an accent is typed, and decisions stay under the interview's name" {
+  survey = read_survey(Sources {
+    ..small,
+    interviews: "household,interviewer,rooms\nPen\u{303}a,Kim,1",
+    callbacks: "household,rooms\nPE\u{d1}A,1",
+  })
+
+  expect survey.reviews(Map()).map(review => review.id()) == ["pen\u{303}a"]
+  expect households_only_in(survey.callbacks, survey.interviews) == []
+}

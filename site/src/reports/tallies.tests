@@ -61,6 +61,13 @@ test "an interviewer has one row however their name is typed, and a longer call 
   expect listed(settled_reviews("")) == ["H2 a 2", "H3 a 2", "H3 d 1", "H1 d 0", "H4 a -2"]
 }
 
+test "a name is the same whether its accent is typed as one character or two" {
+  sheet = "household,interviewer,d\nH1,Tom\u{e1}s,1\nH2,TOMA\u{301}S,1\nH3,Tomas,1"
+  survey =
+    read_survey(Sources { questionnaire: "d: D?\nnumber", interviews: sheet, callbacks: sheet })
+  expect counts(survey.reviews(Map())) == ["Tomás,2,0,0,0,0,0", "Tomas,1,0,0,0,0,0"]
+}
+
 test "an excused slip is neither counted nor listed" {
   expect counts(settled_reviews("H3")) == ["Dana Reyes,3,10,0,2,1,2", "Lee,1,1,0,1,0,0"]
   expect listed(settled_reviews("H3")) == ["H2 a 2", "H1 d 0", "H4 a -2"]

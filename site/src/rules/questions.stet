@@ -34,11 +34,16 @@ pub fn Questionnaire.new(questions: [Question], household_size: Size) -> Questio
 
 pub fn Questionnaire.all(self) -> List<Question> { @household + @person }
 
-// The form in which two things that people typed are compared. It ignores case and spacing.
+// The form in which two things that people typed are compared. It ignores case and spacing, and
+// whether an accented letter is one character or two.
 pub fn plain(typed: Str) -> Text {
   // Most of a sheet's cells are blank or one plain word, and this is many times quicker for those.
   if typed.bytes.all(byte => byte is '!'..='~') { return typed.lower_ascii() }
 
+  unicode.nfc(ignore_case_and_spacing(typed))
+}
+
+pub fn ignore_case_and_spacing(typed: Str) -> Text {
   unicode.lower(unicode.words(typed).join(" ")).replace("’", "'")
 }
 
@@ -100,4 +105,8 @@ test "refused, unknown and skipped are told apart for every kind of question" {
   expect kind.read("Refused") == Answer.refused
   expect kind.read("unknown") == Answer.unknown and kind.read("Don’t know") == Answer.unknown
   expect kind.read("skipped") is none
+}
+
+test "the quick way to make a word plain gives what the slow way does" (typed: Text) {
+  expect plain(typed) == unicode.nfc(ignore_case_and_spacing(typed))
 }

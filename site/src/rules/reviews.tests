@@ -105,6 +105,11 @@ test "typing the interview's answer in another case upholds it" {
   expect review_of(["Bo,no,20,Cook"], ["Bo,no,20,Chef"], decisions).slips() == []
 }
 
+test "words agree whether an accent is typed as one character or two" {
+  expect review_of(["Bo,no,20,Caf\u{e9} cook"], ["Bo,no,20,cafe\u{301} cook"]).progress() == :agreed
+  expect review_of(["Bo,no,20,Caf\u{e9} cook"], ["Bo,no,20,cafe cook"]).progress() == :to_settle(1)
+}
+
 test "a chosen pairing replaces the guess, until its partner leaves the sheet" {
   decisions = Decisions { partners: Map.of(["Nana"], name => (Text(name), some(Text("Rosa")))) }
   expect review_of(["Nana,no,9"], ["Rosa,no,9"]).progress() == :to_settle(2)

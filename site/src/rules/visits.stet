@@ -1,6 +1,6 @@
 // What was written down in one call to a household, whether an interview or a callback.
 import ./answers { Answer }
-import ./questions { plain }
+import ./questions { ignore_case_and_spacing }
 
 // `answers` has an item for each of the questions that are asked of every person.
 pub data Person { name: Text, answers: List<Answer?> }
@@ -8,5 +8,5 @@ pub data Person { name: Text, answers: List<Answer?> }
 // `answers` has an item for each of the household's questions. No two people have the same name.
 pub data Visit { household: Text, interviewer: Text, answers: List<Answer?>, people: List<Person> }
 
-// What the household's two calls and its decisions are matched by.
-pub fn Visit.id(self) -> Text { plain(@household) }
+// What the household's decisions are saved under, so a change to this would lose them.
+pub fn Visit.id(self) -> Text { ignore_case_and_spacing(@household) }
