@@ -83,6 +83,12 @@ test "every faulty question is reported, in order" {
   ]
 }
 
+test "no choice can be spelled like a gap, a refusal or an unknown" {
+  choice = each("Skipped", "unasked", "unsettled", "REFUSED", "unknown", "Don't know")
+  expect complaints("a: A?\nchoose yes, {choice}")
+    == ["2: Leave out “{choice}”, which any question can have."]
+}
+
 test "a rule below a heading isn't given to the question above that heading" {
   expect complaints("a: A?\nnumber\nb: B?\nnumber\n[Each person]\nif a > 1")
     == ["6: Begin with a question, such as “rooms: How many rooms are there?”"]

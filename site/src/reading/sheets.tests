@@ -49,6 +49,9 @@ test "a household's words may be repeated on its rows in another case, but not c
 test "namesakes stay two people" {
   people = read_text("{header}\nA1,Kim,Ana,,60\nA1,Kim,Ana,,6").visits[0].people
   expect people.map(person => person.name) == ["Ana", "Ana (2)"]
+
+  more = read_text("{header}\nA1,Kim,Ana (2)\nA1,Kim,Ana\nA1,Kim,ANA").visits[0].people
+  expect more.map(person => person.name) == ["Ana (2)", "Ana", "ANA (3)"]
 }
 
 test "an empty sheet has no visits" {

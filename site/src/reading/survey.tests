@@ -17,6 +17,14 @@ test "nothing is reviewed while a row can't be read" {
   expect survey.problem_count() == 1 and survey.reviews(Map()).is_empty()
 }
 
+test "nothing is reviewed while an interview or the questionnaire has a problem" {
+  source = each(Source.interviews, Source.questionnaire)
+  var sources = small
+  sources.set_text(source, "{small.text(source)}\nE5,Kim,five")
+  survey = read_survey(sources)
+  expect survey.problems(source).size == 1 and survey.reviews(Map()).is_empty()
+}
+
 test "calls are matched however an accent is typed, and decisions stay under the interview's name" {
   survey = read_survey(Sources {
     ..small,

@@ -86,4 +86,6 @@ test "an answer's basis says who gave it" {
     and basis(:skipped, said, said) == "Callback only"
   expect basis(:unasked, :skipped, said) == "Asked since"
     and basis(:unasked, said, said) == "Your ruling"
+  expect basis(said, said, said) == "Both calls"
+    and basis(said, :answered(:refused), said) == "Your ruling"
 }

@@ -73,6 +73,19 @@ test "an excused slip is neither counted nor listed" {
   expect listed(settled_reviews("H3")) == ["H2 a 2", "H1 d 0", "H4 a -2"]
 }
 
+test "a slip's row has what was settled, even if neither call said it" {
+  survey = read_survey(forks)
+  step = copy survey.reviews(Map())[0].steps[3]
+  var chosen = Decisions {}
+  chosen.rulings[step.spot] = step.ruling_for(:unknown)
+  rows = slip_rows(survey.reviews(Map.of([chosen], it => (Text("h1"), it))))
+  expect rows.map(row => "{row.interviewer} {row.written} {row.settled}") == ["Lee 1 Unknown"]
+}
+
+test "the same slip in two households has two ids" {
+  expect Set.of(slip_rows(settled_reviews("")).map(row => copy row.id)).size == 5
+}
+
 test "a cause counts against nobody until it's settled" {
   open = read_survey(forks).reviews(Map())
   expect counts(open) == ["Lee,1,1,1,0,0,0", "Dana Reyes,3,10,4,0,0,0"] and listed(open) == []

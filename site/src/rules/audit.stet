@@ -120,6 +120,8 @@ pub fn Audit.follow_ups(self) -> List<Size> {
 
 // Whether other questions are waiting for this one's answer.
 pub fn Audit.is_awaited(self, source: Size) -> Bool {
+  claim result == any at in 0..@rules.size { @settled[at] is :waiting and @rules[at].reads(source) }
+
   @positions(at => @settled[at] is :waiting).any(at => @rules[at].reads(source))
 }
 

@@ -100,11 +100,19 @@ test "an answer is read whatever its case and spacing" {
   expect Kind.number.read("forty") is none and Kind.choice(["yes"]).read("no") is none
 }
 
+test "a question allows just the answers of its own kind, a refusal and an unknown" {
+  answers = [Answer.words("yes"), :words("no"), :number(1), :refused, :unknown]
+  expect answers.map(it => Kind.choice(["yes"]).allows(it)) == [true, false, false, true, true]
+  expect answers.map(it => Kind.number.allows(it)) == [false, false, true, true, true]
+  expect answers.map(it => Kind.text.allows(it)) == [true, true, false, true, true]
+}
+
 test "refused, unknown and skipped are told apart for every kind of question" {
   kind = each(Kind.number, Kind.text, Kind.choice(["yes"]))
   expect kind.read("Refused") == Answer.refused
   expect kind.read("unknown") == Answer.unknown and kind.read("Don’t know") == Answer.unknown
   expect kind.read("skipped") is none
+  expect kind.read("Unasked") is none and kind.read("unsettled") is none
 }
 
 test "the quick way to make a word plain gives what the slow way does" (typed: Text) {

@@ -105,6 +105,18 @@ test "typing the interview's answer in another case upholds it" {
   expect review_of(["Bo,no,20,Cook"], ["Bo,no,20,Chef"], decisions).slips() == []
 }
 
+test "typing the callback's answer in another case takes its spelling" {
+  decisions = ruling(review_of(["Bo,no,20,Cook"], ["Bo,no,20,Chef"]), 3, :words("CHEF"))
+  expect review_of(["Bo,no,20,Cook"], ["Bo,no,20,Chef"], decisions).audit.settled[3]
+    == :answered(:words("Chef"))
+}
+
+test "a ruling about one member isn't used for another who said the same" {
+  (interview, callback) = ([Text("Al,no,9"), "Bo,,9"], [Text("Al,no,10"), "Bo,,10"])
+  decisions = ruling(review_of(interview, callback), 6, :number(10))
+  expect review_of(interview, callback, decisions).open_causes() == [2]
+}
+
 test "words agree whether an accent is typed as one character or two" {
   expect review_of(["Bo,no,20,Caf\u{e9} cook"], ["Bo,no,20,cafe\u{301} cook"]).progress() == :agreed
   expect review_of(["Bo,no,20,Caf\u{e9} cook"], ["Bo,no,20,cafe cook"]).progress() == :to_settle(1)
@@ -115,4 +127,32 @@ test "a chosen pairing replaces the guess, until its partner leaves the sheet" {
   expect review_of(["Nana,no,9"], ["Rosa,no,9"]).progress() == :to_settle(2)
   expect review_of(["Nana,no,9"], ["Rosa,no,9"], decisions).progress() == :agreed
   expect review_of(["Nana,no,9"], ["Nana,no,9"], decisions).progress() == :agreed
+}
+
+test "confirming one partner doesn't confirm the next guess, once that partner has left the sheet" {
+  decisions = Decisions { partners: Map.of(["Nana"], name => (Text(name), some(Text("Rosa")))) }
+  questionnaire = read_questionnaire("[Each person]\nage: Age?\nnumber\nyear: Year?\nnumber").0
+  progress = ["Rosa", "Ines"].map(name => {
+    visits =
+      read_sheet("household,person,age,year\nA,Nana,9,4\nB,{name},9,4", questionnaire, false).visits
+    Review(questionnaire, visits[0], visits[1], decisions).progress()
+  })
+
+  expect progress == [:agreed, :to_pair]
+}
+
+type Position = Size where it < 3
+
+test "each pairing by hand is read back from the decisions" (choices: List<(Position, Position?)>) {
+  interview: List<Text> = ["Al,no,9", "Bo,,9", "Cy,,9"]
+  callback: List<Text> = ["Cy,no,9", "Di,,9", "Al,,9"]
+  var decisions = Decisions {}
+  var expected: List<Size?> = [2, none, 0]
+  for (person, choice) in choices {
+    partner: Size? = choice.map(it => Size(it))
+    review_of(interview, callback, decisions).record_partner(person, partner, edit decisions)
+    expected = expected.map(other => if other == partner { none } else { other })
+    expected[person] = partner
+    expect review_of(interview, callback, decisions).pairing.partners == expected
+  }
 }
