@@ -91,6 +91,41 @@ test "an excused slip stays excused after a second click and a reload" {
   expect tab.texts(css(".verdict p")) == ["Corrected, and not counted against Tomás Silva."]
 }
 
+test "an excuse can be taken back, and doesn't carry over to another answer" {
+  tab = open_tab("/?household=haddad")
+  tab.click(css(".callback .choice"))
+  tab.click("Not the interviewer's fault")
+  tab.click("Not the interviewer's fault")
+  expect tab.has_text(css(".verdict p"), "One slip by Tomás Silva.")
+
+  tab.click("Not the interviewer's fault")
+  tab.click("Another answer")
+  tab.click("Rent-free")
+  expect tab.texts(css(".verdict p"))
+    == ["One slip by Tomás Silva. Lengthened the call by 2 questions."]
+}
+
+test "a refusal and an unknown are each settled, and drawn, as themselves" {
+  tab = open_tab("/?household=haddad")
+  for (label, look) in [("Unknown", "entry unknown"), ("Refused", "entry refused")] {
+    tab.click("Another answer")
+    tab.click(label)
+    expect tab.texts(css(".third")) == ["Settled as {label}"]
+    expect tab.attribute(css(".third .entry"), "class") == look
+  }
+}
+
+test "a difference under a household's answer says which member it's about" {
+  tab = open_tab("/")
+  tab.store(:local, "sources", json.encode(Sources {
+    questionnaire: "cows: Cows?\nnumber\n[Each person]\nmilks: Milks?\ntext\nif cows > 0",
+    interviews: "household,interviewer,person,cows,milks\nH1,Kim,Al,0\nH1,Kim,Bo",
+    callbacks: "household,person,cows,milks\nH1,Bo,2,daily\nH1,Al,,never",
+  }))
+
+  expect tab.texts(css(".cause .callback li")) == ["Al: Milks? never", "Bo: Milks? daily"]
+}
+
 test "a double click is one step of Undo, which names its household" {
   tab = open_tab("/")
   tab.double_click(css("#cause-1 .callback button"))

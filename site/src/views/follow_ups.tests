@@ -81,3 +81,37 @@ test "an answer that's off its call's path is only a hint, and a blank is a slip
   expect tab.texts(css(".follow-ups .verdict p"))
     == ["One slip by Kim. Shortened the call by 1 question."]
 }
+
+test "a household isn't shown as complete until its last question is asked" {
+  tab = open_tab("/")
+  tab.store(:local, "sources", json.encode(Sources {
+    questionnaire: "a: A?\ntext\nb: B?\ntext\nc: C?\ntext\nif b = refused",
+    interviews: "household,interviewer,a,b,c\nH1,Kim",
+    callbacks: "household,a,b,c\nH1",
+  }))
+
+  expect tab.texts(css(".question small"))
+    == ["Left blank.", "Left blank. More questions may follow."]
+  for (wording, left) in [("A?", 2), ("B?", 1), ("C?", 1)] {
+    expect tab.texts(css(".households nav .badge")) == ["{left} to ask"]
+    expect tab.texts(css("header nav .badge")) == ["{left}"]
+    expect tab.texts(css(".done")) == ["0 of 1 finished"]
+    expect not tab.is_visible("This household's record is complete.")
+    tab.click(css("form[aria-label='{wording}'] button", text: "Refused"))
+  }
+
+  expect tab.texts(css(".done")) == ["1 of 1 finished"]
+  expect tab.is_visible("This household's record is complete.")
+}
+
+test "a question that one call left blank, and the other was led past, isn't called new" {
+  tab = open_tab("/")
+  tab.store(:local, "sources", json.encode(Sources {
+    questionnaire: "a: A?\nnumber\nb: B?\nnumber\nif a > 1",
+    interviews: "household,interviewer,a,b\nH1,Kim,1",
+    callbacks: "household,a,b\nH1,2",
+  }))
+
+  tab.click(css(".callback .choice"))
+  expect tab.texts(css(".question small")) == ["Left blank. Asked if a > 1."]
+}

@@ -1,4 +1,6 @@
+import json
 import test_tabs { BrowserTab, css, open_tab }
+import ../reading/survey { Sources }
 
 with test_tabs
 
@@ -35,10 +37,29 @@ test "twelve differences from one missing person are one slip, until it's excuse
   tab.click(css("#cause-4 .callback button"))
   tab.click("Interviewers")
   expect rows_of(tab, css(".tallies tbody td"))[0] == "Dana Reyes | 3 | 43 | 4 | 3 | 3 | 17"
+  expect tab.texts(css("h1")) == ["4 slips shortened a call"]
   tab.click("Okafor")
   tab.click("Not the interviewer's fault")
   tab.click("Interviewers")
   expect rows_of(tab, css(".tallies tbody td"))[0] == "Dana Reyes | 3 | 43 | 4 | 2 | 2 | 6"
+  expect not tab.texts(css(".slips tbody td")).has("Okafor")
+}
+
+test "an interviewer's bar has all their slips, however their name was typed" {
+  set_time_limit(120s)
+  tab = open_tab("/")
+  tab.store(:local, "sources", json.encode(Sources {
+    questionnaire: "a: A?\nnumber",
+    interviews: "household,interviewer,a\nH1,Dana Reyes\nH2,dana reyes",
+    callbacks: "household,a\nH1,1\nH2,1",
+  }))
+
+  tab.click(css(".callback .choice"))
+  tab.click("Next household")
+  tab.click(css(".callback .choice"))
+  tab.click("Interviewers")
+  expect rows_of(tab, css(".tallies tbody td")) == ["Dana Reyes | 2 | 2 | 0 | 2 | 2 | 2"]
+  expect tab.count(css(".bar span")) == 2
 }
 
 test "the counts can be downloaded" {

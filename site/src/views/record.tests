@@ -1,4 +1,6 @@
+import json
 import test_tabs { BrowserTab, css, open_tab, wait }
+import ../reading/survey { Sources }
 
 with test_tabs
 
@@ -54,4 +56,18 @@ test "the record follows an Undo that takes a member away" {
     "Mateo | 14 | 16 | Disputed | Not yet settled",
     "Abuela | 71 | 71 | 71 | Both calls",
   ]
+}
+
+test "an answer that's off its call's path is shown beside that call, and isn't used" {
+  set_time_limit(120s)
+  tab = open_tab("/")
+  tab.store(:local, "sources", json.encode(Sources {
+    questionnaire: "a: A?\nnumber\nb: Stray?\nnumber\nif a > 1",
+    interviews: "household,interviewer,a,b\nH1,Kim,1,77",
+    callbacks: "household,a,b\nH1,1",
+  }))
+
+  tab.click("Settled record")
+  expect rows_about(tab, "Stray")
+    == ["Household | Skipped (but has “77”) | Skipped | Skipped | Off the path"]
 }

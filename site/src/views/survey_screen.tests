@@ -1,4 +1,5 @@
 import test_tabs { BrowserTab, css, open_tab }
+import ../sample/sample
 
 with test_tabs
 
@@ -99,6 +100,15 @@ test "starting over asks first, and forgets the decisions" {
   tab.click("Start over")
   tab.click("Households")
   expect tab.is_disabled("Undo") and tab.texts(css(".households nav .badge"))[0] == "4 to settle"
+}
+
+test "a blank survey keeps no decision for a household of the same name" {
+  set_time_limit(120s)
+  tab = start_blank()
+  for source in Source.all { fill(tab, source, sample.sources.text(source)) }
+
+  tab.click("Households")
+  expect tab.texts(css(".done")) == ["1 of 8 finished"]
 }
 
 test "the blank sheet has the columns that the questionnaire needs" {
