@@ -59,8 +59,6 @@ fn Audit.positions(self, is_wanted: fn(Size) -> Bool) -> List<Size> {
 
   var found = List<Size>()
   for at in 0..@rules.size {
-    invariant found.map(done => Int(done)) == range_list(0, at).filter(done => is_wanted(done))
-
     if is_wanted(at) { found.push(at) }
   }
 

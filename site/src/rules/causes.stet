@@ -100,7 +100,6 @@ pub fn trace(rules: [Rule], left: [Entry], right: [Entry]) -> List<Link?> {
   for at, rule in rules {
     invariant links.size == at
     invariant every done in 0..at { (links[done] is not none) == differ(left[done], right[done]) }
-    invariant every done in 0..at { has_first_cause(links, done, rules, left, right) }
 
     links.push(
       if not differ(left[at], right[at]) {

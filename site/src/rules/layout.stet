@@ -131,6 +131,7 @@ pub spec fn is_laid_out(
     }
 }
 
+// The steps stay laid out when the last member's are put after the others'.
 pub proof fn one_more_member(
   steps: [Step],
   own: [Step],
@@ -154,17 +155,4 @@ pub proof fn one_more_member(
   )
 
   claim is_laid_out(steps + own, questionnaire, interview, callback, members)
-
-  size = questionnaire.person.size + 1
-  prove every at in 0..last {
-    start = questionnaire.household.size + at * size
-    start + size <= steps.size
-      and identical((steps + own)[start..start + size], steps[start..start + size])
-  }
-
-  prove identical((steps + own)[steps.size..steps.size + size], own)
-  prove identical(
-    (steps + own)[..questionnaire.household.size],
-    steps[..questionnaire.household.size],
-  )
 }

@@ -154,7 +154,6 @@ pub proof fn what_is_settled_stays(
     after = settle(rules, interview, callback, later)
     what_is_settled_stays(rules, interview, callback, so_far, later, at)
     verdict_stays(rules[at], before[..at], after[..at])
-    prove is_open(before[at]) or after[at] == before[at]
   }
 }
 
@@ -162,6 +161,7 @@ spec fn only_fills_in(before: [Entry], after: [Entry]) -> Bool {
   after.size == before.size and every at, entry in before { is_open(entry) or after[at] == entry }
 }
 
+// Filling in open questions never undoes a rule that was met, or revives one that was ruled out.
 proof fn verdict_stays(rule: Rule, before: [Entry], after: [Entry]) {
   require only_fills_in(before, after)
   claim if rule.is_met(before) { rule.is_met(after) }

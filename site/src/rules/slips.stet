@@ -123,6 +123,7 @@ fn measure(cause: Size, links: [Link?], written: [Answer?], settled: [Entry]) ->
 
 spec fn is_before(link: Link?, cause: Int) -> Bool { link is some(it) and it.cause < cause }
 
+// The questions under the causes so far are those under the earlier ones, and under the latest.
 proof fn count_next_cause(links: [Link?], written: [Answer?], settled: [Entry], cause: Int) {
   require written.size == links.size and settled.size == links.size
 

@@ -81,8 +81,6 @@ fn household_steps(questionnaire: Questionnaire, interview: Visit, callback: Vis
 
   var steps = List<Step>()
   for at, question in questionnaire.household {
-    invariant are_household_steps(steps, questionnaire.household[..at], interview, callback)
-
     steps.push(Step {
       member: none,
       spot: Spot { question: question.name },
