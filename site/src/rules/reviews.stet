@@ -46,6 +46,8 @@ pub fn Review.new(
   decisions: Decisions,
 ) -> Review {
   claim result.interview == interview and result.callback == callback
+  claim result.pairing.partners.size == interview.people.size
+    and result.pairing.callback_size == callback.people.size
   claim result.members == result.pairing.members()
   claim is_laid_out(result.steps, questionnaire, interview, callback, result.members)
 
