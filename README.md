@@ -48,32 +48,74 @@ A sheet is CSV, or cells from a spreadsheet, with a row for each person. Its col
 
 ## The rules that it keeps
 
-These are proved, for any list of branching rules and any answers (site/src/rules):
+These are proved, for any questionnaire, answers and rulings (site/src/rules and site/src/reports).
 
-- **The settled record holds answers only for questions on its own path.** A question is on that
-  path just when the record's earlier answers meet its rule.
+**The settled record**
+
+- **It holds answers only for questions on its own path.** A question is on that path just when the
+  record's earlier answers meet its rule. Only an answer meets a test, and never a gap.
 - **A question is unasked just when the settled path reaches it and nobody has answered it.** An
   answer that's off its own call's path doesn't count.
+- **A question waits only while an answer that its own rule reads is open,** which means disputed,
+  unasked or waiting. It's skipped just when one of its conditions has failed and reads no open
+  answer. So what's skipped or answered stays so, however the open questions are then ruled on.
 - **No answer is made up, or turned into another.** Each settled answer is one that a call or the
   supervisor gave to that very question, so a skip, a refusal and an unknown stay distinct. A
   refusal or an unknown only opens a branch that names it.
-- **Only the supervisor settles a disagreement,** and an undisputed answer on the path is kept.
+- **Only the supervisor settles a disagreement,** and an undisputed answer on the path is kept. A
+  ruling is only used for the question and the member's names that it was saved under, and only
+  while both calls' answers are the ones that it was about.
+- **A household is complete just when nothing in its record is disputed, waiting or unasked,** and no
+  pair is in doubt. A cause is still to settle until it's ruled on or the settled path skips it.
+- **In the download, refused, unknown, skipped, unasked and unsettled each have a word of their
+  own,** and a member's cells are that member's settled entries.
+
+**Members**
+
+- **A pairing lists everyone in both calls once,** each with their own partner, however it's changed
+  by hand.
+- **A member's rules read only that member's answers and the household's.** Each member gets the
+  questionnaire's own questions and rules, with the answers of the two people who were paired. A
+  rule only ever tests questions above its own.
+
+**Causes and slips**
+
 - **Every difference is linked to one cause:** a question that both calls reached, and on which they
   differ. If several answers each kept a call away from a question, it goes under the first cause.
   If two calls wrote down the same things but for one answer, that answer is the only cause.
 - **Differences caused by one branching answer count as one error.** There's one slip for each
   question that the interview reached and that was settled otherwise, and none for a question that
   it was led past.
-- **A pairing lists everyone in both calls once,** however it's changed by hand.
+- **The questions that a slip cut** are those under it that the settled path reaches and the
+  interviewer left blank, less those that they answered and the settled path skips. No question is
+  counted under two slips, and none that differs is lost between them.
+- **A slip counts against an interviewer just when it's been ruled on and not excused.** The list
+  of slips has a row for each of those, and no other.
+- **Each interviewer has one row of totals,** which are the sums over their own households. Only
+  the slips that shortened a call add to the questions cut.
 
-These are only tested:
+**The page** only calls for a blank survey or the sample once a confirmation has been accepted. That
+proof rests on Stet's experimental model of a page.
 
-- Reading the questionnaire and the sheets, and laying a household out as one list of rules.
-- What each operator in a rule means. The claims above use the same code for that as the page does.
-- Guessing who is who, and matching saved decisions to their questions.
-- Gathering the links into cards, how many questions a slip cut, excusing a slip, and each
-  interviewer's totals.
-- Saving, Undo, the downloads and all that's drawn.
+### Where the proofs stop
+
+They begin with a questionnaire and two calls that have been read, and end with the rows and cells
+that are drawn or written. They say nothing of a call that panics. These are only tested:
+
+- Reading the questionnaire and the sheets, and matching each interview with its callback. That
+  includes keeping namesakes apart, and that no choice or free text is spelled like a gap.
+- Which names and words are the same but for their case, spacing or accents' encoding. The claims
+  use the page's own `plain` for that, as they use its test of which answers a question allows.
+- Guessing who is who, which pairs are in doubt, and reading back a pairing that was made by hand.
+- Which members get a row in the downloaded record, its columns' order, how a number is written, the
+  list of questions still to ask as a sheet, and the CSV itself.
+- Making, excusing and saving a ruling, Undo, and all that's drawn, including the sums in headings.
+
+site/src/reports/model.tests takes made-up surveys from their text to their downloads, and compares
+those with a plain model that shares no code with the page. Its questions all take numbers.
+
+That the lists in a comparison have the same length, and that a position is inside its list, is
+checked at run time wherever it isn't proved.
 
 ## What the brief left open
 
@@ -84,9 +126,11 @@ These are only tested:
 - A slip *shortened* a call if, because of it, the interview missed more questions on the settled
   path than it asked off that path. Only settled answers make slips, so a question that both calls
   left blank becomes one when you fill it in. You can excuse a slip that wasn't the interviewer's.
-- Numbers have to match exactly. Words match whatever their case and spacing.
+- Numbers have to match exactly. Words and names match whatever their case and spacing, and whether
+  an accented letter is one character or two. An accent itself counts, so Tomas isn't Tomás.
 - A ruling lapses if either call's answer to that question is edited.
 - Nothing is compared while any line has a problem, since an unread row would look like a slip.
+- A downloaded cell that a spreadsheet would run as a formula has a `'` put before it.
 - A household's question can't depend on its members' answers.
 - The browser holds about 5 MB. With 480 households called back, a ruling or an edit took about a
   third of a second.
@@ -95,7 +139,7 @@ These are only tested:
 
 In site/src, rules/ has the comparison, reading/ the parsers, reports/ the counts and downloads, and
 drawing/ the map's layout. None of those has vars or views. desk.stet holds the state, and views/
-draws it.
+draws it. rules/layout.stet is only for the prover, and says what `lay_out` has to make.
 
 The page uses Stet's look, data_table, code_view, undo, uploads, icons, dialog, toasts, tabs,
 tooltips and shortcuts. These parts were left out:
