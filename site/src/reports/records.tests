@@ -89,3 +89,22 @@ test "an answer's basis says who gave it" {
   expect basis(said, said, said) == "Both calls"
     and basis(said, :answered(:refused), said) == "Your ruling"
 }
+
+// A survey whose two calls both have these words for the household, its member and their answer.
+fn survey_of(words: Str) -> Sources {
+  var writer = csv.Writer.for_programs(',')
+  writer.write_row(["household", "interviewer", "person", "a"])
+  writer.write_row([words, words, words, words])
+  sheet = writer.take_text()
+  Sources { questionnaire: "[Each person]\na: A?\ntext", interviews: sheet, callbacks: sheet }
+}
+
+fn read_back(sources: Sources) -> Sources {
+  survey = read_survey(sources)
+  Sources { ..sources, interviews: records_csv(survey.questionnaire, survey.reviews(Map())) }
+}
+
+test "a record with cells that look like formulas still agrees with its callback when read back" {
+  again = read_back(survey_of(each("-", "- none", "@home", "=1+1")))
+  expect read_survey(again).reviews(Map()).map(review => review.progress()) == [:agreed]
+}
