@@ -108,3 +108,12 @@ test "a record with cells that look like formulas still agrees with its callback
   again = read_back(survey_of(each("-", "- none", "@home", "=1+1")))
   expect read_survey(again).reviews(Map()).map(review => review.progress()) == [:agreed]
 }
+
+type Piece = equals | minus | at_sign | apostrophe | quote | comma | space | digits | letter
+
+const pieces: List<Text> = ["=", "-", "@", "'", "\"", ",", " ", "07", "x"]
+
+test "whatever was read, its settled record reads back the same" (drawn: List<Piece>, rest: Text) {
+  sources = survey_of("{drawn.map(piece => copy pieces[Int(piece)]).join("")}{rest}.")
+  expect read_survey(read_back(sources)).interviews == read_survey(sources).interviews
+}
