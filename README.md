@@ -130,7 +130,8 @@ checked at run time wherever it isn't proved.
   an accented letter is one character or two. An accent itself counts, so Tomas isn't Tomás.
 - A ruling lapses if either call's answer to that question is edited.
 - Nothing is compared while any line has a problem, since an unread row would look like a slip.
-- A downloaded cell that a spreadsheet would run as a formula has a `'` put before it.
+- A downloaded cell that a spreadsheet would run as a formula has a `'` put before it, which is
+  taken off if that sheet is read back.
 - A household's question can't depend on its members' answers.
 - The browser holds about 5 MB. With 480 households called back, a ruling or an edit took about a
   third of a second.

@@ -2,6 +2,7 @@
 // household's own answers may be on any of its rows.
 import csv
 import unicode
+import ../reports/files { unmark }
 import ../rules/answers { Answer }
 import ../rules/questions { Question, Questionnaire, means_no_answer, plain }
 import ../rules/steps { respell }
@@ -54,7 +55,8 @@ fn Sheet.read_rows(edit self, text: Str, questionnaire: Questionnaire, needs_int
   var visits = Map<Text, Visit>()
   while reader.next() {
     if reader.row.all(cell => cell.is_blank()) { continue }
-    _ = add_row(edit visits, reader.row, columns, questionnaire) catch Mistake { message } {
+    row = reader.row.map(cell => unmark(cell))
+    _ = add_row(edit visits, row, columns, questionnaire) catch Mistake { message } {
       @problems.push(Problem { line: reader.line, message })
     }
   }

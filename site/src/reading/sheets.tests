@@ -46,6 +46,11 @@ test "a household's words may be repeated on its rows in another case, but not c
   expect sheet.problems.map(problem => problem.line) == [4]
 }
 
+test "an apostrophe is kept unless the page's own download would have put it there" {
+  sheet = read_text("{header}\n'007,Kim\n't Hart,Kim\n'@1,Kim")
+  expect sheet.visits.map(visit => copy visit.household) == ["'007", "'t Hart", "@1"]
+}
+
 test "namesakes stay two people" {
   people = read_text("{header}\nA1,Kim,Ana,,60\nA1,Kim,Ana,,6").visits[0].people
   expect people.map(person => person.name) == ["Ana", "Ana (2)"]

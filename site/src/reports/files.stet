@@ -1,4 +1,4 @@
-// Writes the CSV files that the page offers.
+// Writes the CSV files that the page offers, and takes the writer's marks off again.
 import csv
 
 // The mark at the start tells Excel that the text is UTF-8.
@@ -8,4 +8,14 @@ pub fn write_csv(header: [Text], rows: [List<Text>]) -> Text {
   for row in rows { writer.write_row(row) }
 
   "\u{feff}{writer.take_text()}"
+}
+
+// Takes off the ' that `write_csv` puts before a formula. One that it wouldn't have put there, as
+// in '007, is somebody's own and stays.
+pub fn unmark(cell: Str) -> Text {
+  bare = csv.unescape_formula(cell)
+  if bare == cell { return cell }
+
+  rewritten = csv.rows(write_csv([bare], []), ',') catch _ { panic("the writer writes CSV") }
+  if rewritten == [[Text(cell)]] { bare } else { cell }
 }
