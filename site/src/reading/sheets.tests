@@ -93,3 +93,14 @@ test "no text makes the reader panic" (rows: Text) {
   _ = read_text("{header}\n{rows}")
   _ = read_text(rows)
 }
+
+test "a cell that's pasted from a spreadsheet may have quotes in it" {
+  sheet = read_text("{header.replace(",", "\t")}\nA1\tKim\tRobert \"Bob\" Oti\t3\t40")
+  expect sheet.problems == [] and sheet.visits[0].people[0].name == "Robert \"Bob\" Oti"
+}
+
+test "semicolons in the answers aren't taken for the separator" {
+  questionnaire = read_questionnaire("crops: Crops?\ntext").0
+  sheet = read_sheet("household,crops\nA1\nB2,rice; yam\nC3,rice; tea", questionnaire, false)
+  expect sheet.problems == [] and sheet.visits[1].answers == [Answer.words("rice; yam")]
+}
