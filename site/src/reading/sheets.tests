@@ -104,3 +104,35 @@ test "semicolons in the answers aren't taken for the separator" {
   sheet = read_sheet("household,crops\nA1\nB2,rice; yam\nC3,rice; tea", questionnaire, false)
   expect sheet.problems == [] and sheet.visits[1].answers == [Answer.words("rice; yam")]
 }
+
+type Layout = commas | semicolons | pasted
+type Mark = comma | semicolon | bar | quote | apostrophe
+
+// A spreadsheet puts quotes round a cell only where it has to, and never for a quote that's copied.
+fn Layout.write(self, cells: [Text]) -> Text {
+  if self is :pasted { return cells.join("\t") }
+
+  separator = if self is :commas { "," } else { ";" }
+  cells
+    .map(it => if it.contains(separator) or it.has('"') { quoted(it) } else { copy it })
+    .join(separator)
+}
+
+fn quoted(cell: Str) -> Text { "\"{cell.replace("\"", "\"\"")}\"" }
+
+test "each answer is read as it was, whatever its punctuation and the sheet's layout" (
+  layout: Layout,
+  drawn: List<List<Mark>?>,
+) {
+  marks: List<Text> = [",", ";", "|", "\"", "'"]
+  answers: List<Text?> = drawn.map(it => "a{(try it).map(mark => "{marks[Int(mark)]}b").join("")}")
+  var lines: List<Text> = [layout.write(["household", "note"])]
+  for at, answer in answers {
+    lines.push(layout.write(if answer is some(words) { ["H{at}", words] } else { ["H{at}"] }))
+  }
+
+  sheet = read_sheet(lines.join("\n"), read_questionnaire("note: Note?\ntext").0, false)
+  expect sheet.problems == []
+  expect sheet.visits.map(visit => copy visit.answers[0])
+    == answers.map(answer => answer.map(words => Answer.words(words)))
+}
