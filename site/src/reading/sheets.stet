@@ -42,8 +42,11 @@ pub fn read_sheet(text: Str, questionnaire: Questionnaire, needs_interviewer: Bo
 }
 
 fn Sheet.read_rows(edit self, text: Str, questionnaire: Questionnaire, needs_interviewer: Bool) {
-  separator = csv.guess_separator(text)
-  repaired = csv.repair(text, separator)
+  separator = find_separator(text)
+
+  // A spreadsheet copies a quote as it is. In CSV, a bare one may mean that a cell has been split.
+  quotes: csv.QuoteMode = if separator == '\t' { :allow_bare } else { :strict }
+  repaired = csv.repair(text, separator, csv.Leniency { quotes })
   var reader = csv.reader(repaired, separator)
   if not reader.next() { return }
 
@@ -62,6 +65,18 @@ fn Sheet.read_rows(edit self, text: Str, questionnaire: Questionnaire, needs_int
   }
 
   @visits = visits.values()
+}
+
+// The first row decides if it can, since a guess may be swayed by the punctuation in the answers.
+fn find_separator(text: Str) -> csv.Separator {
+  separators: List<csv.Separator> = [',', ';', '\t', '|']
+  separators.first_where(it => has_household_column(text, it)) else csv.guess_separator(text)
+}
+
+fn has_household_column(text: Str, separator: csv.Separator) -> Bool {
+  var reader = csv.reader(text, separator)
+  has_row = reader.next() catch csv.ParseError(_) { return false }
+  has_row and reader.row.any(name => plain(name) == "household")
 }
 
 // The columns that a sheet has to have.

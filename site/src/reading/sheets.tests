@@ -89,6 +89,10 @@ test "an unclosed quote is reported" {
   expect complaints("{header}\nA1,Kim,\"Ana,3,4")[0].starts_with("2: This isn't CSV: ")
 }
 
+test "in CSV, a quote in the middle of a cell is reported" {
+  expect complaints("{header}\nA1,Kim,Ana \"A,3,4")[0].starts_with("2: This isn't CSV: ")
+}
+
 test "no text makes the reader panic" (rows: Text) {
   _ = read_text("{header}\n{rows}")
   _ = read_text(rows)
