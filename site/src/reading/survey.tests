@@ -35,3 +35,8 @@ test "calls are matched however an accent is typed, and decisions stay under the
   expect survey.reviews(Map()).map(review => review.id()) == ["pen\u{303}a"]
   expect households_only_in(survey.callbacks, survey.interviews) == []
 }
+
+test "nobody is missing from a sheet that was never meant to list people" {
+  survey = read_survey(Sources { ..small, callbacks: "household,person,rooms\nA1,Ana,1" })
+  expect survey.reviews(Map()).map(review => review.progress()) == [:agreed]
+}
