@@ -40,3 +40,26 @@ test "nobody is missing from a sheet that was never meant to list people" {
   survey = read_survey(Sources { ..small, callbacks: "household,person,rooms\nA1,Ana,1" })
   expect survey.reviews(Map()).map(review => review.progress()) == [:agreed]
 }
+
+test "a column that a sheet needn't have makes no difference, and is said to be unused" {
+  name = each("person", "Person ", "gps", "respondent")
+  source = each(Source.interviews, Source.callbacks)
+  var sources = small
+  lines = small.text(source).lines()
+  sources.set_text(source, "{lines[0]},{name}\n{lines[1..].map(it => "{it},Ana").join("\n")}")
+
+  survey = read_survey(sources)
+  expect survey.reviews(Map()) == read_survey(small).reviews(Map())
+  unused = survey.interviews.ignored_columns + survey.callbacks.ignored_columns
+  expect unused.map(plain) == [plain(name)]
+}
+
+test "people are compared if both sheets list them, even with no questions for them" {
+  survey = read_survey(Sources {
+    ..small,
+    interviews: "household,interviewer,person,rooms\nA1,Kim,Ana,1\nB2,Kim,,2",
+    callbacks: "household,person,rooms\nA1,Ana,1\nB2,Bo,2",
+  })
+
+  expect survey.reviews(Map()).map(review => review.progress()) == [:agreed, :to_settle(1)]
+}
