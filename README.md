@@ -122,7 +122,8 @@ checked at run time wherever it isn't proved.
 - *Skipped* means that the rules led past a question. A cell that's blank or says `skipped`, on a
   question that the rules lead to, is *unasked*. If the other call answered it, that's a cause.
 - An answer that's off its own call's path is shown in the record, but never used.
-- A member who's in only one call is one cause, with all their answers under it.
+- A member who's in only one call is one cause, with all their answers under it. If there are no
+  questions for each person, members are only compared when both sheets list some.
 - A slip *shortened* a call if, because of it, the interview missed more questions on the settled
   path than it asked off that path. Only settled answers make slips, so a question that both calls
   left blank becomes one when you fill it in. You can excuse a slip that wasn't the interviewer's.

@@ -47,10 +47,25 @@ pub fn read_survey(sources: Sources) -> Survey {
   if survey.has_questionnaire() {
     survey.interviews = read_sheet(sources.interviews, questionnaire, needs_interviewer: true)
     survey.callbacks = read_sheet(sources.callbacks, questionnaire, needs_interviewer: false)
+    if questionnaire.person.is_empty() {
+      drop_one_sided_people(edit survey.interviews, survey.callbacks)
+      drop_one_sided_people(edit survey.callbacks, survey.interviews)
+    }
   }
 
   survey
 }
+
+// With no questions for each person, a sheet needn't list anyone. If it doesn't, the people in the
+// other sheet aren't missing from it.
+fn drop_one_sided_people(edit sheet: Sheet, other: Sheet) {
+  if other.visits.is_empty() or lists_people(other) or not lists_people(sheet) { return }
+
+  for edit visit in sheet.visits { visit.people.clear() }
+  sheet.ignored_columns.push("person")
+}
+
+fn lists_people(sheet: Sheet) -> Bool { sheet.visits.any(visit => not visit.people.is_empty()) }
 
 pub fn Survey.has_questionnaire(self) -> Bool {
   @questionnaire_problems.is_empty() and not @questionnaire.all().is_empty()
