@@ -156,3 +156,23 @@ test "each pairing by hand is read back from the decisions" (choices: List<(Posi
     expect review_of(interview, callback, decisions).pairing.partners == expected
   }
 }
+
+// Each row has a person, age and job. Everyone gives the same answer to ten more questions.
+fn long_review_of(interview: [Text], callback: [Text]) -> Review {
+  more = List.filled_by(10, at => "q{at}")
+  lines = more.map(name => "{name}: More?\nnumber\n").join("")
+  questionnaire =
+    read_questionnaire("[Each person]\nage: Age?\nnumber\njob: Job?\ntext\nif age > 0\n{lines}").0
+  visits = [interview, callback].map(rows => {
+    text = rows.map(row => "A1,{row}{",0".repeat(more.size)}").join("\n")
+    sheet = read_sheet("household,person,age,job,{more.join(",")}\n{text}", questionnaire, false)
+    copy sheet.visits[0]
+  })
+
+  Review(questionnaire, visits[0], visits[1], Decisions {})
+}
+
+test "namesakes are paired by their answers, and not by which is listed first" {
+  review = long_review_of(["Ana,60,Cook", "Ana,16,Maid"], ["Ana,16,Maid", "Ana,60,Cook"])
+  expect review.pairing.partners == [1, 0] and review.progress() == :agreed
+}
