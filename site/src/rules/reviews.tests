@@ -176,3 +176,18 @@ test "namesakes are paired by their answers, and not by which is listed first" {
   review = long_review_of(["Ana,60,Cook", "Ana,16,Maid"], ["Ana,16,Maid", "Ana,60,Cook"])
   expect review.pairing.partners == [1, 0] and review.progress() == :agreed
 }
+
+type Name = ana | ana_maria | maria_ana | anna
+type Age = Int where 15 <= it <= 18
+data Relative { name: Name, age: Age, is_cook: Bool, place_in_callback: u8 }
+type Family = List<Relative> where 1 <= it.size <= 6
+
+fn Relative.row(self) -> Text {
+  "{@name.name.replace("_", " ")},{@age},{if @is_cook { "Cook" } else { "Maid" }}"
+}
+
+test "calls that have the same people agree, in whatever order they list them" (family: Family) {
+  reordered = family.sorted_by(it => it.place_in_callback)
+  review = long_review_of(family.map(it => it.row()), reordered.map(it => it.row()))
+  expect review.progress() == :agreed
+}
