@@ -205,5 +205,5 @@ fn add_person(edit visit: Visit, name: Str, answers: List<Answer?>) {
     unique_name = "{name} ({number})"
   }
 
-  visit.people.push(Person { name: unique_name, answers })
+  visit.people.push(Person { name: unique_name, written_name: name, answers })
 }

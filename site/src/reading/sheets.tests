@@ -20,8 +20,8 @@ test "a household's rows are gathered, wherever they are" {
       interviewer: "Kim",
       answers: [Answer.number(3)],
       people: [
-        Person { name: "Ana", answers: [Answer.number(30)] },
-        Person { name: "Bo", answers: [Answer.refused] },
+        Person { name: "Ana", written_name: "Ana", answers: [Answer.number(30)] },
+        Person { name: "Bo", written_name: "Bo", answers: [Answer.refused] },
       ],
     },
     Visit { household: "B2", interviewer: "Lee", answers: [none], people: [] },
@@ -35,7 +35,8 @@ test "cells pasted from a spreadsheet are read by their columns' names" {
   )
   expect sheet.problems == [] and sheet.ignored_columns == ["gps"]
   expect sheet.visits[0].answers == [Answer.unknown]
-  expect sheet.visits[0].people == [Person { name: "Bo", answers: [Answer.number(7)] }]
+  expect sheet.visits[0].people
+    == [Person { name: "Bo", written_name: "Bo", answers: [Answer.number(7)] }]
 }
 
 test "a household's words may be repeated on its rows in another case, but not changed" {

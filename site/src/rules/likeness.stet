@@ -3,6 +3,7 @@ import text_search
 import ./answers { Answer }
 import ./pairing { Pairing }
 import ./questions { Question, plain }
+import ./steps { is_same_answer }
 import ./visits { Person }
 
 // Names and answers each score up to this. A pair needs as much from the two together.
@@ -11,18 +12,24 @@ const full_marks = 100
 // Names that have less than this in common are simply different names.
 const least_name_score = 60
 
-// Pairs the most alike first. A tie goes to those who were listed first.
+data Candidate { person: Size, partner: Size, score: Int, differences: Int }
+
+// Pairs the most alike first. A tie goes to those with the fewest differences, and then to those
+// who were listed first.
 pub fn guess_pairing(interview: [Person], callback: [Person], questions: [Question]) -> Pairing {
-  var candidates = List<(Int, Size, Size)>()
+  var candidates = List<Candidate>()
   for person, first in interview {
     for partner, second in callback {
-      score = name_score(first.name, second.name) + answer_score(first, second, questions)
-      if score >= full_marks { candidates.push((score, person, partner)) }
+      score =
+        name_score(first.written_name, second.written_name) + answer_score(first, second, questions)
+      if score < full_marks { continue }
+      differences = count_differences(first, second)
+      candidates.push(Candidate { person, partner, score, differences })
     }
   }
 
   var pairing = Pairing(interview.size, callback.size)
-  for (_, person, partner) in candidates.sorted_by(candidate => -candidate.0) {
+  for Candidate { person, partner, .. } in candidates.sorted_by(it => (-it.score, it.differences)) {
     if pairing.partners[person] is none and not pairing.partners.has(partner) {
       pairing.set(person, partner)
     }
@@ -32,7 +39,16 @@ pub fn guess_pairing(interview: [Person], callback: [Person], questions: [Questi
 }
 
 pub fn have_like_names(first: Person, second: Person) -> Bool {
-  name_score(first.name, second.name) > 0
+  name_score(first.written_name, second.written_name) > 0
+}
+
+fn count_differences(first: Person, second: Person) -> Int {
+  var count = if plain(first.written_name) == plain(second.written_name) { 0 } else { 1 }
+  for at, answer in first.answers {
+    if not is_same_answer(answer, second.answers[at]) { count += 1 }
+  }
+
+  count
 }
 
 // Relatives share a family name, so only the words that aren't in both names are compared.

@@ -6,7 +6,7 @@ const asked_of_all: List<Question> = [
 ]
 
 fn person(name: Str, age: Amount, sex: Str) -> Person {
-  Person { name, answers: [Answer.number(age), Answer.words(sex)] }
+  Person { name, written_name: name, answers: [Answer.number(age), Answer.words(sex)] }
 }
 
 fn partners(interview: [Person], callback: [Person]) -> List<Size?> {
@@ -40,8 +40,10 @@ test "someone under another name is paired only if all their answers fit" {
 
 test "refusing the same questions is no likeness" {
   shy = [some(Answer.refused), some(Answer.refused)]
-  expect partners([Person { name: "Al", answers: shy }], [Person { name: "Bo", answers: shy }])
-    == [none]
+  expect partners(
+    [Person { name: "Al", written_name: "Al", answers: shy }],
+    [Person { name: "Bo", written_name: "Bo", answers: shy }],
+  ) == [none]
 }
 
 test "one of two likely people is left over" {

@@ -155,6 +155,12 @@ fn test_for_member(test: Test, household_size: Size, start: Size) -> Test {
   Test { ..test, source: start + 1 + test.source - household_size }
 }
 
+pub fn is_same_answer(first: Answer?, second: Answer?) -> Bool {
+  claim result == means_the_same(first, second)
+
+  respell_like(first, second) == second
+}
+
 fn respell_like(answer: Answer?, model: Answer?) -> Answer? { respell(try answer, model) }
 
 // Free text that differs from `model` only in its case or spacing is the same answer.

@@ -2,8 +2,11 @@
 import ./answers { Answer }
 import ./questions { ignore_case_and_spacing }
 
-// `answers` has an item for each of the questions that are asked of every person.
-pub data Person { name: Text, answers: List<Answer?> }
+pub data Person {
+  name: Text,  // A namesake's has a number after it, which comes from the order of the rows.
+  written_name: Text,  // This is as the sheet has it.
+  answers: List<Answer?>,  // There's one for each of the questions that are asked of every person.
+}
 
 // `answers` has an item for each of the household's questions. No two people have the same name.
 pub data Visit { household: Text, interviewer: Text, answers: List<Answer?>, people: List<Person> }
