@@ -1,6 +1,6 @@
 import csv
 import ../rules/answers { Amount, Answer }
-import ../reading/survey { Sources, read_survey }
+import ../reading/survey { Sources, Survey, read_survey }
 import ../rules/decisions { Decisions }
 import ../rules/questions { Kind }
 import ../rules/steps { listed }
@@ -116,4 +116,26 @@ const pieces: List<Text> = ["=", "-", "@", "'", "\"", ",", " ", "07", "x"]
 test "whatever was read, its settled record reads back the same" (drawn: List<Piece>, rest: Text) {
   sources = survey_of("{drawn.map(piece => copy pieces[Int(piece)]).join("")}{rest}.")
   expect read_survey(read_back(sources)).interviews == read_survey(sources).interviews
+}
+
+// The names in the person column of the settled records.
+fn names_in(survey: Survey, decisions: Decisions) -> List<Text> {
+  reviews = survey.reviews(Map.of([decisions], it => (Text("h"), it)))
+  csv.rows(records_csv(survey.questionnaire, reviews), ',')[1..].map(row => copy row[2])
+}
+
+fn survey_with(interview: [Text], callback: [Text]) -> Survey {
+  sheets = [interview, callback].map(
+    rows => "household,interviewer,person,age\n{rows.map(row => "H,Kim,{row}\n").join("")}"
+  )
+  read_survey(Sources {
+    questionnaire: "[Each person]\nage: Age?\nnumber",
+    interviews: sheets[0],
+    callbacks: sheets[1],
+  })
+}
+
+test "a namesake whom only the callback lists can be told from the other" {
+  survey = survey_with(["Ana,60"], ["Ana,6", "Ana,60"])
+  expect names_in(survey, Decisions {}) == ["Ana", "Ana (callback)"]
 }
