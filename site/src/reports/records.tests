@@ -139,3 +139,22 @@ test "a namesake whom only the callback lists can be told from the other" {
   survey = survey_with(["Ana,60"], ["Ana,6", "Ana,60"])
   expect names_in(survey, Decisions {}) == ["Ana", "Ana (callback)"]
 }
+
+type Name = ana | capitals | numbered | marked
+type Roster = List<(Name, u8, Bool)> where 1 <= it.size <= 4
+
+test "each member has a name of their own, however they're paired" (first: Roster, second: Roster) {
+  names: List<Text> = ["Ana", "ANA", "Ana (2)", "Ana (callback)"]
+  rows = [first, second].map(roster => roster.map(((name, age, _)) => "{names[Int(name)]},{age}"))
+  survey = survey_with(rows[0], rows[1])
+  var decisions = Decisions {}
+  for at, (_, _, is_split) in first {
+    if is_split {
+      decisions.partners[survey.interviews.visits[0].people[at].name] = none
+    }
+  }
+
+  listed_names = names_in(survey, decisions)
+  expect listed_names.size >= max(first.size, second.size)
+  expect Set.of(listed_names.map(name => name.lower_ascii())).size == listed_names.size
+}
