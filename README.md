@@ -74,6 +74,7 @@ These are proved, for any questionnaire, answers and rulings (site/src/rules and
 
 - **A pairing lists everyone in both calls once,** each with their own partner, however it's changed
   by hand.
+- **No two members of a household go by the same name.**
 - **A member's rules read only that member's answers and the household's.** Each member gets the
   questionnaire's own questions and rules, with the answers of the two people who were paired. A
   rule only ever tests questions above its own.
@@ -124,6 +125,8 @@ checked at run time wherever it isn't proved.
 - An answer that's off its own call's path is shown in the record, but never used.
 - A member who's in only one call is one cause, with all their answers under it. If there are no
   questions for each person, members are only compared when both sheets list some.
+- Namesakes in a sheet are numbered, as Ana and Ana (2). Someone whom only the callback lists, under
+  another member's name, is Ana (callback).
 - A slip *shortened* a call if, because of it, the interview missed more questions on the settled
   path than it asked off that path. Only settled answers make slips, so a question that both calls
   left blank becomes one when you fill it in. You can excuse a slip that wasn't the interviewer's.

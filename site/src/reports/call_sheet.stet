@@ -7,7 +7,7 @@ pub fn call_sheet_csv(reviews: [Review]) -> Text {
   for review in reviews {
     for at in review.audit.unasked() {
       step = review.steps[at]
-      person = if step.member is none { "" } else { step.who() }
+      person = if step.member is none { "" } else { review.who(at) }
       rows.push([review.household(), person, step.question.name, step.question.wording])
     }
   }

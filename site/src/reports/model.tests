@@ -230,8 +230,9 @@ fn review_of(sources: Sources, items: [Item]) -> Review {
     decisions.partners[item.who] = if item.callback == "Listed" { item.who } else { none }
   }
 
-  for step in survey.reviews(Map.of([decisions], it => (Text("h"), it)))[0].steps {
-    who = if step.member is none { "" } else { step.who() }
+  paired = copy survey.reviews(Map.of([decisions], it => (Text("h"), it)))[0]
+  for at, step in paired.steps {
+    who = if step.member is none { "" } else { paired.who(at) }
     item = items.first_where(it => it.key() == (who, step.question.name)) else panic("no such item")
     answer = step.question.kind.read(item.ruling) else continue
     var ruling = step.ruling_for(answer)

@@ -22,7 +22,7 @@ pub RecordRow is fields.Fields
 pub fn record_rows(review: Review) -> List<RecordRow> {
   List.filled_by(review.steps.size, at => RecordRow {
     at,
-    who: review.steps[at].who(),
+    who: review.who(at),
     question: review.steps[at].question.wording,
     interview: show_entry(review.audit.interview[at]),
     callback: show_entry(review.audit.callback[at]),
@@ -56,7 +56,7 @@ fn sheet_rows(review: Review, person_size: Size) -> List<List<Text>> {
   var rows = List<List<Text>>()
   for at, step in review.steps {
     if step.is_membership() and review.audit.settled[at] != Entry.answered(not_listed) {
-      rows.push(start + [step.who()] + household + cells(review, step.member))
+      rows.push(start + [review.who(at)] + household + cells(review, step.member))
     }
   }
 

@@ -159,7 +159,7 @@ fn slip_row(review: Review, slip: Slip) -> SlipRow {
     household_id: review.id(),
     household: review.household(),
     interviewer: review.interview.interviewer,
-    who: review.steps[slip.at].who(),
+    who: review.who(slip.at),
     question: review.steps[slip.at].question.name,
     written: show_entry(review.audit.interview[slip.at]),
     settled: show_entry(review.audit.settled[slip.at]),

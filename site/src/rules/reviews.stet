@@ -4,7 +4,7 @@ import ./decisions { Decisions, Ruling }
 import ./layout { is_laid_out, keeps_members_apart }
 import ./likeness { guess_pairing, have_like_names }
 import ./pairing { Member, Pairing }
-import ./questions { Questionnaire }
+import ./questions { Questionnaire, plain }
 import ./slips { Slip }
 import ./steps { Step, lay_out }
 import ./visits { Visit }
@@ -15,12 +15,15 @@ pub type Review {
   pub readonly callback: Visit,
   pub readonly pairing: Pairing,
   pub readonly members: List<Member>,
+  names: List<Text>,  // There's one for each member.
   pub readonly doubtful_pairs: List<Member>,
   pub readonly steps: List<Step>,
   pub readonly rulings: List<Ruling?>,
   pub readonly audit: Audit,
 }
   claim @rulings.size == @steps.size and keeps_members_apart(@steps)
+  // No two members go by the same name, on the page or in a download.
+  claim @names.size == @members.size and are_all_different(@names)
   // The audit is of these very steps and rulings, so all that's proved of an audit holds here.
   claim @audit == Audit(
     @steps.map(step => step.rule),
@@ -59,6 +62,7 @@ pub fn Review.new(
 
   pairing = pair_people(questionnaire, interview, callback, decisions)
   members = pairing.members()
+  names = name_members(members, interview, callback)
   doubtful_pairs = members.filter(member => is_doubtful(member, interview, callback, decisions))
   steps = lay_out(questionnaire, interview, callback, members)
   rulings = steps.map(step => ruling_on(step, decisions))
@@ -69,7 +73,7 @@ pub fn Review.new(
     rulings.map(ruling => copy ruling?.answer),
   )
 
-  Review { interview, callback, pairing, members, doubtful_pairs, steps, rulings, audit }
+  Review { interview, callback, pairing, members, names, doubtful_pairs, steps, rulings, audit }
 }
 
 fn pair_people(
@@ -90,6 +94,32 @@ fn pair_people(
   pairing
 }
 
+// A member goes by the interview's name for them. One whom only the callback lists may have the
+// same name as another, and is then marked.
+fn name_members(members: [Member], interview: Visit, callback: Visit) -> List<Text> {
+  claim result.size == members.size and are_all_different(result)
+
+  var names = List<Text>()
+  for member in members {
+    var name = match member.in_interview {
+      some(person) => copy interview.people[person].name
+      none => copy callback.people[member.in_callback else panic("a member is in some call")].name
+    }
+
+    while names.any(other => plain(other) == plain(name)) { name.add(" (callback)") }
+
+    names.push(name)
+  }
+
+  names
+}
+
+spec fn are_all_different(names: [Text]) -> Bool {
+  every later in 0..names.size {
+    every earlier in 0..later { plain(names[earlier]) != plain(names[later]) }
+  }
+}
+
 // Whether two people were paired on their answers alone, and nobody has confirmed it.
 fn is_doubtful(member: Member, interview: Visit, callback: Visit, decisions: Decisions) -> Bool {
   first = interview.people[member.in_interview else return false]
@@ -106,6 +136,9 @@ fn ruling_on(step: Step, decisions: Decisions) -> Ruling? {
 pub fn Review.id(self) -> Text { @interview.id() }
 
 pub fn Review.household(self) -> Str { @interview.household }
+
+// Whose question it is.
+pub fn Review.who(self, at: Size) -> Text { @names[@steps[at].member else return "Household"] }
 
 // The causes with no ruling, apart from those that the settled path has left behind.
 pub fn Review.open_causes(self) -> List<Size> {

@@ -28,9 +28,7 @@ fn review_of(interview: [Text], callback: [Text], decisions: Decisions = Decisio
   Review(questionnaire, visits[0], visits[1], decisions)
 }
 
-fn label(review: Review, at: Size) -> Text {
-  "{review.steps[at].who()} {review.steps[at].question.name}"
-}
+fn label(review: Review, at: Size) -> Text { "{review.who(at)} {review.steps[at].question.name}" }
 
 fn groups(review: Review) -> List<Text> {
   review.audit.causes().map(

@@ -32,12 +32,6 @@ pub data Step {
 
 pub fn Step.is_membership(self) -> Bool { @question.name == membership.name }
 
-// Whose question it is.
-pub fn Step.who(self) -> Text {
-  if @member is none { return "Household" }
-  if @spot.interview_name.is_empty() { @spot.callback_name } else { @spot.interview_name }
-}
-
 pub fn Step.ruling_for(self, answer: Answer) -> Ruling {
   Ruling {
     answer: respell(respell(answer, @in_callback), @in_interview),

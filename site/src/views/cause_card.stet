@@ -26,7 +26,7 @@ pub view CauseCard(review: Review, cause: Size, number: Size) {
     <header>
       <span class="marker" class.closed={not review.open_causes().has(cause)}>"{number}"</span>
       <hgroup>
-        <p class="eyebrow">{@step.who()}</p>
+        <p class="eyebrow">{review.who(cause)}</p>
         <h2>{@step.question.wording}</h2>
       </hgroup>
       <span class="size">{@size.with_noun("difference", "differences")}</span>
@@ -103,7 +103,7 @@ view Effects(review: Review, cause: Size, side: Side) {
         step = review.steps[at]
         <li class.dropped={review.audit.settled[at] is :skipped}>
           <span class="asked" style.padding-inline-start="{review.audit.depth_of(at) - 1}rem">
-            if step.member != review.steps[cause].member { <b>"{step.who()}: "</b> }
+            if step.member != review.steps[cause].member { <b>"{review.who(at)}: "</b> }
             {step.question.wording}
           </span>
           " "

@@ -59,7 +59,7 @@ view FollowUp(review: Review, at: Size) {
 
   <li tabindex="-1">
     <div class="question">
-      <span class="eyebrow">{@step.who()}</span>
+      <span class="eyebrow">{review.who(at)}</span>
       <strong>{@step.question.wording}</strong>
       <small>{explain(review, at)}</small>
     </div>
@@ -70,7 +70,7 @@ view FollowUp(review: Review, at: Size) {
         <strong><EntryText entry={@entry}/></strong>
         <button
           class="ghost small"
-          aria-label="Clear {@step.question.name} for {@step.who()}"
+          aria-label="Clear {@step.question.name} for {review.who(at)}"
           on.click={desk.reopen(review, at)}
         >
           "Clear"

@@ -14,7 +14,7 @@ pub view RouteMap(review: Review, on.pick: Size) {
         first = route.stops.first() else continue
         if member is none or member == 0 { <Names review={review} route={route}/> }
         <div class="route">
-          <span class="who">{review.steps[first.at].who()}</span>
+          <span class="who">{review.who(first.at)}</span>
           <Lines review={review} route={route} on.pick={on.pick(value)}/>
         </div>
       }
