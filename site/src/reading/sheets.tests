@@ -141,3 +141,8 @@ test "each answer is read as it was, whatever its punctuation and the sheet's la
   expect sheet.visits.map(visit => copy visit.answers[0])
     == answers.map(answer => answer.map(words => Answer.words(words)))
 }
+
+test "hundreds of namesakes in one household don't hang the reader" {
+  people = read_text("{header}{"\nA1,Kim,Withheld".repeat(600)}").visits[0].people
+  expect people.size == 600 and people[599].name == "Withheld (600)"
+}
