@@ -146,3 +146,10 @@ test "hundreds of namesakes in one household don't hang the reader" {
   people = read_text("{header}{"\nA1,Kim,Withheld".repeat(600)}").visits[0].people
   expect people.size == 600 and people[599].name == "Withheld (600)"
 }
+
+test "a long sheet is read in good time, however its rows share households and names" {
+  (households, names) = (each(1, 600), each(1, 2, 600))
+  rows = List.filled_by(600, at => "H{at % households},Kim,Person {at % names}")
+  visits = read_text("{header}\n{rows.join("\n")}").visits
+  expect visits.sum(visit => Set.of(visit.people.map(person => copy person.name)).size) == 600
+}
