@@ -199,8 +199,9 @@ fn add_person(edit visit: Visit, name: Str, answers: List<Answer?>) {
   }
 
   // Namesakes are numbered, since pairings and rulings are saved by name.
+  taken = Set.of(visit.people.map(person => plain(person.name)))
   var unique_name: Text = name, number = 1
-  while visit.people.any(person => plain(person.name) == plain(unique_name)) {
+  while taken.has(plain(unique_name)) {
     number += 1
     unique_name = "{name} ({number})"
   }
