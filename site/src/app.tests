@@ -194,3 +194,24 @@ test "the next household is the next that's unfinished, round from the top" {
   tab.click("Next household")
   expect tab.texts(css(".households nav [aria-current] strong")) == ["Okafor"]
 }
+
+test "decisions outlast a new export that only tidies the names, and can still be changed" {
+  tab = open_tab("/")
+  exports = [("Pen\u{303}a", "ana"), ("Pe\u{f1}a", "Ana")].map(((household, person)) => Sources {
+    questionnaire: "[Each person]\nage: Age?\nnumber",
+    interviews: "household,interviewer,person,age\n{household},Kim,{person},3",
+    callbacks: "household,person,age\n{household},{person},4",
+  })
+
+  tab.store(:local, "sources", json.encode(exports[0]))
+  tab.click(css(".callback .choice"))
+  tab.store(:local, "sources", json.encode(exports[1]))
+  expect tab.texts(css(".households nav .badge")) == ["Settled"]
+
+  tab.click("Not the interviewer's fault")
+  expect tab.texts(css(".verdict p")) == ["Corrected, and not counted against Kim."]
+  tab.click("Reopen")
+  expect tab.texts(css(".households nav .badge")) == ["1 to settle"]
+  tab.store(:local, "sources", json.encode(exports[0]))
+  expect tab.texts(css(".households nav .badge")) == ["1 to settle"]
+}
