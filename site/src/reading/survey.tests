@@ -1,3 +1,7 @@
+import unicode
+import ../reports/records { records_csv }
+import ../reports/tallies { tallies_csv, tally }
+
 const small = Sources {
   questionnaire: "rooms: Rooms?\nnumber",
   interviews: "household,interviewer,rooms\nA1,Kim,1\nB2,Kim,2\nC3,Kim,3",
@@ -62,4 +66,58 @@ test "people are compared if both sheets list them, even with no questions for t
   })
 
   expect survey.reviews(Map()).map(review => review.progress()) == [:agreed, :to_settle(1)]
+}
+
+const accented = Sources {
+  questionnaire: """
+    crop: Crop?
+      choose Café, Maïs
+    [Each person]
+    job: Job?
+      text
+    drink: Drink?
+      choose Thé, Café
+    """,
+  interviews: "household,interviewer,person,crop,job,drink\nPeña,Kim,Mémé,Café,Pêcheuse",
+  callbacks: "household,person,crop,job,drink\nPeña,Inés María,Maïs,Café cook",
+}
+
+// Pairs the two names by hand, and then settles a choice, some free text and a follow-up.
+fn decide_on_accented() -> Map<Text, Decisions> {
+  survey = read_survey(accented)
+  var decisions = Map<Text, Decisions>()
+  unpaired = copy survey.reviews(decisions)[0]
+  unpaired.record_partner(0, 0, edit decisions.get_or_insert(unpaired.id(), Decisions {}))
+  steps = copy survey.reviews(decisions)[0].steps
+  for (at, words) in [(0, "Maïs"), (2, "Pêcheuse"), (3, "Thé")] {
+    decisions[unpaired.id()].rulings[steps[at].spot] = steps[at].ruling_for(:words(words))
+  }
+
+  decisions
+}
+
+type Spelling = unchanged | lower | upper | decomposed | spaced
+
+fn Spelling.apply(self, text: Str) -> Text {
+  match self {
+    :unchanged => text
+    :lower => unicode.lower(text)
+    :upper => unicode.upper(text)
+    :decomposed => unicode.nfd(text)
+    :spaced => text.replace(" ", "  ")
+  }
+}
+
+test "no decision is lost, however each of the three texts is spelled afterward" {
+  var sources = accented
+  for source in Source.all {
+    sources.set_text(source, Spelling.all[each(0..Spelling.all.size)].apply(accented.text(source)))
+  }
+
+  survey = read_survey(sources)
+  reviews = survey.reviews(decide_on_accented())
+  expect reviews.map(review => review.progress()) == [:settled]
+  expect plain(records_csv(survey.questionnaire, reviews).lines()[1])
+    == "peña,kim,mémé,maïs,pêcheuse,thé"
+  expect plain(tallies_csv(tally(reviews)).lines()[1]) == "kim,1,2,0,2,1,1"
 }

@@ -1,7 +1,7 @@
 // One household's interview and callback, compared and settled as far as the decisions go.
 import ./audit { Audit }
-import ./decisions { Decisions, Ruling }
-import ./layout { is_laid_out, keeps_members_apart }
+import ./decisions { Decisions, Ruling, Spot }
+import ./layout { is_laid_out, keeps_members_apart, means_the_same }
 import ./likeness { guess_pairing, have_like_names }
 import ./pairing { Member, Pairing }
 import ./questions { Questionnaire, plain }
@@ -60,6 +60,12 @@ pub fn Review.new(
     result.rulings[at] == if saved is some(it) and step.admits(it) { saved } else { none }
   }
 
+  // No ruling is lost because a name or an answer has been spelled another way.
+  claim every at, step in result.steps {
+    (result.rulings[at] is not none)
+      == any spot, saved in decisions.rulings { is_about(spot, saved, step) }
+  }
+
   pairing = pair_people(questionnaire, interview, callback, decisions)
   members = pairing.members()
   names = name_members(members, interview, callback)
@@ -74,6 +80,21 @@ pub fn Review.new(
   )
 
   Review { interview, callback, pairing, members, names, doubtful_pairs, steps, rulings, audit }
+}
+
+// Whether a ruling was saved for this question and member, about the answers that the calls still
+// have, and the question still takes its answer. Case, spacing and accents' encoding don't count.
+spec fn is_about(spot: Spot, saved: Ruling, step: Step) -> Bool {
+  spot.question.equals_no_case_ascii(step.spot.question)
+    and plain(spot.interview_name) == plain(step.spot.interview_name)
+    and plain(spot.callback_name) == plain(step.spot.callback_name)
+    and means_the_same(saved.in_interview, step.in_interview)
+    and means_the_same(saved.in_callback, step.in_callback)
+    and if step.question.kind is :choice(choices) and saved.answer is :words(words) {
+      any choice in choices { plain(choice) == plain(words) }
+    } else {
+      step.question.kind.allows(saved.answer)
+    }
 }
 
 fn pair_people(
