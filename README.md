@@ -64,7 +64,8 @@ These are proved, for any questionnaire, answers and rulings (site/src/rules and
   refusal or an unknown only opens a branch that names it.
 - **Only the supervisor settles a disagreement,** and an undisputed answer on the path is kept. A
   ruling is only used for the question and the member's names that it was saved under, and only
-  while both calls' answers are the ones that it was about.
+  while both calls' answers are the ones that it was about. It isn't lost when one of those is
+  spelled with other capitals, spacing or encoding.
 - **A household is complete just when nothing in its record is disputed, waiting or unasked,** and no
   pair is in doubt. A cause is still to settle until it's ruled on or the settled path skips it.
 - **In the download, refused, unknown, skipped, unasked and unsettled each have a word of their
@@ -132,7 +133,8 @@ checked at run time wherever it isn't proved.
   left blank becomes one when you fill it in. You can excuse a slip that wasn't the interviewer's.
 - Numbers have to match exactly. Words and names match whatever their case and spacing, and whether
   an accented letter is one character or two. An accent itself counts, so Tomas isn't Tomás.
-- A ruling lapses if either call's answer to that question is edited.
+- A ruling lapses if either call's answer to that question is changed, or the question or the
+  member is renamed. It comes back if the edit is reversed.
 - Nothing is compared while any line has a problem, since an unread row would look like a slip.
 - A downloaded cell that a spreadsheet would run as a formula has a `'` put before it, which is
   taken off if that sheet is read back.

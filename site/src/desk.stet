@@ -4,7 +4,8 @@ import extra/undo
 import widgets/toasts
 import ./reading/survey { Source, Sources, read_survey }
 import ./rules/answers { Answer }
-import ./rules/decisions { Decisions }
+import ./rules/decisions { Decisions, Ruling, saved_id }
+import ./rules/questions { plain }
 import ./rules/reviews { Review }
 import ./sample/sample
 
@@ -43,17 +44,16 @@ pub fn rule(review: Review, at: Size, answer: Answer) {
   step = review.steps[at]
   ruling = step.ruling_for(answer)
   if review.rulings[at]?.answer == ruling.answer { return }
-  decide(review, it => it.rulings[step.spot] = copy ruling)
+  decide(review, it => it.set_ruling(step.spot, ruling))
 }
 
 pub fn reopen(review: Review, at: Size) {
-  decide(review, it => { _ = it.rulings.swap_remove(review.steps[at].spot) })
+  decide(review, it => it.remove_ruling(review.steps[at].spot))
 }
 
 pub fn excuse(review: Review, at: Size, is_excused: Bool) {
-  decide(review, it => {
-    if edit it.rulings.get(review.steps[at].spot) is some(ruling) { ruling.is_excused = is_excused }
-  })
+  ruling = review.rulings[at] else panic("a slip has a ruling")
+  decide(review, it => it.set_ruling(review.steps[at].spot, Ruling { ..ruling, is_excused }))
 }
 
 pub fn pair(review: Review, person: Size, partner: Size?) {
@@ -63,7 +63,11 @@ pub fn pair(review: Review, person: Size, partner: Size?) {
 // Makes one change to a household's decisions, as one step of Undo.
 fn decide(review: Review, change: pure fn(edit Decisions)) {
   before = copy @saved_decisions.value
-  @saved_decisions.change(all => change(edit all.get_or_insert(review.id(), Decisions {})))
+  @saved_decisions.change(all => {
+    id = saved_id(all, review.id())
+    change(edit all.get_or_insert(id, Decisions {}))
+  })
+
   if @saved_decisions.value != before { @history.record(before) }
 }
 
@@ -80,7 +84,9 @@ pub fn step_forward() {
 // The household that changes may not be the one on the screen, so a toast names it.
 fn restore(restored: Map<Text, Decisions>, verb: Str) {
   current = copy @saved_decisions.value
-  if @reviews.first_where(it => restored.get(it.id()) != current.get(it.id())) is some(review) {
+  ids = restored.keys() + current.keys()
+  id = ids.first_where(it => restored.get(it) != current.get(it)) else return
+  if @reviews.first_where(it => plain(it.id()) == plain(id)) is some(review) {
     toasts.show("{verb} a decision about {review.household()}.")
   }
 

@@ -1,6 +1,6 @@
 // Reads the three texts that make up a survey, and matches each interview with its callback.
 import json { Json }
-import ../rules/decisions { Decisions }
+import ../rules/decisions { Decisions, saved_id }
 import ../rules/questions { Questionnaire, plain }
 import ../rules/reviews { Review }
 import ../rules/visits { Visit }
@@ -89,7 +89,8 @@ pub fn Survey.reviews(self, decisions: Map<Text, Decisions>) -> List<Review> {
   positions = positions_by_name(@callbacks.visits)
   @interviews.visits.filter_map(interview => {
     callback = @callbacks.visits[try positions.get(plain(interview.household))]
-    Review(@questionnaire, interview, callback, decisions.get(interview.id()) else Decisions {})
+    decided = decisions.get(saved_id(decisions, interview.id())) else Decisions {}
+    Review(@questionnaire, interview, callback, decided)
   })
 }
 

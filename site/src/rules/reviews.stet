@@ -7,7 +7,7 @@ import ./pairing { Member, Pairing }
 import ./questions { Questionnaire, plain }
 import ./slips { Slip }
 import ./steps { Step, lay_out }
-import ./visits { Visit }
+import ./visits { Person, Visit }
 
 // `steps`, `rulings` and the audit's lists all go by the same positions.
 pub type Review {
@@ -54,17 +54,7 @@ pub fn Review.new(
   claim result.members == result.pairing.members()
   claim is_laid_out(result.steps, questionnaire, interview, callback, result.members)
 
-  // A step has the ruling that was saved for that question and that member, unless it has lapsed.
-  claim every at, step in result.steps {
-    saved = decisions.rulings.get(step.spot)
-    result.rulings[at] == if saved is some(it) and step.admits(it) { saved } else { none }
-  }
-
-  // No ruling is lost because a name or an answer has been spelled another way.
-  claim every at, step in result.steps {
-    (result.rulings[at] is not none)
-      == any spot, saved in decisions.rulings { is_about(spot, saved, step) }
-  }
+  claim every at, step in result.steps { is_ruling_on(result.rulings[at], step, decisions) }
 
   pairing = pair_people(questionnaire, interview, callback, decisions)
   members = pairing.members()
@@ -80,6 +70,26 @@ pub fn Review.new(
   )
 
   Review { interview, callback, pairing, members, names, doubtful_pairs, steps, rulings, audit }
+}
+
+// A step has the ruling that was saved for that question and that member, unless it has lapsed. It
+// isn't lost because a name or an answer has since been spelled another way.
+spec fn is_ruling_on(found: Ruling?, step: Step, decisions: Decisions) -> Bool {
+  ruling = found
+    else return not any spot, saved in decisions.rulings { is_about(spot, saved, step) }
+
+  step.question.kind.allows(ruling.answer)
+    and (any spot, saved in decisions.rulings {
+      is_about(spot, saved, step) and says_the_same(ruling, saved)
+    })
+    // If there are several, it's the one under the names as they're spelled now.
+    and if decisions.rulings.get(step.spot) is some(saved) and is_about(step.spot, saved, step) {
+      says_the_same(ruling, saved)
+    }
+}
+
+spec fn says_the_same(ruling: Ruling, saved: Ruling) -> Bool {
+  means_the_same(ruling.answer, saved.answer) and ruling.is_excused == saved.is_excused
 }
 
 // Whether a ruling was saved for this question and member, about the answers that the calls still
@@ -105,8 +115,8 @@ fn pair_people(
 ) -> Pairing {
   var pairing = guess_pairing(interview.people, callback.people, questionnaire.person)
   for at, person in interview.people {
-    chosen = decisions.partners.get(person.name) else continue
-    partner = callback.people.find_where(other => chosen == other.name)
+    chosen = decisions.partner_of(person.name) else continue
+    partner = callback.people.find_where(other => is_named(other, chosen))
 
     // If the chosen partner is no longer in the sheet, the guess stands.
     if chosen is none or partner is not none { pairing.set(at, partner) }
@@ -145,13 +155,29 @@ spec fn are_all_different(names: [Text]) -> Bool {
 fn is_doubtful(member: Member, interview: Visit, callback: Visit, decisions: Decisions) -> Bool {
   first = interview.people[member.in_interview else return false]
   second = callback.people[member.in_callback else return false]
-  is_confirmed = decisions.partners.get(first.name) is some(some(name)) and name == second.name
+  is_confirmed = decisions.partner_of(first.name) is some(chosen) and is_named(second, chosen)
   not is_confirmed and not have_like_names(first, second)
 }
 
+fn is_named(person: Person, name: Text?) -> Bool {
+  name is some(it) and plain(it) == plain(person.name)
+}
+
 fn ruling_on(step: Step, decisions: Decisions) -> Ruling? {
-  ruling = try decisions.rulings.get(step.spot)
-  if step.admits(ruling) { ruling } else { none }
+  claim is_ruling_on(result, step, decisions)
+  claim if result is some(it) {
+    it.in_interview == step.in_interview and it.in_callback == step.in_callback
+  }
+
+  if decisions.rulings.get(step.spot) is some(saved) and step.admit(saved) is some(ruling) {
+    return ruling
+  }
+
+  for spot, saved in decisions.rulings {
+    if spot.is_same_as(step.spot) and step.admit(saved) is some(ruling) { return ruling }
+  }
+
+  none
 }
 
 pub fn Review.id(self) -> Text { @interview.id() }
@@ -218,6 +244,6 @@ pub fn Review.record_partner(self, person: Size, partner: Size?, edit decisions:
   pairing.set(person, partner)
   for at, now in pairing.partners {
     if at != person and now == @pairing.partners[at] { continue }
-    decisions.partners[@interview.people[at].name] = now.map(it => copy @callback.people[it].name)
+    decisions.set_partner(@interview.people[at].name, now.map(it => copy @callback.people[it].name))
   }
 }

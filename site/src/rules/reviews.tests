@@ -120,6 +120,24 @@ test "words agree whether an accent is typed as one character or two" {
   expect review_of(["Bo,no,20,Caf\u{e9} cook"], ["Bo,no,20,cafe cook"]).progress() == :to_settle(1)
 }
 
+test "of rulings that were saved under two spellings, the one for today's is used" {
+  (lower, upper) = ([Text("bo,no,13")], [Text("Bo,no,13")])
+  var decisions = ruling(review_of(lower, ["Bo,no,14"]), 2, :number(13))
+  step = copy review_of(upper, ["Bo,no,14"]).steps[2]
+  decisions.rulings[step.spot] = step.ruling_for(:number(14))
+  expect review_of(upper, ["Bo,no,14"], decisions).audit.settled[2] == :answered(:number(14))
+
+  decisions.set_ruling(step.spot, step.ruling_for(:refused))
+  expect review_of(lower, ["Bo,no,14"], decisions).audit.settled[2] == :answered(:refused)
+}
+
+test "a pairing by hand replaces one that was saved under another spelling" {
+  var decisions = Decisions {}
+  review_of(["nana,no,9"], ["Rosa,no,9"]).record_partner(0, 0, edit decisions)
+  review_of(["Nana,no,9"], ["Rosa,no,9"], decisions).record_partner(0, none, edit decisions)
+  expect review_of(["nana,no,9"], ["Rosa,no,9"], decisions).pairing.partners == [none]
+}
+
 test "a chosen pairing replaces the guess, until its partner leaves the sheet" {
   decisions = Decisions { partners: Map.of(["Nana"], name => (Text(name), some(Text("Rosa")))) }
   expect review_of(["Nana,no,9"], ["Rosa,no,9"]).progress() == :to_settle(2)

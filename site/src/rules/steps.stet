@@ -40,10 +40,18 @@ pub fn Step.ruling_for(self, answer: Answer) -> Ruling {
   }
 }
 
-pub fn Step.admits(self, ruling: Ruling) -> Bool {
-  ruling.in_interview == @in_interview
-    and ruling.in_callback == @in_callback
-    and @question.kind.allows(ruling.answer)
+// A saved ruling as this step spells it, or none if it has lapsed.
+pub fn Step.admit(self, saved: Ruling) -> Ruling? {
+  if not is_same_answer(saved.in_interview, @in_interview) { return none }
+  if not is_same_answer(saved.in_callback, @in_callback) { return none }
+
+  var ruling = @ruling_for(saved.answer)
+  ruling.is_excused = saved.is_excused
+  if @question.kind is :choice(choices) and saved.answer is :words(words) {
+    ruling.answer = :words(try choices.first_where(choice => plain(choice) == plain(words)))
+  }
+
+  if @question.kind.allows(ruling.answer) { ruling } else { none }
 }
 
 pub fn lay_out(
