@@ -140,3 +140,13 @@ test "a browser with no room says so, and keeps what was typed on the screen" {
   expect reading(tab) == ["Read 2 questions for the household, and 0 for each person."]
   expect tab.screen().contains("saved")
 }
+
+test "Undo says what it did, even while the survey can't be compared" {
+  set_time_limit(120s)
+  tab = open_tab("/")
+  tab.click(css("#cause-1 .callback button"))
+  tab.click("Survey")
+  fill(tab, :questionnaire, "oops")
+  tab.click("Undo")
+  expect tab.has_text(css(".toast"), "Undid a decision about okafor.")
+}
