@@ -1,6 +1,7 @@
 import json
 import test_tabs { css, open_tab }
 import ./reading/survey { Sources }
+import ./sample/sample
 
 with test_tabs
 
@@ -135,6 +136,23 @@ test "a double click is one step of Undo, which names its household" {
   expect tab.texts(css(".households nav .badge"))[0] == "4 to settle"
   tab.press("control+shift+z")
   expect tab.texts(css(".households nav .badge"))[0] == "3 to settle"
+}
+
+test "each Undo and Redo names its household, whatever has become of the survey" {
+  sources = each(
+    sample.sources,
+    Sources {},
+    Sources { ..sample.sources, questionnaire: "oops" },
+    Sources { ..sample.sources, callbacks: sample.sources.callbacks.replace("Okafor", "Obi") },
+  )
+
+  tab = open_tab("/")
+  tab.click(css("#cause-1 .callback button"))
+  tab.store(:local, "sources", json.encode(sources))
+  for (button, verb) in [("Undo", "undid"), ("Redo", "redid")] {
+    tab.click(button)
+    expect tab.screen().lower_ascii().contains("{verb} a decision about okafor.")
+  }
 }
 
 test "two tabs keep each other's decisions, and Undo stops at the other tab's" {
