@@ -85,10 +85,11 @@ pub fn step_forward() {
 fn restore(restored: Map<Text, Decisions>, verb: Str) {
   current = copy @saved_decisions.value
   ids = restored.keys() + current.keys()
-  id = ids.first_where(it => restored.get(it) != current.get(it)) else return
-  if @reviews.first_where(it => plain(it.id()) == plain(id)) is some(review) {
-    toasts.show("{verb} a decision about {review.household()}.")
-  }
+  id = ids.first_where(it => restored.get(it) != current.get(it))
+    else panic("each step of Undo is a change")
 
+  // If it isn't being compared just now, its id is all that's known of it.
+  household = @reviews.first_where(it => plain(it.id()) == plain(id))?.household() else id
+  toasts.show("{verb} a decision about {household}.")
   @saved_decisions.set(restored)
 }
