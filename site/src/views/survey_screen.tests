@@ -1,4 +1,4 @@
-import test_tabs { BrowserTab, css, open_tab }
+import test_tabs { BrowserTab, css, open_tab, wait }
 import ../sample/sample
 
 with test_tabs
@@ -77,6 +77,32 @@ test "an opened file replaces the text, until it's put back" {
   expect tab.value("Text of the questionnaire") == pets
   tab.click("Put back")
   expect tab.value("Text of the questionnaire") == "# Mine"
+}
+
+fn open_text(tab: BrowserTab, name: Str, text: Str) {
+  tab.add_file(name, "text/plain", text.bytes)
+  tab.drop_files(css(".editor"), [name])
+}
+
+test "a questionnaire that the wrong file replaced can still be put back a minute later" {
+  set_time_limit(120s)
+  tab = start_blank()
+  fill(tab, :questionnaire, pets)
+  open_text(tab, "interviews.csv", "household,pet")
+  wait(1m)
+  tab.click("Put back")
+  expect tab.value("Text of the questionnaire") == pets
+}
+
+test "putting a text back doesn't silently erase what has been typed since" {
+  set_time_limit(120s)
+  tab = start_blank()
+  fill(tab, :questionnaire, "# Mine")
+  open_text(tab, "pets.txt", pets)
+  fill(tab, :questionnaire, "# Newer")
+  tab.click("Put back")
+  tab.press("escape")
+  expect tab.value("Text of the questionnaire") == "# Newer"
 }
 
 test "a file that isn't text changes nothing" {
