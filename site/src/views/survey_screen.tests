@@ -105,6 +105,35 @@ test "putting a text back doesn't silently erase what has been typed since" {
   expect tab.value("Text of the questionnaire") == "# Newer"
 }
 
+type Meanwhile = typing | second_file | starting_over | other_tab
+
+test "whatever changed the text since a file was opened, both texts last until one is chosen" {
+  set_time_limit(120s)
+  tab = start_blank()
+  fill(tab, :questionnaire, "# Mine")
+  open_text(tab, "pets.txt", pets)
+  match Meanwhile.all[each(0..Meanwhile.all.size)] {
+    :typing => fill(tab, :questionnaire, "# Newer")
+    :second_file => {
+      open_text(tab, "newer.txt", "# Newer")
+      tab.click(css(".toast:first-child button", text: "×"))
+    }
+    :starting_over => {
+      tab.click("Load the sample")
+      tab.click("Start over")
+    }
+    :other_tab => tab.store(:local, "sources", `{"questionnaire":"# Newer"}`)
+  }
+
+  newer = tab.value("Text of the questionnaire")
+  for (answer, text) in [("Cancel", newer), ("Replace it", "# Mine")] {
+    wait(1m)
+    tab.click("Put back")
+    tab.click(answer)
+    expect tab.value("Text of the questionnaire") == text
+  }
+}
+
 test "a file that isn't text changes nothing" {
   set_time_limit(120s)
   tab = open_tab("/?screen=survey")
