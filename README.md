@@ -23,7 +23,8 @@ It opens on a made-up survey.
 - **Still to ask** lists what the settled paths reach and neither call answered, and takes the
   answers.
 - **Interviewers** counts the slips, and those that shortened a call.
-- **Survey** takes your own questionnaire and two sheets of answers, typed, pasted or opened.
+- **Survey** takes your own questionnaire and two sheets of answers, typed, pasted or opened. If a
+  file replaces a text of yours, you can put that back until you dismiss the notice or reload.
 
 A questionnaire is text like this. A rule tests any question above it with `= != < <= > >=`. It joins
 tests with `and` or with `or`, and several `if` lines must all be true.

@@ -2,12 +2,14 @@
 import icons { Icon }
 import uploads
 import extra/code_view { CodeField, Mark }
+import widgets/dialog
 import widgets/toasts
 import ../desk
 import ../reading/problems { Problem }
 import ../reading/sheets { Sheet }
 import ../reading/survey { Source, Survey, households_only_in }
 import ../rules/wording { count_questions }
+import ../sample/sample
 import ./download { DownloadButton, download }
 
 const most_problems_shown = 5
@@ -26,9 +28,25 @@ action open_file(source: Source, file: File) {
 
   replaced = Text(desk.sources.text(source))
   desk.set_source(source, text)
-  if await toasts.show_with_button("Opened {Files.name(file)}.", "Put back") {
-    desk.set_source(source, replaced)
+
+  // This may be the only copy of the supervisor's own text, so that offer stays until it's dismissed.
+  is_own = not replaced.is_blank() and replaced != sample.sources.text(source)
+  duration = if is_own { 0s } else { 10s }
+  while await toasts.show_with_button("Opened {Files.name(file)}.", "Put back", duration: duration) {
+    if desk.sources.text(source) == text or await confirm_replacing(source) {
+      desk.set_source(source, replaced)
+      return
+    }
   }
+}
+
+fn confirm_replacing(source: Source) -> Bool {
+  await dialog.confirm(
+    "Put back the earlier text?",
+    detail: "The text of the {source.name} has changed since that file was opened. What's there now will be lost.",
+    accept: "Replace it",
+    is_destructive: true,
+  )
 }
 
 pub view SourceEditor(source: Source) {
