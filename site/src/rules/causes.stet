@@ -46,6 +46,15 @@ pub fn decided(rule: Rule, source: Size, left: [Entry], right: [Entry]) -> Bool 
       and not (rule.is_met(left) and rule.is_met(right))
   }
 
+  // Nor is it blamed if both records' answers lead the same way, as ages of 40 and 41 do.
+  claim if result {
+    any condition in rule.conditions {
+      any test in condition.tests {
+        test.source == source and test.passes(left) != test.passes(right)
+      }
+    }
+  }
+
   kept_away(rule, source, left, right) or kept_away(rule, source, right, left)
 }
 

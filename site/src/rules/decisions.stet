@@ -33,11 +33,19 @@ pub data Decisions {
 pub Decisions is Json
 
 pub fn Decisions.set_ruling(edit self, spot: Spot, ruling: Ruling) {
+  claim @rulings.get(spot) == ruling
+  claim @partners == old @partners
+  claim every other, kept in old @rulings { other.is_same_as(spot) or @rulings.get(other) == kept }
+
   @remove_ruling(spot)
   @rulings[spot] = ruling
 }
 
 pub fn Decisions.remove_ruling(edit self, spot: Spot) {
+  claim every saved, _ in @rulings { not saved.is_same_as(spot) }
+  claim @partners == old @partners
+  claim every other, kept in old @rulings { other.is_same_as(spot) or @rulings.get(other) == kept }
+
   @rulings.retain((saved, _) => not saved.is_same_as(spot))
 }
 

@@ -49,6 +49,11 @@ pub fn Pairing.members(self) -> List<Member> {
 
   claim has_no_repeats(result)
 
+  // Nobody is made up.
+  claim every member in result[@partners.size..] {
+    member.in_interview is none and member.in_callback is some(it) and it < @callback_size
+  }
+
   // Each is listed with their own partner.
   claim every at, partner in @partners {
     at < result.size and result[at].in_interview == at and result[at].in_callback == partner
