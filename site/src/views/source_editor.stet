@@ -29,10 +29,11 @@ action open_file(source: Source, file: File) {
   replaced = Text(desk.sources.text(source))
   desk.set_source(source, text)
 
-  // This may be the only copy of the supervisor's own text, so that offer stays until it's dismissed.
+  // The supervisor may have no other copy of their own text, so that offer has no time limit.
   is_own = not replaced.is_blank() and replaced != sample.sources.text(source)
   duration = if is_own { 0s } else { 10s }
-  while await toasts.show_with_button("Opened {Files.name(file)}.", "Put back", duration: duration) {
+  notice = "Opened {Files.name(file)}."
+  while await toasts.show_with_button(notice, "Put back", duration: duration) {
     if desk.sources.text(source) == text or await confirm_replacing(source) {
       desk.set_source(source, replaced)
       return
