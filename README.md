@@ -13,6 +13,25 @@ are experimental and have been tried mostly in Chromium.
     stet prove
     stet release        # writes the site to site/dist
 
+## Questions for the owner
+
+The brief doesn't settle these. The first two can make a record or a count wrong with no warning.
+
+1. **Should namesakes be refused, or need a column of ids?** They're told apart by the order of their
+   rows. If a new export lists two Anas the other way round, an answer that you collected for one is
+   recorded for the other. For now, give them different names in the sheets before you settle them.
+2. **Who answers for a question that two slips each hid?** It counts under the first, as differences
+   do. If that slip is excused, it counts against nobody, and the second isn't said to have shortened
+   the call. If the second is excused, it still counts. It could go to the first that isn't excused.
+3. **Should a new round of the survey need “Start blank”?** Opening new sheets keeps the decisions, so
+   a household and member of the same names get the last round's, wherever the two calls' cells are
+   as they were. The page could ask when a file is opened.
+4. **Should a pair be in doubt when the names are alike but the details aren't?** Mario, 30 and male,
+   is taken for Maria, 6 and female, if both are the head's child and neither has a better match.
+   Their differences show as causes, and the People tab can split them.
+5. **Should a number that may be misread be refused?** 1.200 is 1.2 even between semicolons, a code
+   such as -99 is a number, and `if rent = 1,200` means 1 or 200.
+
 ## Using it
 
 It opens on a made-up survey.
@@ -76,7 +95,7 @@ These are proved, for any questionnaire, answers and rulings (site/src/rules and
 
 - **A pairing lists everyone in both calls once,** each with their own partner, however it's changed
   by hand.
-- **No two members of a household go by the same name.**
+- **No two members of a household are given the same name.**
 - **A member's rules read only that member's answers and the household's.** Each member gets the
   questionnaire's own questions and rules, with the answers of the two people who were paired. A
   rule only ever tests questions above its own.
@@ -110,6 +129,7 @@ that are drawn or written. They say nothing of a call that panics. These are onl
 - Which names and words are the same but for their case, spacing or accents' encoding. The claims
   use the page's own `plain` for that, as they use its test of which answers a question allows.
 - Guessing who is who, which pairs are in doubt, and reading back a pairing that was made by hand.
+- Finding a household's saved decisions, and putting each member's name beside their own answers.
 - Which members get a row in the downloaded record, its columns' order, how a number is written, the
   list of questions still to ask as a sheet, and the CSV itself.
 - Making, excusing and saving a ruling, Undo, and all that's drawn, including the sums in headings.
@@ -125,15 +145,17 @@ checked at run time wherever it isn't proved.
 - *Skipped* means that the rules led past a question. A cell that's blank or says `skipped`, on a
   question that the rules lead to, is *unasked*. If the other call answered it, that's a cause.
 - An answer that's off its own call's path is shown in the record, but never used.
-- A member who's in only one call is one cause, with all their answers under it. If there are no
-  questions for each person, members are only compared when both sheets list some.
+- A member who's in only one call is one cause. Their answers go under it, apart from any that a
+  differing answer of the household's also decided. If there are no questions for each person,
+  members are only compared when both sheets list some.
 - Namesakes in a sheet are numbered, as Ana and Ana (2). Someone whom only the callback lists, under
   another member's name, is Ana (callback).
 - A slip *shortened* a call if, because of it, the interview missed more questions on the settled
   path than it asked off that path. Only settled answers make slips, so a question that both calls
   left blank becomes one when you fill it in. You can excuse a slip that wasn't the interviewer's.
 - Numbers have to match exactly. Words and names match whatever their case and spacing, and whether
-  an accented letter is one character or two. An accent itself counts, so Tomas isn't Tomás.
+  an accented letter is one character or two. An accent itself counts, so Tomas isn't Tomás,
+  and Weiß isn't Weiss.
 - A ruling lapses if either call's answer to that question is changed, or the question or the
   member is renamed. It comes back if the edit is reversed.
 - Nothing is compared while any line has a problem, since an unread row would look like a slip.

@@ -73,6 +73,26 @@ test "an excused slip is neither counted nor listed" {
   expect listed(settled_reviews("H3")) == ["H2 a 2", "H1 d 0", "H4 a -2"]
 }
 
+// README.md asks the owner whether this is what they want.
+test "a question that two slips each hid counts under the first, even if that one is excused" {
+  survey = read_survey(Sources {
+    questionnaire: "a: A?\nnumber\nb: B?\nnumber\nc: C?\nnumber\nif a = 1 {each("and", "or")} b = 1",
+    interviews: "household,interviewer,a,b,c\nH1,Kim,0,0",
+    callbacks: "household,a,b,c\nH1,1,1,1",
+  })
+
+  for (excused, expected) in [("a", "H1 b 0"), ("b", "H1 a 1")] {
+    var chosen = Decisions {}
+    for step in copy survey.reviews(Map())[0].steps[..2] {
+      var ruling = step.ruling_for(:number(1))
+      ruling.is_excused = step.question.name == excused
+      chosen.set_ruling(step.spot, ruling)
+    }
+
+    expect listed(survey.reviews(Map.of([chosen], it => (Text("h1"), it)))) == [expected]
+  }
+}
+
 test "a slip's row has what was settled, even if neither call said it" {
   survey = read_survey(forks)
   step = copy survey.reviews(Map())[0].steps[3]

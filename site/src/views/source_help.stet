@@ -54,6 +54,7 @@ pub view SheetHelp(source: Source) {
       <code>"person"</code> " and each question."
     </li>
     <li>"A household's own answers can be on any of its rows."</li>
+    <li>"Give namesakes different names, or your decisions about them go by their rows' order."</li>
     <li>
       "Write "
       <code>"refused"</code>
