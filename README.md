@@ -13,24 +13,35 @@ are experimental and have been tried mostly in Chromium.
     stet prove
     stet release        # writes the site to site/dist
 
-## Questions for the owner
+## What the owner has settled
 
-The brief doesn't settle these. The first two can make a record or a count wrong with no warning.
-
-1. **Should namesakes be refused, or need a column of ids?** They're told apart by the order of their
-   rows. If a new export lists two Anas the other way round, an answer that you collected for one is
-   recorded for the other. For now, give them different names in the sheets before you settle them.
-2. **Who answers for a question that two slips each hid?** It counts under the first, as differences
-   do. If that slip is excused, it counts against nobody, and the second isn't said to have shortened
-   the call. If the second is excused, it still counts. It could go to the first that isn't excused.
-3. **Should a new round of the survey need “Start blank”?** Opening new sheets keeps the decisions, so
-   a household and member of the same names get the last round's, wherever the two calls' cells are
-   as they were. The page could ask when a file is opened.
-4. **Should a pair be in doubt when the names are alike but the details aren't?** Mario, 30 and male,
-   is taken for Maria, 6 and female, if both are the head's child and neither has a better match.
-   Their differences show as causes, and the People tab can split them.
-5. **Should a number that may be misread be refused?** 1.200 is 1.2 even between semicolons, a code
-   such as -99 is a number, and `if rent = 1,200` means 1 or 200.
+1. **A decision stays with its person.** Namesakes are accepted. If someone has a namesake in their
+   household's sheet, now or when a ruling or a pairing by hand was made, that decision applies only
+   to the row whose own answers are all as they were then, wherever it stands. With no such row, it
+   lapses. Rows that are identical still go by their order, and so do decisions that were saved
+   before the page kept each person's answers with them.
+2. **A pair is in doubt** if their names aren't alike. Whatever the names, it's also in doubt if two
+   or more of the questions that every person is asked disagree. Blanks, refusals, unknowns and
+   numbers at most 1 apart don't disagree here. The notice shows what does.
+3. **A household says how many of its rulings have lapsed** because the questionnaire or a sheet
+   changed. Those that the settled path or a pairing by hand has only set aside aren't counted. A
+   household can be complete all the same.
+4. **Saved decisions that can't be read are never overwritten without a confirmation.** Every screen
+   says that they can't be read. None is used, and no new one is taken, until you've confirmed
+   clearing them or starting over.
+5. **Opening sheets keeps the decisions,** since most are new exports of the same round. For a new
+   round, “Clear decisions” in Survey removes all rulings, pairings and Undo's history, and keeps the
+   three texts.
+6. **A number that may be in thousands is a problem.** In a test of a number question, that's a comma
+   between a digit and exactly three digits, so write `1200` or `1, 200`. In a sheet that's separated
+   by semicolons, it's one to three digits that don't start with 0, a point and exactly three digits,
+   with or without a sign. Anywhere else a point is a decimal point, so 1.200 is 1.2. A code such as
+   -99 is a number.
+7. **Looking through someone's possible partners changes nothing** until you pick one.
+8. **Between tabs, a cell that goes on after its closing quote is read as it's written,** as
+   `"Boda" driver` is. The other separators are strict.
+9. **A question that two slips each hid counts under the first.** If that one is excused, it counts
+   against nobody, since the excused answer alone would have led past it.
 
 ## Using it
 
