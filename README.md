@@ -94,9 +94,10 @@ These are proved, for any questionnaire, answers and rulings (site/src/rules and
   supervisor gave to that very question, so a skip, a refusal and an unknown stay distinct. A
   refusal or an unknown only opens a branch that names it.
 - **Only the supervisor settles a disagreement,** and an undisputed answer on the path is kept. A
-  ruling is only used for the question and the member's names that it was saved under, and only
-  while both calls' answers are the ones that it was about. It isn't lost when one of those is
-  spelled with other capitals, spacing or encoding.
+  ruling is only used for the question and the member that it was saved under, and only while both
+  calls' answers are the ones that it was about. It isn't lost when one of those is spelled with
+  other capitals, spacing or encoding. If a row was marked as having a namesake, then or now, it has
+  to have the same summary of its answers. Marking and summing up the rows is only tested.
 - **A household is complete just when nothing in its record is disputed, waiting or unasked,** and no
   pair is in doubt. A cause is still to settle until it's ruled on or the settled path skips it.
 - **In the download, refused, unknown, skipped, unasked and unsettled each have a word of their
@@ -168,7 +169,9 @@ checked at run time wherever it isn't proved.
   an accented letter is one character or two. An accent itself counts, so Tomas isn't Tomás,
   and Weiß isn't Weiss.
 - A ruling lapses if either call's answer to that question is changed, or the question or the
-  member is renamed. It comes back if the edit is reversed.
+  member is renamed. A namesake's rulings and pairings also lapse if any answer of theirs is added,
+  changed or removed, even by adding or removing its question. They come back if the edit is
+  reversed. If two rulings come to be about one question and member, the later stands.
 - Nothing is compared while any line has a problem, since an unread row would look like a slip.
 - A downloaded cell that a spreadsheet would run as a formula has a `'` put before it, which is
   taken off if that sheet is read back.

@@ -1,5 +1,6 @@
+import json
 import test_tabs { BrowserTab, css, open_tab }
-import ./helpers { export }
+import ./helpers { export, one_household }
 
 with test_tabs
 
@@ -53,4 +54,53 @@ test "someone with no namesake keeps an answer when another of theirs changes" {
   tab = with_nurse([elder])
   export(tab, ["Ana,Head,Female,45"], ["Ana,Head,Female,45"])
   expect jobs(tab) == ["nurse"]
+}
+
+test "a namesake keeps an answer when her row is respelled, or the questions are reordered" {
+  tab = with_nurse([elder, younger])
+  rows: List<Text> = [younger, "ANA,head,female,44.0"]
+  var edited = one_household(rows, rows)
+  edited.questionnaire = """
+    [Each person]
+    AGE: Age?
+      number
+    job: Job?
+      text
+    sex: Sex?
+      choose FEMALE, MALE
+    relation: Relation?
+      choose Child, Head
+    """
+  tab.store(:local, "sources", json.encode(edited))
+  expect jobs(tab) == ["unasked", "nurse"]
+}
+
+test "of two answers that have come to be about one person, the later stands" {
+  tab = with_nurse([elder])
+  older: Text = "Ana,Head,Female,45"
+  export(tab, [older, younger], [older, younger])
+  enter_job(tab, 1, "doctor")
+  export(tab, [older], [older])
+  expect jobs(tab) == ["doctor"]
+}
+
+// The page saved this before it kept rows: the second Ana is a nurse, and Nana is Rosa.
+const saved_by_names = `{"h":{"rulings":[[{"question":"job","interview_name":"Ana (2)","callback_name":"Ana (2)"},{"answer":{"words":"nurse"},"is_excused":false}]],"partners":{"Nana":"Rosa"}}}`
+
+test "decisions that were saved without rows go by row order, and can be changed" {
+  tab = open_tab("/")
+  tab.store(:local, "decisions", saved_by_names)
+  for rows in [[elder, younger], [younger, elder]] {
+    export(
+      tab,
+      [rows[0], rows[1], "Nana,Child,Female,7"],
+      [rows[0], rows[1], "Rosa,Child,Female,7"],
+    )
+    expect jobs(tab) == ["unasked", "nurse"] and tab.count(css(".doubt")) == 0
+  }
+
+  enter_job(tab, 1, "cook")
+  tab.click("Clear job for Ana (2)")
+  export(tab, [elder, younger], [elder, younger])
+  expect jobs(tab) == ["unasked", "cook"]
 }

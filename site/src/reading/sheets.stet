@@ -6,7 +6,7 @@ import ../reports/files { unmark }
 import ../rules/answers { Answer }
 import ../rules/questions { Question, Questionnaire, means_no_answer, plain }
 import ../rules/steps { respell }
-import ../rules/visits { Person, Visit }
+import ../rules/visits { Person, Row, Visit }
 import ./problems { Mistake, Problem, mistake }
 
 // The visits are only complete if there are no problems.
@@ -154,6 +154,7 @@ fn add_row(
     edit visit,
     cell(row, columns.person),
     read_answers(row, columns.of_person, questionnaire.person),
+    questionnaire.person,
   )
 }
 
@@ -192,13 +193,13 @@ fn add_answers(edit visit: Visit, answers: [Answer?], questionnaire: Questionnai
   }
 }
 
-fn add_person(edit visit: Visit, name: Str, answers: List<Answer?>) {
+fn add_person(edit visit: Visit, name: Str, answers: List<Answer?>, questions: [Question]) {
   if name.is_empty() {
     if answers.all(answer => answer is none) { return }
     fail mistake("This row has a person's answers, so name them in the person column.")
   }
 
-  // Namesakes are numbered, since pairings and rulings are saved by name.
+  // Namesakes are numbered, so that the page can tell them apart. Older decisions go by that too.
   taken = Set.of(visit.people.map(person => plain(person.name)))
   var unique_name: Text = name, number = 1
   while taken.has(plain(unique_name)) {
@@ -206,5 +207,13 @@ fn add_person(edit visit: Visit, name: Str, answers: List<Answer?>) {
     unique_name = "{name} ({number})"
   }
 
-  visit.people.push(Person { name: unique_name, written_name: name, answers })
+  var row = Row(name, answers, questions)
+  for edit other in visit.people {
+    if other.row.name != row.name { continue }
+    other.row.has_namesake = true
+    row.has_namesake = true
+    if other.row.answers == row.answers { row.identical_above += 1 }
+  }
+
+  visit.people.push(Person { name: unique_name, written_name: name, answers, row })
 }

@@ -11,6 +11,10 @@ fn complaints(text: Str) -> List<Text> {
   read_text(text).problems.map(problem => "{problem.line}: {problem.message}")
 }
 
+fn person(name: Str, age: Answer, row: Row) -> Person {
+  Person { name, written_name: name, answers: [age], row }
+}
+
 test "a household's rows are gathered, wherever they are" {
   sheet = read_text("{header}\nA1,Kim,Ana,,30\nB2,Lee\n,,,,\na1,,Bo,3,refused\nA1,kim,,3,skipped")
   expect sheet.problems == []
@@ -20,8 +24,8 @@ test "a household's rows are gathered, wherever they are" {
       interviewer: "Kim",
       answers: [Answer.number(3)],
       people: [
-        Person { name: "Ana", written_name: "Ana", answers: [Answer.number(30)] },
-        Person { name: "Bo", written_name: "Bo", answers: [Answer.refused] },
+        person("Ana", :number(30), Row { name: "ana", answers: "age=30" }),
+        person("Bo", :refused, Row { name: "bo", answers: "age=refused" }),
       ],
     },
     Visit { household: "B2", interviewer: "Lee", answers: [none], people: [] },
@@ -35,8 +39,7 @@ test "cells pasted from a spreadsheet are read by their columns' names" {
   )
   expect sheet.problems == [] and sheet.ignored_columns == ["gps"]
   expect sheet.visits[0].answers == [Answer.unknown]
-  expect sheet.visits[0].people
-    == [Person { name: "Bo", written_name: "Bo", answers: [Answer.number(7)] }]
+  expect sheet.visits[0].people == [person("Bo", :number(7), Row { name: "bo", answers: "age=7" })]
 }
 
 test "a household's words may be repeated on its rows in another case, but not changed" {

@@ -76,6 +76,8 @@ pub spec fn are_steps_of(
         and step.spot.question == step.question.name
         and step.spot.interview_name == (first?.name else "")
         and step.spot.callback_name == (second?.name else "")
+        and step.spot.interview_row == first?.row
+        and step.spot.callback_row == second?.row
     })
     and own[0].question == membership
     and own[0].rule.conditions.is_empty()

@@ -1,4 +1,5 @@
 import ./answers { Amount }
+import ./visits { Row }
 
 const asked_of_all: List<Question> = [
   Question { name: "age", wording: "Age?", kind: :number },
@@ -6,7 +7,11 @@ const asked_of_all: List<Question> = [
 ]
 
 fn person(name: Str, age: Amount, sex: Str) -> Person {
-  Person { name, written_name: name, answers: [Answer.number(age), Answer.words(sex)] }
+  person_with(name, [Answer.number(age), Answer.words(sex)])
+}
+
+fn person_with(name: Str, answers: List<Answer?>) -> Person {
+  Person { name, written_name: name, answers, row: Row(name, answers, asked_of_all) }
 }
 
 fn partners(interview: [Person], callback: [Person]) -> List<Size?> {
@@ -40,10 +45,7 @@ test "someone under another name is paired only if all their answers fit" {
 
 test "refusing the same questions is no likeness" {
   shy = [some(Answer.refused), some(Answer.refused)]
-  expect partners(
-    [Person { name: "Al", written_name: "Al", answers: shy }],
-    [Person { name: "Bo", written_name: "Bo", answers: shy }],
-  ) == [none]
+  expect partners([person_with("Al", shy)], [person_with("Bo", shy)]) == [none]
 }
 
 test "one of two likely people is left over" {

@@ -7,7 +7,7 @@ import ./pairing { Member, Pairing }
 import ./questions { Questionnaire, plain }
 import ./slips { Slip }
 import ./steps { Step, lay_out }
-import ./visits { Person, Visit }
+import ./visits { Row, Visit }
 
 // `steps`, `rulings` and the audit's lists all go by the same positions.
 pub type Review {
@@ -56,10 +56,11 @@ pub fn Review.new(
 
   claim every at, step in result.steps { is_ruling_on(result.rulings[at], step, decisions) }
 
-  pairing = pair_people(questionnaire, interview, callback, decisions)
+  by_hand = decisions.hand_pairs(interview.people, callback.people)
+  pairing = pair_people(questionnaire, interview, callback, by_hand)
   members = pairing.members()
   names = name_members(members, interview, callback)
-  doubtful_pairs = members.filter(member => is_doubtful(member, interview, callback, decisions))
+  doubtful_pairs = members.filter(member => is_doubtful(member, interview, callback, by_hand))
   steps = lay_out(questionnaire, interview, callback, members)
   rulings = steps.map(step => ruling_on(step, decisions))
   audit = Audit(
@@ -82,7 +83,7 @@ spec fn is_ruling_on(found: Ruling?, step: Step, decisions: Decisions) -> Bool {
     and (any spot, saved in decisions.rulings {
       is_about(spot, saved, step) and says_the_same(ruling, saved)
     })
-    // If there are several, it's the one under the names as they're spelled now.
+    // If there are several, it's the one under the names and rows just as they are now.
     and if decisions.rulings.get(step.spot) is some(saved) and is_about(step.spot, saved, step) {
       says_the_same(ruling, saved)
     }
@@ -96,8 +97,12 @@ spec fn says_the_same(ruling: Ruling, saved: Ruling) -> Bool {
 // have, and the question still takes its answer. Case, spacing and accents' encoding don't count.
 spec fn is_about(spot: Spot, saved: Ruling, step: Step) -> Bool {
   spot.question.equals_no_case_ascii(step.spot.question)
-    and plain(spot.interview_name) == plain(step.spot.interview_name)
-    and plain(spot.callback_name) == plain(step.spot.callback_name)
+    and is_meant(
+      spot.interview_name, spot.interview_row, step.spot.interview_name, step.spot.interview_row,
+    )
+    and is_meant(
+      spot.callback_name, spot.callback_row, step.spot.callback_name, step.spot.callback_row,
+    )
     and means_the_same(saved.in_interview, step.in_interview)
     and means_the_same(saved.in_callback, step.in_callback)
     and if step.question.kind is :choice(choices) and saved.answer is :words(words) {
@@ -107,19 +112,25 @@ spec fn is_about(spot: Spot, saved: Ruling, step: Step) -> Bool {
     }
 }
 
+// Whether someone is the person whom a ruling was about. With a namesake then or now, their answers
+// have to be as they were. A ruling that was saved without a row goes by the numbered name.
+spec fn is_meant(saved_name: Str, saved_row: Row?, name: Str, row: Row?) -> Bool {
+  (some(then), some(now)) = (saved_row, row) else return plain(saved_name) == plain(name)
+  then.name == now.name
+    and if then.has_namesake or now.has_namesake {
+      then.answers == now.answers and then.identical_above == now.identical_above
+    }
+}
+
 fn pair_people(
   questionnaire: Questionnaire,
   interview: Visit,
   callback: Visit,
-  decisions: Decisions,
+  by_hand: [Member],
 ) -> Pairing {
   var pairing = guess_pairing(interview.people, callback.people, questionnaire.person)
-  for at, person in interview.people {
-    chosen = decisions.partner_of(person.name) else continue
-    partner = callback.people.find_where(other => is_named(other, chosen))
-
-    // If the chosen partner is no longer in the sheet, the guess stands.
-    if chosen is none or partner is not none { pairing.set(at, partner) }
+  for pair in by_hand {
+    pairing.set(pair.in_interview else panic("a pairing is made for someone"), pair.in_callback)
   }
 
   pairing
@@ -152,15 +163,10 @@ spec fn are_all_different(names: [Text]) -> Bool {
 }
 
 // Whether two people were paired on their answers alone, and nobody has confirmed it.
-fn is_doubtful(member: Member, interview: Visit, callback: Visit, decisions: Decisions) -> Bool {
+fn is_doubtful(member: Member, interview: Visit, callback: Visit, by_hand: [Member]) -> Bool {
   first = interview.people[member.in_interview else return false]
   second = callback.people[member.in_callback else return false]
-  is_confirmed = decisions.partner_of(first.name) is some(chosen) and is_named(second, chosen)
-  not is_confirmed and not have_like_names(first, second)
-}
-
-fn is_named(person: Person, name: Text?) -> Bool {
-  name is some(it) and plain(it) == plain(person.name)
+  not by_hand.has(member) and not have_like_names(first, second)
 }
 
 fn ruling_on(step: Step, decisions: Decisions) -> Ruling? {
@@ -173,7 +179,8 @@ fn ruling_on(step: Step, decisions: Decisions) -> Ruling? {
     return ruling
   }
 
-  for spot, saved in decisions.rulings {
+  // Rulings that were made on different exports may now be about one step. The later one stands.
+  for spot, saved in reverse decisions.rulings {
     if spot.is_same_as(step.spot) and step.admit(saved) is some(ruling) { return ruling }
   }
 
@@ -244,6 +251,6 @@ pub fn Review.record_partner(self, person: Size, partner: Size?, edit decisions:
   pairing.set(person, partner)
   for at, now in pairing.partners {
     if at != person and now == @pairing.partners[at] { continue }
-    decisions.set_partner(@interview.people[at].name, now.map(it => copy @callback.people[it].name))
+    decisions.set_partner(@interview.people[at], now.map(it => copy @callback.people[it].row))
   }
 }

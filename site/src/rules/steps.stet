@@ -112,6 +112,8 @@ fn member_steps(
     question: membership.name,
     interview_name: first?.name else "",
     callback_name: second?.name else "",
+    interview_row: first?.row,
+    callback_row: second?.row,
   }
 
   var steps = List<Step>()

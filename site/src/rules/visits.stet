@@ -1,11 +1,41 @@
 // What was written down in one call to a household, whether an interview or a callback.
 import ./answers { Answer }
-import ./questions { ignore_case_and_spacing }
+import ./questions { Question, ignore_case_and_spacing, plain }
+import ./wording { show_answer }
+
+// What a decision knows someone by, wherever their row stands in the sheet. It's saved, so a change
+// to how its texts are written would lose decisions.
+pub data Row {
+  name: Text,
+  answers: Text,  // Two rows have the same text here just when they have the same answers.
+  has_namesake: Bool = false,
+  identical_above: Size = 0,  // Nothing but their order tells identical rows apart.
+}
+
+// Spelling doesn't count, and nor does the order of the questions.
+pub fn Row.new(name: Str, answers: [Answer?], questions: [Question]) -> Row {
+  var lines = List<Text>()
+  for at, question in questions {
+    answer = answers[at] else continue
+    lines.push("{plain(question.name)}={plain(show_answer(answer))}")
+  }
+
+  Row { name: plain(name), answers: lines.sorted().join("\n") }
+}
+
+// Whether rows from two exports are one person's. The name is enough only if it's theirs alone in
+// both.
+pub fn Row.is_same_as(self, other: Row) -> Bool {
+  if @name != other.name { return false }
+  if not @has_namesake and not other.has_namesake { return true }
+  @answers == other.answers and @identical_above == other.identical_above
+}
 
 pub data Person {
   name: Text,  // A namesake's has a number after it, which comes from the order of the rows.
   written_name: Text,  // This is as the sheet has it.
   answers: List<Answer?>,  // There's one for each of the questions that are asked of every person.
+  row: Row,
 }
 
 // `answers` has an item for each of the household's questions. No two people have the same name.

@@ -54,7 +54,9 @@ pub view SheetHelp(source: Source) {
       <code>"person"</code> " and each question."
     </li>
     <li>"A household's own answers can be on any of its rows."</li>
-    <li>"Give namesakes different names, or your decisions about them go by their rows' order."</li>
+    <li>
+      "Namesakes are told apart by their answers, so a decision about one lapses if those change."
+    </li>
     <li>
       "Write "
       <code>"refused"</code>
