@@ -1,4 +1,5 @@
 import test_tabs { BrowserTab, css, open_tab }
+import ../helpers { export }
 
 with test_tabs
 
@@ -59,4 +60,51 @@ test "a cause on the map is reached from another tab" {
   tab.click("People")
   tab.click("Go to cause 2")
   expect tab.is_focused(css("#cause-2"))
+}
+
+fn doubts(tab: BrowserTab) -> List<Text> { tab.texts(css(".doubt p")) }
+
+test "like names are in doubt if two details disagree, and the notice shows those" {
+  tab = open_tab("/")
+  export(tab, ["Mario,Child,Male,30"], ["Maria,Child,Female,6"])
+  expect doubts(tab) == [
+    "Is “Mario” in the interview the same person as “Maria” in the callback? They disagree on sex (Male against Female) and age (30 against 6).",
+  ]
+
+  tab.click("Two people")
+  expect tab.texts(css(".cause hgroup p")) == ["Mario", "Maria"] and doubts(tab) == []
+  tab.click("Undo")
+  tab.click("Same person")
+  expect tab.texts(css(".cause hgroup p")) == ["Mario", "Mario"] and doubts(tab) == []
+}
+
+test "a birthday or a refusal is no second disagreement" {
+  tab = open_tab("/")
+  export(tab, ["Mario,Child,Male,30"], ["Maria,Child,Female,{each("31", "refused")}"])
+  expect tab.texts(css(".cause hgroup p")) == ["Mario", "Mario"] and doubts(tab) == []
+}
+
+test "people who are listed by number are in doubt when their answers are exchanged" {
+  tab = open_tab("/")
+  export(
+    tab,
+    ["1,Head,Male,40", "2,Child,Female,7", "3,Child,Male,12"],
+    ["1,Head,Male,40", "2,Child,Male,12", "3,Child,Female,7"],
+  )
+  expect doubts(tab) == [
+    "Is “2” in the interview the same person as “2” in the callback? They disagree on sex (Female against Male) and age (7 against 12).",
+    "Is “3” in the interview the same person as “3” in the callback? They disagree on sex (Male against Female) and age (12 against 7).",
+  ]
+}
+
+test "Abuela and Rosa are the sample's only pair in doubt" {
+  tab = open_tab("/")
+  found = tab.texts(css(".households nav strong")).flat_map(household => {
+    tab.click(css(".households nav strong", text: household))
+    doubts(tab)
+  })
+
+  expect found == [
+    "Is “Abuela” in the interview the same person as “Rosa” in the callback? Their details match.",
+  ]
 }
