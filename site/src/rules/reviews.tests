@@ -207,3 +207,37 @@ test "calls that have the same people agree, in whatever order they list them" (
   review = long_review_of(family.map(it => it.row()), reordered.map(it => it.row()))
   expect review.progress() == :agreed
 }
+
+type Figure = zero | one | two | blank | refused | unknown
+type Word = cook | shouted | maid | blank | refused
+data Details { a: Figure, b: Figure, c: Word, d: Word, follow_up: Figure }
+
+fn Details.row(self) -> Text {
+  figures: List<Text> = ["0", "1", "2", "", "refused", "unknown"]
+  words: List<Text> = ["cook", "COOK", "maid", "", "refused"]
+  "{figures[Int(@a)]},{figures[Int(@b)]},{words[Int(@c)]},{words[Int(@d)]},{figures[Int(@follow_up)]}"
+}
+
+test "a pair of like names is in doubt just when two of everyone's questions disagree" (
+  first: Details,
+  second: Details,
+) {
+  questionnaire = read_questionnaire(
+    "[Each person]\na: A?\nnumber\nb: B?\nnumber\nc: C?\ntext\nd: D?\nchoose cook, maid\ne: E?\nnumber\nif a >= 0"
+  ).0
+  text = "household,person,a,b,c,d,e\nA,Ana,{first.row()}\nB,Ana,{second.row()}"
+  visits = read_sheet(text, questionnaire, false).visits
+  review = Review(questionnaire, visits[0], visits[1], Decisions {})
+
+  figures =
+    [(first.a, second.a), (first.b, second.b)].count(it => it is (:zero, :two) | (:two, :zero))
+  words = [(first.c, second.c), (first.d, second.d)].count(
+    it => it is (:cook | :shouted, :maid) | (:maid, :cook | :shouted)
+  )
+  expect review.pairing.partners == [0]
+  expect review.doubtful_pairs == if figures + words >= 2 { review.members } else { [] }
+
+  var confirmed = Decisions {}
+  review.record_partner(0, 0, edit confirmed)
+  expect Review(questionnaire, visits[0], visits[1], confirmed).doubtful_pairs == []
+}
