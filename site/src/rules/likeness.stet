@@ -38,8 +38,26 @@ pub fn guess_pairing(interview: [Person], callback: [Person], questions: [Questi
   pairing
 }
 
-pub fn have_like_names(first: Person, second: Person) -> Bool {
-  name_score(first.written_name, second.written_name) > 0
+// Whether a pair needs confirming. One answer that disagrees may be just a slip.
+pub fn may_be_two_people(first: Person, second: Person, questions: [Question]) -> Bool {
+  name_score(first.written_name, second.written_name) == 0
+    or disagreements(first, second, questions).size >= 2
+}
+
+pub data Disagreement { question: Text, first: Answer, second: Answer }
+
+// Goes by the questions that every person is asked.
+pub fn disagreements(first: Person, second: Person, questions: [Question]) -> List<Disagreement> {
+  var found = List<Disagreement>()
+  for at, question in questions {
+    if not question.is_always_asked() { continue }
+    (some(left), some(right)) = (first.answers[at], second.answers[at]) else continue
+    if are_alike(left, right) == false {
+      found.push(Disagreement { question: question.name, first: left, second: right })
+    }
+  }
+
+  found
 }
 
 fn count_differences(first: Person, second: Person) -> Int {

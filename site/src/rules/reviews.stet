@@ -2,7 +2,7 @@
 import ./audit { Audit }
 import ./decisions { Decisions, Ruling, Spot }
 import ./layout { is_laid_out, keeps_members_apart, means_the_same }
-import ./likeness { guess_pairing, have_like_names }
+import ./likeness { guess_pairing, may_be_two_people }
 import ./pairing { Member, Pairing }
 import ./questions { Questionnaire, plain }
 import ./slips { Slip }
@@ -60,7 +60,9 @@ pub fn Review.new(
   pairing = pair_people(questionnaire, interview, callback, by_hand)
   members = pairing.members()
   names = name_members(members, interview, callback)
-  doubtful_pairs = members.filter(member => is_doubtful(member, interview, callback, by_hand))
+  doubtful_pairs = members.filter(
+    it => not by_hand.has(it) and is_doubtful(it, questionnaire, interview, callback)
+  )
   steps = lay_out(questionnaire, interview, callback, members)
   rulings = steps.map(step => ruling_on(step, decisions))
   audit = Audit(
@@ -162,11 +164,15 @@ spec fn are_all_different(names: [Text]) -> Bool {
   }
 }
 
-// Whether two people were paired on their answers alone, and nobody has confirmed it.
-fn is_doubtful(member: Member, interview: Visit, callback: Visit, by_hand: [Member]) -> Bool {
+fn is_doubtful(
+  member: Member,
+  questionnaire: Questionnaire,
+  interview: Visit,
+  callback: Visit,
+) -> Bool {
   first = interview.people[member.in_interview else return false]
   second = callback.people[member.in_callback else return false]
-  not by_hand.has(member) and not have_like_names(first, second)
+  may_be_two_people(first, second, questionnaire.person)
 }
 
 fn ruling_on(step: Step, decisions: Decisions) -> Ruling? {

@@ -1,24 +1,33 @@
 // Who in the interview is who in the callback.
 import icons { Icon }
 import ../desk
+import ../rules/likeness { disagreements }
 import ../rules/questions { Question }
 import ../rules/reviews { Review }
 import ../rules/visits { Person }
 import ../rules/wording { show_answer }
 
-// Asks about each pair that was guessed from their answers alone.
+// Asks about each pair that was guessed from their answers alone, or in spite of them.
 pub view DoubtfulPairs(review: Review) {
   for member in review.doubtful_pairs key member {
     (some(person), some(partner)) = (member.in_interview, member.in_callback) else continue
-    (first, second) = (review.interview.people[person].name, review.callback.people[partner].name)
+    (first, second) = (review.interview.people[person], review.callback.people[partner])
     <div class="doubt panel">
       <p>
-        "Is “{first}” in the interview the same person as “{second}” in the callback? Their details match."
+        "Is “{first.name}” in the interview the same person as “{second.name}” in the callback? "
+        {compare_details(first, second, desk.loaded.questionnaire.person)}
       </p>
       <button on.click={desk.pair(review, person, partner)}>"Same person"</button>
       <button on.click={desk.pair(review, person, none)}>"Two people"</button>
     </div>
   }
+}
+
+fn compare_details(first: Person, second: Person, questions: [Question]) -> Text {
+  found = disagreements(first, second, questions)
+    .map(it => "{it.question} ({show_answer(it.first)} against {show_answer(it.second)})")
+  if found.is_empty() { return "Their details match." }
+  "They disagree on {found.join(" and ")}."
 }
 
 pub view People(review: Review) {
