@@ -28,20 +28,24 @@ fn jobs(tab: BrowserTab) -> List<Text> {
   })
 }
 
+fn lapses(tab: BrowserTab) -> List<Text> { tab.texts(css(".lapsed")) }
+
+const one_lapsed: Text = "1 ruling has lapsed, because the questionnaire or a sheet has changed."
+
 test "an answer stays with its namesake, wherever either sheet lists her" {
   tab = with_nurse([elder, younger])
   export(tab, [younger, elder], [younger, elder])
-  expect jobs(tab) == ["unasked", "nurse"]
+  expect jobs(tab) == ["unasked", "nurse"] and lapses(tab) == []
   export(tab, [younger, elder], [elder, younger])
-  expect jobs(tab) == ["unasked", "nurse"]
+  expect jobs(tab) == ["unasked", "nurse"] and lapses(tab) == []
   export(tab, [elder, younger], [younger, elder])
-  expect jobs(tab) == ["nurse", "unasked"]
+  expect jobs(tab) == ["nurse", "unasked"] and lapses(tab) == []
 }
 
 test "an answer doesn't pass to the namesake who's left" {
   tab = with_nurse([elder, younger])
   export(tab, [younger], [younger])
-  expect jobs(tab) == ["unasked"]
+  expect jobs(tab) == ["unasked"] and lapses(tab) == [one_lapsed]
 }
 
 test "an answer doesn't pass to a namesake who's added above" {
@@ -54,6 +58,22 @@ test "someone with no namesake keeps an answer when another of theirs changes" {
   tab = with_nurse([elder])
   export(tab, ["Ana,Head,Female,45"], ["Ana,Head,Female,45"])
   expect jobs(tab) == ["nurse"]
+}
+
+test "a ruling that lapses with a new name is noticed, until the name is put back" {
+  tab = with_nurse([elder])
+  export(tab, ["Anna,Head,Female,44"], [elder])
+  expect jobs(tab) == ["unasked"] and lapses(tab) == [one_lapsed]
+  export(tab, [elder], [elder])
+  expect jobs(tab) == ["nurse"] and lapses(tab) == []
+}
+
+test "a household with lapsed rulings can be complete" {
+  tab = with_nurse([elder, younger])
+  enter_job(tab, 2, "cook")
+  export(tab, ["{elder},nurse"], ["{elder},nurse"])
+  expect lapses(tab) == ["2 rulings have lapsed, because the questionnaire or a sheet has changed."]
+  expect tab.is_visible("This household's record is complete.")
 }
 
 test "a namesake keeps an answer when her row is respelled, or the questions are reordered" {
