@@ -1,0 +1,76 @@
+import json
+import test_tabs { BrowserTab, css, open_tab }
+import ../reading/survey { Source, Sources }
+
+with test_tabs
+
+const farm = Sources {
+  questionnaire: """
+    land: Whose land?
+      choose Own, Rented, Shared
+    partners: How many share it?
+      number
+      if land = Shared
+    [Each person]
+    age: Age?
+      number
+    """,
+  interviews: "household,interviewer,land,plot,partners,person,age\nH,Kim,Own,Own,7,Ana,40",
+  callbacks: "household,land,plot,partners,person,age\nH,Rented,Rented,,Ana,44\nH,,,,Bo,9",
+}
+
+// Makes four rulings: a third answer, the question that it reaches, Ana's age, and that Bo belongs.
+fn settle_farm() -> BrowserTab {
+  tab = open_tab("/")
+  tab.store(:local, "sources", json.encode(farm))
+  tab.click(css("#cause-1 button", text: "Another answer"))
+  tab.click("Shared")
+  tab.type("Answer", "3")
+  tab.press("enter")
+  tab.click(css("#cause-2 .callback button"))
+  tab.click(css("#cause-3 .callback button"))
+  expect tab.is_visible("This household's record is complete.")
+  tab
+}
+
+fn lapsed_count(tab: BrowserTab) -> Int {
+  [notice] = tab.texts(css(".lapsed")) else return 0
+  notice.cut(' ').0.to_int() else panic("the notice begins with its count")
+}
+
+test "each way that a text can take a ruling away is counted, and no other change is" {
+  (source, from, to, expected) = each(
+    (Source.questionnaire, "land", "plot", 1),
+    (Source.questionnaire, "age: Age?\n  number", "", 1),
+    (Source.questionnaire, "Age?\n  number", "Age?\n  text", 1),
+    (Source.questionnaire, "Shared", "Common", 1),
+    // The interview's 7 is now on its path, and an undisputed answer outranks a ruling.
+    (Source.questionnaire, "= Shared", "!= Rented", 1),
+    (Source.interviews, "Kim,Own", "Kim,Rented", 1),
+    (Source.interviews, "Ana", "Zoe", 1),
+    (Source.interviews, "Ana,40", "Ana,40\nH,Kim,,,,Bo,9", 1),
+    (Source.callbacks, "44", "45", 1),
+    (Source.callbacks, "Ana,44\nH,,,,Bo,9", "Cy,2", 2),
+    // The settled path only leads past this ruling.
+    (Source.questionnaire, "if land = Shared", "if land = refused", 0),
+    (Source.questionnaire, "Age?", "How old?", 0),
+    (Source.interviews, "Ana", "ANA", 0),
+    (Source.callbacks, "Bo,9", "Bo,10", 0),
+  )
+
+  tab = settle_farm()
+  var edited = farm
+  edited.set_text(source, farm.text(source).replace(from, to))
+  expect edited != farm
+  tab.store(:local, "sources", json.encode(edited))
+  expect tab.count(css(".household")) == 1 and lapsed_count(tab) == expected
+
+  tab.store(:local, "sources", json.encode(farm))
+  expect lapsed_count(tab) == 0
+}
+
+test "a ruling that another ruling's path leads past hasn't lapsed" {
+  tab = settle_farm()
+  tab.click(css("#cause-1 .interview button"))
+  expect tab.count(css(".follow-ups")) == 0 and lapsed_count(tab) == 0
+}
