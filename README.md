@@ -141,6 +141,7 @@ that are drawn or written. They say nothing of a call that panics. These are onl
 - Which names and words are the same but for their case, spacing or accents' encoding. The claims
   use the page's own `plain` for that, as they use its test of which answers a question allows.
 - Guessing who is who, which pairs are in doubt, and reading back a pairing that was made by hand.
+- Counting the rulings that have lapsed.
 - Finding a household's saved decisions, and putting each member's name beside their own answers.
 - Which members get a row in the downloaded record, its columns' order, how a number is written, the
   list of questions still to ask as a sheet, and the CSV itself.
@@ -172,6 +173,10 @@ checked at run time wherever it isn't proved.
   member is renamed. A namesake's rulings and pairings also lapse if any answer of theirs is added,
   changed or removed, even by adding or removing its question. They come back if the edit is
   reversed. If two rulings come to be about one question and member, the later stands.
+- A ruling also counts as lapsed if a change gives its question another answer that nobody
+  disputes. One about a pairing that you've since changed by hand is only set aside, so long as its people
+  and answers are still in the sheets. Lapsed pairings aren't counted, and a household that's renamed
+  or removed has no page on which to count its rulings.
 - Nothing is compared while any line has a problem, since an unread row would look like a slip.
 - A downloaded cell that a spreadsheet would run as a formula has a `'` put before it, which is
   taken off if that sheet is read back.

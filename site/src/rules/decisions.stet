@@ -26,6 +26,22 @@ pub fn Spot.is_same_as(self, other: Spot) -> Bool {
     and is_same_person(@callback_name, @callback_row, other.callback_name, other.callback_row)
 }
 
+// Where the spot's people are in the sheets now. It's none if either of them is gone.
+pub fn Spot.member_in(self, interview: [Person], callback: [Person]) -> Member? {
+  member = Member {
+    in_interview: interview.find_where(
+      it => is_same_person(@interview_name, @interview_row, it.name, it.row)
+    ),
+    in_callback: callback.find_where(
+      it => is_same_person(@callback_name, @callback_row, it.name, it.row)
+    ),
+  }
+
+  if member.in_interview is none and not @interview_name.is_empty() { return none }
+  if member.in_callback is none and not @callback_name.is_empty() { return none }
+  member
+}
+
 fn is_same_person(name: Str, row: Row?, other_name: Str, other_row: Row?) -> Bool {
   if row is some(first) and other_row is some(second) { return first.is_same_as(second) }
   plain(name) == plain(other_name)

@@ -98,6 +98,7 @@ test "each ruling follows its own rows into the next export, and goes to nobody 
   })
 
   expect notes(after) == expected
+  expect after.lapsed_count == before.members.size - expected.count(it => it is not none)
 
   // A later ruling takes the place of that member's, and nobody else's.
   for at, _ in after.members {

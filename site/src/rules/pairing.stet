@@ -15,6 +15,12 @@ pub type Pairing { pub readonly partners: List<Size?>, pub readonly callback_siz
 // One member of the household, as each call knows them.
 pub data Member { in_interview: Size?, in_callback: Size? }
 
+// Whether the two have a person in common.
+pub fn Member.overlaps(self, other: Member) -> Bool {
+  (@in_interview is not none and @in_interview == other.in_interview)
+    or (@in_callback is not none and @in_callback == other.in_callback)
+}
+
 pub fn Pairing.new(interview_size: Size, callback_size: Size) -> Pairing {
   Pairing { partners: List<Size?>.filled(interview_size, none), callback_size }
 }

@@ -1,6 +1,7 @@
 // One household's interview and callback, compared and settled as far as the decisions go.
 import ./audit { Audit }
 import ./decisions { Decisions, Ruling, Spot }
+import ./lapses { is_set_aside, still_stands }
 import ./layout { is_laid_out, keeps_members_apart, means_the_same }
 import ./likeness { guess_pairing, may_be_two_people }
 import ./pairing { Member, Pairing }
@@ -20,6 +21,8 @@ pub type Review {
   pub readonly steps: List<Step>,
   pub readonly rulings: List<Ruling?>,
   pub readonly audit: Audit,
+  // How many saved rulings a change to the questionnaire or a sheet has put out of use.
+  pub readonly lapsed_count: Int,
 }
   claim @rulings.size == @steps.size and keeps_members_apart(@steps)
   // No two members go by the same name, on the page or in a download.
@@ -72,7 +75,23 @@ pub fn Review.new(
     rulings.map(ruling => copy ruling?.answer),
   )
 
-  Review { interview, callback, pairing, members, names, doubtful_pairs, steps, rulings, audit }
+  lapsed_count = decisions.rulings.count((spot, saved) => {
+    not still_stands(spot, saved, steps, audit.settled)
+      and not is_set_aside(spot, saved, questionnaire, interview, callback, members, by_hand)
+  })
+
+  Review {
+    interview,
+    callback,
+    pairing,
+    members,
+    names,
+    doubtful_pairs,
+    steps,
+    rulings,
+    audit,
+    lapsed_count,
+  }
 }
 
 // A step has the ruling that was saved for that question and that member, unless it has lapsed. It

@@ -173,6 +173,30 @@ test "each pairing by hand is read back from the decisions" (choices: List<(Posi
   }
 }
 
+test "pairing by hand makes no ruling lapse, whichever pairings were ruled on" (
+  choices: List<(Position, Position?)>,
+) {
+  interview: List<Text> = ["Al,no,9", "Bo,,9", "Al,,20"]
+  callback: List<Text> = ["Al,yes,21", "Di,,9", "Al,,10"]
+  var decisions = Decisions {}
+  for (person, choice) in choices {
+    review = review_of(interview, callback, decisions)
+    for cause in review.audit.causes() {
+      decisions.set_ruling(review.steps[cause].spot, review.steps[cause].ruling_for(:refused))
+    }
+
+    review.record_partner(person, choice.map(it => Size(it)), edit decisions)
+    expect review_of(interview, callback, decisions).lapsed_count == 0
+  }
+}
+
+test "a ruling that a pairing by hand set aside lapses when its answer or its person changes" {
+  var decisions = ruling(review_of(["Bo,no,13"], ["Bo,no,14"]), 2, :number(14))
+  review_of(["Bo,no,13"], ["Bo,no,14"], decisions).record_partner(0, none, edit decisions)
+  callbacks: List<Text> = ["Bo,no,14", "Bo,no,12", "Cy,no,14"]
+  expect callbacks.map(row => review_of(["Bo,no,13"], [row], decisions).lapsed_count) == [0, 1, 1]
+}
+
 // Each row has a person, age and job. Everyone gives the same answer to ten more questions.
 fn long_review_of(interview: [Text], callback: [Text]) -> Review {
   more = List.filled_by(10, at => "q{at}")

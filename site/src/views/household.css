@@ -1,6 +1,6 @@
 .household { display: grid; gap: 1.25rem; grid-template-columns: minmax(0, 1fr) }
 
-header p { margin: 0 }
+header p, .lapsed { margin: 0 }
 
 h1 {
   font-size: clamp(1.75rem, 4vw, 2.5rem);

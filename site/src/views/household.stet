@@ -32,6 +32,11 @@ pub view Household(review: Review, next: Text?) {
       <p class="eyebrow">"{review.household()} · interviewed by {review.interview.interviewer}"</p>
       <h1>{headline(review)}</h1>
     </header>
+    if review.lapsed_count > 0 {
+      <p class="lapsed alert warning" role="status">
+        "{review.lapsed_count.with_noun("ruling has", "rulings have")} lapsed, because the questionnaire or a sheet has changed."
+      </p>
+    }
     <RouteMap review={review} on.pick={go_to_cause(value)}/>
     <DoubtfulPairs review={review}/>
     <tabs.Tabs

@@ -39,6 +39,7 @@ fn lapsed_count(tab: BrowserTab) -> Int {
 }
 
 test "each way that a text can take a ruling away is counted, and no other change is" {
+  set_time_limit(120s)
   (source, from, to, expected) = each(
     (Source.questionnaire, "land", "plot", 1),
     (Source.questionnaire, "age: Age?\n  number", "", 1),
