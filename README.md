@@ -128,8 +128,8 @@ These are proved, for any questionnaire, answers and rulings (site/src/rules and
 - **Each interviewer has one row of totals,** which are the sums over their own households. Only
   the slips that shortened a call add to the questions cut.
 
-**The page** only calls for a blank survey or the sample once a confirmation has been accepted. That
-proof rests on Stet's experimental model of a page.
+**The page** only calls for a blank survey, the sample or clearing the decisions once a confirmation
+has been accepted. That proof rests on Stet's experimental model of a page.
 
 ### Where the proofs stop
 

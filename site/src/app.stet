@@ -10,7 +10,8 @@ import ./views/households { Households }
 import ./views/interviewers { Interviewers }
 import ./views/survey_screen { NothingToCompare, SurveyScreen }
 
-// Starting over erases the survey and every decision, and Undo can't bring them back.
+// Each of these erases every decision, and Undo can't bring them back.
+claim before desk.clear_decisions() { dialog.confirm returned true }
 claim before desk.start_blank() { dialog.confirm returned true }
 claim before desk.load_sample() { dialog.confirm returned true }
 

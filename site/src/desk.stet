@@ -33,8 +33,14 @@ pub fn start_blank() { start_over(Sources {}, Map()) }
 
 pub fn load_sample() { start_over(sample.sources, sample.first_decisions) }
 
+pub fn clear_decisions() { replace_decisions(Map()) }
+
 fn start_over(fresh: Sources, decided: Map<Text, Decisions>) {
   @saved_sources.set(fresh)
+  replace_decisions(decided)
+}
+
+fn replace_decisions(decided: Map<Text, Decisions>) {
   @saved_decisions.set(decided)
   @history.clear()
 }

@@ -4,6 +4,7 @@ import widgets/dialog
 import widgets/tabs
 import ../desk
 import ../reading/survey { Source }
+import ./clear_decisions { ClearDecisionsButton }
 import ./source_editor { SourceEditor }
 import ./source_help { QuestionnaireHelp, SheetHelp }
 
@@ -33,9 +34,11 @@ pub view SurveyScreen() {
         <p>
           "Type, paste or open your questionnaire and both sets of answers. They stay in this browser."
         </p>
+        <p>"Opening new sheets keeps your decisions. For a new round, clear them."</p>
       </hgroup>
       <div class="row">
         <button class="ghost" on.click={start_over(true)}>"Load the sample"</button>
+        <ClearDecisionsButton/>
         <button on.click={start_over(false)}>"Start blank"</button>
       </div>
     </header>

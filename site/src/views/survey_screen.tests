@@ -166,6 +166,58 @@ test "a blank survey keeps no decision for a household of the same name" {
   expect tab.texts(css(".done")) == ["1 of 8 finished"]
 }
 
+fn finished(tab: BrowserTab) -> List<Text> {
+  tab.click("Households")
+  tab.texts(css(".done"))
+}
+
+test "opening a sheet keeps the decisions, as the screen says" {
+  set_time_limit(120s)
+  tab = open_tab("/?screen=survey")
+  expect tab.is_visible("Opening new sheets keeps your decisions. For a new round, clear them.")
+  tab.click(css("[role=tab]", text: "Callbacks"))
+  open_text(tab, "callbacks.csv", "{sample.sources.callbacks}\n")
+  expect finished(tab) == ["4 of 8 finished"]
+}
+
+test "clearing the decisions asks first, removes them all with their history, and keeps the texts" {
+  set_time_limit(120s)
+  tab = open_tab("/?household=navarro")
+  tab.click("Same person")
+  tab.click("Survey")
+  tab.click("Clear decisions")
+  tab.click("Cancel")
+  expect finished(tab) == ["4 of 8 finished"] and not tab.is_disabled("Undo")
+
+  tab.click("Survey")
+  tab.click("Clear decisions")
+  tab.click("Clear them")
+  expect finished(tab) == ["1 of 8 finished"] and tab.is_disabled("Undo")
+
+  tab.visit("/?household=navarro")
+  tab.reload()
+  expect tab.is_visible("Same person") and finished(tab) == ["1 of 8 finished"]
+  expect tab.texts(css(".households nav .badge"))[7] == "Calls agree"
+  tab.click("Survey")
+  for source in Source.all {
+    tab.click(css("[role=tab]", text: source.title))
+    expect tab.value("Text of the {source.name}") == sample.sources.text(source)
+  }
+}
+
+test "clearing the decisions keeps a questionnaire of one's own, and stops another tab's Undo" {
+  set_time_limit(120s)
+  other = open_tab("/")
+  other.click(css("#cause-1 .callback button"))
+  tab = open_tab("/?screen=survey")
+  fill(tab, :questionnaire, pets)
+  tab.click("Clear decisions")
+  tab.click("Clear them")
+  tab.reload()
+  tab.click(css("[role=tab]", text: "Questionnaire"))
+  expect tab.value("Text of the questionnaire") == pets and other.is_disabled("Undo")
+}
+
 test "the blank sheet has the columns that the questionnaire needs" {
   set_time_limit(120s)
   tab = start_blank()
