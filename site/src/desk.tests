@@ -124,3 +124,27 @@ test "decisions that were saved without rows go by row order, and can be changed
   export(tab, [elder, younger], [elder, younger])
   expect jobs(tab) == ["unasked", "cook"]
 }
+
+fn says_unreadable(tab: BrowserTab) -> Bool {
+  tab.texts(css("[role=alert]")).any(it => it.contains("Your saved decisions can't be read."))
+}
+
+test "decisions that can't be read are left alone until clearing them is confirmed" {
+  tab = open_tab("/")
+  tab.store(:local, "decisions", "broken")
+  tab.reload()
+  tab.click(css("#cause-1 .callback button"))
+  expect tab.stored(:local, "decisions") == "broken" and says_unreadable(tab)
+  expect tab.texts(css(".households nav .badge"))[4] == "2 to settle"
+  expect tab.texts(css(".done")) == ["1 of 8 finished"]
+
+  tab.click("Clear decisions")
+  tab.click("Cancel")
+  expect tab.stored(:local, "decisions") == "broken" and says_unreadable(tab)
+
+  tab.click("Clear decisions")
+  tab.click("Clear them")
+  tab.click(css("#cause-1 .callback button"))
+  tab.reload()
+  expect not says_unreadable(tab) and tab.texts(css(".households nav .badge"))[0] == "3 to settle"
+}
