@@ -148,3 +148,51 @@ test "decisions that can't be read are left alone until clearing them is confirm
   tab.reload()
   expect not says_unreadable(tab) and tab.texts(css(".households nav .badge"))[0] == "3 to settle"
 }
+
+test "no control overwrites unreadable decisions, and every screen says that they can't be read" {
+  set_time_limit(120s)
+  damaged = each("broken", "", "[]", saved_by_names[..100], `{"h":{"rulings":7}}`)
+  tab = open_tab("/")
+  export(tab, [elder, "Nana,Child,Female,7"], ["Ana,Head,Female,45", "Rosa,Child,Female,7"])
+  tab.click(css(".callback .choice"))
+  tab.click(css(".interview .choice"))
+  tab.click("Undo")
+  tab.store(:local, "decisions", damaged)
+
+  tab.press("control+z")
+  tab.press("control+shift+z")
+  for target in [
+    css(".callback .choice"), "Same person", "Two people", "Another answer", "Unknown",
+  ] {
+    tab.click(target)
+  }
+
+  expect tab.texts(css(".households nav .badge")) == ["1 to settle"]
+  expect tab.has_text(css(".toast:last-child"), "That wasn't saved")
+  export(tab, [elder], [elder])
+  enter_job(tab, 1, "nurse")
+  expect jobs(tab) == ["unasked"]
+
+  for rows in [[elder][..], []] {
+    export(tab, rows, rows)
+    for screen in ["households", "ask", "interviewers", "survey"] {
+      tab.visit("/?screen={screen}")
+      expect says_unreadable(tab) and tab.is_visible("Clear decisions")
+    }
+  }
+
+  expect tab.stored(:local, "decisions") == damaged
+}
+
+test "starting over replaces unreadable decisions once it's confirmed" {
+  set_time_limit(120s)
+  button = each("Start blank", "Load the sample")
+  tab = open_tab("/?screen=survey")
+  tab.store(:local, "decisions", "broken")
+  tab.click(button)
+  tab.click("Cancel")
+  expect says_unreadable(tab) and tab.stored(:local, "decisions") == "broken"
+  tab.click(button)
+  tab.click("Start over")
+  expect not says_unreadable(tab) and tab.stored(:local, "decisions") != "broken"
+}
