@@ -145,7 +145,8 @@ that are drawn or written. They say nothing of a call that panics. These are onl
 - Finding a household's saved decisions, and putting each member's name beside their own answers.
 - Which members get a row in the downloaded record, its columns' order, how a number is written, the
   list of questions still to ask as a sheet, and the CSV itself.
-- Making, excusing and saving a ruling, Undo, and all that's drawn, including the sums in headings.
+- Making, excusing and saving a ruling, Undo, and leaving unreadable decisions alone.
+- All that's drawn, including the sums in headings.
 
 site/src/reports/model.tests takes made-up surveys from their text to their downloads, and compares
 those with a plain model that shares no code with the page. Its questions all take numbers.

@@ -5,6 +5,7 @@ import widgets/shortcuts
 import widgets/toasts
 import widgets/tooltips
 import ./desk
+import ./views/clear_decisions { UnreadableDecisions }
 import ./views/follow_ups { CallSheet }
 import ./views/households { Households }
 import ./views/interviewers { Interviewers }
@@ -57,6 +58,7 @@ view Page(screen: Screen = :households, household: Text = "") at "/" {
       <UndoButtons/>
     </header>
     <title>"{screen.title} · Interview and Callback"</title>
+    if desk.are_decisions_unreadable { <UnreadableDecisions has_button={screen is not :survey}/> }
     match screen {
       :survey => <SurveyScreen/>
       _ if desk.reviews.is_empty() => <NothingToCompare/>

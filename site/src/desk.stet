@@ -20,10 +20,18 @@ live saved_decisions =
 pub live sources = @saved_sources.value
 pub live is_sample = @sources == sample.sources
 pub live loaded = read_survey(@sources)
-pub live reviews = @loaded.reviews(@saved_decisions.value)
+pub live are_decisions_unreadable = @saved_decisions.is_unreadable
+
+// The slot gives the sample's decisions in place of any that it can't read.
+pub live reviews = if @are_decisions_unreadable {
+  @loaded.reviews(Map())
+} else {
+  @loaded.reviews(@saved_decisions.value)
+}
+
 pub live unasked_count = @reviews.sum(review => review.audit.unasked().size)
-pub live can_undo = @history.can_undo()
-pub live can_redo = @history.can_redo()
+pub live can_undo = @history.can_undo() and not @are_decisions_unreadable
+pub live can_redo = @history.can_redo() and not @are_decisions_unreadable
 
 pub fn set_source(source: Source, text: Str) {
   @saved_sources.change(it => it.set_text(source, text))
@@ -33,15 +41,16 @@ pub fn start_blank() { start_over(Sources {}, Map()) }
 
 pub fn load_sample() { start_over(sample.sources, sample.first_decisions) }
 
-pub fn clear_decisions() { replace_decisions(Map()) }
-
 fn start_over(fresh: Sources, decided: Map<Text, Decisions>) {
   @saved_sources.set(fresh)
-  replace_decisions(decided)
+
+  // Clearing comes first, since setting the slot to its default leaves unreadable text in place.
+  clear_decisions()
+  @saved_decisions.set(decided)
 }
 
-fn replace_decisions(decided: Map<Text, Decisions>) {
-  @saved_decisions.set(decided)
+pub fn clear_decisions() {
+  @saved_decisions.set(Map())
   @history.clear()
 }
 
@@ -66,8 +75,26 @@ pub fn pair(review: Review, person: Size, partner: Size?) {
   decide(review, it => review.record_partner(person, partner, edit it))
 }
 
+// Any save would overwrite decisions that can't be read. Another tab may have only just left those.
+fn may_save() -> Bool {
+  @saved_decisions.read_again()
+  not @are_decisions_unreadable
+}
+
+// One toast at a time is enough, and a pile of them would cover the page's buttons.
+action say_not_saved() {
+  skip if running
+
+  duration = 5s
+  message = "That wasn't saved. First clear the decisions that can't be read."
+  toasts.show(message, kind: :error, duration: duration)
+  await sleep(duration)
+}
+
 // Makes one change to a household's decisions, as one step of Undo.
 fn decide(review: Review, change: pure fn(edit Decisions)) {
+  if not may_save() { return say_not_saved() }
+
   before = copy @saved_decisions.value
   @saved_decisions.change(all => {
     id = saved_id(all, review.id())
@@ -79,12 +106,12 @@ fn decide(review: Review, change: pure fn(edit Decisions)) {
 
 pub fn step_back() {
   var restored = copy @saved_decisions.value
-  if @history.undo(edit restored) { restore(restored, "Undid") }
+  if may_save() and @history.undo(edit restored) { restore(restored, "Undid") }
 }
 
 pub fn step_forward() {
   var restored = copy @saved_decisions.value
-  if @history.redo(edit restored) { restore(restored, "Redid") }
+  if may_save() and @history.redo(edit restored) { restore(restored, "Redid") }
 }
 
 // The household that changes may not be the one on the screen, so a toast names it.

@@ -1,5 +1,5 @@
 import json
-import test_tabs { BrowserTab, css, open_tab }
+import test_tabs { BrowserTab, css, open_tab, wait }
 import ./helpers { export, one_household }
 
 with test_tabs
@@ -149,7 +149,7 @@ test "decisions that can't be read are left alone until clearing them is confirm
   expect not says_unreadable(tab) and tab.texts(css(".households nav .badge"))[0] == "3 to settle"
 }
 
-test "no control overwrites unreadable decisions, and every screen says that they can't be read" {
+test "no control overwrites decisions that can't be read, however they were damaged" {
   set_time_limit(120s)
   damaged = each("broken", "", "[]", saved_by_names[..100], `{"h":{"rulings":7}}`)
   tab = open_tab("/")
@@ -157,6 +157,7 @@ test "no control overwrites unreadable decisions, and every screen says that the
   tab.click(css(".callback .choice"))
   tab.click(css(".interview .choice"))
   tab.click("Undo")
+  wait(10s)  // Undo's toast goes.
   tab.store(:local, "decisions", damaged)
 
   tab.press("control+z")
@@ -168,11 +169,17 @@ test "no control overwrites unreadable decisions, and every screen says that the
   }
 
   expect tab.texts(css(".households nav .badge")) == ["1 to settle"]
-  expect tab.has_text(css(".toast:last-child"), "That wasn't saved")
+  expect tab.count(css(".toast")) == 1 and tab.has_text(css(".toast"), "That wasn't saved")
   export(tab, [elder], [elder])
   enter_job(tab, 1, "nurse")
   expect jobs(tab) == ["unasked"]
+  expect says_unreadable(tab) and tab.stored(:local, "decisions") == damaged
+}
 
+test "every screen says that the decisions can't be read, even with nothing to compare" {
+  set_time_limit(120s)
+  tab = open_tab("/")
+  tab.store(:local, "decisions", "broken")
   for rows in [[elder][..], []] {
     export(tab, rows, rows)
     for screen in ["households", "ask", "interviewers", "survey"] {
@@ -181,7 +188,7 @@ test "no control overwrites unreadable decisions, and every screen says that the
     }
   }
 
-  expect tab.stored(:local, "decisions") == damaged
+  expect tab.stored(:local, "decisions") == "broken"
 }
 
 test "starting over replaces unreadable decisions once it's confirmed" {
@@ -195,4 +202,14 @@ test "starting over replaces unreadable decisions once it's confirmed" {
   tab.click(button)
   tab.click("Start over")
   expect not says_unreadable(tab) and tab.stored(:local, "decisions") != "broken"
+}
+
+// The slot reports no change here, since its value is the sample's decisions before and after.
+test "Redo doesn't overwrite decisions that were damaged after everything was undone" {
+  tab = open_tab("/")
+  tab.click(css("#cause-1 .callback button"))
+  tab.click("Undo")
+  tab.store(:local, "decisions", "broken")
+  tab.press("control+shift+z")
+  expect tab.is_disabled("Redo") and tab.stored(:local, "decisions") == "broken"
 }
