@@ -98,3 +98,13 @@ test "no text makes the reader panic" (line: Text) {
   start = each("", "if ", "if rooms ", "choose ")
   _ = read_questionnaire("{opening}\n{start}{line}")
 }
+
+test "a comma that may mark thousands is a problem, which offers both meanings" {
+  expect complaints("{opening}\nif rooms = 1,200\nif rooms != 100,200") == [
+    "13: “1,200” can be read in two ways. Write “1200” or “1, 200”.",
+    "14: “100,200” can be read in two ways. Write “100200” or “100, 200”.",
+  ]
+
+  expect rule_for("if rooms = 1, 200\nif rooms = 1,2")
+    == [[(1, :one_of([:number(1), :number(200)]))], [(1, :one_of([:number(1), :number(2)]))]]
+}

@@ -156,3 +156,17 @@ test "a long sheet is read in good time, however its rows share households and n
   visits = read_text("{header}\n{rows.join("\n")}").visits
   expect visits.sum(visit => Set.of(visit.people.map(person => copy person.name)).size) == 600
 }
+
+test "between semicolons, a point that may mark thousands is a problem" {
+  rows = ["1.200", "-12.500", "1.2", "0.125", "1200.500", "1.234"].map(it => "{it};Kim;;{it}")
+  text = "{header.replace(",", ";")}\n{rows.join("\n")}"
+  expect complaints(text) == [
+    "2: “1.200” can be read in two ways in a sheet with semicolons. For rooms, write “1200” or “1.2”.",
+    "3: “-12.500” can be read in two ways in a sheet with semicolons. For rooms, write “-12500” or “-12.5”.",
+    "7: “1.234” can be read in two ways in a sheet with semicolons. For rooms, write “1234” or “1.2340”.",
+  ]
+
+  expect read_text(text).visits.filter_map(visit => copy visit.answers[0])
+    == [:number(1.2), :number(0.125), :number(1200.5)]
+  expect read_text("{header}\nA1,Kim,,1.200").visits[0].answers == [Answer.number(1.2)]
+}
