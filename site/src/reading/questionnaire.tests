@@ -108,3 +108,22 @@ test "a comma that may mark thousands is a problem, which offers both meanings" 
   expect rule_for("if rooms = 1, 200\nif rooms = 1,2")
     == [[(1, :one_of([:number(1), :number(200)]))], [(1, :one_of([:number(1), :number(2)]))]]
 }
+
+test "a comma in any test is a problem just when it's between a digit and exactly three" {
+  (first, comma) = (each("7", "-7", "1234", "refused"), each(",", ", ", " ,"))
+  second = each("5", "50", "500", "050", "5000", "500.5", "-500", "5,500")
+  (before, after) =
+    each(("rooms =", ""), ("rooms !=", " or rooms < 2"), ("rooms > 1 and rooms =", ""))
+  is_ambiguous =
+    second == "5,500" or (first != "refused" and comma == "," and second is "500" | "050" | "500.5")
+
+  found = complaints("{opening}\nif {before} {first}{comma}{second}{after}")
+  expect found.map(it => it.starts_with("13: ") and it.contains("two ways"))
+    == if is_ambiguous { [true][..] } else { [] }
+}
+
+test "a limit in thousands gets the same advice, and choices that are digits get none" {
+  expect complaints("{opening}\nif rooms >= 1,200,000")
+    == ["13: “1,200,000” can be read in two ways. Write “1200000” or “1, 200, 000”."]
+  expect complaints("code: Code?\nchoose 1,200\nnext: Next?\ntext\nif code = 1,200") == []
+}

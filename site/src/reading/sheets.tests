@@ -1,3 +1,4 @@
+import ../rules/answers { Amount }
 import ./questionnaire { read_questionnaire }
 
 const header = "household,interviewer,person,rooms,age"
@@ -169,4 +170,28 @@ test "between semicolons, a point that may mark thousands is a problem" {
   expect read_text(text).visits.filter_map(visit => copy visit.answers[0])
     == [:number(1.2), :number(0.125), :number(1200.5)]
   expect read_text("{header}\nA1,Kim,,1.200").visits[0].answers == [Answer.number(1.2)]
+}
+
+test "a number is refused just where it may be in thousands, and otherwise keeps its value" {
+  (separator, sign) = (each(";", ",", "\t", "|"), each("", "-", "+"))
+  (whole, places) = (each("", "0", "01", "1", "12", "120", "1200"), each("25", "250", "2500"))
+  typed = "{sign}{whole}.{places}"
+  is_ambiguous = separator == ";" and whole is "1" | "12" | "120" and places == "250"
+  rows = "{header}\nA1,Kim,, {typed} \nB2,Kim,Ana,,{typed}"
+  sheet = read_text(rows.replace(",", separator))
+  if is_ambiguous {
+    expect sheet.problems.map(problem => problem.line) == [2, 3]
+    return
+  }
+
+  value = Answer.number(Amount.read("{sign}0{whole}.25") else panic("that's a number"))
+  expect sheet.problems == []
+  expect sheet.visits[0].answers == [value] and sheet.visits[1].people[0].answers == [value]
+}
+
+test "between semicolons, words that look like thousands are read as they are" {
+  questionnaire = read_questionnaire("note: Note?\ntext\ncode: Code?\nchoose 1.200, 2").0
+  sheet = read_sheet("household;note;code\n1.200;1.200;1.200", questionnaire, false)
+  expect sheet.problems == []
+    and sheet.visits[0].answers == [Answer.words("1.200"), Answer.words("1.200")]
 }
