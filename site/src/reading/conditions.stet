@@ -3,6 +3,7 @@ import ../rules/answers { Answer }
 import ../rules/paths { Check, Condition, Test, test_only_first }
 import ../rules/questions { Question, plain }
 import ./problems { mistake }
+import ./thousands { refuse_thousands_comma }
 
 pub const name_letters = ascii_set_where(c => c is 'a'..='z' | 'A'..='Z' | '0'..='9' | '_' | '.')
 
@@ -70,6 +71,8 @@ fn read_test(text: Str, earlier: [Question]) -> Test {
 }
 
 fn read_check(comparison: Comparison, question: Question) -> Check {
+  if question.kind is :number { refuse_thousands_comma(comparison.operand.trim()) }
+
   named = comparison.operand.split(',').list().map(typed => read_operand(typed, question))
   match (comparison.operator, named[..]) {
     (:equal, _) => :one_of(named)

@@ -8,6 +8,7 @@ import ../rules/questions { Question, Questionnaire, means_no_answer, plain }
 import ../rules/steps { respell }
 import ../rules/visits { Person, Row, Visit }
 import ./problems { Mistake, Problem, mistake }
+import ./thousands { refuse_thousands_point }
 
 // The visits are only complete if there are no problems.
 pub data Sheet {
@@ -59,7 +60,7 @@ fn Sheet.read_rows(edit self, text: Str, questionnaire: Questionnaire, needs_int
   while reader.next() {
     if reader.row.all(cell => cell.is_blank()) { continue }
     row = reader.row.map(cell => unmark(cell))
-    _ = add_row(edit visits, row, columns, questionnaire) catch Mistake { message } {
+    _ = add_row(edit visits, row, columns, questionnaire, separator) catch Mistake { message } {
       @problems.push(Problem { line: reader.line, message })
     }
   }
@@ -128,6 +129,7 @@ fn add_row(
   row: [Text],
   columns: Columns,
   questionnaire: Questionnaire,
+  separator: csv.Separator,
 ) {
   if row.size > columns.count and row[columns.count..].any(extra => not extra.is_blank()) {
     fail mistake("This row has more cells than the first. Put quotes round a cell with a comma.")
@@ -147,29 +149,39 @@ fn add_row(
   if columns.interviewer is not none { set_interviewer(edit visit, cell(row, columns.interviewer)) }
   add_answers(
     edit visit,
-    read_answers(row, columns.of_household, questionnaire.household),
+    read_answers(row, columns.of_household, questionnaire.household, separator),
     questionnaire,
   )
   add_person(
     edit visit,
     cell(row, columns.person),
-    read_answers(row, columns.of_person, questionnaire.person),
+    read_answers(row, columns.of_person, questionnaire.person, separator),
     questionnaire.person,
   )
 }
 
-fn read_answers(row: [Text], columns: [Size], questions: [Question]) -> List<Answer?> {
+fn read_answers(
+  row: [Text],
+  columns: [Size],
+  questions: [Question],
+  separator: csv.Separator,
+) -> List<Answer?> {
   var answers = List<Answer?>()
   for at, question in questions {
-    answers.push(read_answer(row.get(columns[at]) else "", question))
+    answers.push(read_answer(row.get(columns[at]) else "", question, separator))
   }
 
   answers
 }
 
-fn read_answer(typed: Str, question: Question) -> Answer? {
+fn read_answer(typed: Str, question: Question, separator: csv.Separator) -> Answer? {
   if means_no_answer(typed) { return none }
-  question.kind.read(typed) else fail mistake(question.explain_misfit(typed))
+  answer = question.kind.read(typed) else fail mistake(question.explain_misfit(typed))
+  if separator == ';' and answer is :number(amount) {
+    refuse_thousands_point(unicode.trim(typed), amount, question.name)
+  }
+
+  answer
 }
 
 fn set_interviewer(edit visit: Visit, name: Str) {
