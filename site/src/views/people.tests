@@ -108,3 +108,24 @@ test "Abuela and Rosa are the sample's only pair in doubt" {
     "Is “Abuela” in the interview the same person as “Rosa” in the callback? Their details match.",
   ]
 }
+
+fn open_people() -> BrowserTab {
+  tab = open_tab("/")
+  tab.click("People")
+  tab.focus("Emeka in the callback")
+  tab
+}
+
+fn is_untouched(tab: BrowserTab) -> Bool {
+  tab.texts(css("h1")) == ["27 differences, 4 causes"]
+    and tab.texts(css(".people .callback strong")) == ["Chidi"]
+    and tab.is_disabled("Undo")
+}
+
+test "going up and down someone's possible partners unpairs nobody" {
+  set_time_limit(120s)
+  tab = open_people()
+  tab.press("up")
+  tab.press("down")
+  expect is_untouched(tab)
+}
