@@ -129,3 +129,16 @@ test "going up and down someone's possible partners unpairs nobody" {
   tab.press("down")
   expect is_untouched(tab)
 }
+
+test "no way of moving through the partners changes anything, nor does leaving them" {
+  set_time_limit(120s)
+  keys: List<Text> = ["up", "down", "home", "end", "n"]
+  tab = open_people()
+  for key in [keys[each(0..keys.size)]] + keys {
+    tab.press(key)
+    expect is_untouched(tab)
+  }
+
+  tab.press(each("escape", "tab"))
+  expect is_untouched(tab)
+}
