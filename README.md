@@ -191,11 +191,11 @@ In site/src, rules/ has the comparison, reading/ the parsers, reports/ the count
 drawing/ the map's layout. None of those has vars or views. desk.stet holds the state, and views/
 draws it. rules/layout.stet is only for the prover, and says what `lay_out` has to make.
 
-The page uses Stet's look, data_table, code_view, undo, uploads, icons, dialog, toasts, tabs,
+The page uses Stet's look, data_table, code_view, undo, uploads, icons, dialog, toasts, tabs, menus,
 tooltips and shortcuts. These parts were left out:
 
 - tree_view, since a cascade is short, always open, and has nothing to select.
 - diff_view, since it compares lines of text, and these differences follow rules.
 - zoomable, since the map only grows sideways, and scrolls with its names pinned.
 - panes, since neither column needs resizing.
-- combobox and sortable, since a household is small enough to pair with a plain select.
+- combobox and sortable, since a household is small enough to pair with the Select of menus.

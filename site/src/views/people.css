@@ -25,5 +25,6 @@ li:last-child { padding-bottom: 0 }
 li > div { align-content: start; display: grid; gap: 0.2rem }
 li > :global(svg) { align-self: center; color: var(--muted-foreground) }
 li strong, li .muted { align-content: center; min-height: 2rem; overflow-wrap: anywhere }
-select { max-width: 16rem; width: 100% }
+li :global(.partner) { max-width: 16rem; width: 100% }
+.chosen { overflow: hidden; text-overflow: ellipsis }
 small { color: var(--muted-foreground) }

@@ -1,5 +1,6 @@
 // Who in the interview is who in the callback.
 import icons { Icon }
+import widgets/menus
 import ../desk
 import ../rules/likeness { disagreements }
 import ../rules/questions { Question }
@@ -81,15 +82,29 @@ pub view People(review: Review) {
   </div>
 }
 
+// A plain select would pair each person that the arrow keys passed.
 view PartnerChoice(review: Review, person: Size) {
-  <select
-    aria-label="{review.interview.people[person].name} in the callback"
-    value={review.pairing.partners[person]}
-    on.change={desk.pair(review, person, value)}
-  >
-    <option value="">"Not listed"</option>
-    for at, other in review.callback.people key at { <option value="{at}">{other.name}</option> }
-  </select>
+  live current = review.pairing.partners[person]
+
+  fn pick(partner: Size?) {
+    if partner != @current { desk.pair(review, person, partner) }
+  }
+
+  <menus.Select class="partner" aria-label="{review.interview.people[person].name} in the callback">
+    view label() {
+      <span class="chosen">
+        if @current is some(partner) {
+          {review.callback.people[partner].name}
+        } else {
+          "Not listed"
+        }
+      </span>
+    }
+    <menus.Option selected={@current is none} on.click={pick(none)}>"Not listed"</menus.Option>
+    for at, other in review.callback.people key at {
+      <menus.Option selected={@current == at} on.click={pick(at)}>{other.name}</menus.Option>
+    }
+  </menus.Select>
 }
 
 view Details(person: Person) {

@@ -1,9 +1,18 @@
-import test_tabs { BrowserTab, css, open_tab }
+import test_tabs { BrowserTab, css, open_tab, role }
 import ../helpers { export }
 
 with test_tabs
 
 fn partners(tab: BrowserTab) -> List<Text> { tab.texts(css(".people .callback small")) }
+
+fn pair(tab: BrowserTab, person: Str, partner: Str) {
+  tab.click("{person} in the callback")
+  tab.click(role(:option, partner))
+}
+
+fn partner_of(tab: BrowserTab, person: Str) -> Text {
+  tab.texts("{person} in the callback").join(", ")
+}
 
 test "people are paired across nicknames and a different order" {
   tab = open_tab("/")
@@ -21,20 +30,20 @@ test "people are paired across nicknames and a different order" {
 test "pairing by hand takes a partner from someone else, and can be put back" {
   tab = open_tab("/?household=mensah")
   tab.click("People")
-  tab.type("Kofi in the callback", "Sam")
-  expect tab.value("Samuel in the callback") == ""
+  pair(tab, "Kofi", "Sam")
+  expect partner_of(tab, "Samuel") == "Not listed"
   expect tab.texts(css(".people .callback strong")) == ["Kofi"]
-  tab.type("Samuel in the callback", "Sam")
-  tab.type("Kofi in the callback", "Kofi")
+  pair(tab, "Samuel", "Sam")
+  pair(tab, "Kofi", "Kofi")
   expect tab.texts(css("h1")) == ["The two calls agree"]
 }
 
 test "the latest pairing by hand wins over an earlier one" {
   tab = open_tab("/?household=mensah")
   tab.click("People")
-  tab.type("Samuel in the callback", "Kofi")
-  tab.type("Kofi in the callback", "Kofi")
-  expect tab.value("Kofi in the callback") == "1" and tab.value("Samuel in the callback") == ""
+  pair(tab, "Samuel", "Kofi")
+  pair(tab, "Kofi", "Kofi")
+  expect partner_of(tab, "Kofi") == "Kofi" and partner_of(tab, "Samuel") == "Not listed"
 }
 
 test "a household isn't finished until a doubtful pair is confirmed" {
@@ -141,4 +150,32 @@ test "no way of moving through the partners changes anything, nor does leaving t
 
   tab.press(each("escape", "tab"))
   expect is_untouched(tab)
+}
+
+test "a partner is picked by the keyboard alone, as one step of Undo" {
+  set_time_limit(120s)
+  tab = open_people()
+  for key in ["enter", "down", "up", "up", "enter"] { tab.press(key) }
+
+  expect partner_of(tab, "Emeka") == "Ngozi" and partner_of(tab, "Ngozi") == "Not listed"
+  expect tab.is_focused("Emeka in the callback")
+  tab.press("control+z")
+  expect is_untouched(tab)
+}
+
+test "picking the partner that someone already has is no decision" {
+  set_time_limit(120s)
+  tab = open_people()
+  pair(tab, "Emeka", "Emeka")
+  expect is_untouched(tab)
+}
+
+test "a partner's long name fits a phone" {
+  set_time_limit(120s)
+  row: Text = "María de la Santísima Trinidad Ruiz y Picasso,Head,Female,44"
+  tab = open_tab("/")
+  export(tab, [row], [row])
+  tab.resize(360, 740)
+  tab.click("People")
+  expect not tab.overflows_horizontally(css("html"))
 }
