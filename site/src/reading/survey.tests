@@ -121,3 +121,14 @@ test "no decision is lost, however each of the three texts is spelled afterward"
     == "peña,kim,mémé,maïs,pêcheuse,thé"
   expect plain(tallies_csv(tally(reviews)).lines()[1]) == "kim,1,2,0,2,1,1"
 }
+
+test "a pasted cell that goes on after its closing quote reaches the record as it's written" {
+  rows = "A1\tKim\t\"Boda\" driver\nB2\tKim\t\"bus driver\""
+  sheet = "household\tinterviewer\tjob\n{rows}"
+  survey =
+    read_survey(Sources { questionnaire: "job: Job?\ntext", interviews: sheet, callbacks: sheet })
+  reviews = survey.reviews(Map())
+  expect reviews.map(review => review.progress()) == [:agreed, :agreed]
+  expect records_csv(survey.questionnaire, reviews).lines()[1..]
+    == [`A1,Kim,,"""Boda"" driver"`, "B2,Kim,,bus driver"]
+}
