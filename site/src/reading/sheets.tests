@@ -195,3 +195,26 @@ test "between semicolons, words that look like thousands are read as they are" {
   expect sheet.problems == []
     and sheet.visits[0].answers == [Answer.words("1.200"), Answer.words("1.200")]
 }
+
+test "text after a closing quote is kept between tabs, in any row, and refused elsewhere" {
+  typed = each(`"Boda" driver`, `"Boda" or "Piki"`, `"a, b; c" d`, `"" none`, `""Boda"" driver`)
+  questionnaire = read_questionnaire("job: Job?\ntext").0
+  text = "household\t{typed}\tjob\nA1\tx, y, z\t{typed}\nB2\nC3"
+  sheet = read_sheet(text, questionnaire, false)
+  expect sheet.problems == [] and sheet.ignored_columns == [typed]
+  expect sheet.visits[0].answers == [Answer.words(typed)]
+
+  separator = each(",", ";", "|")
+  strict = read_sheet("household{separator}job\nA1{separator}{typed}", questionnaire, false)
+  expect strict.problems.size == 1 and strict.problems[0].message.starts_with("This isn't CSV")
+}
+
+test "a pasted quote that's closed in a later cell or row doesn't join them" {
+  questionnaire = read_questionnaire("job: Job?\ntext\ntool: Tool?\ntext").0
+  rows = each("A1\t\"Boda\t5\" pipe", "A1\t\"Boda\nB2\t5\" pipe")
+  expect read_sheet("household\tjob\ttool\n{rows}", questionnaire, false).problems.size == 1
+
+  quoted_tab = "household\tjob\ttool\nA1\t\"\"\"Boda\"\"\tdriver\"\tbike"
+  expect read_sheet(quoted_tab, questionnaire, false).visits[0].answers
+    == [Answer.words(`"Boda" driver`), Answer.words("bike")]
+}

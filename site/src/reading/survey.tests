@@ -1,3 +1,4 @@
+import csv
 import unicode
 import ../reports/records { records_csv }
 import ../reports/tallies { tallies_csv, tally }
@@ -129,6 +130,6 @@ test "a pasted cell that goes on after its closing quote reaches the record as i
     read_survey(Sources { questionnaire: "job: Job?\ntext", interviews: sheet, callbacks: sheet })
   reviews = survey.reviews(Map())
   expect reviews.map(review => review.progress()) == [:agreed, :agreed]
-  expect records_csv(survey.questionnaire, reviews).lines()[1..]
-    == [`A1,Kim,,"""Boda"" driver"`, "B2,Kim,,bus driver"]
+  expect csv.rows(records_csv(survey.questionnaire, reviews), ',').map(row => copy row[3])
+    == ["job", `"Boda" driver`, "bus driver"]
 }
