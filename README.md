@@ -181,6 +181,8 @@ checked at run time wherever it isn't proved.
 - Nothing is compared while any line has a problem, since an unread row would look like a slip.
 - A downloaded cell that a spreadsheet would run as a formula has a `'` put before it, which is
   taken off if that sheet is read back.
+- Between tabs, a cell that goes on after its closing quote is still a problem if its quoted part has
+  a tab, a line break or a doubled quote, since that may be two cells or rows that have run together.
 - A household's question can't depend on its members' answers.
 - The browser holds about 5 MB. With 480 households called back, a ruling or an edit took about a
   third of a second.

@@ -46,7 +46,7 @@ fn Sheet.read_rows(edit self, text: Str, questionnaire: Questionnaire, needs_int
   separator = find_separator(text)
 
   // A spreadsheet copies a quote as it is. In CSV, a bare one may mean that a cell has been split.
-  quotes: csv.QuoteMode = if separator == '\t' { :allow_bare } else { :strict }
+  quotes: csv.QuoteMode = if separator == '\t' { :allow_stray } else { :strict }
   repaired = csv.repair(text, separator, csv.Leniency { quotes })
   var reader = csv.reader(repaired, separator)
   if not reader.next() { return }
@@ -59,6 +59,12 @@ fn Sheet.read_rows(edit self, text: Str, questionnaire: Questionnaire, needs_int
   var visits = Map<Text, Visit>()
   while reader.next() {
     if reader.row.all(cell => cell.is_blank()) { continue }
+    if separator == '\t' and reader.row.any(cell => joins_cells(cell, text)) {
+      message = "A quote opens in one cell of this row, and closes in another."
+      @problems.push(Problem { line: reader.line, message })
+      continue
+    }
+
     row = reader.row.map(cell => unmark(cell))
     _ = add_row(edit visits, row, columns, questionnaire, separator) catch Mistake { message } {
       @problems.push(Problem { line: reader.line, message })
@@ -66,6 +72,12 @@ fn Sheet.read_rows(edit self, text: Str, questionnaire: Questionnaire, needs_int
   }
 
   @visits = visits.values()
+}
+
+// A cell that's taken as it's written, quotes and all, can't have a tab of its own. So this was two
+// cells, and the rest of its row would be read under the wrong questions.
+fn joins_cells(cell: Str, text: Str) -> Bool {
+  cell.starts_with("\"") and cell.has('\t') and text.contains(cell)
 }
 
 // The first row decides if it can, since a guess may be swayed by the punctuation in the answers.
