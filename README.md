@@ -54,7 +54,8 @@ It opens on a made-up survey.
   answers.
 - **Interviewers** counts the slips, and those that shortened a call.
 - **Survey** takes your own questionnaire and two sheets of answers, typed, pasted or opened. If a
-  file replaces a text of yours, you can put that back until you dismiss the notice or reload.
+  file replaces a text of yours, you can put that back until you dismiss the notice or reload. It
+  also clears the decisions for a new round.
 
 A questionnaire is text like this. A rule tests any question above it with `= != < <= > >=`. It joins
 tests with `and` or with `or`, and several `if` lines must all be true.
@@ -150,6 +151,8 @@ that are drawn or written. They say nothing of a call that panics. These are onl
 
 site/src/reports/model.tests takes made-up surveys from their text to their downloads, and compares
 those with a plain model that shares no code with the page. Its questions all take numbers.
+site/src/rules/decisions.tests has another model, of where each decision goes when rows are moved,
+added, changed or removed. It's what checks that a new order never moves one to a different person.
 
 That the lists in a comparison have the same length, and that a position is inside its list, is
 checked at run time wherever it isn't proved.
@@ -175,17 +178,19 @@ checked at run time wherever it isn't proved.
   changed or removed, even by adding or removing its question. They come back if the edit is
   reversed. If two rulings come to be about one question and member, the later stands.
 - A ruling also counts as lapsed if a change gives its question another answer that nobody
-  disputes. One about a pairing that you've since changed by hand is only set aside, so long as its people
-  and answers are still in the sheets. Lapsed pairings aren't counted, and a household that's renamed
-  or removed has no page on which to count its rulings.
+  disputes, or has its member guessed to be someone else. Where two guesses tie, a new order of the
+  rows can do that. One about a pairing that you've since changed by hand is only set aside, so long
+  as its people and answers are still in the sheets. Lapsed pairings aren't counted, and a household
+  that's renamed or removed has no page on which to count its rulings.
+- If the three saved texts can't be read, the page shows the sample's, with no notice.
 - Nothing is compared while any line has a problem, since an unread row would look like a slip.
 - A downloaded cell that a spreadsheet would run as a formula has a `'` put before it, which is
   taken off if that sheet is read back.
 - Between tabs, a cell that goes on after its closing quote is still a problem if its quoted part has
   a tab, a line break or a doubled quote, since that may be two cells or rows that have run together.
 - A household's question can't depend on its members' answers.
-- The browser holds about 5 MB. With 480 households called back, a ruling or an edit took about a
-  third of a second.
+- The browser holds about 5 MB. With 480 households called back, a ruling or an edit took up to a
+  third of a second, and a ruling on every cause took 0.3 MB.
 
 ## The code
 

@@ -1,7 +1,6 @@
 // What the supervisor has decided about one household. It's saved apart from the answers, and goes
-// by names and rows, so that it outlasts a new export of the sheets or a new order of the
-// questions. Names are saved as they were spelled then, so each is looked up however it's spelled
-// now.
+// by names and rows, so that it outlasts a new export or a new order of the questions.
+// Names are saved as they were spelled then, so each is looked up however it's spelled now.
 import json { Json }
 import unicode
 import ./answers { Answer }

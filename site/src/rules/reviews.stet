@@ -150,6 +150,8 @@ fn pair_people(
   by_hand: [Member],
 ) -> Pairing {
   var pairing = guess_pairing(interview.people, callback.people, questionnaire.person)
+
+  // If a chosen partner is no longer in the sheet, that pair isn't here, and the guess stands.
   for pair in by_hand {
     pairing.set(pair.in_interview else panic("a pairing is made for someone"), pair.in_callback)
   }
