@@ -41,7 +41,14 @@ are experimental and have been tried mostly in Chromium.
 8. **Between tabs, a cell that goes on after its closing quote is read as it's written,** as
    `"Boda" driver` is. The other separators are strict.
 9. **A question that two slips each hid counts under the first.** If that one is excused, it counts
-   against nobody, since the excused answer alone would have led past it.
+   against nobody. With `and`, the excused answer alone would have led past it. With `or` it
+   wouldn't, and this gives the interviewer the benefit of the doubt.
+10. **A callback may repeat only the questions of a form.** A question that it didn't repeat is never
+    a difference or a cause, and is never shown or counted as checked. Whatever the form, the settled
+    record holds answers only on its own path, and one branching answer is one slip. Without a
+    `[Callbacks]` section, every survey and saved decision gives the answers that it did before forms.
+11. **The notice of lapsed rulings can't be dismissed.** It goes when the edit is reversed, or the
+    decisions are cleared.
 
 ## Using it
 
@@ -52,7 +59,9 @@ It opens on a made-up survey.
   settled record. Ctrl+Z undoes a decision.
 - **Still to ask** lists what the settled paths reach and neither call answered, and takes the
   answers.
-- **Interviewers** counts the slips, and those that shortened a call.
+- **Interviewers** counts the slips, those that shortened a call, and the answers checked. The *slip
+  rate* is the percentage of an interviewer's checked answers that are slips counting against them,
+  to one place, with halves rounded up. With nothing checked it's a dash, and blank in the download.
 - **Survey** takes your own questionnaire and two sheets of answers, typed, pasted or opened. If a
   file replaces a text of yours, you can put that back until you dismiss the notice or reload. It
   also clears the decisions for a new round.
@@ -77,6 +86,34 @@ tests with `and` or with `or`, and several `if` lines must all be true.
 A sheet is CSV, or cells from a spreadsheet, with a row for each person. Its columns are `household`,
 `interviewer` (for the interviews), `person` and each question's name. A cell holds an answer,
 `refused`, `unknown`, or nothing. Codes such as -99 have to be replaced by those words first.
+
+### Callbacks that repeat only some questions
+
+A questionnaire may end with a `[Callbacks]` section, which has a *form* on each line. No question
+may then be called `form`.
+
+    [Callbacks]
+    short: tenure, age, job
+    roster: person
+
+- **A form** lists the questions that a callback repeats, in any order and any capitals. It needs a
+  name of its own, at least one question, and every question that its questions' rules read. It
+  compares members if it lists `person` or any of each person's questions. If it doesn't, the
+  interview's members stand.
+- **The callbacks sheet** gives a household's form in a `form` column, on any of its rows. With none
+  given, the whole questionnaire was repeated. Without that column, every household has the first
+  form. The sheet needs only the columns of the forms that it uses. An unknown form, two forms for one
+  household, and an answer or a person that the form doesn't cover are problems on their row.
+- **A question outside the form is *not checked*,** as the map and the record show. Within the form,
+  blanks count as ever. People are guessed and doubted by names and the form's questions alone.
+- **The answers *checked*** are the form's questions that both calls reached, plus one for each member
+  compared. A household shows that number, and its form.
+- **Where the settled path reaches an unchecked question,** the record keeps the interview's answer, if
+  that was on the interview's own path. Otherwise it's still to ask. Where the path skips it, the
+  answer is dropped, and is listed on the card of the settled cause that dropped it.
+- **Slips and the questions that they cut** include unchecked questions. A slip that isn't one of the
+  answers checked, such as a blank that you fill in outside the form, isn't in the slip rate.
+- Changing a form can make rulings lapse, like any other edit.
 
 ## The rules that it keeps
 
