@@ -1,10 +1,12 @@
 // Reads a questionnaire. README.md describes how one is written.
 import unicode
+import ../rules/forms { Form }
 import ../rules/paths { test_only_first }
 import ../rules/questions {
   Kind, Question, Questionnaire, means_no_answer, plain, read_nonresponse,
 }
 import ./conditions { name_letters, read_conditions }
+import ./form_lines { form_column, read_listed }
 import ./problems { Mistake, Problem, mistake }
 
 // The columns that an answer sheet has besides its questions.
@@ -15,6 +17,9 @@ type Reader {
   first_of_person: Size? = none,
   // The line of the latest question, until a line below it has said what kind of answer it takes.
   awaiting_kind: Size? = none,
+  // The line of a question that's called form, which is only a problem if there are forms.
+  question_called_form: Size? = none,
+  forms: List<Form>? = none,  // This is none until the [Callbacks] section begins.
   problems: List<Problem> = [],
 }
   claim every at, question in @questions { test_only_first(question.rule.conditions, at) }
@@ -29,13 +34,24 @@ pub fn read_questionnaire(text: Str) -> (Questionnaire, List<Problem>) {
   }
 
   reader.end_question()
-  split = reader.first_of_person else reader.questions.size
-  (Questionnaire(reader.questions, split), reader.problems.sorted_by(problem => problem.line))
+  if reader.forms is not none and reader.question_called_form is some(line) {
+    message = "With a [Callbacks] section, the callbacks sheet uses the name {form_column}."
+    reader.problems.push(Problem { line, message })
+  }
+
+  questionnaire = Questionnaire(reader.questions, reader.household_size(), reader.forms)
+  (questionnaire, reader.problems.sorted_by(problem => problem.line))
 }
+
+fn Reader.household_size(self) -> Size { @first_of_person else @questions.size }
 
 fn Reader.read_line(edit self, line: Str, number: Size) {
   if line.is_empty() or line.starts_with("#") { return }
   if line.starts_with("[") { return @begin_section(plain(line)) }
+  household_size = @household_size()
+  if edit @forms is some(forms) {
+    return add_form(edit forms, line, @questions, household_size)
+  }
 
   name_size = line.bytes.skip(0, name_letters)
   (name, rest) = (line[..name_size], line[name_size..].trim())
@@ -54,10 +70,27 @@ fn Reader.read_line(edit self, line: Str, number: Size) {
 
 fn Reader.begin_section(edit self, heading: Str) {
   match heading {
+    _ if @forms is not none => fail mistake("The sections end with [Callbacks].")
     "[household]" if @questions.is_empty() and @first_of_person is none => {}
     "[each person]" if @first_of_person is none => @first_of_person = @questions.size
-    else => fail mistake("The sections are [Household] and then [Each person], once each.")
+    "[callbacks]" => @forms = some([])
+    else =>
+      fail mistake("The sections are [Household], [Each person] and then [Callbacks], once each.")
   }
+}
+
+fn add_form(edit forms: List<Form>, line: Str, questions: [Question], household_size: Size) {
+  (before, some(after)) = line.cut(':')
+    else fail mistake("Write a form as its name and its questions, such as “short: rooms, age”.")
+  name = unicode.words(before).join(" ")
+  if name.is_empty() { fail mistake("Name the form before the colon.") }
+  if forms.any(form => plain(form.name) == plain(name)) {
+    fail mistake("There's already a form called {name}.")
+  }
+
+  // The form is added even if it's faulty, so that another of its name is reported too.
+  forms.push(Form { name, listed: Set() })
+  forms[forms.size - 1].listed = read_listed(after, questions, household_size)
 }
 
 fn Reader.begin_question(edit self, name: Str, wording: Str, line: Size) {
@@ -67,6 +100,7 @@ fn Reader.begin_question(edit self, name: Str, wording: Str, line: Size) {
   // The question is added even if it's faulty, so that the lines below aren't read as another's.
   @questions.push(Question { name, wording, kind: :text })
   @awaiting_kind = line
+  if plain(name) == form_column { @question_called_form = line }
   if is_taken { fail mistake("There's already a question called {name}.") }
   if reserved_names.has(plain(name)) { fail mistake("The answer sheets use the name {name}.") }
   if wording.is_empty() { fail mistake("Write the question after the colon.") }

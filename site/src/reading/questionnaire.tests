@@ -1,4 +1,5 @@
 import ../rules/paths { Check }
+import ../sample/sample
 
 const opening = """
   [Household]
@@ -95,7 +96,7 @@ test "a rule below a heading isn't given to the question above that heading" {
 }
 
 test "no text makes the reader panic" (line: Text) {
-  start = each("", "if ", "if rooms ", "choose ")
+  start = each("", "if ", "if rooms ", "choose ", "[Callbacks]\n", "[Callbacks]\nshort: ")
   _ = read_questionnaire("{opening}\n{start}{line}")
 }
 
@@ -126,4 +127,54 @@ test "a limit in thousands gets the same advice, and choices that are digits get
   expect complaints("{opening}\nif rooms >= 1,200,000")
     == ["13: “1,200,000” can be read in two ways. Write “1200000” or “1, 200, 000”."]
   expect complaints("code: Code?\nchoose 1,200\nnext: Next?\ntext\nif code = 1,200") == []
+}
+
+// Each form's name, and what it lists.
+fn forms_in(section: Str) -> List<Text>? {
+  (questionnaire, problems) = read_questionnaire("{opening}\n{section}")
+  expect problems == []
+  (try questionnaire.forms).map(form => {
+    names = ["travel", "rooms", "person", "job", "last"].filter(name => form.listed.has(name))
+    "{form.name}: {names.join(" ")}"
+  })
+}
+
+test "a form is read in any capitals and order, and compares members if it asks about them" {
+  expect forms_in(
+    "[CALLBACKS]\n# Three.\nHome  visit : ROOMS,travel, rooms,\nwork: Job\nroster: Person"
+  ) == some(["Home visit: travel rooms", "work: person job", "roster: person"])
+  expect forms_in("[Callbacks]") == some([]) and forms_in("") is none
+}
+
+test "each faulty form is a problem on its line, for its own reason" {
+  (line, message) = each(
+    ("work: works, hours", "The rule for works reads age, which this form leaves out."),
+    ("extra: salary", "No question is called salary."),
+    ("empty:", "After the colon, list the questions that this form repeats."),
+    ("empty: ,", "After the colon, list the questions that this form repeats."),
+    ("HOME: farms", "There's already a form called HOME."),
+    ("debt: farm_loan", "The rule for farm_loan reads farms and loan, which this form leaves out."),
+    (": farms", "Name the form before the colon."),
+    ("number", "Write a form as its name and its questions, such as “short: rooms, age”."),
+    ("[Each person]", "The sections end with [Callbacks]."),
+    ("[Callbacks]", "The sections end with [Callbacks]."),
+  )
+
+  forms = "[Callbacks]\nhome: tenure\nroster: person"
+  expect complaints("{sample.sources.questionnaire}{forms}\n{line}") == ["118: {message}"]
+}
+
+test "a form's gaps are all named, on either side of an “or”, and its name is taken all the same" {
+  rules = "if rooms > 1 or job = refused\nmore: More?\ntext\nif travel = car"
+  expect complaints("{opening}\n{rules}\n[Callbacks]\na: rooms, last, more\na: rooms") == [
+    "18: The rule for last reads job, which this form leaves out. The rule for more reads travel, which this form leaves out.",
+    "19: There's already a form called a.",
+  ]
+}
+
+test "a question may only be called form if there's no [Callbacks] section" {
+  questions = "a: A?\nnumber\nForm: Which form?\ntext"
+  expect complaints(questions) == []
+  expect complaints("{questions}\n[Callbacks]{each("", "\nshort: a")}")
+    == ["3: With a [Callbacks] section, the callbacks sheet uses the name form."]
 }

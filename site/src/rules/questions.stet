@@ -1,6 +1,7 @@
 // A questionnaire, and how an answer to one of its questions is spelled.
 import unicode
 import ./answers { Amount, Answer }
+import ./forms { Form }
 import ./paths { Rule, test_only_first }
 
 pub type Kind = choice(List<Text>) | number | text
@@ -18,6 +19,7 @@ pub fn Question.is_always_asked(self) -> Bool { @rule.conditions.is_empty() }
 pub type Questionnaire {
   pub readonly household: List<Question>,
   pub readonly person: List<Question>,
+  pub readonly forms: List<Form>?,  // This is none if there's no [Callbacks] section.
 }
   // A rule tests only the questions above its own.
   claim every at, question in @household { test_only_first(question.rule.conditions, at) }
@@ -26,10 +28,18 @@ pub type Questionnaire {
   }
 
 // The first `household_size` questions are the household's, and the rest are for each person.
-pub fn Questionnaire.new(questions: [Question], household_size: Size) -> Questionnaire {
+pub fn Questionnaire.new(
+  questions: [Question],
+  household_size: Size,
+  forms: List<Form>?,
+) -> Questionnaire {
   proved require every at, question in questions { test_only_first(question.rule.conditions, at) }
 
-  Questionnaire { household: questions[..household_size], person: questions[household_size..] }
+  Questionnaire {
+    household: questions[..household_size],
+    person: questions[household_size..],
+    forms,
+  }
 }
 
 pub fn Questionnaire.all(self) -> List<Question> { @household + @person }
