@@ -10,6 +10,7 @@
   --page-margin: max(clamp(0.75rem, 2vw, 1.5rem), (100% - 78rem) / 2);
   --interview: light-dark(#b84a0a, #f59a56);
   --callback: light-dark(#1d62c2, #7db3ff);
+  --unchecked: light-dark(#edeae5, #302e2b);
 }
 
 .shell > header { padding-inline: var(--page-margin) }

@@ -36,6 +36,8 @@ table basis(interview: Entry, callback: Entry, settled: Entry) -> Text {
   _                    | _                    | :skipped              => "Off the path"
   _                    | _                    | :unasked              => "Still to ask"
   _                    | _                    | :disputed or :waiting => "Not yet settled"
+  :answered(_)         | :unchecked           | _                     => "Not checked"
+  _                    | :unchecked           | _                     => "Asked since"
   :answered(_)         | :skipped             | _                     => "Interview only"
   :skipped             | :answered(_)         | _                     => "Callback only"
   :skipped or :unasked | :skipped or :unasked | _                     => "Asked since"
@@ -104,5 +106,6 @@ fn cell(entry: Entry) -> Text {
     :skipped => "skipped"
     :unasked => "unasked"
     :disputed | :waiting => "unsettled"
+    :unchecked => panic("only a callback's record has unchecked questions")
   }
 }

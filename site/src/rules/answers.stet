@@ -13,13 +13,14 @@ pub type Entry =
   | unasked  // The rules lead to it, and nobody has given an answer.
   | disputed  // The rules lead to it, and the two calls disagree. Only a settled record has this.
   | waiting  // Whether they lead to it depends on an open question. Only a settled record has this.
+  | unchecked  // The callback's form leaves it out. Only a callback's record has this.
 
 pub fn Entry.answer(self) -> Answer? {
   if self is :answered(answer) { answer } else { none }
 }
 
 pub fn Entry.is_on_path(self) -> Bool {
-  claim result == (self is not :skipped | :waiting)
+  claim result == (self is not :skipped | :waiting | :unchecked)
 
   self is :answered(_) | :unasked | :disputed
 }

@@ -1,7 +1,7 @@
 // Everything that the page shows about a household's answers comes from an Audit.
 import ./answers { Answer, Entry }
-import ./causes { Link, explains, has_first_cause, is_cause, trace }
-import ./paths { Rule, follows, walk }
+import ./causes { Link, explains, has_first_cause, is_cause, is_checked, trace }
+import ./paths { Rule, follows, follows_in_part, is_self_contained, walk, walk_part }
 import ./settling { settle }
 import ./slips { Slip, find_slips, is_slip }
 
@@ -13,7 +13,9 @@ pub type Audit {
   pub readonly settled: List<Entry>,
   pub readonly slips: List<Slip>,
 }
-  claim follows(@rules, @interview) and follows(@rules, @callback) and follows(@rules, @settled)
+  claim follows(@rules, @interview)
+    and follows_in_part(@rules, @callback)
+    and follows(@rules, @settled)
   claim every at in 0..@rules.size {
     not @interview[at].is_undecided() and not @callback[at].is_undecided()
   }
@@ -23,19 +25,21 @@ pub type Audit {
   claim @slips.map(slip => Int(slip.at))
     == range_list(0, @rules.size).filter(at => is_slip(@interview[at], @settled[at]))
 
-// Takes what each call wrote down and what the supervisor has ruled, with an item for each rule.
+// Takes what each call wrote down, which questions the callback repeated, and what the supervisor
+// has ruled, with an item for each rule.
 pub fn Audit.new(
   rules: List<Rule>,
   in_interview: [Answer?],
   in_callback: [Answer?],
+  repeated: [Bool],
   rulings: [Answer?],
 ) -> Audit {
   require in_interview.size == rules.size and in_callback.size == rules.size
-  require rulings.size == rules.size
+  require rulings.size == rules.size and is_self_contained(rules, repeated)
 
   claim result.rules == rules
   claim result.interview == walk(rules, in_interview)
-    and result.callback == walk(rules, in_callback)
+    and result.callback == walk_part(rules, in_callback, repeated)
   claim result.settled == settle(rules, result.interview, result.callback, rulings)
   claim result.slips == find_slips(rules, in_interview, result.interview, result.settled)
 
@@ -46,8 +50,25 @@ pub fn Audit.new(
     }
   }
 
+  // A callback that repeats everything is compared as if there were no forms.
+  claim if not repeated.has(false) { result.callback == walk(rules, in_callback) }
+
+  // A question that wasn't repeated is no difference, and nobody has to settle it. Where the path
+  // reaches it, the record has the interview's own answer, or else one that was asked since.
+  claim every at, entry in result.settled {
+    if not repeated[at] {
+      result.callback[at] is :unchecked
+        and result.links[at] is none
+        and entry is not :disputed
+        and if entry.is_on_path() {
+          entry.answer()
+            == if result.interview[at] is :answered(_) { in_interview[at] } else { rulings[at] }
+        }
+    }
+  }
+
   interview = walk(rules, in_interview)
-  callback = walk(rules, in_callback)
+  callback = walk_part(rules, in_callback, repeated)
   links = trace(rules, interview, callback)
   settled = settle(rules, interview, callback, rulings)
   slips = find_slips(rules, in_interview, interview, settled)
@@ -66,9 +87,17 @@ fn Audit.positions(self, is_wanted: fn(Size) -> Bool) -> List<Size> {
 }
 
 pub fn Audit.difference_count(self) -> Size {
-  claim result == range_list(0, @rules.size).count(at => @interview[at] != @callback[at])
+  claim result == range_list(0, @rules.size)
+    .count(at => @callback[at] is not :unchecked and @interview[at] != @callback[at])
 
   @links.count(link => link is not none)
+}
+
+// How many answers the callback checked. A member's listing is one, if members are compared.
+pub fn Audit.checked_count(self) -> Size {
+  claim result == range_list(0, @rules.size).count(at => is_checked(@interview[at], @callback[at]))
+
+  @positions(at => is_checked(@interview[at], @callback[at])).size
 }
 
 pub fn Audit.causes(self) -> List<Size> {

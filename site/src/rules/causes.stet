@@ -1,6 +1,6 @@
 // Traces each difference between two records back to the question where they first parted.
 import ./answers { Answer, Entry }
-import ./paths { Rule, follows, walk }
+import ./paths { Rule, follows, follows_in_part, is_self_contained, walk, walk_part }
 
 // Where a difference came from. `parent` is the question whose answer decided whether this one was
 // asked, and `cause` is where that chain begins. A cause is its own parent.
@@ -13,11 +13,26 @@ pub fn differ(left: Entry, right: Entry) -> Bool {
   }
 
   // A question that one record skips and the other leaves unasked is a difference too.
-  claim if left is :skipped | :unasked and right is not :disputed | :waiting {
+  claim if left is :skipped | :unasked and right is not :disputed | :waiting | :unchecked {
     result == (left != right)
   }
 
-  left != right and not left.is_undecided() and not right.is_undecided()
+  // A question that wasn't repeated is never a difference.
+  claim if right is :unchecked { not result }
+
+  left != right and is_comparable(left) and is_comparable(right)
+}
+
+fn is_comparable(entry: Entry) -> Bool { entry is :answered(_) | :skipped | :unasked }
+
+// Both calls reached the question, and the callback's form has it.
+pub fn is_checked(interview: Entry, callback: Entry) -> Bool {
+  claim if callback is :unchecked { not result }
+  claim if not interview.is_undecided() and not callback.is_undecided() {
+    result == (interview is :answered(_) | :unasked and callback is :answered(_) | :unasked)
+  }
+
+  interview.is_on_path() and callback.is_on_path()
 }
 
 // Both records reached the question, so nothing earlier can explain why they differ there.
@@ -93,7 +108,7 @@ pub spec fn has_first_cause(
 
 // Gives a link for each difference, and none where the records agree.
 pub fn trace(rules: [Rule], left: [Entry], right: [Entry]) -> List<Link?> {
-  proved require follows(rules, left) and follows(rules, right)
+  proved require follows(rules, left) and follows_in_part(rules, right)
   claim never panics
   claim result.size == rules.size
   claim every at in 0..rules.size { explains(result, at, rules, left, right) }
@@ -159,12 +174,19 @@ fn inherit(rule: Rule, left: [Entry], right: [Entry], links: [Link?]) -> Link {
 }
 
 // If two calls wrote down the same things but for one answer, every difference between them is put
-// down to that answer, however far their paths then part.
-pub proof fn one_slip_is_one_cause(rules: [Rule], first: [Answer?], second: [Answer?], slip: Size) {
+// down to that answer, however far their paths then part, and whatever the second repeated.
+pub proof fn one_slip_is_one_cause(
+  rules: [Rule],
+  first: [Answer?],
+  second: [Answer?],
+  repeated: [Bool],
+  slip: Size,
+) {
   require first.size == rules.size and second.size == rules.size
-  require every at in 0..rules.size { at == slip or first[at] == second[at] }
+  require is_self_contained(rules, repeated)
+  require every at in 0..rules.size { at == slip or not repeated[at] or first[at] == second[at] }
 
-  claim every link in trace(rules, walk(rules, first), walk(rules, second)) {
+  claim every link in trace(rules, walk(rules, first), walk_part(rules, second, repeated)) {
     if link is some(it) { it.cause == slip }
   }
 }

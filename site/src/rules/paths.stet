@@ -90,7 +90,44 @@ pub spec fn follows(rules: [Rule], record: [Entry]) -> Bool {
 }
 
 pub spec fn fits(rule: Rule, earlier: [Entry], entry: Entry) -> Bool {
-  entry.is_on_path() == rule.is_met(earlier) and if entry is :skipped { rule.has_failed(earlier) }
+  entry is not :unchecked
+    and entry.is_on_path() == rule.is_met(earlier)
+    and if entry is :skipped { rule.has_failed(earlier) }
+}
+
+// Whether a record is consistent apart from its unchecked questions, which none of the rest reads.
+pub spec fn follows_in_part(rules: [Rule], record: [Entry]) -> Bool {
+  record.size == rules.size and every at in 0..rules.size {
+    record[at] is :unchecked
+      or (fits(rules[at], record[..at], record[at]) and reads_no_unchecked(rules[at], record[..at]))
+  }
+}
+
+spec fn reads_no_unchecked(rule: Rule, earlier: [Entry]) -> Bool {
+  every condition in rule.conditions {
+    every test in condition.tests { earlier.get(test.source) is not some(:unchecked) }
+  }
+}
+
+// Whether the rules of the repeated questions read only questions that are repeated too.
+pub fn is_self_contained(rules: [Rule], repeated: [Bool]) -> Bool {
+  claim result
+    == (repeated.size == rules.size and every at, rule in rules {
+      if repeated[at] {
+        every condition in rule.conditions {
+          every test in condition.tests { repeated.get(test.source) != false }
+        }
+      }
+    })
+
+  if repeated.size != rules.size { return false }
+  for at, rule in rules {
+    reads_a_gap =
+      rule.conditions.any(it => it.tests.any(test => repeated.get(test.source) == false))
+    if repeated[at] and reads_a_gap { return false }
+  }
+
+  true
 }
 
 // Turns what was written down in one call into a record. An answer that's off the call's own path
@@ -109,6 +146,22 @@ pub fn walk(rules: [Rule], written: [Answer?]) -> List<Entry> {
       some(answer) => :answered(answer)
       none => :unasked
     })
+  }
+
+  record
+}
+
+// The record of a callback, which may have repeated only some of the questions.
+pub fn walk_part(rules: [Rule], written: [Answer?], repeated: [Bool]) -> List<Entry> {
+  require written.size == rules.size and is_self_contained(rules, repeated)
+  claim follows_in_part(rules, result)
+  claim every at, entry in result {
+    entry == if repeated[at] { walk(rules, written)[at] } else { Entry.unchecked }
+  }
+
+  var record = walk(rules, written)
+  for at, is_repeated in repeated {
+    if not is_repeated { record[at] = :unchecked }
   }
 
   record

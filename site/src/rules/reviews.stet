@@ -32,6 +32,7 @@ pub type Review {
     @steps.map(step => step.rule),
     @steps.map(step => step.in_interview),
     @steps.map(step => step.in_callback),
+    @steps.map(step => step.is_repeated),
     @rulings.map(ruling => ruling?.answer),
   )
   // A ruling is only used on the answers that it was about.
@@ -72,6 +73,7 @@ pub fn Review.new(
     steps.map(step => copy step.rule),
     steps.map(step => copy step.in_interview),
     steps.map(step => copy step.in_callback),
+    steps.map(step => step.is_repeated),
     rulings.map(ruling => copy ruling?.answer),
   )
 
@@ -245,8 +247,11 @@ pub fn Review.progress(self) -> Progress {
     and every entry in @audit.settled { entry is :answered(_) | :skipped }
   claim result.is_finished() == is_complete and (result is :settled | :agreed) == is_complete
 
-  // The calls are only said to agree if they have no difference at all.
-  claim if is_complete { (result is :agreed) == (@audit.interview == @audit.callback) }
+  // The calls are only said to agree if they have no difference at all, on what was repeated.
+  claim if is_complete {
+    (result is :agreed)
+      == every at, entry in @audit.callback { entry is :unchecked or entry == @audit.interview[at] }
+  }
 
   claim if result is :to_settle(count) { count == @open_causes().size }
   claim if result is :to_ask(count) { count == @audit.unasked().size }

@@ -28,6 +28,7 @@ pub data Step {
   rule: Rule,  // Its sources are positions in the list of steps.
   in_interview: Answer?,
   in_callback: Answer?,
+  is_repeated: Bool = true,  // Whether the callback's form has the question.
 }
 
 pub fn Step.is_membership(self) -> Bool { @question.name == membership.name }

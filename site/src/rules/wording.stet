@@ -18,6 +18,7 @@ pub fn show_entry(entry: Entry) -> Text {
     :unasked => "Unasked"
     :disputed => "Disputed"
     :waiting => "Waiting"
+    :unchecked => "Not checked"
   }
 }
 

@@ -14,4 +14,5 @@ table look_of(entry: Entry) -> Literal {
   :unasked            => "unasked"
   :disputed           => "disputed"
   :waiting            => "waiting"
+  :unchecked          => "unchecked"
 }
