@@ -1,12 +1,15 @@
 // Reads a sheet of answers, which has a column for each question and a row for each person. The
-// household's own answers may be on any of its rows.
+// household's own answers may be on any of its rows, and so may a callback's form.
 import csv
 import unicode
 import ../reports/files { unmark }
 import ../rules/answers { Answer }
+import ../rules/forms { Form, compares_members, repeats }
 import ../rules/questions { Question, Questionnaire, means_no_answer, plain }
 import ../rules/steps { respell }
 import ../rules/visits { Person, Row, Visit }
+import ./form_choices { FormChoices, find_forms }
+import ./form_lines { form_column }
 import ./problems { Mistake, Problem, mistake }
 import ./thousands { refuse_thousands_point }
 
@@ -17,16 +20,17 @@ pub data Sheet {
   problems: List<Problem> = [],
 }
 
-// Where each thing is in a row.
+// Where each thing is in a row. A question needs no column if no household's form has it.
 type Columns {
   count: Size,
   household: Size,
   interviewer: Size?,
   person: Size?,
-  of_household: List<Size>,
-  of_person: List<Size>,
+  of_household: List<Size?>,
+  of_person: List<Size?>,
 }
 
+// The interviews are the sheet that needs an interviewer. Only the other can have forms.
 pub fn read_sheet(text: Str, questionnaire: Questionnaire, needs_interviewer: Bool) -> Sheet {
   var sheet = Sheet {}
   _ = sheet.read_rows(text, questionnaire, needs_interviewer) catch failure {
@@ -51,9 +55,17 @@ fn Sheet.read_rows(edit self, text: Str, questionnaire: Questionnaire, needs_int
   var reader = csv.reader(repaired, separator)
   if not reader.next() { return }
 
-  columns = find_columns(reader.row, questionnaire, needs_interviewer)
+  forms = if needs_interviewer {
+    FormChoices {}
+  } else {
+    find_forms(repaired, separator, questionnaire)
+  }
+
+  columns = find_columns(reader.row, questionnaire, needs_interviewer, forms)
   for at, name in reader.row {
-    if not columns.uses(at) and not name.is_blank() { @ignored_columns.push(name.trim()) }
+    if not columns.uses(at) and forms.column != at and not name.is_blank() {
+      @ignored_columns.push(name.trim())
+    }
   }
 
   var visits = Map<Text, Visit>()
@@ -66,7 +78,14 @@ fn Sheet.read_rows(edit self, text: Str, questionnaire: Questionnaire, needs_int
     }
 
     row = reader.row.map(cell => unmark(cell))
-    _ = add_row(edit visits, row, columns, questionnaire, separator) catch Mistake { message } {
+    _ = add_row(
+      edit visits,
+      row,
+      columns,
+      forms,
+      questionnaire,
+      separator,
+    ) catch Mistake { message } {
       @problems.push(Problem { line: reader.line, message })
     }
   }
@@ -92,23 +111,55 @@ fn has_household_column(text: Str, separator: csv.Separator) -> Bool {
   has_row and reader.row.any(name => plain(name) == "household")
 }
 
-// The columns that a sheet has to have.
+// The columns of a sheet that has room for every form.
 pub fn column_names(questionnaire: Questionnaire, needs_interviewer: Bool) -> List<Text> {
   var names: List<Text> = ["household"]
   if needs_interviewer { names.push("interviewer") }
-  if not questionnaire.person.is_empty() { names.push("person") }
+  if not needs_interviewer and questionnaire.forms is not none { names.push(form_column) }
+  has_roster = questionnaire.forms is some(forms) and forms.any(form => compares_members(form))
+  if has_roster or not questionnaire.person.is_empty() { names.push("person") }
   names + questionnaire.all().map(question => copy question.name)
 }
 
-fn find_columns(header: [Text], questionnaire: Questionnaire, needs_interviewer: Bool) -> Columns {
+// The columns that a sheet has to have. `used` has none for the whole questionnaire.
+fn needed_columns(
+  questionnaire: Questionnaire,
+  needs_interviewer: Bool,
+  used: [Form?],
+) -> List<Text> {
+  var names: List<Text> = ["household"]
+  if needs_interviewer { names.push("interviewer") }
+  needs_people = used.any(form => if form is none {
+    not questionnaire.person.is_empty()
+  } else {
+    compares_members(form)
+  })
+
+  if needs_people { names.push("person") }
+  questions = questionnaire.all().map(question => copy question.name)
+  names + questions.filter(name => used.any(form => repeats(form, name)))
+}
+
+fn find_columns(
+  header: [Text],
+  questionnaire: Questionnaire,
+  needs_interviewer: Bool,
+  forms: FormChoices,
+) -> Columns {
   names = header.map(plain)
-  needed = column_names(questionnaire, needs_interviewer)
+  needed = needed_columns(questionnaire, needs_interviewer, forms.used())
   missing = needed.filter(name => not names.has(plain(name)))
   if not missing.is_empty() {
-    fail mistake("The first row has no column for {missing.join(", ")}.")
+    var message = "The first row has no column for {missing.join(", ")}."
+    if forms.first_without_form() is some(household) {
+      message.add(" {household} has no form, so it repeats every question.")
+    }
+
+    fail mistake(message)
   }
 
-  if needed.first_where(name => names.count(it => it == plain(name)) > 1) is some(repeated) {
+  known = column_names(questionnaire, needs_interviewer)
+  if known.first_where(name => names.count(it => it == plain(name)) > 1) is some(repeated) {
     fail mistake("The first row has two columns for {repeated}.")
   }
 
@@ -117,8 +168,8 @@ fn find_columns(header: [Text], questionnaire: Questionnaire, needs_interviewer:
     household: position(names, "household"),
     interviewer: if needs_interviewer { position(names, "interviewer") } else { none },
     person: names.find("person"),
-    of_household: questionnaire.household.map(question => position(names, question.name)),
-    of_person: questionnaire.person.map(question => position(names, question.name)),
+    of_household: questionnaire.household.map(question => names.find(plain(question.name))),
+    of_person: questionnaire.person.map(question => names.find(plain(question.name))),
   }
 }
 
@@ -131,15 +182,15 @@ fn Columns.uses(self, at: Size) -> Bool {
 }
 
 // A row may stop short of its last columns, which are then blank.
-fn cell(row: [Text], column: Size?) -> Text {
-  at = column else return ""
-  unicode.words(row.get(at) else "").join(" ")
-}
+fn typed_in(row: [Text], column: Size?) -> Str { row.get(column else return "") else "" }
+
+pub fn cell(row: [Text], column: Size?) -> Text { unicode.words(typed_in(row, column)).join(" ") }
 
 fn add_row(
   edit visits: Map<Text, Visit>,
   row: [Text],
   columns: Columns,
+  forms: FormChoices,
   questionnaire: Questionnaire,
   separator: csv.Separator,
 ) {
@@ -156,7 +207,11 @@ fn add_row(
     interviewer: "",
     answers: no_answers,
     people: [],
+    form: forms.form_of(household),
   })
+
+  forms.check_name(cell(row, forms.column), visit)
+  if visit.form is some(form) { refuse_uncovered(row, columns, questionnaire, form) }
 
   if columns.interviewer is not none { set_interviewer(edit visit, cell(row, columns.interviewer)) }
   add_answers(
@@ -172,15 +227,32 @@ fn add_row(
   )
 }
 
+fn refuse_uncovered(row: [Text], columns: Columns, questionnaire: Questionnaire, form: Form) {
+  if not compares_members(form) and not cell(row, columns.person).is_empty() {
+    fail mistake("The form {form.name} doesn't compare members, so leave the person blank.")
+  }
+
+  refuse_answers(row, columns.of_household, questionnaire.household, form)
+  refuse_answers(row, columns.of_person, questionnaire.person, form)
+}
+
+fn refuse_answers(row: [Text], columns: [Size?], questions: [Question], form: Form) {
+  for at, question in questions {
+    if not form.listed.has(question.name) and not means_no_answer(typed_in(row, columns[at])) {
+      fail mistake("The form {form.name} doesn't repeat {question.name}, so leave that blank.")
+    }
+  }
+}
+
 fn read_answers(
   row: [Text],
-  columns: [Size],
+  columns: [Size?],
   questions: [Question],
   separator: csv.Separator,
 ) -> List<Answer?> {
   var answers = List<Answer?>()
   for at, question in questions {
-    answers.push(read_answer(row.get(columns[at]) else "", question, separator))
+    answers.push(read_answer(typed_in(row, columns[at]), question, separator))
   }
 
   answers

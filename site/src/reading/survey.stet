@@ -48,8 +48,11 @@ pub fn read_survey(sources: Sources) -> Survey {
     survey.interviews = read_sheet(sources.interviews, questionnaire, needs_interviewer: true)
     survey.callbacks = read_sheet(sources.callbacks, questionnaire, needs_interviewer: false)
     if questionnaire.person.is_empty() {
-      drop_one_sided_people(edit survey.interviews, survey.callbacks)
-      drop_one_sided_people(edit survey.callbacks, survey.interviews)
+      on_forms = Set.of(
+        survey.callbacks.visits.filter(it => it.form is not none).map(it => plain(it.household))
+      )
+      drop_one_sided_people(edit survey.interviews, survey.callbacks, on_forms)
+      drop_one_sided_people(edit survey.callbacks, survey.interviews, on_forms)
     }
   }
 
@@ -57,12 +60,15 @@ pub fn read_survey(sources: Sources) -> Survey {
 }
 
 // With no questions for each person, a sheet needn't list anyone. If it doesn't, the people in the
-// other sheet aren't missing from it.
-fn drop_one_sided_people(edit sheet: Sheet, other: Sheet) {
+// other sheet aren't missing from it. The households in `on_forms` go by their form instead.
+fn drop_one_sided_people(edit sheet: Sheet, other: Sheet, on_forms: Set<Text>) {
   if other.visits.is_empty() or lists_people(other) or not lists_people(sheet) { return }
 
-  for edit visit in sheet.visits { visit.people.clear() }
-  sheet.ignored_columns.push("person")
+  for edit visit in sheet.visits {
+    if not on_forms.has(plain(visit.household)) { visit.people.clear() }
+  }
+
+  if not lists_people(sheet) { sheet.ignored_columns.push("person") }
 }
 
 fn lists_people(sheet: Sheet) -> Bool { sheet.visits.any(visit => not visit.people.is_empty()) }

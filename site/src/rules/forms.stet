@@ -8,11 +8,11 @@ pub const members_name = "person"
 pub data Form { name: Text, listed: Set<Text> }
 
 // Whether a callback on this form repeats the question. With no form, it repeats them all.
-pub fn repeats(form: Form?, question: Str) -> Bool {
+pub fn repeats(form: read Form?, question: Str) -> Bool {
   claim if form is none { result }
   claim if form is some(it) { result == it.listed.has(question) }
 
   form is not some(it) or it.listed.has(question)
 }
 
-pub fn compares_members(form: Form?) -> Bool { repeats(form, members_name) }
+pub fn compares_members(form: read Form?) -> Bool { repeats(form, members_name) }

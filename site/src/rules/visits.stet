@@ -1,5 +1,6 @@
 // What was written down in one call to a household, whether an interview or a callback.
 import ./answers { Answer }
+import ./forms { Form }
 import ./questions { Question, ignore_case_and_spacing, plain }
 import ./wording { show_answer }
 
@@ -39,7 +40,13 @@ pub data Person {
 }
 
 // `answers` has an item for each of the household's questions. No two people have the same name.
-pub data Visit { household: Text, interviewer: Text, answers: List<Answer?>, people: List<Person> }
+pub data Visit {
+  household: Text,
+  interviewer: Text,
+  answers: List<Answer?>,
+  people: List<Person>,
+  form: Form? = none,  // A callback that has one has no answers or people outside it.
+}
 
 // What the household's decisions are saved under, so a change to this would lose them.
 pub fn Visit.id(self) -> Text { ignore_case_and_spacing(@household) }
