@@ -1,6 +1,7 @@
 // What it means for a household to be laid out rightly. `lay_out` in steps.stet is proved to do it.
 import ./answers { Answer }
 import ./decisions { Spot }
+import ./forms { Form, repeats }
 import ./pairing { Member }
 import ./paths { Rule }
 import ./questions { Question, Questionnaire, plain }
@@ -69,6 +70,7 @@ pub spec fn are_steps_of(
   member: Int,
   first: Person?,
   second: Person?,
+  form: read Form?,
 ) -> Bool {
   own.size == questionnaire.person.size + 1
     and (every step in own {
@@ -78,11 +80,19 @@ pub spec fn are_steps_of(
         and step.spot.callback_name == (second?.name else "")
         and step.spot.interview_row == first?.row
         and step.spot.callback_row == second?.row
+        and step.is_repeated == repeats(form, step.question.name)
     })
     and own[0].question == membership
     and own[0].rule.conditions.is_empty()
     and own[0].in_interview == (if first is none { not_listed } else { listed })
-    and own[0].in_callback == (if second is none { not_listed } else { listed })
+    and own[0].in_callback
+      == (if not own[0].is_repeated {
+        none
+      } else if second is none {
+        some(not_listed)
+      } else {
+        some(listed)
+      })
     and every at, question in questionnaire.person {
       own[at + 1].question == question
         and is_moved(own[at + 1].rule, question.rule, questionnaire.household.size, start)
@@ -104,6 +114,7 @@ pub spec fn are_household_steps(
         and own[at].spot == Spot { question: question.name }
         and own[at].question == question
         and own[at].rule == question.rule
+        and own[at].is_repeated == repeats(callback.form, question.name)
         and holds(own[at], interview.answers[at], callback.answers[at])
     }
 }
@@ -129,6 +140,7 @@ pub spec fn is_laid_out(
         at,
         found_in(interview, member.in_interview),
         found_in(callback, member.in_callback),
+        callback.form,
       )
     }
 }
@@ -154,6 +166,7 @@ pub proof fn one_more_member(
     last,
     found_in(interview, members[last].in_interview),
     found_in(callback, members[last].in_callback),
+    callback.form,
   )
 
   claim is_laid_out(steps + own, questionnaire, interview, callback, members)

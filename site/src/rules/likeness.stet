@@ -1,6 +1,7 @@
 // Guesses who is who, from people's names and from the answers that everyone is asked for.
 import text_search
 import ./answers { Answer }
+import ./forms { Form, repeats }
 import ./pairing { Pairing }
 import ./questions { Question, plain }
 import ./steps { is_same_answer }
@@ -15,15 +16,21 @@ const least_name_score = 60
 data Candidate { person: Size, partner: Size, score: Int, differences: Int }
 
 // Pairs the most alike first. A tie goes to those with the fewest differences, and then to those
-// who were listed first.
-pub fn guess_pairing(interview: [Person], callback: [Person], questions: [Question]) -> Pairing {
+// who were listed first. `form` is the callback's.
+pub fn guess_pairing(
+  interview: [Person],
+  callback: [Person],
+  questions: [Question],
+  form: read Form? = none,
+) -> Pairing {
+  repeated = questions.map(question => repeats(form, question.name))
   var candidates = List<Candidate>()
   for person, first in interview {
     for partner, second in callback {
       score =
         name_score(first.written_name, second.written_name) + answer_score(first, second, questions)
       if score < full_marks { continue }
-      differences = count_differences(first, second)
+      differences = count_differences(first, second, repeated)
       candidates.push(Candidate { person, partner, score, differences })
     }
   }
@@ -60,10 +67,10 @@ pub fn disagreements(first: Person, second: Person, questions: [Question]) -> Li
   found
 }
 
-fn count_differences(first: Person, second: Person) -> Int {
+fn count_differences(first: Person, second: Person, repeated: [Bool]) -> Int {
   var count = if plain(first.written_name) == plain(second.written_name) { 0 } else { 1 }
   for at, answer in first.answers {
-    if not is_same_answer(answer, second.answers[at]) { count += 1 }
+    if repeated[at] and not is_same_answer(answer, second.answers[at]) { count += 1 }
   }
 
   count

@@ -151,7 +151,8 @@ fn pair_people(
   callback: Visit,
   by_hand: [Member],
 ) -> Pairing {
-  var pairing = guess_pairing(interview.people, callback.people, questionnaire.person)
+  var pairing =
+    guess_pairing(interview.people, callback.people, questionnaire.person, callback.form)
 
   // If a chosen partner is no longer in the sheet, that pair isn't here, and the guess stands.
   for pair in by_hand {

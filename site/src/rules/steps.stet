@@ -3,6 +3,7 @@
 // was left out is one cause, like any other branching answer.
 import ./answers { Answer }
 import ./decisions { Ruling, Spot }
+import ./forms { Form, compares_members, members_name, repeats }
 import ./layout {
   are_household_steps, are_steps_of, is_laid_out, is_moved, keeps_members_apart, means_the_same,
   one_more_member,
@@ -16,7 +17,7 @@ pub const listed = Answer.words("Listed")
 pub const not_listed = Answer.words("Not listed")
 
 pub const membership = Question {
-  name: "person",
+  name: members_name,
   wording: "Does this person belong to the household?",
   kind: :choice(["Listed", "Not listed"]),
 }
@@ -28,7 +29,7 @@ pub data Step {
   rule: Rule,  // Its sources are positions in the list of steps.
   in_interview: Answer?,
   in_callback: Answer?,
-  is_repeated: Bool = true,  // Whether the callback's form has the question.
+  is_repeated: Bool,  // Whether the callback's form has the question.
 }
 
 pub fn Step.is_membership(self) -> Bool { @question.name == membership.name }
@@ -71,7 +72,7 @@ pub fn lay_out(
 
     first = person_in(interview, member.in_interview)
     second = person_in(callback, member.in_callback)
-    own = member_steps(steps.size, questionnaire, at, first, second)
+    own = member_steps(steps.size, questionnaire, at, first, second, callback.form)
     proof one_more_member(steps, own, questionnaire, interview, callback, members[..at + 1])
     steps.append(own)
   }
@@ -91,6 +92,7 @@ fn household_steps(questionnaire: Questionnaire, interview: Visit, callback: Vis
       rule: question.rule,
       in_interview: interview.answers[at],
       in_callback: respell_like(callback.answers[at], interview.answers[at]),
+      is_repeated: repeats(callback.form, question.name),
     })
   }
 
@@ -105,9 +107,10 @@ fn member_steps(
   member: Size,
   first: Person?,
   second: Person?,
+  form: read Form?,
 ) -> List<Step> {
   require start >= questionnaire.household.size
-  claim are_steps_of(result, start, questionnaire, member, first, second)
+  claim are_steps_of(result, start, questionnaire, member, first, second, form)
 
   spot = Spot {
     question: membership.name,
@@ -117,6 +120,8 @@ fn member_steps(
     callback_row: second?.row,
   }
 
+  is_compared = compares_members(form)
+  callback_listing = if second is none { not_listed } else { listed }
   var steps = List<Step>()
   steps.push(Step {
     member,
@@ -124,7 +129,8 @@ fn member_steps(
     question: membership,
     rule: Rule {},
     in_interview: if first is none { not_listed } else { listed },
-    in_callback: if second is none { not_listed } else { listed },
+    in_callback: if is_compared { callback_listing } else { none },
+    is_repeated: is_compared,
   })
 
   for at, question in questionnaire.person {
@@ -135,6 +141,7 @@ fn member_steps(
       rule: rule_for_member(question.rule, questionnaire.household.size, start),
       in_interview: answer_of(first, at),
       in_callback: respell_like(answer_of(second, at), answer_of(first, at)),
+      is_repeated: repeats(form, question.name),
     })
   }
 
