@@ -15,6 +15,7 @@ pub type Mark =
   | only_in(Side)
   | newly_reached  // Neither call reached it, but the settled path does.
   | bypassed
+  | unchecked(is_in_interview: Bool)  // The callback's form leaves it out.
 
 // `lone_side` is the call that's on its own here, if the lines are apart.
 pub data Stop { key at: Size, x: Int, mark: Mark, lone_side: Side? = none }
@@ -39,6 +40,7 @@ pub fn Route.new(review: Review, member: Size?) -> Route {
 
 fn mark_for(audit: Audit, causes: [Size], at: Size) -> Mark {
   if causes.find(at) is some(index) { return :cause(index + 1) }
+  if audit.callback[at] is :unchecked { return :unchecked(audit.interview[at].is_on_path()) }
 
   match (audit.interview[at].is_on_path(), audit.callback[at].is_on_path()) {
     (true, true) => :agreed
@@ -48,17 +50,18 @@ fn mark_for(audit: Audit, causes: [Size], at: Size) -> Mark {
   }
 }
 
-// The lines stay apart over a question that neither call reached, if they're apart on both sides.
+// The lines stay apart over a question that neither call reached, or that wasn't checked, if
+// they're apart on both sides.
 fn lone_side(marks: [Mark], column: Size) -> Side? {
-  :only_in(side) = try marks[column..].first_where(was_reached) else return none
-  if marks[..=column].last_where(was_reached) is some(:only_in(_) | :cause(_)) {
+  :only_in(side) = try marks[column..].first_where(is_compared) else return none
+  if marks[..=column].last_where(is_compared) is some(:only_in(_) | :cause(_)) {
     side
   } else {
     none
   }
 }
 
-fn was_reached(mark: Mark) -> Bool { mark is not :bypassed | :newly_reached }
+fn is_compared(mark: Mark) -> Bool { mark is not :bypassed | :newly_reached | :unchecked(_) }
 
 pub fn Route.width(self) -> Int { @stops.size * stop_width }
 
@@ -67,7 +70,10 @@ pub fn Stop.y(self, side: Side) -> Int {
   if side is :interview { -gap } else { gap }
 }
 
-fn Stop.is_missed_by(self, side: Side) -> Bool { @lone_side is some(lone) and lone != side }
+fn Stop.is_missed_by(self, side: Side) -> Bool {
+  if side is :interview and @mark is :unchecked(true) { return false }
+  @lone_side is some(lone) and lone != side
+}
 
 // The SVG path of a call's line: the parts where it skipped what the other asked, or else the rest.
 pub fn Route.line(self, side: Side, is_skipping: Bool) -> Text {
@@ -130,4 +136,10 @@ test "only the call that skipped a question has a broken line there" {
     and route.line(:interview, false) == ""
   expect route.line(:callback, false) == "M0 2C20 2 20 12 40 12"
     and route.line(:callback, true) == ""
+}
+
+test "the interview's line is solid through unchecked questions that it reached" {
+  stops =
+    List.filled_by(2, at => Stop { at, x: at * 40, mark: :unchecked(true), lone_side: :callback })
+  expect Route { stops }.line(:interview, true) == ""
 }

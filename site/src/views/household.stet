@@ -31,6 +31,7 @@ pub view Household(review: Review, next: Text?) {
     <header>
       <p class="eyebrow">"{review.household()} · interviewed by {review.interview.interviewer}"</p>
       <h1>{headline(review)}</h1>
+      <p class="coverage muted">{describe_coverage(review)}</p>
     </header>
     if review.lapsed_count > 0 {
       <p class="lapsed alert warning" role="status">
@@ -60,9 +61,21 @@ pub view Household(review: Review, next: Text?) {
 
 fn headline(review: Review) -> Text {
   (differences, causes) = (review.audit.difference_count(), review.audit.causes().size)
-  if differences == 0 { return "The two calls agree" }
+  if differences == 0 {
+    if review.callback.form is none { return "The two calls agree" }
+    return "The two calls agree on the {count_checked(review)}"
+  }
 
   "{differences.with_noun("difference", "differences")}, {causes.with_noun("cause", "causes")}"
+}
+
+fn describe_coverage(review: Review) -> Text {
+  form = review.callback.form else return "Whole questionnaire · {count_checked(review)}"
+  "Form: {form.name} · {count_checked(review)}"
+}
+
+fn count_checked(review: Review) -> Text {
+  "{review.audit.checked_count().with_noun("answer", "answers")} checked"
 }
 
 view Causes(review: Review, next: Text?) {

@@ -1,6 +1,7 @@
 import json
 import test_tabs { BrowserTab, css, open_tab }
 import ../reading/survey { Source, Sources }
+import ../sample/helpers { home_and_roster, open_with, short_callbacks }
 
 with test_tabs
 
@@ -74,4 +75,37 @@ test "a ruling that another ruling's path leads past hasn't lapsed" {
   tab = settle_farm()
   tab.click(css("#cause-1 .interview button"))
   expect tab.count(css(".follow-ups")) == 0 and lapsed_count(tab) == 0
+}
+
+fn heading(tab: BrowserTab) -> List<Text> { tab.texts(css("h1")) + tab.texts(css(".coverage")) }
+
+test "a household shows its form and the answers checked, and only agrees on those" {
+  tab = open_with(short_callbacks(), "/")
+  expect heading(tab) == ["11 differences, 4 causes", "Form: short · 22 answers checked"]
+  tab.visit("/?household=mensah")
+  expect heading(tab)
+    == ["The two calls agree on the 15 answers checked", "Form: short · 15 answers checked"]
+  expect tab.is_visible("This household's record is complete.")
+
+  tab.store(:local, "sources", json.encode(home_and_roster()))
+  tab.visit("/?household=tran")
+  expect heading(tab)
+    == ["The two calls agree on the 1 answer checked", "Form: home · 1 answer checked"]
+}
+
+test "a household with no form says that everything was repeated" {
+  expect heading(open_tab("/?household=mensah"))
+    == ["The two calls agree", "Whole questionnaire · 24 answers checked"]
+}
+
+test "nobody is shown as missing, or can be paired, if the form doesn't compare members" {
+  tab = open_with(home_and_roster(), "/?household=tran")
+  tab.click("People")
+  expect tab.texts(css(".people .interview strong")) == ["Linh", "Bao"]
+  expect tab.texts(css(".people .callback .muted")) == ["Not checked", "Not checked"]
+  expect tab.count(css(".people .partner .chosen")) == 0
+
+  tab.visit("/?household=okafor")
+  tab.click("People")
+  expect tab.texts(css(".people .partner .chosen")) == ["Emeka", "Ngozi", "Ada"]
 }

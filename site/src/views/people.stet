@@ -2,6 +2,7 @@
 import icons { Icon }
 import widgets/menus
 import ../desk
+import ../rules/forms { compares_members }
 import ../rules/likeness { disagreements }
 import ../rules/questions { Question }
 import ../rules/reviews { Review }
@@ -32,8 +33,14 @@ fn compare_details(first: Person, second: Person, questions: [Question]) -> Text
 }
 
 pub view People(review: Review) {
+  live is_compared = compares_members(review.callback.form)
+
   <div class="people panel">
-    if review.members.is_empty() {
+    if not @is_compared {
+      <p class="muted">
+        "This callback's form doesn't compare members, so the interview's members stand."
+      </p>
+    } else if review.members.is_empty() {
       <p class="muted">"Neither call lists anyone in this household."</p>
     } else {
       <p class="muted">
@@ -67,7 +74,9 @@ pub view People(review: Review) {
           />
           <div class="callback">
             <span class="eyebrow">"Callback"</span>
-            if member.in_interview is some(person) {
+            if not @is_compared {
+              <span class="muted">"Not checked"</span>
+            } else if member.in_interview is some(person) {
               <PartnerChoice review={review} person={person}/>
             } else if member.in_callback is some(partner) {
               <strong>{review.callback.people[partner].name}</strong>

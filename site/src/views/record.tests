@@ -1,6 +1,7 @@
 import json
 import test_tabs { BrowserTab, css, open_tab, wait }
 import ../reading/survey { Sources }
+import ../sample/helpers { open_with, short_callbacks }
 
 with test_tabs
 
@@ -70,4 +71,16 @@ test "an answer that's off its call's path is shown beside that call, and isn't 
   tab.click("Settled record")
   expect rows_about(tab, "Stray")
     == ["Household | Skipped (but has “77”) | Skipped | Skipped | Off the path"]
+}
+
+test "a question outside the form is not checked, whether the interview answered it or not" {
+  set_time_limit(120s)
+  tab = open_with(short_callbacks(), "/?household=lindqvist")
+  tab.click("Settled record")
+  expect rows_about(tab, "Erik earn") == ["Erik | Refused | Not checked | Refused | Not checked"]
+  expect tab.count(css("td .callback .entry.unchecked")) == 1 and tab.count(css(".differs")) == 0
+
+  tab.click("Show what every path skips")
+  expect rows_about(tab, "Erik looking")
+    == ["Erik | Skipped | Not checked | Skipped | Off the path"]
 }

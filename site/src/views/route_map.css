@@ -32,6 +32,7 @@
 svg { display: block; max-width: none }
 
 .gap { fill: var(--warning-soft) }
+.unchecked { fill: var(--unchecked); shape-rendering: crispEdges }
 .line { fill: none; stroke: var(--side); stroke-linecap: round; stroke-width: 3 }
 .line.skipping { stroke-dasharray: 0.1 5.5; stroke-width: 2.5 }
 
@@ -91,6 +92,8 @@ figcaption span::before { content: "" }
 }
 
 .key-cause::before { background: var(--foreground) }
+
+.key-unchecked::before { background: var(--unchecked); height: 14px; width: 1.25rem }
 
 .key-unasked::before {
   border: 2px dashed var(--warning);

@@ -1,6 +1,6 @@
 // The map of both calls' paths through the questionnaire.
 import unicode
-import ../drawing/routes { Route, Stop }
+import ../drawing/routes { Route, Stop, stop_width }
 import ../rules/reviews { Review }
 import ../rules/sides { Side }
 import ../rules/wording { show_entry }
@@ -24,6 +24,7 @@ pub view RouteMap(review: Review, on.pick: Size) {
       <span class="key-line skipping">"Skipped by one call"</span>
       <span class="key-agreed">"The same in both"</span>
       <span class="key-cause">"A cause"</span>
+      if review.audit.callback.has(:unchecked) { <span class="key-unchecked">"Not checked"</span> }
       if not review.audit.unasked().is_empty() { <span class="key-unasked">"Still to ask"</span> }
     </figcaption>
   </figure>
@@ -43,10 +44,20 @@ view Lines(review: Review, route: Route, on.pick: Size) {
   <div class="lines">
     <svg width={route.width()} height="40" viewBox="0 -20 {route.width()} 40" aria-hidden="true">
       <path class="gap" d={route.gap()}/>
-      for side in Side.all {
-        <path class="line {side.name}" d={route.line(side, false)}/>
-        <path class="line skipping {side.name}" d={route.line(side, true)}/>
+      <Line route={route} side={:callback}/>
+      // These cover the callback's line, since it says nothing of where that call would have gone.
+      for stop in route.stops {
+        if stop.mark is not :unchecked(_) { continue }
+        <rect
+          class="unchecked"
+          x={stop.x - stop_width / 2}
+          y="-18"
+          width={stop_width}
+          height="36"
+          data-tip={tip_for(review, stop.at)}
+        />
       }
+      <Line route={route} side={:interview}/>
       for stop in route.stops { <Dot review={review} stop={stop}/> }
     </svg>
     for stop in route.stops {
@@ -65,6 +76,11 @@ view Lines(review: Review, route: Route, on.pick: Size) {
   </div>
 }
 
+view Line(route: Route, side: Side) {
+  <path class="line {side.name}" d={route.line(side, false)}/>
+  <path class="line skipping {side.name}" d={route.line(side, true)}/>
+}
+
 view Dot(review: Review, stop: Stop) {
   live settled = review.audit.settled[stop.at]
 
@@ -77,7 +93,9 @@ view Dot(review: Review, stop: Stop) {
       :agreed => <circle class="agreed" cx={stop.x} cy="0" r="5.5"/>
       :only_in(side) => <circle class="lone {side.name}" cx={stop.x} cy={stop.y(side)} r="5"/>
       :newly_reached => <circle class="new" cx={stop.x} cy="0" r="7"/>
-      :cause(_) | :bypassed => {}
+      :unchecked(true) => <circle class="lone interview" cx={stop.x} cy={stop.y(:interview)} r="5"/>
+      :unchecked(false) if @settled.is_on_path() => <circle class="new" cx={stop.x} cy="0" r="7"/>
+      :cause(_) | :bypassed | :unchecked(false) => {}
     }
   </g>
 }

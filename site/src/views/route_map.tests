@@ -1,4 +1,5 @@
 import test_tabs { css, open_tab }
+import ../sample/helpers { open_with, short_callbacks }
 
 with test_tabs
 
@@ -41,4 +42,19 @@ test "a cause on the map leads to its card" {
   tab = open_tab("/")
   tab.click("Go to cause 3")
   expect tab.is_focused(css("#cause-3"))
+}
+
+test "the map shades each question outside the form, and shows none of them as agreed" {
+  expect not open_tab("/").is_visible("Not checked")
+
+  tab = open_with(short_callbacks(), "/?household=petrov")
+  expect tab.is_visible("Not checked") and tab.count(css("rect.unchecked")) == 29 - 9
+  expect tab.count(css("circle.agreed")) == 3 + 5 and tab.texts(css(".pin")) == ["1"]
+  expect tab.attribute(css("rect[data-tip^='What kind of work']"), "data-tip")
+    == "What kind of work was it? Interview: Carpenter. Callback: Not checked. Settled: Waiting."
+
+  // Only the interview has the mortgage, and the five questions about Ivan's work.
+  expect tab.count(css("circle.interview")) == 1 + 5
+  tab.click(css(".callback .choice"))
+  expect tab.count(css(".dropped circle")) == 5 and tab.count(css(".unasked circle.new")) == 1
 }
