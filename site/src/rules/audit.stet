@@ -5,6 +5,8 @@ import ./paths { Rule, follows, follows_in_part, is_self_contained, walk, walk_p
 import ./settling { settle }
 import ./slips { Slip, find_slips, is_slip }
 
+pub data Drop { key at: Size, cause: Size }
+
 pub type Audit {
   pub readonly rules: List<Rule>,
   pub readonly interview: List<Entry>,
@@ -119,6 +121,27 @@ pub fn Audit.effects_of(self, cause: Size) -> List<Size> {
 // How many branching answers lie between a difference and its cause, counting the cause.
 pub fn Audit.depth_of(self, at: Size) -> Int {
   if @links[at] is some(link) and link.parent < at { @depth_of(link.parent) + 1 } else { 0 }
+}
+
+// The unchecked answers that the record has dropped, each with the settled cause that dropped it.
+// That's the slip that it's counted under.
+pub fn Audit.drops(self) -> List<Drop> {
+  claim result.map(drop => Int(drop.at)) == range_list(0, @rules.size).filter(
+    at => @callback[at] is :unchecked
+      and @interview[at] is :answered(_)
+      and @settled[at] is :skipped
+  )
+
+  links = trace(@rules, @interview, @settled)
+  dropped = @positions(
+    at => @callback[at] is :unchecked
+      and @interview[at] is :answered(_)
+      and @settled[at] is :skipped
+  )
+  dropped.map(at => Drop {
+    at,
+    cause: links[at]?.cause else panic("a dropped answer differs from the record"),
+  })
 }
 
 pub fn Audit.unasked(self) -> List<Size> {

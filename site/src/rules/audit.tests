@@ -142,3 +142,32 @@ test "within its form, a callback is compared and settled as a whole one is" (
     expect not is_repeated or part.settled[at] == whole.settled[at]
   }
 }
+
+test "a dropped answer goes under the cause that was settled against the interview, and not the first" {
+  rules = [always, always, if_all([is_yes(0), is_yes(1)]), if_all([is_yes(2)]), if_all([is_yes(1)])]
+  interview: List<Answer?> = [yes, yes, yes, no, none]
+  callback: List<Answer?> = [no, no, none, none, none]
+  repeated = [true, true, false, false, false]
+  expect Audit(rules, interview, callback, repeated, ruling(none)).drops() == []
+  expect Audit(rules, interview, callback, repeated, [yes, no, none, none, none]).drops()
+    == [Drop { at: 2, cause: 1 }, Drop { at: 3, cause: 1 }]
+}
+
+test "whatever the form, each dropped answer has a card, and each missed question one slip" (
+  drawn: List<(Sketch, Bool)>,
+) {
+  sketches = drawn.map(it => copy it.0)
+  rules = rules_for(sketches)
+  interview = sketches.map(sketch => answer_for(sketch.interview))
+  callback = sketches.map(sketch => answer_for(sketch.callback))
+  rulings = sketches.map(sketch => some(answer_for(sketch.ruling) else yes))
+  audit = Audit(rules, interview, callback, form_for(rules, drawn.map(it => it.1)), rulings)
+  for drop in audit.drops() {
+    expect audit.causes().has(drop.cause)
+      and audit.slip_at(drop.cause) is some(slip)
+      and slip.needless > 0
+  }
+
+  missed = audit.positions(at => audit.settled[at].is_on_path() and interview[at] is none)
+  expect audit.slips.sum(slip => slip.missed) == missed.size
+}

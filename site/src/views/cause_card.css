@@ -103,6 +103,15 @@ li :global(.entry) { align-self: start; font-weight: 600; text-align: end }
   padding: 0.6rem 1rem 0.3rem;
 }
 
+.unchecked-title {
+  color: var(--muted-foreground);
+  font-size: 0.8rem;
+  font-weight: 600;
+  margin: 0.75rem 0 0.25rem 1.1rem;
+}
+
+.unchecked-answers { --side: var(--input); padding-top: 0 }
+
 .third {
   align-items: center;
   color: var(--success);

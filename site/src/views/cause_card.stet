@@ -9,7 +9,8 @@ import ./answer_form { AnswerForm }
 import ./entries { EntryText }
 import ./verdict { Verdict }
 
-pub view CauseCard(review: Review, cause: Size, number: Size) {
+// `dropped` has the unchecked answers that the ruling on this cause took out of the record.
+pub view CauseCard(review: Review, cause: Size, number: Size, dropped: List<Size>) {
   var is_answering = false
 
   live step = review.steps[cause]
@@ -42,6 +43,9 @@ pub view CauseCard(review: Review, cause: Size, number: Size) {
             on.choose={choose(value)}
           />
           <Effects review={review} cause={cause} side={side}/>
+          if side is :interview and not dropped.is_empty() {
+            <Dropped review={review} cause={cause} positions={dropped}/>
+          }
         </div>
       }
     </div>
@@ -100,11 +104,9 @@ view Effects(review: Review, cause: Size, side: Side) {
   if not @reached.is_empty() {
     <ul aria-label="Reached only in the {side.name}">
       for at in @reached {
-        step = review.steps[at]
         <li class.dropped={review.audit.settled[at] is :skipped}>
           <span class="asked" style.padding-inline-start="{review.audit.depth_of(at) - 1}rem">
-            if step.member != review.steps[cause].member { <b>"{review.who(at)}: "</b> }
-            {step.question.wording}
+            <Wording review={review} cause={cause} at={at}/>
           </span>
           " "
           <EntryText entry={@record[at]}/>
@@ -115,4 +117,23 @@ view Effects(review: Review, cause: Size, side: Side) {
   if @reached.size < @effects.size {
     <p class="bypass">"Skipped {count_questions(@effects.size - @reached.size)}"</p>
   }
+}
+
+view Dropped(review: Review, cause: Size, positions: [Size]) {
+  <p class="unchecked-title">"Not checked, and dropped from the record"</p>
+  <ul class="unchecked-answers" aria-label="Not checked, and dropped from the record">
+    for at in positions {
+      <li class="dropped">
+        <span class="asked"><Wording review={review} cause={cause} at={at}/></span>
+        " "
+        <EntryText entry={review.audit.interview[at]}/>
+      </li>
+    }
+  </ul>
+}
+
+// A question under a cause, with whose it is if that's someone else.
+view Wording(review: Review, cause: Size, at: Size) {
+  if review.steps[at].member != review.steps[cause].member { <b>"{review.who(at)}: "</b> }
+  {review.steps[at].question.wording}
 }

@@ -79,8 +79,15 @@ fn count_checked(review: Review) -> Text {
 }
 
 view Causes(review: Review, next: Text?) {
+  live drops = review.audit.drops()
+
   for index, cause in review.audit.causes() key review.steps[cause].spot {
-    <CauseCard review={review} cause={cause} number={index + 1}/>
+    <CauseCard
+      review={review}
+      cause={cause}
+      number={index + 1}
+      dropped={@drops.filter(it => it.cause == cause).map(it => it.at)}
+    />
   }
   if not review.audit.follow_ups().is_empty() {
     <FollowUps review={review}>"Still to ask"</FollowUps>

@@ -109,3 +109,31 @@ test "nobody is shown as missing, or can be paired, if the form doesn't compare 
   tab.click("People")
   expect tab.texts(css(".people .partner .chosen")) == ["Emeka", "Ngozi", "Ada"]
 }
+
+test "a card lists the unchecked answers that its ruling dropped, until that's changed" {
+  tab = open_with(short_callbacks(), "/?household=petrov")
+  expect tab.count(css(".unchecked-answers")) == 0
+  tab.click(css(".callback .choice"))
+  expect tab.texts(css("#cause-1 .unchecked-answers li")) == [
+    "What kind of work was it? Carpenter",
+    "Who did they work for? Own business",
+    "What did they earn that week? 80",
+    "Did they have a second job? No",
+  ]
+  expect tab.texts(css(".cause .size")) == ["2 differences"]
+  expect tab.texts(css(".verdict p"))
+    == ["One slip by Tomás Silva. Lengthened the call by 4 questions."]
+  expect tab.texts(css(".question strong")) == ["Are they looking for work?"]
+
+  tab.click(css(".interview .choice"))
+  expect tab.count(css(".unchecked-answers")) == 0
+  expect tab.is_visible("This household's record is complete.")
+}
+
+test "a dropped answer is on no other card" {
+  tab = open_with(short_callbacks(), "/")
+  for number in 1..=4 { tab.click(css("#cause-{number} .callback .choice")) }
+
+  expect tab.texts(css(".unchecked-answers li")) == ["Are they looking for work? No"]
+  expect tab.count(css("#cause-3 .unchecked-answers")) == 1
+}
