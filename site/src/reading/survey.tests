@@ -120,7 +120,7 @@ test "no decision is lost, however each of the three texts is spelled afterward"
   expect reviews.map(review => review.progress()) == [:settled]
   expect plain(records_csv(survey.questionnaire, reviews).lines()[1])
     == "peña,kim,mémé,maïs,pêcheuse,thé"
-  expect plain(tallies_csv(tally(reviews)).lines()[1]) == "kim,1,2,0,2,1,1"
+  expect plain(tallies_csv(tally(reviews)).lines()[1]) == "kim,1,2,0,2,1,1,4,50.0"
 }
 
 test "a pasted cell that goes on after its closing quote reaches the record as it's written" {

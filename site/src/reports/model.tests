@@ -133,6 +133,14 @@ fn slips_of(items: [Item], interview: Record, settled: Record) -> List<(Item, In
   slips
 }
 
+// Works the digits out by long division, and rounds on the second place.
+fn percentage(part: Int, whole: Int) -> Text {
+  if whole == 0 { return "" }
+  hundredths = part * 10_000 / whole
+  tenths = hundredths / 10 + if hundredths % 10 >= 5 { 1 } else { 0 }
+  "{tenths / 10}.{tenths % 10}"
+}
+
 fn record_lines(settled: Record) -> List<Text> {
   members = people.filter(who => settled.get((who, "person")) is some(it) and it != "Not listed")
   if members.is_empty() {
@@ -290,6 +298,8 @@ test "the downloads agree with a plain model of the brief" (seed: u32) {
       and settled[it.key()] != "skipped"
   )
   cuts = slips.map(slip => slip.1).filter(cut => cut > 0)
+  checked = items.filter(it => interview[it.key()] != "skipped" and callback[it.key()] != "skipped")
+  rate = percentage(slips.count(slip => checked.has(slip.0)), checked.size)
   expect rows_of(tallies_csv(tally([review])))
-    == ["Kim,1,{differences},{open},{slips.size},{cuts.size},{cuts.sum()}"]
+    == ["Kim,1,{differences},{open},{slips.size},{cuts.size},{cuts.sum()},{checked.size},{rate}"]
 }

@@ -6,6 +6,8 @@ import ../rules/slips { Slip }
 import ../rules/wording { show_entry }
 import ./files { write_csv }
 
+pub type Percentage = Decimal(1)
+
 pub data Tally {
   interviewer: Text,
   households: Int = 0,
@@ -15,9 +17,25 @@ pub data Tally {
   shortening_slips: Int = 0,
   // This is for the slips that shortened a call, so no other slip offsets it.
   questions_cut: Int = 0,
+  checked: Int = 0,
+  checked_slips: Int = 0,  // The checked answers that are slips. Only their rate is shown.
+  slip_rate: Percentage? = none,
 }
 
-pub Tally is fields.Fields
+pub Tally is fields.Fields { writes_null = true }
+
+// Whether `rate` is the nearest tenth to `part` as a percentage of `whole`, with halves rounded up.
+spec fn is_rate_of(rate: Percentage?, part: Int, whole: Int) -> Bool {
+  tenths = rate?.units else return whole <= 0
+  whole > 0 and (2 * tenths - 1) * whole <= 2000 * part < (2 * tenths + 1) * whole
+}
+
+fn rate_of(part: Int, whole: Int) -> Percentage? {
+  claim is_rate_of(result, part, whole)
+
+  if whole <= 0 { return none }
+  Percentage.units((2000 * part + whole).floor_div(2 * whole))
+}
 
 pub data SlipRow {
   id: Text,
@@ -41,7 +59,10 @@ fn tally_of(review: Review) -> Tally {
   claim result.slips == review.slips().size
   claim result.shortening_slips == review.slips().count(slip => slip.missed > slip.needless)
   claim result.questions_cut == review.slips().sum(slip => max(slip.missed - slip.needless, 0))
+  claim result.checked == review.audit.checked_count()
+  claim result.checked_slips == review.checked_slip_count()
 
+  (checked, checked_slips) = (review.audit.checked_count(), review.checked_slip_count())
   slips = review.slips()
   shortening = slips.filter(slip => slip.shortened_the_call())
   Tally {
@@ -52,10 +73,13 @@ fn tally_of(review: Review) -> Tally {
     slips: slips.size,
     shortening_slips: shortening.size,
     questions_cut: shortening.sum(slip => slip.questions_cut()),
+    checked,
+    checked_slips,
+    slip_rate: rate_of(checked_slips, checked),
   }
 }
 
-// Whether each figure is the sum over these households.
+// Whether each figure is the sum over these households, and the rate is that of the sums.
 spec fn is_sum_of(total: Tally, households: [Tally]) -> Bool {
   total.households == households.sum(it => it.households)
     and total.differences == households.sum(it => it.differences)
@@ -63,6 +87,9 @@ spec fn is_sum_of(total: Tally, households: [Tally]) -> Bool {
     and total.slips == households.sum(it => it.slips)
     and total.shortening_slips == households.sum(it => it.shortening_slips)
     and total.questions_cut == households.sum(it => it.questions_cut)
+    and total.checked == households.sum(it => it.checked)
+    and total.checked_slips == households.sum(it => it.checked_slips)
+    and is_rate_of(total.slip_rate, total.checked_slips, total.checked)
 }
 
 // The households that someone interviewed, however their name was typed.
@@ -136,6 +163,9 @@ fn Tally.add(edit self, other: Tally) {
   @slips += other.slips
   @shortening_slips += other.shortening_slips
   @questions_cut += other.questions_cut
+  @checked += other.checked
+  @checked_slips += other.checked_slips
+  @slip_rate = rate_of(@checked_slips, @checked)
 }
 
 // Has the slips that cut the most questions first.
@@ -168,6 +198,10 @@ fn slip_row(review: Review, slip: Slip) -> SlipRow {
 }
 
 pub fn tallies_csv(tallies: [Tally]) -> Text {
-  header = fields.values(Tally { interviewer: "" }).map(field => copy field.name)
-  write_csv(header, tallies.map(it => fields.values(it).map(field => copy field.text)))
+  header = shown_fields(Tally { interviewer: "" }).map(field => copy field.name)
+  write_csv(header, tallies.map(it => shown_fields(it).map(field => copy field.text)))
+}
+
+fn shown_fields(total: Tally) -> List<fields.NamedValue> {
+  fields.values(total).filter(field => field.name != "checked_slips")
 }

@@ -1,5 +1,6 @@
 import ../reading/survey { Sources, read_survey }
 import ../rules/decisions { Decisions }
+import ../sample/helpers { home_and_roster, rule_on, short_callbacks }
 
 // A yes leads to two more questions, and a no leads to none. `d` is asked of everyone.
 const forks = Sources {
@@ -33,14 +34,18 @@ const forks = Sources {
 
 // Settles every cause in the callback's favor, and excuses the slips in one household.
 fn settled_reviews(excused: Str) -> List<Review> {
-  survey = read_survey(forks)
+  side_with_callbacks(forks, (review, _) => review.household() == excused)
+}
+
+fn side_with_callbacks(sources: Sources, is_excused: fn(Review, Text) -> Bool) -> List<Review> {
+  survey = read_survey(sources)
   var decisions = Map<Text, Decisions>()
   for review in survey.reviews(Map()) {
     edit chosen = decisions.get_or_insert(review.id(), Decisions {})
     for cause in review.audit.causes() {
       step = review.steps[cause]
       var ruling = step.ruling_for(step.in_callback else panic("the callbacks have no gaps"))
-      ruling.is_excused = review.household() == excused
+      ruling.is_excused = is_excused(review, step.question.name)
       chosen.rulings[step.spot] = ruling
     }
   }
@@ -57,7 +62,7 @@ fn listed(reviews: [Review]) -> List<Text> {
 }
 
 test "an interviewer has one row however their name is typed, and a longer call offsets nothing" {
-  expect counts(settled_reviews("")) == ["Dana Reyes,3,10,0,4,3,5", "Lee,1,1,0,1,0,0"]
+  expect counts(settled_reviews("")) == ["Dana Reyes,3,10,0,4,3,5,6,66.7", "Lee,1,1,0,1,0,0,4,25.0"]
   expect listed(settled_reviews("")) == ["H2 a 2", "H3 a 2", "H3 d 1", "H1 d 0", "H4 a -2"]
 }
 
@@ -65,11 +70,12 @@ test "a name is the same whether its accent is typed as one character or two" {
   sheet = "household,interviewer,d\nH1,Tom\u{e1}s,1\nH2,TOMA\u{301}S,1\nH3,Tomas,1"
   survey =
     read_survey(Sources { questionnaire: "d: D?\nnumber", interviews: sheet, callbacks: sheet })
-  expect counts(survey.reviews(Map())) == ["Tomás,2,0,0,0,0,0", "Tomas,1,0,0,0,0,0"]
+  expect counts(survey.reviews(Map())) == ["Tomás,2,0,0,0,0,0,2,0.0", "Tomas,1,0,0,0,0,0,1,0.0"]
 }
 
 test "an excused slip is neither counted nor listed" {
-  expect counts(settled_reviews("H3")) == ["Dana Reyes,3,10,0,2,1,2", "Lee,1,1,0,1,0,0"]
+  expect counts(settled_reviews("H3"))
+    == ["Dana Reyes,3,10,0,2,1,2,6,33.3", "Lee,1,1,0,1,0,0,4,25.0"]
   expect listed(settled_reviews("H3")) == ["H2 a 2", "H1 d 0", "H4 a -2"]
 }
 
@@ -108,7 +114,8 @@ test "the same slip in two households has two ids" {
 
 test "a cause counts against nobody until it's settled" {
   open = read_survey(forks).reviews(Map())
-  expect counts(open) == ["Lee,1,1,1,0,0,0", "Dana Reyes,3,10,4,0,0,0"] and listed(open) == []
+  expect counts(open) == ["Lee,1,1,1,0,0,0,4,0.0", "Dana Reyes,3,10,4,0,0,0,6,0.0"]
+    and listed(open) == []
 }
 
 test "of two interviewers with as many shortening slips, the one who cut more comes first" {
@@ -116,4 +123,55 @@ test "of two interviewers with as many shortening slips, the one who cut more co
   bo = Tally { interviewer: "Bo", shortening_slips: 1, questions_cut: 9 }
   cy = Tally { interviewer: "Cy", shortening_slips: 2, questions_cut: 2 }
   expect add_up([al, bo, cy]) == [cy, bo, al] and add_up([]) == []
+}
+
+// Each interviewer's name, checked answers and rate, as they're downloaded.
+fn rates(reviews: [Review]) -> List<Text> {
+  counts(reviews)
+    .map(line => line.split(',').list())
+    .map(row => "{row[0]} {row[7]} {row[8]}")
+    .sorted()
+}
+
+test "interviewers who were checked on short callbacks are compared by their rates" {
+  reviews = side_with_callbacks(short_callbacks(), (_, _) => false)
+  expect reviews.sum(review => review.audit.unasked().size) == 23
+  expect counts(reviews)[0].starts_with("Dana Reyes,3,")
+    and counts(reviews)[0].ends_with(",0,7,6,28,58,12.1")
+  expect rates(reviews) == ["Dana Reyes 58 12.1", "Priya Nair 34 5.9", "Tomás Silva 40 5.0"]
+
+  excused = side_with_callbacks(
+    short_callbacks(),
+    (review, question) => review.household() == "Okafor" and question == "loan",
+  )
+  expect rates(excused)[0] == "Dana Reyes 58 10.3"
+}
+
+test "a slip outside the form is counted, but isn't in the rate" {
+  sources = home_and_roster()
+  var decisions = Map<Text, Decisions>()
+  _ = rule_on(sources, edit decisions, "Tran", "Bao ill", "No")
+  _ = rule_on(sources, edit decisions, "Okafor", "Chidi person", "Listed")
+  expect counts(read_survey(sources).reviews(decisions))
+    == ["Dana Reyes,1,1,0,1,1,4,4,25.0", "Priya Nair,1,0,0,1,1,1,1,0.0"]
+}
+
+test "nor is a slip that the callback was led past, while a blank in both calls is" {
+  sources = Sources {
+    ..forks,
+    interviews: "household,interviewer,a,b,c,d\nH,Kim,yes,,1",
+    callbacks: "household,a,b,c,d\nH,no",
+  }
+
+  var decisions = Map<Text, Decisions>()
+  for (question, typed) in [("a", "yes"), ("b", "1"), ("d", "1")] {
+    _ = rule_on(sources, edit decisions, "H", "Household {question}", typed)
+  }
+
+  expect counts(read_survey(sources).reviews(decisions)) == ["Kim,1,3,0,2,2,2,2,50.0"]
+}
+
+test "a rate has one place, with halves rounded up" {
+  rounded = [(1, 16), (3, 16), (1, 2000), (1, 2001), (2, 3), (7, 7)].map(it => rate_of(it.0, it.1))
+  expect rounded == [6.3, 18.8, 0.1, 0.0, 66.7, 100.0] and rate_of(0, 0) is none
 }

@@ -1,5 +1,6 @@
 // One household's interview and callback, compared and settled as far as the decisions go.
 import ./audit { Audit }
+import ./causes { is_checked }
 import ./decisions { Decisions, Ruling, Spot }
 import ./lapses { is_set_aside, still_stands }
 import ./layout { is_laid_out, keeps_members_apart, means_the_same }
@@ -239,6 +240,16 @@ pub fn Review.slips(self) -> List<Slip> {
   claim result == @audit.slips.filter(slip => @rulings[slip.at] is some(it) and not it.is_excused)
 
   @audit.slips.filter(slip => @rulings[slip.at]?.is_excused != true)
+}
+
+// How many of those slips are among the answers checked. A blank that's filled in later may not be.
+pub fn Review.checked_slip_count(self) -> Size {
+  claim result == @slips().count(
+    slip => @audit.interview[slip.at] is :answered(_) | :unasked
+      and @audit.callback[slip.at] is :answered(_) | :unasked
+  )
+
+  @slips().count(slip => is_checked(@audit.interview[slip.at], @audit.callback[slip.at]))
 }
 
 pub fn Review.progress(self) -> Progress {

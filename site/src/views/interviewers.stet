@@ -17,6 +17,7 @@ pub view Interviewers() {
         <h1>"{@shortening.with_noun("slip", "slips")} shortened a call"</h1>
         <p>
           "A slip is one wrong or missing answer in an interview, however many differences came from it."
+          " The slip rate is the share of an interviewer's checked answers that are slips."
           if @open > 0 {
             " These counts may change, with {@open.with_noun("cause", "causes")} still to settle."
           }
@@ -43,7 +44,9 @@ view TallyTable(counts: List<Tally>, slips: List<SlipRow>) {
     column("open_causes", "To settle", numeric: true),
     column("slips", "Slips", numeric: true),
     column("shortening_slips", "Shortened a call", width: 150, numeric: true),
-    column("questions_cut", "Questions cut by those slips", width: 320),
+    column("questions_cut", "Questions cut by those slips", width: 240),
+    column("checked", "Checked", numeric: true),
+    column("slip_rate", "Slip rate", numeric: true),
   ]
   live table = data_table.table(counts, it => copy it.interviewer, @columns, is_paged: false)
 
@@ -52,6 +55,7 @@ view TallyTable(counts: List<Tally>, slips: List<SlipRow>) {
       match field {
         "interviewer" | "shortening_slips" => <strong>{@table.cell_text(row, field)}</strong>
         "questions_cut" => <CutBar count={row} slips={slips} most={@most_cut}/>
+        "slip_rate" => if row.slip_rate is some(rate) { "{rate}%" } else { "—" }
         else => "{@table.cell_text(row, field)}"
       }
     }

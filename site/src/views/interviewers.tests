@@ -1,24 +1,27 @@
 import json
 import test_tabs { BrowserTab, css, open_tab }
 import ../reading/survey { Sources }
+import ../sample/helpers { open_with }
 
 with test_tabs
 
-fn rows_of(tab: BrowserTab, cells: Str) -> List<Text> {
-  tab.texts(cells).chunks(7).map(row => row.join(" | "))
+fn rows_of(tab: BrowserTab, cells: Str, columns: Size) -> List<Text> {
+  tab.texts(cells).chunks(columns).map(row => row.join(" | "))
 }
+
+fn totals(tab: BrowserTab) -> List<Text> { rows_of(tab, css(".tallies tbody td"), 9) }
 
 test "each interviewer's slips are counted, and only the shortening ones add to the bar" {
   set_time_limit(120s)
   tab = open_tab("/?screen=interviewers")
   expect tab.texts(css("h1")) == ["3 slips shortened a call"]
   expect tab.has_text(css("hgroup"), "with 8 causes still to settle")
-  expect rows_of(tab, css(".tallies tbody td")) == [
-    "Dana Reyes | 3 | 43 | 5 | 2 | 2 | 6",
-    "Priya Nair | 2 | 4 | 2 | 1 | 1 | 2",
-    "Tomás Silva | 3 | 11 | 1 | 1 | 0 | 0",
+  expect totals(tab) == [
+    "Dana Reyes | 3 | 43 | 5 | 2 | 2 | 6 | 82 | 2.4%",
+    "Priya Nair | 2 | 4 | 2 | 1 | 1 | 2 | 57 | 1.8%",
+    "Tomás Silva | 3 | 11 | 1 | 1 | 0 | 0 | 55 | 1.8%",
   ]
-  expect rows_of(tab, css(".slips tbody td")) == [
+  expect rows_of(tab, css(".slips tbody td"), 7) == [
     "Dana Reyes | Mwangi | Household | farms | Unknown | Yes | 4 shorter",
     "Dana Reyes | Mwangi | Peter | ill | No | Yes | 2 shorter",
     "Priya Nair | Tran | Bao | ill | Unasked | Yes | 2 shorter",
@@ -36,12 +39,12 @@ test "twelve differences from one missing person are one slip, until it's excuse
   tab = open_tab("/")
   tab.click(css("#cause-4 .callback button"))
   tab.click("Interviewers")
-  expect rows_of(tab, css(".tallies tbody td"))[0] == "Dana Reyes | 3 | 43 | 4 | 3 | 3 | 17"
+  expect totals(tab)[0] == "Dana Reyes | 3 | 43 | 4 | 3 | 3 | 17 | 82 | 3.7%"
   expect tab.texts(css("h1")) == ["4 slips shortened a call"]
   tab.click("Okafor")
   tab.click("Not the interviewer's fault")
   tab.click("Interviewers")
-  expect rows_of(tab, css(".tallies tbody td"))[0] == "Dana Reyes | 3 | 43 | 4 | 2 | 2 | 6"
+  expect totals(tab)[0] == "Dana Reyes | 3 | 43 | 4 | 2 | 2 | 6 | 82 | 2.4%"
   expect not tab.texts(css(".slips tbody td")).has("Okafor")
 }
 
@@ -58,7 +61,7 @@ test "an interviewer's bar has all their slips, however their name was typed" {
   tab.click("Next household")
   tab.click(css(".callback .choice"))
   tab.click("Interviewers")
-  expect rows_of(tab, css(".tallies tbody td")) == ["Dana Reyes | 2 | 2 | 0 | 2 | 2 | 2"]
+  expect totals(tab) == ["Dana Reyes | 2 | 2 | 0 | 2 | 2 | 2 | 2 | 100.0%"]
   expect tab.count(css(".bar span")) == 2
 }
 
@@ -67,7 +70,41 @@ test "the counts can be downloaded" {
   tab = open_tab("/?screen=interviewers")
   tab.click("Download counts")
   expect tab.downloads()[0].text().lines()[..2] == [
-    "interviewer,households,differences,open_causes,slips,shortening_slips,questions_cut",
-    "Dana Reyes,3,43,5,2,2,6",
+    "interviewer,households,differences,open_causes,slips,shortening_slips,questions_cut,checked,slip_rate",
+    "Dana Reyes,3,43,5,2,2,6,82,2.4",
   ]
+}
+
+test "rates sort as numbers, and with nothing checked there's a dash, which downloads as a blank" {
+  set_time_limit(120s)
+
+  // Al has one slip in 11 answers, Bo one in 1 and Cy one in 4. Di's roster has nobody on it.
+  rosters = [("A", "Al", 10), ("B", "Bo", 0), ("C", "Cy", 3)]
+  rows = rosters.flat_map(
+    ((household, name, size)) => List.filled_by(
+      size + 1,
+      at => "{household},{name},{if at < size { "P{at}" } else { "" }}",
+    )
+  )
+  tab = open_with(
+    Sources {
+      questionnaire: "a: A?\nnumber\n[Callbacks]\nfull: a, person\nroster: person",
+      interviews: "household,interviewer,person,a\nD,Di\n{rows.map(row => "{row},1").join("\n")}",
+      callbacks: "household,interviewer,person,a,form\nD,,,,roster\n{rows.map(row => "{row},2,full").join("\n")}",
+    },
+    "/",
+  )
+
+  for household in ["a", "b", "c"] {
+    tab.visit("/?household={household}")
+    tab.click(css(".callback .choice"))
+  }
+
+  tab.click("Interviewers")
+  tab.click(css(".tallies th button", showing: "Slip rate"))
+  cells = tab.texts(css(".tallies tbody td")).chunks(9).map(row => "{row[0]} {row[7]} {row[8]}")
+  expect cells == ["Al 11 9.1%", "Cy 4 25.0%", "Bo 1 100.0%", "Di 0 —"]
+
+  tab.click("Download counts")
+  expect tab.downloads()[0].text().lines().has("Di,1,0,0,0,0,0,0,")
 }
