@@ -26,6 +26,7 @@ data Item {
   callback: Text,
   ruling: Text,
   is_excused: Bool,
+  is_repeated: Bool = true,
 }
 
 // What a record holds for each person and question.
@@ -61,7 +62,9 @@ fn Item.may_be_reached(self, record: Record) -> Bool {
 
 fn is_open(cell: Str) -> Bool { cell is "unasked" | "disputed" | "waiting" }
 
-fn is_answer(cell: Str) -> Bool { not is_open(cell) and cell != "skipped" }
+fn is_answer(cell: Str) -> Bool { not is_open(cell) and was_put(cell) }
+
+fn was_put(cell: Str) -> Bool { cell != "skipped" and cell != "not checked" }
 
 fn record_of(items: [Item], written: fn(Item) -> Text) -> Record {
   var record: Record = Map()
@@ -74,7 +77,7 @@ fn record_of(items: [Item], written: fn(Item) -> Text) -> Record {
 }
 
 fn is_in_dispute(first: Str, second: Str) -> Bool {
-  first != second and first != "skipped" and second != "skipped"
+  first != second and was_put(first) and was_put(second)
 }
 
 fn settled_record(items: [Item], interview: Record, callback: Record) -> Record {
@@ -205,6 +208,30 @@ fn make_member(edit rng: random.Rng, who: Text, rules: Map<Text, Lines>) -> List
   items
 }
 
+// Picks some questions, and adds those that their rules read.
+fn make_form(edit rng: random.Rng, rules: Map<Text, Lines>) -> List<Text> {
+  var form = List<Text>()
+  for _ in 0..=rng.below(3) { form.push(pick(edit rng, rules.keys() + ["person"])) }
+
+  for question in rules.keys().reversed() {
+    if not form.has(question) { continue }
+    for line in rules[question] { form.append(line.map(it => copy it.question)) }
+  }
+
+  form
+}
+
+// Blanks what the callback didn't repeat. If it listed nobody, there are only the interview's
+// people.
+fn shorten(items: [Item], form: [Text]) -> List<Item> {
+  has_members = form.any(name => name == "person" or person_questions.has(name))
+  interviewed = items.filter(it => it.interview == "Listed").map(it => copy it.who)
+  items.filter(it => has_members or it.who.is_empty() or interviewed.has(it.who)).map(item => {
+    is_repeated = if item.question == "person" { has_members } else { form.has(item.question) }
+    Item { ..item, is_repeated, callback: if is_repeated { item.callback } else { "" } }
+  })
+}
+
 fn questionnaire_text(rules: Map<Text, Lines>) -> Text {
   var text = ""
   for question, lines in rules {
@@ -230,6 +257,11 @@ fn sheet_text(items: [Item], order: [Text], written: fn(Item) -> Text) -> Text {
   text
 }
 
+fn key_at(review: Review, at: Size) -> (Text, Text) {
+  step = review.steps[at]
+  (if step.member is none { "" } else { review.who(at) }, step.question.name)
+}
+
 // Pairs namesakes and nobody else, and then makes the rulings, as the page would.
 fn review_of(sources: Sources, items: [Item]) -> Review {
   survey = read_survey(sources)
@@ -240,8 +272,7 @@ fn review_of(sources: Sources, items: [Item]) -> Review {
 
   paired = copy survey.reviews(Map.of([decisions], it => (Text("h"), it)))[0]
   for at, step in paired.steps {
-    who = if step.member is none { "" } else { paired.who(at) }
-    item = items.first_where(it => it.key() == (who, step.question.name)) else panic("no such item")
+    item = items.first_where(it => it.key() == key_at(paired, at)) else panic("no such item")
     answer = step.question.kind.read(item.ruling) else continue
     var ruling = step.ruling_for(answer)
     ruling.is_excused = item.is_excused
@@ -254,6 +285,7 @@ fn review_of(sources: Sources, items: [Item]) -> Review {
 fn rows_of(sheet: Str) -> List<Text> { sheet.lines()[1..].map(line => Text(line)).sorted() }
 
 test "the downloads agree with a plain model of the brief" (seed: u32) {
+  has_form = each(false, true)
   var rng = random.new(Int(seed))
   questions = household_questions + person_questions
   var rules = Map<Text, Lines>()
@@ -268,15 +300,20 @@ test "the downloads agree with a plain model of the brief" (seed: u32) {
     items.append(make_member(edit rng, who, rules))
   }
 
+  form = if has_form { make_form(edit rng, rules) } else { [] }
+  if has_form { items = shorten(items, form) }
+  section = if has_form { "[Callbacks]\nshort: {form.join(", ")}" } else { "" }
   sources = Sources {
-    questionnaire: questionnaire_text(rules),
+    questionnaire: "{questionnaire_text(rules)}{section}",
     interviews: sheet_text(items, people, it => copy it.interview),
     callbacks: sheet_text(items, people.reversed(), it => copy it.callback),
   }
 
   review = review_of(sources, items)
   interview = record_of(items, it => copy it.interview)
-  callback = record_of(items, it => copy it.callback)
+  var callback = record_of(items, it => copy it.callback)
+  for item in items.filter(it => not it.is_repeated) { callback[item.key()] = "not checked" }
+
   settled = settled_record(items, interview, callback)
   expect rows_of(records_csv(read_survey(sources).questionnaire, [review])) == record_lines(settled)
   expect review.progress().is_finished() == not settled.any((_, cell) => is_open(cell))
@@ -291,14 +328,22 @@ test "the downloads agree with a plain model of the brief" (seed: u32) {
       .sorted()
     == slips.map(((item, cut)) => (copy item.who, copy item.question, cut)).sorted()
 
-  differences = items.count(it => interview[it.key()] != callback[it.key()])
+  // Each unchecked answer that the record drops is under the slip that's to blame for that.
+  blamed = blame(items, interview, settled)
+  dropped = items.filter(
+    it => not it.is_repeated and is_answer(interview[it.key()]) and settled[it.key()] == "skipped"
+  )
+  expect review.audit.drops().map(it => (key_at(review, it.at), key_at(review, it.cause))).sorted()
+    == dropped.map(it => (it.key(), items[blamed[it.key()]].key())).sorted()
+
+  differences = items.count(it => it.is_repeated and interview[it.key()] != callback[it.key()])
   open = items.count(
     it => is_in_dispute(interview[it.key()], callback[it.key()])
       and it.ruling.is_empty()
       and settled[it.key()] != "skipped"
   )
   cuts = slips.map(slip => slip.1).filter(cut => cut > 0)
-  checked = items.filter(it => interview[it.key()] != "skipped" and callback[it.key()] != "skipped")
+  checked = items.filter(it => was_put(interview[it.key()]) and was_put(callback[it.key()]))
   rate = percentage(slips.count(slip => checked.has(slip.0)), checked.size)
   expect rows_of(tallies_csv(tally([review])))
     == ["Kim,1,{differences},{open},{slips.size},{cuts.size},{cuts.sum()},{checked.size},{rate}"]
