@@ -8,6 +8,7 @@ import ../desk
 import ../reading/problems { Problem }
 import ../reading/sheets { Sheet }
 import ../reading/survey { Source, Survey, households_only_in }
+import ../rules/questions { Questionnaire }
 import ../rules/wording { count_questions }
 import ../sample/sample
 import ./download { DownloadButton, download }
@@ -110,15 +111,24 @@ fn summary(loaded: Survey, source: Source) -> List<Text> {
 
   if problem_count > 0 { return [] }
 
-  (household, person) = (loaded.questionnaire.household.size, loaded.questionnaire.person.size)
   match source {
-    :questionnaire => [
-      "Read {count_questions(household)} for the household, and {person} for each person.",
-    ]
+    :questionnaire => questionnaire_summary(loaded.questionnaire)
     _ if not loaded.has_questionnaire() => ["This will be read once the questionnaire is ready."]
     :interviews => sheet_summary(loaded.interviews, loaded.callbacks, "Not called back")
     :callbacks => sheet_summary(loaded.callbacks, loaded.interviews, "No interview to compare with")
   }
+}
+
+fn questionnaire_summary(questionnaire: Questionnaire) -> List<Text> {
+  (household, person) = (questionnaire.household.size, questionnaire.person.size)
+  var sentences: List<Text> = [
+    "Read {count_questions(household)} for the household, and {person} for each person.",
+  ]
+  if questionnaire.forms is some(forms) and not forms.is_empty() {
+    sentences.push("Callback forms: {list_some(forms.map(form => copy form.name))}.")
+  }
+
+  sentences
 }
 
 fn sheet_summary(sheet: Sheet, other: Sheet, unmatched_label: Str) -> List<Text> {

@@ -18,6 +18,12 @@ const example = """
     if works = Yes
   """
 
+const example_forms = """
+  [Callbacks]
+  short: rooms, works
+  roster: person
+  """
+
 pub view QuestionnaireHelp() {
   <h2>"Writing the rules"</h2>
   <p>"Give each question a name and its wording, then its kind of answer, then when it's asked."</p>
@@ -40,6 +46,21 @@ pub view QuestionnaireHelp() {
       " does."
     </li>
   </ul>
+  <h2>"Shorter callbacks"</h2>
+  <p>
+    "If callbacks repeat only some questions, end with a form for each version. The other questions are shown as not checked."
+  </p>
+  <pre>{example_forms}</pre>
+  <ul>
+    <li>"A form has to list every question that its questions' rules read."</li>
+    <li>
+      "It compares members if it lists " <code>"person"</code> " or any of each person's questions."
+    </li>
+    <li>
+      "The callbacks sheet names each household's form, so no question can be called "
+      <code>"form"</code> "."
+    </li>
+  </ul>
 }
 
 pub view SheetHelp(source: Source) {
@@ -54,6 +75,15 @@ pub view SheetHelp(source: Source) {
       <code>"person"</code> " and each question."
     </li>
     <li>"A household's own answers can be on any of its rows."</li>
+    if source is :callbacks {
+      <li>
+        "If the questionnaire has forms, name a household's in a " <code>"form"</code>
+        " column, on any of its rows. With none given, it repeated every question. Without that column, every household has the first form."
+      </li>
+      <li>
+        "Only the forms that are used need their columns. Leave blank what a household's form doesn't cover."
+      </li>
+    }
     <li>
       "Namesakes are told apart by their answers, so a decision about one lapses if those change."
     </li>

@@ -257,3 +257,22 @@ test "Undo says what it did, even while the survey can't be compared" {
   tab.click("Undo")
   expect tab.has_text(css(".toast"), "Undid a decision about okafor.")
 }
+
+test "forms are explained, read back, and given their columns in the blank sheets" {
+  set_time_limit(120s)
+  tab = start_blank()
+  expect tab.is_visible("Shorter callbacks")
+  fill(tab, :questionnaire, "{pets}\n[Callbacks]\nshort: name\nroster: person")
+  expect reading(tab) == ["Line 7: The rule for name reads pet, which this form leaves out."]
+  fill(tab, :questionnaire, "{pets}\n[Callbacks]\nshort: pet\nroster: person")
+  expect reading(tab)[1..] == ["Callback forms: short, roster."]
+
+  for title in ["Interviews", "Callbacks"] {
+    tab.click(css("[role=tab]", text: title))
+    tab.click("Blank sheet")
+  }
+
+  expect tab.has_text(css("aside"), "Without that column, every household has the first form.")
+  expect tab.downloads().map(file => Text(file.text().lines()[0]))
+    == ["household,interviewer,person,pet,name", "household,form,person,pet,name"]
+}
