@@ -38,15 +38,15 @@ pub view Interviewers() {
 view TallyTable(counts: List<Tally>, slips: List<SlipRow>) {
   live most_cut = counts.map(it => it.questions_cut).max() else 0
   live columns = [
-    column("interviewer", "Interviewer", width: 170),
-    column("households", "Called back", numeric: true),
-    column("differences", "Differences", numeric: true),
-    column("open_causes", "To settle", numeric: true),
-    column("slips", "Slips", numeric: true),
+    column("interviewer", "Interviewer", width: 160),
+    column("households", "Called back", width: 115, numeric: true),
+    column("differences", "Differences", width: 115, numeric: true),
+    column("open_causes", "To settle", width: 95, numeric: true),
+    column("slips", "Slips", width: 75, numeric: true),
     column("shortening_slips", "Shortened a call", width: 150, numeric: true),
-    column("questions_cut", "Questions cut by those slips", width: 240),
-    column("checked", "Checked", numeric: true),
-    column("slip_rate", "Slip rate", numeric: true),
+    column("questions_cut", "Questions cut by those slips", width: 230),
+    column("checked", "Checked", width: 95, numeric: true),
+    column("slip_rate", "Slip rate", width: 95, numeric: true),
   ]
   live table = data_table.table(counts, it => copy it.interviewer, @columns, is_paged: false)
 

@@ -108,3 +108,12 @@ test "rates sort as numbers, and with nothing checked there's a dash, which down
   tab.click("Download counts")
   expect tab.downloads()[0].text().lines().has("Di,1,0,0,0,0,0,0,")
 }
+
+test "the last column is in view on a laptop's screen" {
+  set_time_limit(120s)
+  tab = open_tab("/?screen=interviewers")
+  tab.resize(1280, 800)
+  (frame, last) =
+    (tab.bounding_box(css(".tallies")), tab.bounding_box(css(".tallies th:last-child")))
+  expect last.x + last.width <= frame.x + frame.width + 1.0
+}
