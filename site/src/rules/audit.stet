@@ -21,6 +21,11 @@ pub type Audit {
   claim every at in 0..@rules.size {
     not @interview[at].is_undecided() and not @callback[at].is_undecided()
   }
+  claim every at, entry in @settled {
+    if entry is :waiting {
+      any before in 0..at { @settled[before] is :disputed | :unasked }
+    }
+  }
   claim @links.size == @rules.size
   claim every at in 0..@rules.size { explains(@links, at, @rules, @interview, @callback) }
   claim every at in 0..@rules.size { has_first_cause(@links, at, @rules, @interview, @callback) }
@@ -52,6 +57,10 @@ pub fn Audit.new(
     }
   }
 
+  claim every at, entry in result.settled {
+    fits_ruling(result.interview[at], result.callback[at], entry, rulings[at] is not none)
+  }
+
   // A callback that repeats everything is compared as if there were no forms.
   claim if not repeated.has(false) { result.callback == walk(rules, in_callback) }
 
@@ -75,6 +84,13 @@ pub fn Audit.new(
   settled = settle(rules, interview, callback, rulings)
   slips = find_slips(rules, in_interview, interview, settled)
   Audit { rules, interview, callback, links, settled, slips }
+}
+
+// Only a cause with no ruling is disputed, and it takes a ruling to answer one or to make a slip.
+pub spec fn fits_ruling(interview: Entry, callback: Entry, settled: Entry, is_ruled: Bool) -> Bool {
+  is_open_cause = is_cause(interview, callback) and not is_ruled
+  (settled is :disputed) == (is_open_cause and settled.is_on_path())
+    and if is_slip(interview, settled) { is_ruled }
 }
 
 fn Audit.positions(self, is_wanted: fn(Size) -> Bool) -> List<Size> {

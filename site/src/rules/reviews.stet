@@ -1,5 +1,5 @@
 // One household's interview and callback, compared and settled as far as the decisions go.
-import ./audit { Audit }
+import ./audit { Audit, fits_ruling }
 import ./causes { is_checked }
 import ./decisions { Decisions, Ruling, Spot }
 import ./lapses { is_set_aside, still_stands }
@@ -36,6 +36,9 @@ pub type Review {
     @steps.map(step => step.is_repeated),
     @rulings.map(ruling => ruling?.answer),
   )
+  claim @audit.rules.size == @steps.size and every at, entry in @audit.settled {
+    fits_ruling(@audit.interview[at], @audit.callback[at], entry, @rulings[at] is not none)
+  }
   // A ruling is only used on the answers that it was about.
   claim every at, ruling in @rulings {
     if ruling is some(it) {
@@ -58,6 +61,11 @@ pub fn Review.new(
     and result.pairing.callback_size == callback.people.size
   claim result.members == result.pairing.members()
   claim is_laid_out(result.steps, questionnaire, interview, callback, result.members)
+
+  // A question is unchecked just when the callback didn't repeat it.
+  claim every at, step in result.steps {
+    (result.audit.callback[at] is :unchecked) != step.is_repeated
+  }
 
   claim every at, step in result.steps { is_ruling_on(result.rulings[at], step, decisions) }
 
@@ -249,6 +257,18 @@ pub fn Review.checked_slip_count(self) -> Size {
       and @audit.callback[slip.at] is :answered(_) | :unasked
   )
 
+  // So nobody's rate is over 100%.
+  claim result <= @audit.checked_count()
+
+  spec first = @audit.interview
+  spec second = @audit.callback
+  spec all = range_list(0, @audit.rules.size)
+  prove @slips().count(slip => is_checked(first[slip.at], second[slip.at]))
+    <= @audit.slips.count(slip => is_checked(first[slip.at], second[slip.at]))
+  prove @audit.slips.count(slip => is_checked(first[slip.at], second[slip.at]))
+    == @audit.slips.map(slip => Int(slip.at)).count(at => is_checked(first[at], second[at]))
+  prove @audit.slips.map(slip => Int(slip.at)).count(at => is_checked(first[at], second[at]))
+    <= all.count(at => is_checked(first[at], second[at]))
   @slips().count(slip => is_checked(@audit.interview[slip.at], @audit.callback[slip.at]))
 }
 
