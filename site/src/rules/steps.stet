@@ -67,12 +67,15 @@ pub fn lay_out(
 
   var steps = household_steps(questionnaire, interview, callback)
   for at, member in members {
+    // The household and the members so far are laid out, and each reads only what it may.
     invariant is_laid_out(steps, questionnaire, interview, callback, members[..at])
     invariant keeps_members_apart(steps)
 
     first = person_in(interview, member.in_interview)
     second = person_in(callback, member.in_callback)
     own = member_steps(steps.size, questionnaire, at, first, second, callback.form)
+
+    // Putting this member's steps at the end leaves the others' where they were.
     proof one_more_member(steps, own, questionnaire, interview, callback, members[..at + 1])
     steps.append(own)
   }
