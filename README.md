@@ -46,7 +46,8 @@ are experimental and have been tried mostly in Chromium.
 10. **A callback may repeat only the questions of a form.** A question that it didn't repeat is never
     a difference or a cause, and is never shown or counted as checked. Whatever the form, the settled
     record holds answers only on its own path, and one branching answer is one slip. Without a
-    `[Callbacks]` section, every survey and saved decision gives the answers that it did before forms.
+    `[Callbacks]` section, every survey and saved decision gives the answers that it did before
+    there were forms.
 11. **The notice of lapsed rulings can't be dismissed.** It goes when the edit is reversed, or the
     decisions are cleared.
 
@@ -141,6 +142,21 @@ These are proved, for any questionnaire, answers and rulings (site/src/rules and
 - **In the download, refused, unknown, skipped, unasked and unsettled each have a word of their
   own,** and a member's cells are that member's settled entries.
 
+**Forms**
+
+- **A question that the callback didn't repeat is never a difference or a cause, and is never counted
+  as checked.** The answers checked are just those that both calls reached and the form has. Which
+  form a household has, and what that lists, is only tested, as is drawing “Not checked”.
+- **Where the settled path reaches such a question,** the record has the interview's answer if that
+  was on the interview's own path, and otherwise only one that was asked since.
+- **Within its form, a callback's record is what a whole callback's would be.** With no form, no
+  question is unchecked.
+- **The unchecked answers that are listed as dropped** are just those on the interview's path that the
+  settled path skips. Which card lists each is only tested.
+- **The claims above and below hold whatever the form.** They need a form to have every question that
+  its rules read. The questionnaire's reader refuses any other, which is tested, and every comparison
+  checks it again as it runs.
+
 **Members**
 
 - **A pairing lists everyone in both calls once,** each with their own partner, however it's changed
@@ -154,7 +170,7 @@ These are proved, for any questionnaire, answers and rulings (site/src/rules and
 
 - **Every difference is linked to one cause:** a question that both calls reached, and on which they
   differ. If several answers each kept a call away from a question, it goes under the first cause.
-  If two calls wrote down the same things but for one answer, that answer is the only cause.
+  If two calls wrote down the same things on the form but for one answer, that's the only cause.
 - **Differences caused by one branching answer count as one error.** There's one slip for each
   question that the interview reached and that was settled otherwise, and none for a question that
   it was led past.
@@ -165,6 +181,9 @@ These are proved, for any questionnaire, answers and rulings (site/src/rules and
   of slips has a row for each of those, and no other.
 - **Each interviewer has one row of totals,** which are the sums over their own households. Only
   the slips that shortened a call add to the questions cut.
+- **The slip rate** is that of those totals, to the nearest tenth with halves rounded up, and there's
+  none just when nothing was checked. It only counts slips that are among the answers checked, so a
+  household never has more of those than answers.
 
 **The page** only calls for a blank survey, the sample or clearing the decisions once a confirmation
 has been accepted. That proof rests on Stet's experimental model of a page.
@@ -174,7 +193,7 @@ has been accepted. That proof rests on Stet's experimental model of a page.
 They begin with a questionnaire and two calls that have been read, and end with the rows and cells
 that are drawn or written. They say nothing of a call that panics. These are only tested:
 
-- Reading the questionnaire and the sheets, and matching each interview with its callback. That
+- Reading the questionnaire, its forms and the sheets, and matching each interview with its callback. That
   includes keeping namesakes apart, and that no choice or free text is spelled like a gap.
 - Which names and words are the same but for their case, spacing or accents' encoding. The claims
   use the page's own `plain` for that, as they use its test of which answers a question allows.
@@ -187,7 +206,8 @@ that are drawn or written. They say nothing of a call that panics. These are onl
 - All that's drawn, including the sums in headings.
 
 site/src/reports/model.tests takes made-up surveys from their text to their downloads, and compares
-those with a plain model that shares no code with the page. Its questions all take numbers.
+those with a plain model that shares no code with the page. Its questions all take numbers, and
+half of its surveys have a form.
 site/src/rules/decisions.tests has another model, of where each decision goes when rows are moved,
 added, changed or removed. It's what checks that a new order never moves one to a different person.
 
@@ -201,7 +221,7 @@ checked at run time wherever it isn't proved.
 - An answer that's off its own call's path is shown in the record, but never used.
 - A member who's in only one call is one cause. Their answers go under it, apart from any that a
   differing answer of the household's also decided. If there are no questions for each person,
-  members are only compared when both sheets list some.
+  members are only compared when both sheets list some. If the household has a form, that decides.
 - Namesakes in a sheet are numbered, as Ana and Ana (2). Someone whom only the callback lists, under
   another member's name, is Ana (callback).
 - A slip *shortened* a call if, because of it, the interview missed more questions on the settled
@@ -219,6 +239,15 @@ checked at run time wherever it isn't proved.
   rows can do that. One about a pairing that you've since changed by hand is only set aside, so long
   as its people and answers are still in the sheets. Lapsed pairings aren't counted, and a household
   that's renamed or removed has no page on which to count its rulings.
+- A ruling on a blank in the callback lapses when its question leaves the form, if the interview has
+  another answer on its own path. If the record keeps the ruling's answer, it isn't counted as lapsed.
+  A change to whether members are compared makes the rulings about paired members lapse.
+- A `[Callbacks]` section may be empty, and every household then repeats the whole questionnaire. A
+  form's name is any words before the colon, and a question that it lists twice counts once.
+- An unchecked answer that two settled causes each dropped is listed under the first, as it's
+  counted.
+- With no form, a household says “Whole questionnaire” beside its answers checked. An interviewer with
+  nothing checked sorts after the rates.
 - If the three saved texts can't be read, the page shows the sample's, with no notice.
 - Nothing is compared while any line has a problem, since an unread row would look like a slip.
 - A downloaded cell that a spreadsheet would run as a formula has a `'` put before it, which is
