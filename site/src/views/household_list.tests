@@ -30,7 +30,8 @@ test "a long list can be searched by household or interviewer" {
   tab.type("Find a household or an interviewer", "lee")
   expect tab.count(css(".households nav li")) == 10
   tab.click(css("nav strong", text: "Flat 7 & co"))
-  expect tab.texts(css(".household > header p")) == ["Flat 7 & co · interviewed by Lee"]
+  expect tab.texts(css(".household > header p"))
+    == ["Flat 7 & co · interviewed by Lee", "Whole questionnaire · 1 answer checked"]
   tab.type("Find a household or an interviewer", "zed")
   expect tab.is_visible("No household matches.")
 }
