@@ -193,8 +193,8 @@ has been accepted. That proof rests on Stet's experimental model of a page.
 They begin with a questionnaire and two calls that have been read, and end with the rows and cells
 that are drawn or written. They say nothing of a call that panics. These are only tested:
 
-- Reading the questionnaire, its forms and the sheets, and matching each interview with its callback. That
-  includes keeping namesakes apart, and that no choice or free text is spelled like a gap.
+- Reading the questionnaire, its forms and the sheets, and matching each interview with its callback.
+  That includes keeping namesakes apart, and that no choice or free text is spelled like a gap.
 - Which names and words are the same but for their case, spacing or accents' encoding. The claims
   use the page's own `plain` for that, as they use its test of which answers a question allows.
 - Guessing who is who, which pairs are in doubt, and reading back a pairing that was made by hand.
