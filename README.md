@@ -50,6 +50,10 @@ are experimental and have been tried mostly in Chromium.
     there were forms.
 11. **The notice of lapsed rulings can't be dismissed.** It goes when the edit is reversed, or the
     decisions are cleared.
+12. **Two numbers may be close enough,** if their question has a tolerance. Numbers that are further
+    apart are never accepted. An accepted pair leaves the interview's own number in the record, and
+    never counts against the interviewer. Without a tolerance, every survey and saved decision gives
+    the answers that it did before there were tolerances.
 
 ## Using it
 
@@ -88,6 +92,31 @@ A sheet is CSV, or cells from a spreadsheet, with a row for each person. Its col
 `interviewer` (for the interviews), `person` and each question's name. A cell holds an answer,
 `refused`, `unknown`, or nothing. Codes such as -99 have to be replaced by those words first.
 
+### Numbers that are close enough
+
+A number question may have a *tolerance*, which is an amount or a percentage.
+
+    hours: For how many hours?
+      number within 2
+    pay: What did they earn?
+      number within 10%
+
+- **Two numbers are *close enough*** if both calls reached the question and they're at most that far
+  apart. A percentage is of the interview's number, ignoring its sign, and isn't rounded. Equal numbers
+  simply agree. Blanks, refusals and unknowns are never close to anything.
+- **A tolerance never decides which questions are asked.** Under `if age >= 15`, ages of 14 and 16 are
+  a cause whatever the tolerance, even if the form leaves out the question that they lead to. They're
+  only accepted if answers that the calls agree on exactly, and that no ruling can change, decide the
+  matter anyway. So under `if sex = Female and age <= 49`, a man's 49 and 50 can be close enough.
+- **An accepted pair** is no difference, cause or slip, and counts as checked. The record and its
+  download keep the interview's number. On the page its basis is “Close enough”, and the Callback
+  column has the callback's own number. The map marks it, and the household says how many it has.
+- **An earlier ruling on it** isn't used, and counts as lapsed unless it was for the interview's
+  number. It's back if the tolerance is taken off.
+- Guessing and doubting people don't use tolerances.
+- Capitals, and a space before `%`, don't matter. A tolerance that's missing, negative or not one
+  number is a problem on its line, and so is one on another kind of question.
+
 ### Callbacks that repeat only some questions
 
 A questionnaire may end with a `[Callbacks]` section, which has a *form* on each line. No question
@@ -106,7 +135,8 @@ may then be called `form`.
   form. The sheet needs only the columns of the forms that it uses. An unknown form, two forms for one
   household, and an answer or a person that the form doesn't cover are problems on their row.
 - **A question outside the form is *not checked*,** as the map and the record show. Within the form,
-  blanks count as ever. People are guessed and doubted by names and the form's questions alone.
+  blanks count as ever. People are guessed and doubted by names and the form's questions alone. So
+  with a roster alone, namesakes are paired by their rows' order.
 - **The answers *checked*** are the form's questions that both calls reached, plus one for each member
   compared. A household shows that number, and its form.
 - **Where the settled path reaches an unchecked question,** the record keeps the interview's answer, if
@@ -227,9 +257,9 @@ checked at run time wherever it isn't proved.
 - A slip *shortened* a call if, because of it, the interview missed more questions on the settled
   path than it asked off that path. Only settled answers make slips, so a question that both calls
   left blank becomes one when you fill it in. You can excuse a slip that wasn't the interviewer's.
-- Numbers have to match exactly. Words and names match whatever their case and spacing, and whether
-  an accented letter is one character or two. An accent itself counts, so Tomas isn't Tomás,
-  and Weiß isn't Weiss.
+- Without a tolerance, numbers have to match exactly. Words and names match whatever their case and
+  spacing, and whether an accented letter is one character or two. An accent itself counts, so Tomas
+  isn't Tomás, and Weiß isn't Weiss.
 - A ruling lapses if either call's answer to that question is changed, or the question or the
   member is renamed. A namesake's rulings and pairings also lapse if any answer of theirs is added,
   changed or removed, even by adding or removing its question. They come back if the edit is
