@@ -8,6 +8,7 @@ import ../rules/questions {
 import ./conditions { name_letters, read_conditions }
 import ./form_lines { form_column, read_listed }
 import ./problems { Mistake, Problem, mistake }
+import ./tolerance_lines { after_within, only_for_numbers, read_tolerance }
 
 // The columns that an answer sheet has besides its questions.
 pub const reserved_names: List<Text> = ["household", "interviewer", "person"]
@@ -63,7 +64,9 @@ fn Reader.read_line(edit self, line: Str, number: Size) {
     "if" => @add_conditions(rest)
     "choose" => @set_choices(rest)
     "number" if rest.is_empty() => @set_kind(:number)
+    "number" if after_within(rest) is some(typed) => @set_tolerance(:number, typed)
     "text" if rest.is_empty() => @set_kind(:text)
+    "text" if after_within(rest) is some(typed) => @set_tolerance(:text, typed)
     else => fail mistake("Expected “name: wording”, “choose …”, “number”, “text” or “if …”.")
   }
 }
@@ -128,6 +131,14 @@ fn Reader.set_kind(edit self, kind: Kind) {
   }
 
   @questions[at].kind = kind
+}
+
+// The kind is set even if the tolerance is faulty, so that only this line is a problem.
+fn Reader.set_tolerance(edit self, kind: Kind, typed: Str) {
+  @set_kind(kind)
+  if kind is not :number { fail mistake(only_for_numbers) }
+  at = @latest()
+  @questions[at].tolerance = read_tolerance(typed)
 }
 
 fn Reader.set_choices(edit self, listed: Str) {

@@ -1,4 +1,5 @@
 import ../rules/paths { Check }
+import ../rules/tolerances { Tolerance }
 import ../sample/sample
 
 const opening = """
@@ -96,7 +97,15 @@ test "a rule below a heading isn't given to the question above that heading" {
 }
 
 test "no text makes the reader panic" (line: Text) {
-  start = each("", "if ", "if rooms ", "choose ", "[Callbacks]\n", "[Callbacks]\nshort: ")
+  start = each(
+    "",
+    "if ",
+    "if rooms ",
+    "choose ",
+    "n: N?\nnumber within ",
+    "[Callbacks]\n",
+    "[Callbacks]\nshort: ",
+  )
   _ = read_questionnaire("{opening}\n{start}{line}")
 }
 
@@ -177,4 +186,38 @@ test "a question may only be called form if there's no [Callbacks] section" {
   expect complaints(questions) == []
   expect complaints("{questions}\n[Callbacks]{each("", "\nshort: a")}")
     == ["3: With a [Callbacks] section, the callbacks sheet uses the name form."]
+}
+
+test "a tolerance is an amount or a percentage, whatever its capitals and spacing" {
+  (line, tolerance) = each(
+    ("number within 2", some(Tolerance.amount(2))),
+    ("number within 0", some(Tolerance.amount(0))),
+    ("NUMBER  WITHIN\t1.5", some(Tolerance.amount(1.5))),
+    ("number within 10%", some(Tolerance.percentage(10))),
+    ("Number Within 6 %", some(Tolerance.percentage(6))),
+    ("number within 150.5\u{a0}%", some(Tolerance.percentage(150.5))),
+    ("number", none),
+  )
+
+  (questionnaire, problems) = read_questionnaire("a: A?\n{line}\nb: B?\nnumber")
+  expect problems == [] and questionnaire.household[0].kind == :number
+  expect questionnaire.household.map(it => it.tolerance) == [tolerance, none]
+}
+
+test "a faulty tolerance is a problem on its line, and on no other" {
+  (line, message) = each(
+    ("number within", "After “within”, write one number"),
+    ("number within -1", "A tolerance can't be negative."),
+    ("number within -1%", "A tolerance can't be negative."),
+    ("number within two", "After “within”, write one number"),
+    ("number within 1,5", "After “within”, write one number"),
+    ("number within 1 5", "After “within”, write one number"),
+    ("number within %", "After “within”, write one number"),
+    ("number within 5%%", "After “within”, write one number"),
+    ("number within 0.00001", "After “within”, write one number"),
+    ("text within 1", "Only a number question can have a tolerance."),
+  )
+
+  found = complaints("a: A?\n{line}\nb: B?\ntext\nif a = refused")
+  expect found.size == 1 and found[0].starts_with("2: {message}")
 }

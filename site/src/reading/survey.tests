@@ -133,3 +133,26 @@ test "a pasted cell that goes on after its closing quote reaches the record as i
   expect csv.rows(records_csv(survey.questionnaire, reviews), ',').map(row => copy row[3])
     == ["job", `"Boda" driver`, "bus driver"]
 }
+
+fn with_choices(choices: Str, answer: Str) -> Survey {
+  sheet = "household,interviewer,a\nH,Kim,{answer}"
+  read_survey(Sources {
+    questionnaire: "a: A?\nchoose {choices}",
+    interviews: sheet,
+    callbacks: sheet,
+  })
+}
+
+test "a tolerance after a list of choices is a problem on its line" {
+  survey = with_choices(each("Yes, No within 1", "Yes, No  WITHIN 10 %"), "No")
+  expect survey.problems(:questionnaire)
+    == [Problem { line: 2, message: "Only a number question can have a tolerance." }]
+}
+
+test "a choice with “within” in its name is still a choice" {
+  survey = with_choices("Late, Paid within 30", each("Late", "paid within 30"))
+  expect survey.reviews(Map()).map(review => review.progress()) == [:agreed]
+
+  choices = each("Late, Paid within 30 days", "Within 5%, Within 10%", "Paid within 30, Late")
+  expect with_choices(choices, "a typo").problems(:questionnaire) == []
+}

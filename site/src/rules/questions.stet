@@ -3,6 +3,7 @@ import unicode
 import ./answers { Amount, Answer }
 import ./forms { Form }
 import ./paths { Rule, test_only_first }
+import ./tolerances { Tolerance }
 
 pub type Kind = choice(List<Text>) | number | text
 
@@ -10,6 +11,7 @@ pub data Question {
   name: Text,
   wording: Text,
   kind: Kind,
+  tolerance: Tolerance? = none,  // Only a number question has one.
   rule: Rule = Rule {},  // Its sources count through the household's questions, then the person's.
   asked_if: List<Text> = [],  // The rule's lines, as its author wrote them.
 }

@@ -1,0 +1,40 @@
+// Reads the tolerance that may end a line of a questionnaire, such as `number within 10%`.
+import ../rules/answers { Amount }
+import ../rules/questions { plain }
+import ../rules/tolerances { Tolerance }
+import ./problems { Problem, mistake }
+
+pub const only_for_numbers = "Only a number question can have a tolerance."
+
+// What follows “within”, if that's the text's first word.
+pub fn after_within(text: Str) -> Text? {
+  words = plain(text)
+  (first, rest) = words.cut(' ')
+  if first == "within" { Text(rest else "") } else { none }
+}
+
+pub fn read_tolerance(typed: Str) -> Tolerance {
+  percent = typed.strip_suffix("%")
+  limit = Amount.read((percent else typed).trim()) else fail mistake(
+    "After “within”, write one number such as 2 or 1.5 (to at most 4 places), or a percentage such as 10%."
+  )
+  if limit < 0 { fail mistake("A tolerance can't be negative.") }
+
+  if percent is none { :amount(limit) } else { :percentage(limit) }
+}
+
+// The lines such as `choose Yes, No within 1`, whose last choice seems to have a tolerance after
+// it.
+pub fn find_tolerances_on_choices(questionnaire: Str) -> List<Problem> {
+  var found = List<Problem>()
+  for index, line in questionnaire.lines() {
+    words = plain(line)
+    choices = words.strip_prefix("choose ") else continue
+    (before, some(after)) = choices.cut_text(" within ") else continue
+    if not before.ends_with(",") and Amount.read(after.replace("%", "").trim()) is not none {
+      found.push(Problem { line: index + 1, message: only_for_numbers })
+    }
+  }
+
+  found
+}
