@@ -1,9 +1,11 @@
 // Everything that the page shows about a household's answers comes from an Audit.
 import ./answers { Answer, Entry }
 import ./causes { Link, explains, has_first_cause, is_cause, is_checked, trace }
+import ./closeness { accept_close, are_within, lead_the_same_way }
 import ./paths { Rule, follows, follows_in_part, is_self_contained, walk, walk_part }
 import ./settling { settle }
 import ./slips { Slip, find_slips, is_slip }
+import ./tolerances { Tolerance }
 
 pub data Drop { key at: Size, cause: Size }
 
@@ -11,13 +13,23 @@ pub type Audit {
   pub readonly rules: List<Rule>,
   pub readonly interview: List<Entry>,
   pub readonly callback: List<Entry>,
+  // The callback's record as it's compared, with the interview's number for each that's close
+  // enough.
+  pub readonly compared: List<Entry>,
   pub readonly links: List<Link?>,
   pub readonly settled: List<Entry>,
   pub readonly slips: List<Slip>,
 }
   claim follows(@rules, @interview)
     and follows_in_part(@rules, @callback)
+    and follows_in_part(@rules, @compared)
     and follows(@rules, @settled)
+  claim every at, entry in @compared {
+    entry == @callback[at]
+      or (entry == @interview[at]
+        and entry is :answered(:number(_))
+        and @callback[at] is :answered(:number(_)))
+  }
   claim every at in 0..@rules.size {
     not @interview[at].is_undecided() and not @callback[at].is_undecided()
   }
@@ -27,27 +39,29 @@ pub type Audit {
     }
   }
   claim @links.size == @rules.size
-  claim every at in 0..@rules.size { explains(@links, at, @rules, @interview, @callback) }
-  claim every at in 0..@rules.size { has_first_cause(@links, at, @rules, @interview, @callback) }
+  claim every at in 0..@rules.size { explains(@links, at, @rules, @interview, @compared) }
+  claim every at in 0..@rules.size { has_first_cause(@links, at, @rules, @interview, @compared) }
   claim @slips.map(slip => Int(slip.at))
     == range_list(0, @rules.size).filter(at => is_slip(@interview[at], @settled[at]))
 
-// Takes what each call wrote down, which questions the callback repeated, and what the supervisor
-// has ruled, with an item for each rule.
+// Takes what each call wrote down, which questions the callback repeated, what the supervisor has
+// ruled, and the questions' tolerances, with an item for each rule.
 pub fn Audit.new(
   rules: List<Rule>,
   in_interview: [Answer?],
   in_callback: [Answer?],
   repeated: [Bool],
   rulings: [Answer?],
+  tolerances: [Tolerance?],
 ) -> Audit {
   require in_interview.size == rules.size and in_callback.size == rules.size
-  require rulings.size == rules.size and is_self_contained(rules, repeated)
+  require rulings.size == rules.size and tolerances.size == rules.size
+  require is_self_contained(rules, repeated)
 
   claim result.rules == rules
   claim result.interview == walk(rules, in_interview)
     and result.callback == walk_part(rules, in_callback, repeated)
-  claim result.settled == settle(rules, result.interview, result.callback, rulings)
+  claim result.settled == settle(rules, result.interview, result.compared, rulings)
   claim result.slips == find_slips(rules, in_interview, result.interview, result.settled)
 
   // A skipped question stays without an answer, and a refusal or a "don't know" stays what it was.
@@ -58,7 +72,7 @@ pub fn Audit.new(
   }
 
   claim every at, entry in result.settled {
-    fits_ruling(result.interview[at], result.callback[at], entry, rulings[at] is not none)
+    fits_ruling(result.interview[at], result.compared[at], entry, rulings[at] is not none)
   }
 
   // A callback that repeats everything is compared as if there were no forms.
@@ -78,12 +92,43 @@ pub fn Audit.new(
     }
   }
 
+  // Numbers that are further apart than their tolerance are never accepted, and nor is anything
+  // else.
+  claim every at in 0..rules.size {
+    if result.is_close(at) {
+      are_within(tolerances[at], result.interview[at], result.callback[at])
+    }
+  }
+
+  // Numbers within it are no difference, so long as no rule tells them apart.
+  claim every at in 0..rules.size {
+    (first, second) = (result.interview[at], result.callback[at])
+    if are_within(tolerances[at], first, second) and lead_the_same_way(rules, at, first, second) {
+      result.links[at] is none
+    }
+  }
+
+  // With no tolerance, the calls are compared just as they are.
+  claim if tolerances.all(it => it is none) { result.compared == result.callback }
+
+  // An accepted pair counts as checked, and is no difference or slip. Whatever was ruled, the
+  // record has the interview's own number if its path reaches the question.
+  claim every at, entry in result.settled {
+    if result.is_close(at) {
+      is_checked(result.interview[at], result.callback[at])
+        and result.links[at] is none
+        and not is_slip(result.interview[at], entry)
+        and if entry.is_on_path() { entry.answer() == in_interview[at] }
+    }
+  }
+
   interview = walk(rules, in_interview)
   callback = walk_part(rules, in_callback, repeated)
-  links = trace(rules, interview, callback)
-  settled = settle(rules, interview, callback, rulings)
+  compared = accept_close(rules, tolerances, interview, callback)
+  links = trace(rules, interview, compared)
+  settled = settle(rules, interview, compared, rulings)
   slips = find_slips(rules, in_interview, interview, settled)
-  Audit { rules, interview, callback, links, settled, slips }
+  Audit { rules, interview, callback, compared, links, settled, slips }
 }
 
 // Only a cause with no ruling is disputed, and it takes a ruling to answer one or to make a slip.
@@ -104,9 +149,18 @@ fn Audit.positions(self, is_wanted: fn(Size) -> Bool) -> List<Size> {
   found
 }
 
+// Whether the calls' numbers aren't equal, and were accepted as close enough.
+pub fn Audit.is_close(self, at: Size) -> Bool { @compared[at] != @callback[at] }
+
+pub fn Audit.close_count(self) -> Size {
+  claim result == range_list(0, @rules.size).count(at => @compared[at] != @callback[at])
+
+  @positions(at => @is_close(at)).size
+}
+
 pub fn Audit.difference_count(self) -> Size {
   claim result == range_list(0, @rules.size)
-    .count(at => @callback[at] is not :unchecked and @interview[at] != @callback[at])
+    .count(at => @callback[at] is not :unchecked and @interview[at] != @compared[at])
 
   @links.count(link => link is not none)
 }
@@ -119,11 +173,11 @@ pub fn Audit.checked_count(self) -> Size {
 }
 
 pub fn Audit.causes(self) -> List<Size> {
-  claim every at in 0..@rules.size { result.has(at) == is_cause(@interview[at], @callback[at]) }
+  claim every at in 0..@rules.size { result.has(at) == is_cause(@interview[at], @compared[at]) }
   claim result.map(at => Int(at))
-    == range_list(0, @rules.size).filter(at => is_cause(@interview[at], @callback[at]))
+    == range_list(0, @rules.size).filter(at => is_cause(@interview[at], @compared[at]))
 
-  @positions(at => is_cause(@interview[at], @callback[at]))
+  @positions(at => is_cause(@interview[at], @compared[at]))
 }
 
 // The differences that follow from a cause, not counting the cause itself.

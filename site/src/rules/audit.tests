@@ -14,6 +14,17 @@ const long_way: List<Answer?> = [yes, yes, no, no, none]
 
 fn ruling(answer: Answer?) -> List<Answer?> { [answer, none, none, none, none] }
 
+// The audit of questions that have no tolerances.
+fn exactly(
+  rules: List<Rule>,
+  interview: [Answer?],
+  callback: [Answer?],
+  repeated: [Bool],
+  rulings: [Answer?],
+) -> Audit {
+  Audit(rules, interview, callback, repeated, rulings, List<Tolerance?>.filled(rules.size, none))
+}
+
 // The audit of a callback that repeated every question.
 fn in_full(
   rules: List<Rule>,
@@ -21,7 +32,7 @@ fn in_full(
   callback: [Answer?],
   rulings: [Answer?],
 ) -> Audit {
-  Audit(rules, interview, callback, List.filled(rules.size, true), rulings)
+  exactly(rules, interview, callback, List.filled(rules.size, true), rulings)
 }
 
 test "five differences with one cause are one slip, which shortened the call" {
@@ -93,7 +104,7 @@ test "each difference is under just one cause" (sketches: List<Sketch>) {
 const first_only: List<Bool> = [true, false, false, false, false]
 
 test "questions that weren't repeated don't differ, and still count in the slip that cut them" {
-  audit = Audit(fork, short_way, ruling(yes), first_only, ruling(yes))
+  audit = exactly(fork, short_way, ruling(yes), first_only, ruling(yes))
   expect audit.callback == [:answered(yes), :unchecked, :unchecked, :unchecked, :unchecked]
   expect audit.difference_count() == 1 and audit.causes() == [0] and audit.checked_count() == 1
   expect audit.settled == [:answered(yes), :unasked, :waiting, :unasked, :skipped]
@@ -102,9 +113,9 @@ test "questions that weren't repeated don't differ, and still count in the slip 
 
 test "an unchecked answer is kept only if it was on the interview's own path" {
   strays: List<Answer?> = [no, no, none, no, yes]
-  expect Audit(fork, strays, ruling(yes), first_only, ruling(no)).settled
+  expect exactly(fork, strays, ruling(yes), first_only, ruling(no)).settled
     == [:answered(no), :skipped, :skipped, :skipped, :answered(yes)]
-  expect Audit(fork, strays, ruling(yes), first_only, ruling(yes)).unasked() == [1, 3]
+  expect exactly(fork, strays, ruling(yes), first_only, ruling(yes)).unasked() == [1, 3]
 }
 
 test "a blank that both calls reached is checked, and a question that one was led past isn't" {
@@ -136,7 +147,7 @@ test "within its form, a callback is compared and settled as a whole one is" (
   callback = sketches.map(sketch => answer_for(sketch.callback))
   rulings = sketches.map(sketch => answer_for(sketch.ruling))
   whole = in_full(rules, interview, callback, rulings)
-  part = Audit(rules, interview, callback, repeated, rulings)
+  part = exactly(rules, interview, callback, repeated, rulings)
   for at, is_repeated in repeated {
     expect part.links[at] == if is_repeated { whole.links[at] } else { none }
     expect not is_repeated or part.settled[at] == whole.settled[at]
@@ -148,8 +159,8 @@ test "a dropped answer goes under the cause that was settled against the intervi
   interview: List<Answer?> = [yes, yes, yes, no, none]
   callback: List<Answer?> = [no, no, none, none, none]
   repeated = [true, true, false, false, false]
-  expect Audit(rules, interview, callback, repeated, ruling(none)).drops() == []
-  expect Audit(rules, interview, callback, repeated, [yes, no, none, none, none]).drops()
+  expect exactly(rules, interview, callback, repeated, ruling(none)).drops() == []
+  expect exactly(rules, interview, callback, repeated, [yes, no, none, none, none]).drops()
     == [Drop { at: 2, cause: 1 }, Drop { at: 3, cause: 1 }]
 }
 
@@ -161,7 +172,7 @@ test "whatever the form, each dropped answer has a card, and each missed questio
   interview = sketches.map(sketch => answer_for(sketch.interview))
   callback = sketches.map(sketch => answer_for(sketch.callback))
   rulings = sketches.map(sketch => some(answer_for(sketch.ruling) else yes))
-  audit = Audit(rules, interview, callback, form_for(rules, drawn.map(it => it.1)), rulings)
+  audit = exactly(rules, interview, callback, form_for(rules, drawn.map(it => it.1)), rulings)
   for drop in audit.drops() {
     expect audit.causes().has(drop.cause)
       and audit.slip_at(drop.cause) is some(slip)

@@ -35,9 +35,10 @@ pub type Review {
     @steps.map(step => step.in_callback),
     @steps.map(step => step.is_repeated),
     @rulings.map(ruling => ruling?.answer),
+    @steps.map(step => step.question.tolerance),
   )
   claim @audit.rules.size == @steps.size and every at, entry in @audit.settled {
-    fits_ruling(@audit.interview[at], @audit.callback[at], entry, @rulings[at] is not none)
+    fits_ruling(@audit.interview[at], @audit.compared[at], entry, @rulings[at] is not none)
   }
   // A ruling is only used on the answers that it was about.
   claim every at, ruling in @rulings {
@@ -84,6 +85,7 @@ pub fn Review.new(
     steps.map(step => copy step.in_callback),
     steps.map(step => step.is_repeated),
     rulings.map(ruling => copy ruling?.answer),
+    steps.map(step => step.question.tolerance),
   )
 
   lapsed_count = decisions.rulings.count((spot, saved) => {
@@ -282,7 +284,7 @@ pub fn Review.progress(self) -> Progress {
   // The calls are only said to agree if they have no difference at all, on what was repeated.
   claim if is_complete {
     (result is :agreed)
-      == every at, entry in @audit.callback { entry is :unchecked or entry == @audit.interview[at] }
+      == every at, entry in @audit.compared { entry is :unchecked or entry == @audit.interview[at] }
   }
 
   claim if result is :to_settle(count) { count == @open_causes().size }

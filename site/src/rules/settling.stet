@@ -120,7 +120,7 @@ pub fn settle(
 }
 
 // Whether no answer that's still to come could lead to the question.
-fn is_ruled_out(rule: Rule, earlier: [Entry]) -> Bool {
+pub fn is_ruled_out(rule: Rule, earlier: [Entry]) -> Bool {
   rule.conditions.any(
     condition => condition.has_failed(earlier)
       and not condition.tests.any(test => earlier.get(test.source) == Entry.unasked)
