@@ -11,6 +11,7 @@ pub const gap_apart = 12
 
 pub type Mark =
   | agreed
+  | close  // The calls' numbers aren't equal, but are close enough.
   | cause(number: Size)
   | only_in(Side)
   | newly_reached  // Neither call reached it, but the settled path does.
@@ -43,7 +44,7 @@ fn mark_for(audit: Audit, causes: [Size], at: Size) -> Mark {
   if audit.callback[at] is :unchecked { return :unchecked(audit.interview[at].is_on_path()) }
 
   match (audit.interview[at].is_on_path(), audit.callback[at].is_on_path()) {
-    (true, true) => :agreed
+    (true, true) => if audit.is_close(at) { :close } else { :agreed }
     (true, false) => :only_in(:interview)
     (false, true) => :only_in(:callback)
     (false, false) => if audit.settled[at].is_on_path() { :newly_reached } else { :bypassed }

@@ -1,6 +1,7 @@
 // The settled records, as rows to show and as a sheet like those that were read.
 import fields
 import ../rules/answers { Entry }
+import ../rules/audit { Audit }
 import ../rules/questions { Questionnaire }
 import ../rules/reviews { Review }
 import ../rules/steps { not_listed }
@@ -27,8 +28,13 @@ pub fn record_rows(review: Review) -> List<RecordRow> {
     interview: show_entry(review.audit.interview[at]),
     callback: show_entry(review.audit.callback[at]),
     settled: show_entry(review.audit.settled[at]),
-    basis: basis(review.audit.interview[at], review.audit.callback[at], review.audit.settled[at]),
+    basis: basis_at(review.audit, at),
   })
+}
+
+fn basis_at(audit: Audit, at: Size) -> Text {
+  if audit.is_close(at) and audit.settled[at].is_on_path() { return "Close enough" }
+  basis(audit.interview[at], audit.callback[at], audit.settled[at])
 }
 
 // Where a settled entry came from.

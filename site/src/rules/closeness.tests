@@ -15,11 +15,11 @@ fn close_in(review: Review) -> List<Text> {
   record_rows(review).filter(it => review.audit.is_close(it.at)).map(it => label(review, it.at))
 }
 
-// The callback's and settled cells of the record's row for a question.
+// The callback's, settled and basis cells of the record's row for a question.
 fn row_for(review: Review, wanted: Str) -> Text {
   row = record_rows(review).first_where(it => label(review, it.at) == wanted)
     else panic("the record has no such row")
-  "{row.callback} | {row.settled}"
+  "{row.callback} | {row.settled} | {row.basis}"
 }
 
 fn tally_for(sources: Sources, decisions: Map<Text, Decisions>, interviewer: Str) -> Tally {
@@ -33,7 +33,8 @@ test "numbers that are close enough are checked, and no difference, and equal on
   review = review_in(hours_within_2(), Map(), "Lindqvist")
   expect review.audit.difference_count() == 1 and causes_in(review) == ["Erik pay"]
   expect review.audit.checked_count() == 28 and close_in(review) == ["Maja hours"]
-  expect row_for(review, "Maja hours") == "38 | 36" and row_for(review, "Erik hours") == "40 | 40"
+  expect row_for(review, "Maja hours") == "38 | 36 | Close enough"
+  expect row_for(review, "Erik hours") == "40 | 40 | Both calls"
 
   priya = tally_for(hours_within_2(), Map(), "Priya Nair")
   expect (priya.differences, priya.open_causes, priya.checked) == (3, 2, 57)
@@ -81,7 +82,7 @@ test "a birthday leaves a household complete" {
   mensah = review_in(with_kofi_aged(41), Map(), "Mensah")
   expect mensah.progress() == :agreed and causes_in(mensah) == []
   expect mensah.audit.checked_count() == 24 and mensah.audit.close_count() == 1
-  expect row_for(mensah, "Kofi age") == "41 | 40"
+  expect row_for(mensah, "Kofi age") == "41 | 40 | Close enough"
 }
 
 test "a cause that's settled within the tolerance is still a slip" {
@@ -89,7 +90,7 @@ test "a cause that's settled within the tolerance is still a slip" {
   var decisions = Map<Text, Decisions>()
   expect causes_in(review_in(sources, decisions, "Mensah")) == ["Kofi age"]
   mensah = rule_on(sources, edit decisions, "Mensah", "Kofi age", "41")
-  expect row_for(mensah, "Kofi age") == "42 | 41" and close_in(mensah) == []
+  expect row_for(mensah, "Kofi age") == "42 | 41 | Your ruling" and close_in(mensah) == []
   expect tally_for(sources, decisions, "Tomás Silva").slips == 1
 }
 
@@ -99,11 +100,12 @@ test "a ruling on an accepted pair lapses unless it's for the interview, and is 
   _ = rule_on(sample.sources, edit decisions, "Lindqvist", "Maja hours", ruled)
 
   tolerant = review_in(hours_within_2(), decisions, "Lindqvist")
-  expect row_for(tolerant, "Maja hours") == "38 | 36" and tolerant.lapsed_count == slips
+  expect row_for(tolerant, "Maja hours") == "38 | 36 | Close enough"
+    and tolerant.lapsed_count == slips
   expect tally_for(hours_within_2(), decisions, "Priya Nair").slips == 0
 
   exact = review_in(sample.sources, decisions, "Lindqvist")
-  expect row_for(exact, "Maja hours") == "38 | {ruled}" and exact.lapsed_count == 0
+  expect row_for(exact, "Maja hours") == "38 | {ruled} | Your ruling" and exact.lapsed_count == 0
   expect tally_for(sample.sources, decisions, "Priya Nair").slips == slips
 }
 
@@ -111,7 +113,8 @@ test "a question outside the form isn't close enough, but not checked" {
   sources = with_kind(short_callbacks(), "hours", "number within 2")
   review = review_in(with_kind(sources, "pay", "number within 10%"), Map(), "Lindqvist")
   expect review.progress() == :agreed and review.audit.checked_count() == 17
-  expect close_in(review) == ["Maja hours"] and row_for(review, "Maja pay") == "Not checked | 510"
+  expect close_in(review) == ["Maja hours"]
+    and row_for(review, "Maja pay") == "Not checked | 510 | Not checked"
 }
 
 test "ages on either side of a rule's limit are one cause, as they are with no tolerance" {
@@ -191,4 +194,20 @@ test "a tolerance doesn't change who is guessed to be who, or who is in doubt" {
   review = review_in(Sources { ..exact, questionnaire }, Map(), "H")
   expect review.pairing.partners == [0, none] and review.doubtful_pairs.size == 1
   expect close_in(review) == ["Ana age", "Ana height"] and review.progress() == :to_settle(2)
+}
+
+test "an accepted pair is only in the record while the settled path reaches it" {
+  sources = Sources {
+    questionnaire: "a: A?\nnumber\nb: B?\nnumber within 1\nif a > 0",
+    interviews: "household,interviewer,a,b\nH,Kim,1,5",
+    callbacks: "household,a,b\nH,2,6",
+  }
+
+  var decisions = Map<Text, Decisions>()
+  expect row_for(review_in(sources, decisions, "H"), "Household b")
+    == "6 | Waiting | Not yet settled"
+  expect row_for(rule_on(sources, edit decisions, "H", "Household a", "2"), "Household b")
+    == "6 | 5 | Close enough"
+  expect row_for(rule_on(sources, edit decisions, "H", "Household a", "0"), "Household b")
+    == "6 | Skipped | Off the path"
 }

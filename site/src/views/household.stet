@@ -70,8 +70,10 @@ fn headline(review: Review) -> Text {
 }
 
 fn describe_coverage(review: Review) -> Text {
-  form = review.callback.form else return "Whole questionnaire · {count_checked(review)}"
-  "Form: {form.name} · {count_checked(review)}"
+  close = review.audit.close_count()
+  counts = count_checked(review) + if close > 0 { " · {close} close enough" } else { "" }
+  form = review.callback.form else return "Whole questionnaire · {counts}"
+  "Form: {form.name} · {counts}"
 }
 
 fn count_checked(review: Review) -> Text {

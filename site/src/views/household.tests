@@ -1,7 +1,8 @@
 import json
 import test_tabs { BrowserTab, css, open_tab }
 import ../reading/survey { Source, Sources }
-import ../sample/helpers { home_and_roster, open_with, short_callbacks }
+import ../sample/helpers { home_and_roster, open_with, short_callbacks, with_kind }
+import ../sample/sample
 
 with test_tabs
 
@@ -136,4 +137,24 @@ test "a dropped answer is on no other card" {
 
   expect tab.texts(css(".unchecked-answers li")) == ["Are they looking for work? No"]
   expect tab.count(css("#cause-3 .unchecked-answers")) == 1
+}
+
+test "a household says how many of its answers checked are close enough" {
+  tab = open_with(with_kind(short_callbacks(), "hours", "number within 2"), "/?household=lindqvist")
+  expect heading(tab)[1] == "Form: short · 17 answers checked · 1 close enough"
+  expect tab.is_visible("This household's record is complete.")
+
+  tab.store(:local, "sources", json.encode(with_kind(sample.sources, "hours", "number within 2")))
+  expect heading(tab)
+    == ["1 difference, 1 cause", "Whole questionnaire · 28 answers checked · 1 close enough"]
+}
+
+test "a tolerance puts a ruling for the callback out of use, until it's taken off" {
+  tab = open_with(sample.sources, "/?household=lindqvist")
+  tab.click(css("#cause-2 .callback .choice"))
+  tab.store(:local, "sources", json.encode(with_kind(sample.sources, "hours", "number within 2")))
+  expect lapsed_count(tab) == 1 and tab.count(css(".cause")) == 1
+
+  tab.store(:local, "sources", json.encode(sample.sources))
+  expect lapsed_count(tab) == 0 and tab.has_text(css("#cause-2 .verdict"), "One slip by Priya Nair")
 }

@@ -1,7 +1,8 @@
 import json
 import test_tabs { BrowserTab, css, open_tab, wait }
 import ../reading/survey { Sources }
-import ../sample/helpers { open_with, short_callbacks }
+import ../sample/helpers { open_with, short_callbacks, with_kind }
+import ../sample/sample
 
 with test_tabs
 
@@ -83,4 +84,16 @@ test "a question outside the form is not checked, whether the interview answered
   tab.click("Show what every path skips")
   expect rows_about(tab, "Erik looking")
     == ["Erik | Skipped | Not checked | Skipped | Off the path"]
+}
+
+test "a number that's close enough is the interview's in the record and its download" {
+  set_time_limit(120s)
+  tab = open_with(with_kind(sample.sources, "hours", "number within 2"), "/?household=lindqvist")
+  tab.click("Settled record")
+  expect rows_about(tab, "For how many hours?")
+    == ["Erik | 40 | 40 | 40 | Both calls", "Maja | 36 | 38 | 36 | Close enough"]
+  expect tab.count(css(".differs")) == 0
+
+  tab.click("All settled records")
+  expect tab.downloads()[0].text().contains("Yes,Teacher,36,Employer")
 }

@@ -36,11 +36,12 @@ svg { display: block; max-width: none }
 .line { fill: none; stroke: var(--side); stroke-linecap: round; stroke-width: 3 }
 .line.skipping { stroke-dasharray: 0.1 5.5; stroke-width: 2.5 }
 
-circle { stroke-width: 2; transition: fill 200ms, opacity 200ms }
-.agreed { fill: var(--card); stroke: var(--foreground) }
+circle, .close { stroke-width: 2; transition: fill 200ms, opacity 200ms }
+.agreed, .close { fill: var(--card); stroke: var(--foreground) }
 .lone { fill: var(--side); stroke: var(--card) }
 .new { fill: var(--success-mark); stroke: var(--card) }
 .dropped circle { fill: var(--card); r: 3.5px; stroke: var(--input); stroke-width: 1.5 }
+.dropped .close { stroke: var(--input); stroke-width: 1.5 }
 
 .unasked circle {
   fill: var(--warning-soft);
@@ -92,6 +93,8 @@ figcaption span::before { content: "" }
 }
 
 .key-cause::before { background: var(--foreground) }
+
+.key-close::before { border: 2px solid var(--foreground); height: 11px; rotate: 45deg; width: 11px }
 
 .key-unchecked::before { background: var(--unchecked); height: 14px; width: 1.25rem }
 

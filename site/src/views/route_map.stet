@@ -23,6 +23,7 @@ pub view RouteMap(review: Review, on.pick: Size) {
       for side in Side.all { <span class="key-line {side.name}">{side.title}</span> }
       <span class="key-line skipping">"Skipped by one call"</span>
       <span class="key-agreed">"The same in both"</span>
+      if review.audit.close_count() > 0 { <span class="key-close">"Close enough"</span> }
       <span class="key-cause">"A cause"</span>
       if review.audit.callback.has(:unchecked) { <span class="key-unchecked">"Not checked"</span> }
       if not review.audit.unasked().is_empty() { <span class="key-unasked">"Still to ask"</span> }
@@ -91,6 +92,7 @@ view Dot(review: Review, stop: Stop) {
   >
     match stop.mark {
       :agreed => <circle class="agreed" cx={stop.x} cy="0" r="5.5"/>
+      :close => <path class="close" d="M{stop.x} -7l7 7l-7 7l-7 -7z"/>
       :only_in(side) => <circle class="lone {side.name}" cx={stop.x} cy={stop.y(side)} r="5"/>
       :newly_reached => <circle class="new" cx={stop.x} cy="0" r="7"/>
       :unchecked(true) => <circle class="lone interview" cx={stop.x} cy={stop.y(:interview)} r="5"/>
@@ -102,5 +104,6 @@ view Dot(review: Review, stop: Stop) {
 
 fn tip_for(review: Review, at: Size) -> Text {
   calls = Side.all.map(side => "{side.title}: {show_entry(side.record(review.audit)[at])}.")
-  "{review.steps[at].question.wording} {calls.join(" ")} Settled: {show_entry(review.audit.settled[at])}."
+  note = if review.audit.is_close(at) { " Close enough." } else { "" }
+  "{review.steps[at].question.wording} {calls.join(" ")}{note} Settled: {show_entry(review.audit.settled[at])}."
 }

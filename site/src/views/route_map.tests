@@ -1,5 +1,6 @@
 import test_tabs { css, open_tab }
-import ../sample/helpers { open_with, short_callbacks }
+import ../sample/helpers { open_with, short_callbacks, with_kind }
+import ../sample/sample
 
 with test_tabs
 
@@ -57,4 +58,14 @@ test "the map shades each question outside the form, and shows none of them as a
   expect tab.count(css("circle.interview")) == 1 + 5
   tab.click(css(".callback .choice"))
   expect tab.count(css(".dropped circle")) == 5 and tab.count(css(".unasked circle.new")) == 1
+}
+
+test "the map tells a pair that's close enough from those that are the same" {
+  expect not open_tab("/?household=lindqvist").is_visible("Close enough")
+
+  tab = open_with(with_kind(sample.sources, "hours", "number within 2"), "/?household=lindqvist")
+  expect tab.is_visible("Close enough") and tab.texts(css(".pin")) == ["1"]
+  expect tab.count(css("path.close")) == 1 and tab.count(css("circle.agreed")) == 28 - 2
+  expect tab.attribute(css("g[data-tip*='Close enough']"), "data-tip")
+    == "For how many hours? Interview: 36. Callback: 38. Close enough. Settled: 36."
 }
