@@ -18,6 +18,13 @@ const example = """
     if works = Yes
   """
 
+const example_tolerances = """
+  hours: How many hours?
+    number within 2
+  pay: How much pay?
+    number within 10%
+  """
+
 const example_forms = """
   [Callbacks]
   short: rooms, works
@@ -44,6 +51,19 @@ pub view QuestionnaireHelp() {
       "A refused or unknown answer only passes a test that names it, as "
       <code>"if pay = refused"</code>
       " does."
+    </li>
+  </ul>
+  <h2>"Numbers that are close enough"</h2>
+  <p>
+    "Give a number question a tolerance, and the calls' numbers may be that far apart without being a cause. The record keeps the interview's."
+  </p>
+  <pre>{example_tolerances}</pre>
+  <ul>
+    <li>"A percentage is of the interview's number."</li>
+    <li>"Blanks, refusals and unknowns are never close to anything."</li>
+    <li>
+      "Numbers that could lead to different questions are still a cause, as 14 and 16 are under "
+      <code>"if age >= 15"</code> "."
     </li>
   </ul>
   <h2>"Shorter callbacks"</h2>

@@ -276,3 +276,13 @@ test "forms are explained, read back, and given their columns in the blank sheet
   expect tab.downloads().map(file => Text(file.text().lines()[0]))
     == ["household,interviewer,person,pet,name", "household,form,person,pet,name"]
 }
+
+test "tolerances are explained, and a faulty one is shown on its line" {
+  set_time_limit(120s)
+  tab = start_blank()
+  expect tab.is_visible("Numbers that are close enough")
+  fill(tab, :questionnaire, "pay: Pay?\nnumber within -10%")
+  expect reading(tab) == ["Line 2: A tolerance can't be negative."]
+  fill(tab, :questionnaire, "pay: Pay?\nnumber within 10%")
+  expect reading(tab) == ["Read 1 question for the household, and 0 for each person."]
+}
