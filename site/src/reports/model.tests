@@ -5,7 +5,7 @@ import ../reading/survey { Sources, read_survey }
 import ../rules/decisions { Decisions }
 import ../rules/reviews { Review }
 import ./call_sheet { call_sheet_csv }
-import ./records { records_csv }
+import ./records { record_rows, records_csv }
 import ./tallies { slip_rows, tallies_csv, tally }
 
 const household_questions: List<Text> = ["a", "b", "c"]
@@ -27,6 +27,7 @@ data Item {
   ruling: Text,
   is_excused: Bool,
   is_repeated: Bool = true,
+  tolerance: Text = "",
 }
 
 // What a record holds for each person and question.
@@ -100,6 +101,48 @@ fn settled_record(items: [Item], interview: Record, callback: Record) -> Record 
   }
 
   record
+}
+
+fn is_within_tolerance(tolerance: Str, interview: Str, callback: Str) -> Bool {
+  (some(first), some(second)) = (interview.to_int(), callback.to_int()) else return false
+  limit = tolerance.replace("%", "").to_int() else return false
+  hundredths = if tolerance.ends_with("%") { limit * first.abs() } else { limit * 100 }
+  0 < (first - second).abs() * 100 <= hundredths
+}
+
+// A record, with another's cells for some questions.
+fn borrowing(record: Record, other: Record, keys: [(Text, Text)]) -> Record {
+  var mixed = copy record
+  for key in keys { mixed[key] = other[key] }
+
+  mixed
+}
+
+// Starts from the pairs that are within their tolerance, and takes out one at a time that could
+// decide whether a question is asked.
+fn close_enough(items: [Item], interview: Record, callback: Record) -> List<(Text, Text)> {
+  var close = items
+    .filter(it => is_within_tolerance(it.tolerance, interview[it.key()], callback[it.key()]))
+    .map(it => it.key())
+  unruled = items.map(item => Item { ..item, ruling: "" })
+  loop {
+    var sure = settled_record(unruled, interview, borrowing(callback, interview, close))
+    for key in close { sure[key] = "disputed" }
+
+    forking = close.find_where(key => {
+      (first, second) = (borrowing(sure, interview, [key]), borrowing(sure, callback, [key]))
+      items
+        .filter(it => it.may_be_reached(sure))
+        .any(
+          item => item.lines.any(
+            line => line.any(it => item.passes(it, first))
+              != line.any(it => item.passes(it, second))
+          )
+        )
+    }) else return close
+
+    _ = close.remove(forking)
+  }
 }
 
 // The position of the first slip to blame, for each question that the interview has wrong.
@@ -232,11 +275,12 @@ fn shorten(items: [Item], form: [Text]) -> List<Item> {
   })
 }
 
-fn questionnaire_text(rules: Map<Text, Lines>) -> Text {
+fn questionnaire_text(rules: Map<Text, Lines>, tolerances: Map<Text, Text>) -> Text {
   var text = ""
   for question, lines in rules {
     if question == person_questions[0] { text.add("[Each person]\n") }
-    text.add("{question}: {question}?\nnumber\n")
+    within = if tolerances.get(question) is some(it) { " within {it}" } else { "" }
+    text.add("{question}: {question}?\nnumber{within}\n")
     for line in lines {
       text.add("if {line.map(it => "{it.question} {it.operator} {it.operand}").join(" or ")}\n")
     }
@@ -285,7 +329,7 @@ fn review_of(sources: Sources, items: [Item]) -> Review {
 fn rows_of(sheet: Str) -> List<Text> { sheet.lines()[1..].map(line => Text(line)).sorted() }
 
 test "the downloads agree with a plain model of the brief" (seed: u32) {
-  has_form = each(false, true)
+  (has_form, has_tolerances) = (each(false, true), each(false, true))
   var rng = random.new(Int(seed))
   questions = household_questions + person_questions
   var rules = Map<Text, Lines>()
@@ -302,9 +346,18 @@ test "the downloads agree with a plain model of the brief" (seed: u32) {
 
   form = if has_form { make_form(edit rng, rules) } else { [] }
   if has_form { items = shorten(items, form) }
+  var tolerances = Map<Text, Text>()
+  for question in questions {
+    if has_tolerances {
+      tolerances[question] = pick(edit rng, ["0", "1", "2", "3", "50%", "100%"])
+    }
+  }
+
+  for edit item in items { item.tolerance = tolerances.get(item.question) else "" }
+
   section = if has_form { "[Callbacks]\nshort: {form.join(", ")}" } else { "" }
   sources = Sources {
-    questionnaire: "{questionnaire_text(rules)}{section}",
+    questionnaire: "{questionnaire_text(rules, tolerances)}{section}",
     interviews: sheet_text(items, people, it => copy it.interview),
     callbacks: sheet_text(items, people.reversed(), it => copy it.callback),
   }
@@ -314,7 +367,22 @@ test "the downloads agree with a plain model of the brief" (seed: u32) {
   var callback = record_of(items, it => copy it.callback)
   for item in items.filter(it => not it.is_repeated) { callback[item.key()] = "not checked" }
 
+  close = close_enough(items, interview, callback)
+  expect record_rows(review)
+      .filter(it => review.audit.is_close(it.at))
+      .map(it => key_at(review, it.at))
+      .sorted()
+    == close.sorted()
+
+  // Whatever is ruled, the callback's numbers would have led the record along the same path.
+  the_other_way = settled_record(items, borrowing(interview, callback, close), callback)
+  callback = borrowing(callback, interview, close)
   settled = settled_record(items, interview, callback)
+  expect settled.all(
+    (key, cell) => cell == the_other_way[key]
+      or (close.has(key) and is_answer(cell) and is_answer(the_other_way[key]))
+  )
+
   expect rows_of(records_csv(read_survey(sources).questionnaire, [review])) == record_lines(settled)
   expect review.progress().is_finished() == not settled.any((_, cell) => is_open(cell))
 
