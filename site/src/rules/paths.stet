@@ -103,7 +103,7 @@ pub spec fn follows_in_part(rules: [Rule], record: [Entry]) -> Bool {
   }
 }
 
-spec fn reads_no_unchecked(rule: Rule, earlier: [Entry]) -> Bool {
+pub spec fn reads_no_unchecked(rule: Rule, earlier: [Entry]) -> Bool {
   every condition in rule.conditions {
     every test in condition.tests { earlier.get(test.source) is not some(:unchecked) }
   }

@@ -74,7 +74,8 @@ pub fn open_with(sources: Sources, address: Str) -> BrowserTab {
 
 // Writes `kind`, such as "number within 2", below one of the sample's number questions.
 pub fn with_kind(sources: Sources, question: Str, kind: Str) -> Sources {
-  (above, some(rest)) = sources.questionnaire.cut_text("\n{question}: ") else panic("no such question")
+  (above, some(rest)) =
+    sources.questionnaire.cut_text("\n{question}: ") else panic("no such question")
   (wording, some(below)) = rest.cut_text("\n  number\n") else panic("it isn't a number question")
   Sources { ..sources, questionnaire: "{above}\n{question}: {wording}\n  {kind}\n{below}" }
 }
