@@ -1,6 +1,8 @@
 // Traces each difference between two records back to the question where they first parted.
 import ./answers { Answer, Entry }
+import ./closeness { accept_close }
 import ./paths { Rule, follows, follows_in_part, is_self_contained, walk, walk_part }
+import ./tolerances { Tolerance }
 
 // Where a difference came from. `parent` is the question whose answer decided whether this one was
 // asked, and `cause` is where that chain begins. A cause is its own parent.
@@ -174,19 +176,22 @@ fn inherit(rule: Rule, left: [Entry], right: [Entry], links: [Link?]) -> Link {
 }
 
 // If two calls wrote down the same things but for one answer, every difference between them is put
-// down to that answer, however far their paths then part, and whatever the second repeated.
+// down to that answer, however far their paths then part, and whatever the form and the tolerances.
 pub proof fn one_slip_is_one_cause(
   rules: [Rule],
   first: [Answer?],
   second: [Answer?],
   repeated: [Bool],
+  tolerances: [Tolerance?],
   slip: Size,
 ) {
-  require first.size == rules.size and second.size == rules.size
+  require first.size == rules.size and second.size == rules.size and tolerances.size == rules.size
   require is_self_contained(rules, repeated)
   require every at in 0..rules.size { at == slip or not repeated[at] or first[at] == second[at] }
 
-  claim every link in trace(rules, walk(rules, first), walk_part(rules, second, repeated)) {
+  spec interview = walk(rules, first)
+  spec compared = accept_close(rules, tolerances, interview, walk_part(rules, second, repeated))
+  claim every link in trace(rules, interview, compared) {
     if link is some(it) { it.cause == slip }
   }
 }
