@@ -67,8 +67,9 @@ pub fn lay_out(
 
   var steps = household_steps(questionnaire, interview, callback)
   for at, member in members {
-    // The household and the members so far are laid out, and each reads only what it may.
+    // The household and the members so far are laid out.
     invariant is_laid_out(steps, questionnaire, interview, callback, members[..at])
+    // Each of them reads only what it may.
     invariant keeps_members_apart(steps)
 
     first = person_in(interview, member.in_interview)
