@@ -162,11 +162,12 @@ These are proved, for any questionnaire, answers and rulings (site/src/rules and
 - **No answer is made up, or turned into another.** Each settled answer is one that a call or the
   supervisor gave to that very question, so a skip, a refusal and an unknown stay distinct. A
   refusal or an unknown only opens a branch that names it.
-- **Only the supervisor settles a disagreement,** and an undisputed answer on the path is kept. A
-  ruling is only used for the question and the member that it was saved under, and only while both
-  calls' answers are the ones that it was about. It isn't lost when one of those is spelled with
-  other capitals, spacing or encoding. If a row was marked as having a namesake, then or now, it has
-  to have the same summary of its answers. Marking and summing up the rows is only tested.
+- **Only the supervisor settles a disagreement,** unless it's two numbers that are close enough. An
+  undisputed answer on the path is kept. A ruling is only used for the question and the member that
+  it was saved under, and only while both calls' answers are the ones that it was about. It isn't
+  lost when one of those is spelled with other capitals, spacing or encoding. If a row was marked as
+  having a namesake, then or now, it has to have the same summary of its answers. Marking and
+  summing up the rows is only tested.
 - **A household is complete just when nothing in its record is disputed, waiting or unasked,** and no
   pair is in doubt. A cause is still to settle until it's ruled on or the settled path skips it.
 - **In the download, refused, unknown, skipped, unasked and unsettled each have a word of their
@@ -186,6 +187,19 @@ These are proved, for any questionnaire, answers and rulings (site/src/rules and
 - **The claims above and below hold whatever the form.** They need a form to have every question that
   its rules read. The questionnaire's reader refuses any other, which is tested, and every comparison
   checks it again as it runs.
+
+**Tolerances**
+
+- **Only two numbers that are within their question's tolerance are ever accepted,** with nothing
+  rounded, however large they are. With no tolerances, the calls are compared just as they are.
+- **An accepted pair counts as checked, and is no difference, cause or slip.** Wherever the settled
+  path reaches it, the record has the interview's own number, whatever was ruled.
+- **Numbers that sent the calls different ways are never accepted.** With the interview's numbers in
+  place of all that are accepted, the callback's path is still the one that its answers lead along.
+- **Numbers within their tolerance are no difference if no rule tells them apart.** Where one does,
+  accepting them because other answers decide it is only tested. So is that the callback's numbers
+  would have given the settled record the same path, whatever is ruled.
+- **The claims above and below hold whatever the tolerances.**
 
 **Members**
 
@@ -223,8 +237,9 @@ has been accepted. That proof rests on Stet's experimental model of a page.
 They begin with a questionnaire and two calls that have been read, and end with the rows and cells
 that are drawn or written. They say nothing of a call that panics. These are only tested:
 
-- Reading the questionnaire, its forms and the sheets, and matching each interview with its callback.
-  That includes keeping namesakes apart, and that no choice or free text is spelled like a gap.
+- Reading the questionnaire, its tolerances, its forms and the sheets, and matching each interview
+  with its callback. That includes keeping namesakes apart, and that no choice or free text is
+  spelled like a gap.
 - Which names and words are the same but for their case, spacing or accents' encoding. The claims
   use the page's own `plain` for that, as they use its test of which answers a question allows.
 - Guessing who is who, which pairs are in doubt, and reading back a pairing that was made by hand.
@@ -236,8 +251,8 @@ that are drawn or written. They say nothing of a call that panics. These are onl
 - All that's drawn, including the sums in headings.
 
 site/src/reports/model.tests takes made-up surveys from their text to their downloads, and compares
-those with a plain model that shares no code with the page. Its questions all take numbers, and
-half of its surveys have a form.
+those with a plain model that shares no code with the page. Its questions all take numbers.
+Half of its surveys have a form, and half have tolerances.
 site/src/rules/decisions.tests has another model, of where each decision goes when rows are moved,
 added, changed or removed. It's what checks that a new order never moves one to a different person.
 
@@ -260,6 +275,16 @@ checked at run time wherever it isn't proved.
 - Without a tolerance, numbers have to match exactly. Words and names match whatever their case and
   spacing, and whether an accented letter is one character or two. An accent itself counts, so Tomas
   isn't Tomás, and Weiß isn't Weiss.
+- Numbers that a rule tells apart are a cause even within their tolerance, since accepting them would
+  leave differences with no cause, or questions unasked. They're settled and counted like any other,
+  so a birthday across a rule's limit can still be a slip, which you can excuse. An interview's answer
+  that the form leaves unchecked can decide such a rule, as an agreed one can.
+- A tolerance has at most 4 places, like any number, and a percentage may be over 100.
+- In `choose Late, Paid within 30`, the last words are part of a choice, as they always were. They're
+  only reported as a tolerance on the wrong kind of question while the survey has some other problem,
+  as it does once a rule or a sheet says just “Paid”.
+- An accepted pair that the settled path skips or waits for has that as its basis, and is still
+  counted as close enough. If a household's only unequal answers are close enough, its calls “agree”.
 - A ruling lapses if either call's answer to that question is changed, or the question or the
   member is renamed. A namesake's rulings and pairings also lapse if any answer of theirs is added,
   changed or removed, even by adding or removing its question. They come back if the edit is
