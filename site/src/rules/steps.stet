@@ -69,6 +69,7 @@ pub fn lay_out(
   for at, member in members {
     // The household and the members so far are laid out.
     invariant is_laid_out(steps, questionnaire, interview, callback, members[..at])
+
     // Each of them reads only what it may.
     invariant keeps_members_apart(steps)
 
