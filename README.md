@@ -148,7 +148,9 @@ may then be called `form`.
 
 ## The rules that it keeps
 
-These are proved, for any questionnaire, answers and rulings (site/src/rules and site/src/reports).
+These are proved for any questionnaire, answers and rulings, whatever the forms and the tolerances
+(site/src/rules and site/src/reports). They take the members as they've been paired. Guessing who is
+who is only tested, and a wrong guess can hide differences or add some.
 
 **The settled record**
 
@@ -157,21 +159,22 @@ These are proved, for any questionnaire, answers and rulings (site/src/rules and
 - **A question is unasked just when the settled path reaches it and nobody has answered it.** An
   answer that's off its own call's path doesn't count.
 - **A question waits only while an answer that its own rule reads is open,** which means disputed,
-  unasked or waiting. It's skipped just when one of its conditions has failed and reads no open
+  unasked or waiting. It's skipped just when part of its rule has failed, and that part reads no open
   answer. So what's skipped or answered stays so, however the open questions are then ruled on.
 - **No answer is made up, or turned into another.** Each settled answer is one that a call or the
   supervisor gave to that very question, so a skip, a refusal and an unknown stay distinct. A
   refusal or an unknown only opens a branch that names it.
 - **Only the supervisor settles a disagreement,** unless it's two numbers that are close enough. An
-  undisputed answer on the path is kept. A ruling is only used for the question and the member that
-  it was saved under, and only while both calls' answers are the ones that it was about. It isn't
-  lost when one of those is spelled with other capitals, spacing or encoding. If a row was marked as
-  having a namesake, then or now, it has to have the same summary of its answers. Marking and
-  summing up the rows is only tested.
+  undisputed answer on the path is kept.
+- **A ruling is only used for its own question and member,** and only while both calls' answers are
+  the ones that it was about. Other capitals, spacing or encoding don't lose it. Someone with a
+  namesake, then or now, must still have all the same answers. Spotting namesakes, and noting their
+  answers, is only tested.
 - **A household is complete just when nothing in its record is disputed, waiting or unasked,** and no
   pair is in doubt. A cause is still to settle until it's ruled on or the settled path skips it.
 - **In the download, refused, unknown, skipped, unasked and unsettled each have a word of their
-  own,** and a member's cells are that member's settled entries.
+  own,** and a member's cells are that member's settled answers and gaps. No cell says whether the
+  member belongs, so with no questions for each person, a disputed member looks settled.
 
 **Forms**
 
@@ -184,9 +187,8 @@ These are proved, for any questionnaire, answers and rulings (site/src/rules and
   question is unchecked.
 - **The unchecked answers that are listed as dropped** are just those on the interview's path that the
   settled path skips. Which card lists each is only tested.
-- **The claims above and below hold whatever the form.** They need a form to have every question that
-  its rules read. The questionnaire's reader refuses any other, which is tested, and every comparison
-  checks it again as it runs.
+- **A form has every question that its rules read.** The proofs rely on this, and don't prove it. It's
+  tested that any other form is refused, and it's checked on every comparison.
 
 **Tolerances**
 
@@ -194,12 +196,13 @@ These are proved, for any questionnaire, answers and rulings (site/src/rules and
   rounded, however large they are. With no tolerances, the calls are compared just as they are.
 - **An accepted pair counts as checked, and is no difference, cause or slip.** Wherever the settled
   path reaches it, the record has the interview's own number, whatever was ruled.
-- **Numbers that sent the calls different ways are never accepted.** With the interview's numbers in
-  place of all that are accepted, the callback's path is still the one that its answers lead along.
-- **Numbers within their tolerance are no difference if no rule tells them apart.** Where one does,
-  accepting them because other answers decide it is only tested. So is that the callback's numbers
-  would have given the settled record the same path, whatever is ruled.
-- **The claims above and below hold whatever the tolerances.**
+- **A tolerance never decides which questions are asked.** What's proved is that the interview's
+  accepted numbers would have led the callback to the same questions on its form. That the settled
+  path is the same with either call's numbers, on the form or off it, is only tested.
+- **Numbers within their tolerance are no difference if no rule tells them apart.** That's proved
+  where each single test, such as `age >= 15`, treats the two alike. Numbers on either side of a
+  range are still a cause, as 39 and 41 are under `if hours > 39 and hours < 41`. Accepting a pair
+  because other answers decide its rule is only tested.
 
 **Members**
 
@@ -223,32 +226,32 @@ These are proved, for any questionnaire, answers and rulings (site/src/rules and
   counted under two slips, and none that differs is lost between them.
 - **A slip counts against an interviewer just when it's been ruled on and not excused.** The list
   of slips has a row for each of those, and no other.
-- **Each interviewer has one row of totals,** which are the sums over their own households. Only
-  the slips that shortened a call add to the questions cut.
+- **Each interviewer with a callback has one row of totals,** which are the sums over their own
+  households that were called back. Only the slips that shortened a call add to the questions cut.
 - **The slip rate** is that of those totals, to the nearest tenth with halves rounded up, and there's
   none just when nothing was checked. It only counts slips that are among the answers checked, so a
   household never has more of those than answers.
 
-**The page** only calls for a blank survey, the sample or clearing the decisions once a confirmation
-has been accepted. That proof rests on Stet's experimental model of a page.
+**The page** only starts a blank survey, loads the sample or clears the decisions after you've
+confirmed. That proof rests on Stet's experimental model of a page.
 
 ### Where the proofs stop
 
-They begin with a questionnaire and two calls that have been read, and end with the rows and cells
-that are drawn or written. They say nothing of a call that panics. These are only tested:
+They begin once the questionnaire and the sheets have been read, and end before anything is drawn,
+saved or written to a file. They say nothing of code that panics. These are only tested:
 
 - Reading the questionnaire, its tolerances, its forms and the sheets, and matching each interview
   with its callback. That includes keeping namesakes apart, and that no choice or free text is
   spelled like a gap.
-- Which names and words are the same but for their case, spacing or accents' encoding. The claims
-  use the page's own `plain` for that, as they use its test of which answers a question allows.
+- Which names and words are the same but for their case, spacing or accents' encoding, and which
+  answers a question allows. The proofs take the page's word for both.
 - Guessing who is who, which pairs are in doubt, and reading back a pairing that was made by hand.
 - Counting the rulings that have lapsed.
 - Finding a household's saved decisions, and putting each member's name beside their own answers.
 - Which members get a row in the downloaded record, its columns' order, how a number is written, the
-  list of questions still to ask as a sheet, and the CSV itself.
+  downloads of the counts and of the questions still to ask, and the CSV itself.
 - Making, excusing and saving a ruling, Undo, and leaving unreadable decisions alone.
-- All that's drawn, including the sums in headings.
+- All that's drawn, including the sums in headings and each answer's basis in the record.
 
 site/src/reports/model.tests takes made-up surveys from their text to their downloads, and compares
 those with a plain model that shares no code with the page. Its questions all take numbers.
