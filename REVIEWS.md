@@ -104,3 +104,101 @@ I saw each of these. Most are gaps that README.md names, and may be deliberate.
   that has a household called Tran. It says that 1 ruling has lapsed, though you've made none.
 - **A questionnaire whose lines end in a bare carriage return** is read as one line. The sample's
   begins with a comment, so it gives “Read 0 questions”, with no problem.
+
+## 2027-01-09, a second review, of 3607868
+
+I drove the built page in Chromium, and looked where the first review hadn't. Its four bugs aren't
+fixed yet, so the numbers here go on from them. These were all right:
+
+- 6,800 random steps of ruling, pairing, Undo, Redo and Back, while another tab moved, copied and
+  removed rows and changed the questionnaire. Nothing panicked, and 150 reloads changed no count.
+- Cells pasted along with a picture of them, dropped files, and files that are empty, in UTF-16 or in
+  a Windows code page. Numbers such as `1e3`, `.5` and `-0`, Greek and Cyrillic capitals, and a
+  downloaded record with formulas and quotes, read back as the interviews.
+- Sorting and downloading the counts, double clicks on doubts and on questions still to ask, very long
+  names and answers, dark mode, and a phone's width.
+- Size. A ruling took 0.2 s in a household of 30 people with 200 questions each, and an answer took
+  0.5 s with 1,500 still to ask. A key in the editor took 0.4 s with 2,000 callbacks.
+
+### Bugs, worst first
+
+**5. Turkish words and names don't match their own capitals.**
+
+    job: Job?
+      text
+
+    household,interviewer,job        household,job
+    H1,Ali,İŞÇİ                      H1,İşçi
+    H2,ALİ,Cook                      H2,Cook
+    Yılmaz,Ali,Cook                  YILMAZ,Cook
+
+- *Right:* three households whose calls agree, and one interviewer. README.md says that words and
+  names match whatever their case, and in Turkish the capitals of `i` and `ı` are `İ` and `I`.
+- *Seen:* H1 has a cause, and taking the callback's answer is a slip against Ali. Ali and ALİ each have
+  a row of totals. Yılmaz isn't compared, and Survey says “No interview to compare with: YILMAZ”.
+  Under `choose Evet, Hayır`, a cell with `HAYIR` is a problem.
+
+**6. The download can show a disputed member as settled, even with questions for each person.** This
+is bug 3 in a case that README.md doesn't except.
+
+    farms: Does anyone farm?
+      choose Yes, No
+    [Each person]
+    hours: Hours on the farm?
+      number
+      if farms = Yes
+
+    household,interviewer,person,farms,hours        household,person,farms,hours
+    H,Kim,Ana,No,                                   H,Ana,No,
+    H,Kim,Ghost,,
+
+Settle nothing, and download “All settled records”.
+
+- *Right:* something marks Ghost as unsettled, since the page has “1 difference, 1 cause” about them.
+- *Seen:* `H,Kim,Ana,No,skipped` and `H,Kim,Ghost,No,skipped`.
+
+**7. Filtering “Every slip” by an interviewer leaves out some of their slips.** This is minor.
+
+    rooms: How many rooms?
+      number
+
+    household,interviewer,rooms        household,rooms
+    A,Dana Reyes,1                     A,2
+    B,dana reyes,1                     B,2
+    C,DANA REYES,1                     C,2
+
+Take the callback's answer in each household. In Interviewers, filter “Every slip” by Dana Reyes.
+
+- *Right:* her 3 slips. Names match whatever their case, and the totals above have one Dana Reyes,
+  with 3.
+- *Seen:* only A's. The filter offers her three times, with 1 slip each.
+
+### For the owner to decide
+
+I saw each of these, and they may be deliberate.
+
+- **An interview that breaks off is a slip for each blank.** Blank all of Maja's answers after `works`
+  in the interview, and take the callback's. Priya Nair has 6 slips that shortened a call, for
+  stopping once.
+- **A callback that reached nobody counts as a check.** Add a row with only `Castillo` to the
+  callbacks. It has 4 causes and “4 answers checked”, and Priya's checked answers go from 57 to 61.
+  With a blank row in both sheets, it's “The two calls agree” and “3 answers checked”.
+- **After “Two people”, someone whom both calls list is said to be missing.** The interview has Ana,
+  F, 4 and Bob, M, 9, and the callback has their answers exchanged. The page asks if Ana is Bob, and
+  if Bob is Ana. Say “Two people” to both, and there are 4 causes, which have Ana and Bob as
+  “Not listed” in each call in turn. Nothing points to the People tab, where they can be paired.
+- **The Tab key types two spaces in a sheet that's separated by tabs.** Finish a row with Cook, Tab
+  and Hotel, under two text questions. The first is “Cook Hotel” and the second is blank, with no
+  problem on the line.
+- **Free text that says “Unsettled” or “Skipped” is read as a blank,** with no notice. With
+  “Unsettled” in the interview and “Worried” in the callback, the interview is “Unasked”, and taking
+  the callback's answer is a slip that shortened the call.
+- **A comma with no quotes shifts a row unnoticed, if its last cell is blank.** Under
+  `household,interviewer,job,place`, the row `H,Kim,Cook, part time,` has the place “part time”.
+- **One household's roster changes another's result.** With no questions for each person, B repeats
+  the whole questionnaire, its callback lists nobody, and its calls agree. Add a row for A on a roster
+  form, and each of B's members becomes a cause.
+- **The download doesn't mark a pair that's in doubt.** A household that's still at “Check people” has
+  the same rows as a settled one.
+- **Two households with one name are read as one,** if they have the same interviewer and the same
+  household answers, even with other rows between them. The second's members are then causes.
