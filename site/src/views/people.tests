@@ -1,5 +1,7 @@
 import test_tabs { BrowserTab, css, open_tab, role }
 import ../helpers { export }
+import ../reading/survey { Sources }
+import ../sample/helpers as samples { open_with }
 
 with test_tabs
 
@@ -178,4 +180,45 @@ test "a partner's long name fits a phone" {
   tab.resize(360, 740)
   tab.click("People")
   expect not tab.overflows_horizontally(css("html"))
+}
+
+// Each row has a person, sex, age and school.
+fn open_school(interview: [Text], callback: [Text]) -> BrowserTab {
+  sources = Sources {
+    questionnaire: "[Each person]\nsex: Sex?\nchoose M, F\nage: Age?\nnumber\nschool: School?\nchoose Yes, No\nif age >= 5",
+    interviews: "household,interviewer,person,sex,age,school\nH,Kim,{interview.join("\nH,Kim,")}",
+    callbacks: "household,person,sex,age,school\nH,{callback.join("\nH,")}",
+  }
+
+  tab = open_with(sources, "/")
+  tab.click("People")
+  tab
+}
+
+test "two like names whose answers are exchanged aren't paired crosswise, except by hand" {
+  (first, second) = each(("1001-03", "1001-04"), ("Mariana", "Mariama"))
+  callback: List<Text> = ["{first},F,9,Yes", "{second},F,4,"]
+  tab = open_school(["{first},F,4,", "{second},F,9,Yes"], each(callback, callback.reversed()))
+  expect partner_of(tab, first) == first and partner_of(tab, second) == second
+  expect tab.texts(css("h1")) == ["4 differences, 2 causes"] and doubts(tab) == []
+  expect tab.texts(css(".coverage")) == ["Whole questionnaire · 6 answers checked"]
+
+  tab.click("Causes")
+  expect tab.texts(css(".cause h2")) == ["Age?", "Age?"]
+
+  tab.click("People")
+  pair(tab, first, second)
+  pair(tab, second, first)
+  expect tab.texts(css("h1")) == ["The two calls agree"]
+}
+
+test "two unlike names whose answers are exchanged are each paired with itself, in doubt" {
+  tab = open_school(["Ana,F,4,", "Bob,M,9,Yes"], ["Ana,M,9,Yes", "Bob,F,4,"])
+  expect partner_of(tab, "Ana") == "Ana" and partner_of(tab, "Bob") == "Bob"
+  expect tab.texts(css("h1")) == ["6 differences, 4 causes"] and doubts(tab).size == 2
+}
+
+test "a name that one call lists twice is paired by the answers" {
+  tab = open_school(["Ana,F,70,No", "Ana,F,9,Yes"], ["Ana,F,9,Yes"])
+  expect partner_of(tab, "Ana") == "Not listed" and partner_of(tab, "Ana (2)") == "Ana"
 }
