@@ -2,7 +2,7 @@
 import text_search
 import ./answers { Answer }
 import ./forms { Form, repeats }
-import ./pairing { Pairing }
+import ./pairing { Member, Pairing }
 import ./questions { Question, plain }
 import ./steps { is_same_answer }
 import ./visits { Person }
@@ -14,6 +14,32 @@ const full_marks = 100
 const least_name_score = 60
 
 data Candidate { person: Size, partner: Size, score: Int, differences: Int }
+
+// Whether each name that both calls list exactly once is paired with itself, unless a pairing by
+// hand is about either of the two.
+pub spec fn keeps_names_together(
+  partners: [Size?],
+  interview: [Person],
+  callback: [Person],
+  by_hand: [Member],
+) -> Bool {
+  partners.size == interview.size and every person, first in interview {
+    every partner, _ in callback {
+      name = plain(first.written_name)
+      if is_only_one_called(name, interview, person)
+          and is_only_one_called(name, callback, partner)
+          and not any pair in by_hand {
+            pair.in_interview == person or pair.in_callback == partner
+          } {
+        partners[person] == partner
+      }
+    }
+  }
+}
+
+spec fn is_only_one_called(name: Str, people: [Person], position: Int) -> Bool {
+  every at, person in people { (plain(person.written_name) == name) == (at == position) }
+}
 
 // Pairs the most alike first. A tie goes to those with the fewest differences, and then to those
 // who were listed first. `form` is the callback's.

@@ -54,3 +54,38 @@ test "one of two likely people is left over" {
 }
 
 expect edit_distance("kitten", "sitting") == 3 and edit_distance("", "ab") == 2
+
+// The first three are one name, and the fourth is nearly the same.
+const spellings: List<Text> = ["Mariana Paz", "MARIANA PAZ", "mariana  paz", "Mariama Paz", "Bo"]
+
+type Spelling = Size where it < 5
+type Age = Int where 4 <= it <= 9
+data Relative { spelling: Spelling, age: Age, is_girl: Bool }
+type Family = List<Relative> where 1 <= it.size <= 4
+
+fn Relative.name(self) -> Int { max(@spelling, 2) }
+
+fn people_in(family: [Relative]) -> List<Person> {
+  family.map(
+    it => person(spellings[it.spelling], Amount(it.age), if it.is_girl { "f" } else { "m" })
+  )
+}
+
+test "a name that each call lists once is paired with itself, and the rest among themselves" (
+  first: Family,
+  second: Family,
+) {
+  shared = first
+    .map(it => it.name())
+    .filter(name => [first, second].all(family => family.count(it => it.name() == name) == 1))
+  left = [first, second].map(family => family.filter(it => not shared.has(it.name())))
+  var guesses = partners(people_in(left[0]), people_in(left[1]))
+  expected = first.map(relative => if shared.has(relative.name()) {
+    second.first_where(it => it.name() == relative.name())
+  } else {
+    guesses.remove(0).map(at => left[1][at])
+  })
+
+  found = partners(people_in(first), people_in(second))
+  expect found.map(partner => partner.map(at => second[at])) == expected
+}

@@ -4,7 +4,7 @@ import ./causes { is_checked }
 import ./decisions { Decisions, Ruling, Spot }
 import ./lapses { is_set_aside, still_stands }
 import ./layout { is_laid_out, keeps_members_apart, means_the_same }
-import ./likeness { guess_pairing, may_be_two_people }
+import ./likeness { guess_pairing, keeps_names_together, may_be_two_people }
 import ./pairing { Member, Pairing }
 import ./questions { Questionnaire, plain }
 import ./slips { Slip }
@@ -62,6 +62,12 @@ pub fn Review.new(
     and result.pairing.callback_size == callback.people.size
   claim result.members == result.pairing.members()
   claim is_laid_out(result.steps, questionnaire, interview, callback, result.members)
+  claim keeps_names_together(
+    result.pairing.partners,
+    interview.people,
+    callback.people,
+    decisions.hand_pairs(interview.people, callback.people),
+  )
 
   // A question is unchecked just when the callback didn't repeat it.
   claim every at, step in result.steps {
