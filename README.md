@@ -54,6 +54,10 @@ are experimental and have been tried mostly in Chromium.
     apart are never accepted. An accepted pair leaves the interview's own number in the record, and
     never counts against the interviewer. Without a tolerance, every survey and saved decision gives
     the answers that it did before there were tolerances.
+13. **A name that each call lists exactly once in a household is paired with itself,** whatever the
+    answers, unless you've changed either one's pairing by hand. Case and spacing don't count.
+    Everyone else is guessed from those who are left. This can be wrong, as when a callback
+    renumbers its members. Such a pair is only in doubt by rule 2, so put it right under People.
 
 ## Using it
 
@@ -149,8 +153,9 @@ may then be called `form`.
 ## The rules that it keeps
 
 These are proved for any questionnaire, answers and rulings, whatever the forms and the tolerances
-(site/src/rules and site/src/reports). They take the members as they've been paired. Guessing who is
-who is only tested, and a wrong guess can hide differences or add some.
+(site/src/rules and site/src/reports). They take the members as they've been paired. Beyond the names
+that each call lists once, guessing who is who is only tested. A wrong pair can hide differences or
+add some.
 
 **The settled record**
 
@@ -208,6 +213,8 @@ who is only tested, and a wrong guess can hide differences or add some.
 
 - **A pairing lists everyone in both calls once,** each with their own partner, however it's changed
   by hand.
+- **A name that each call lists exactly once is paired with itself,** unless a pairing by hand is
+  about either of the two.
 - **No two members of a household are given the same name.**
 - **A member's rules read only that member's answers and the household's.** Each member gets the
   questionnaire's own questions and rules, with the answers of the two people who were paired. A
@@ -245,7 +252,8 @@ saved or written to a file. They say nothing of code that panics. These are only
   spelled like a gap.
 - Which names and words are the same but for their case, spacing or accents' encoding, and which
   answers a question allows. The proofs take the page's word for both.
-- Guessing who is who, which pairs are in doubt, and reading back a pairing that was made by hand.
+- Guessing who everyone else is, which pairs are in doubt, and making and reading back a pairing by
+  hand.
 - Counting the rulings that have lapsed.
 - Finding a household's saved decisions, and putting each member's name beside their own answers.
 - Which members get a row in the downloaded record, its columns' order, how a number is written, the

@@ -41,14 +41,17 @@ spec fn is_only_one_called(name: Str, people: [Person], position: Int) -> Bool {
   every at, person in people { (plain(person.written_name) == name) == (at == position) }
 }
 
-// Pairs the most alike first. A tie goes to those with the fewest differences, and then to those
-// who were listed first. `form` is the callback's.
+// Pairs each name that both calls list once, and then the most alike of those who are left. A tie
+// goes to those with the fewest differences, and then to those who were listed first. `form` is the
+// callback's.
 pub fn guess_pairing(
   interview: [Person],
   callback: [Person],
   questions: [Question],
   form: read Form? = none,
 ) -> Pairing {
+  claim keeps_names_together(result.partners, interview, callback, [])
+
   repeated = questions.map(question => repeats(form, question.name))
   var candidates = List<Candidate>()
   for person, first in interview {
@@ -61,14 +64,43 @@ pub fn guess_pairing(
     }
   }
 
-  var pairing = Pairing(interview.size, callback.size)
+  var pairing = pair_by_name(interview, callback)
   for Candidate { person, partner, .. } in candidates.sorted_by(it => (-it.score, it.differences)) {
+    invariant keeps_names_together(pairing.partners, interview, callback, [])
+
     if pairing.partners[person] is none and not pairing.partners.has(partner) {
       pairing.set(person, partner)
     }
   }
 
   pairing
+}
+
+// Answers have no say here, or two people whose answers were exchanged would seem to agree.
+fn pair_by_name(interview: [Person], callback: [Person]) -> Pairing {
+  claim keeps_names_together(result.partners, interview, callback, [])
+
+  (names, others) = (plain_names(interview), plain_names(callback))
+  var pairing = Pairing(interview.size, callback.size)
+  for person, name in names {
+    invariant every done in 0..person {
+      if only_position(names, names[done]) == done {
+        pairing.partners[done] == only_position(others, names[done])
+      }
+    }
+
+    if only_position(names, name) == person { pairing.set(person, only_position(others, name)) }
+  }
+
+  pairing
+}
+
+fn plain_names(people: [Person]) -> List<Text> { people.map(it => plain(it.written_name)) }
+
+// Is none unless the name is there exactly once.
+fn only_position(names: [Text], name: Str) -> Size? {
+  first = try names.find(name)
+  if names[first + 1..].has(name) { none } else { first }
 }
 
 // Whether a pair needs confirming. One answer that disagrees may be just a slip.

@@ -33,8 +33,8 @@ test "twins are told apart by name, and namesakes by age" {
   twins = [person("Ana", 4, "f"), person("Ann", 4, "f")]
   expect partners(twins, twins.reversed()) == [1, 0]
   expect partners(
-    [person("Ana", 60, "f"), person("Ana (2)", 6, "f")],
-    [person("Ana", 6, "f"), person("Ana (2)", 60, "f")],
+    [person("Ana", 60, "f"), Person { ..person("Ana", 6, "f"), name: "Ana (2)" }],
+    [person("Ana", 6, "f"), Person { ..person("Ana", 60, "f"), name: "Ana (2)" }],
   ) == [1, 0]
 }
 

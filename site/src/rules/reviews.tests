@@ -265,3 +265,15 @@ test "a pair of like names is in doubt just when two of everyone's questions dis
   review.record_partner(0, 0, edit confirmed)
   expect Review(questionnaire, visits[0], visits[1], confirmed).doubtful_pairs == []
 }
+
+test "a ruling about two people who are no longer paired lapses, and goes to neither" {
+  interview: List<Text> = ["Mariana,no,4", "Mariama,,9"]
+  callback: List<Text> = ["Mariana,no,9", "Mariama,,5"]
+  var crosswise = Decisions {}
+  review_of(interview, callback).record_partner(0, 1, edit crosswise)
+  decisions = ruling(review_of(interview, callback, crosswise), 2, :number(5))
+
+  review = review_of(interview, callback, decisions)
+  expect review.pairing.partners == [0, 1]
+  expect review.lapsed_count == 1 and review.progress() == :to_settle(2)
+}
