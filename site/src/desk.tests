@@ -1,6 +1,7 @@
 import json
 import test_tabs { BrowserTab, css, open_tab, wait }
 import ./helpers { export, one_household }
+import ./sample/sample
 
 with test_tabs
 
@@ -212,4 +213,72 @@ test "Redo doesn't overwrite decisions that were damaged after everything was un
   tab.store(:local, "decisions", "broken")
   tab.press("control+shift+z")
   expect tab.is_disabled("Redo") and tab.stored(:local, "decisions") == "broken"
+}
+
+fn says_unsaved(tab: BrowserTab) -> Bool {
+  tab.texts(css("[role=alert]")).any(it => it.contains("A reload will lose"))
+}
+
+fn badges(tab: BrowserTab) -> List<Text> { tab.texts(css(".households nav .badge")) }
+
+fn go_to(tab: BrowserTab, screen: Str) { tab.click(css(`header nav a[href$="` + screen + `"]`)) }
+
+test "every screen says that rulings are unsaved, until there's room and they're saved" {
+  set_time_limit(120s)
+  tab = open_tab("/")
+  tab.click(css("#cause-1 .callback button"))
+  expect not says_unsaved(tab)
+
+  tab.set_storage_full(true)
+  for number in 2..=4 {
+    tab.click(css("#cause-{number} .callback button"))
+    expect says_unsaved(tab)
+  }
+
+  for screen in ["ask", "interviewers", "survey", "households"] {
+    go_to(tab, screen)
+    expect says_unsaved(tab)
+    expect tab.count(css("[role=alert] button")) == 0 and not tab.is_visible("Dismiss")
+  }
+
+  tab.click("Settled record")
+  tab.click("All settled records")
+  okafor = tab.downloads()[0].text().lines().filter(line => line.starts_with("Okafor"))
+  expect okafor.size == 4 and okafor.all(line => not line.contains("unsettled"))
+
+  tab.set_storage_full(false)
+  tab.click(css(".households nav strong", text: "Haddad"))
+  expect says_unsaved(tab)
+  tab.click(css(".callback .choice"))
+  expect not says_unsaved(tab)
+  tab.reload()
+  expect badges(tab)[0] == "Settled" and badges(tab)[3] == "Settled"
+}
+
+fn paste_over(tab: BrowserTab, source: Source, text: Str) {
+  tab.click(css("[role=tab]", showing: source.title))
+  tab.type("Text of the {source.name}", "")
+  tab.paste("Text of the {source.name}", text)
+}
+
+test "an edit that's unsaved keeps the notice, even if a ruling is saved meanwhile" {
+  set_time_limit(120s)
+  edited = sample.sources.callbacks.replace("Nurse", "Midwife")
+  tab = open_tab("/?screen=survey")
+  tab.set_storage_full(true)
+  paste_over(tab, :callbacks, edited)
+  expect says_unsaved(tab)
+
+  tab.set_storage_full(false)
+  go_to(tab, "households")
+  tab.click(css("#cause-1 .callback button"))
+  expect tab.stored(:local, "decisions") is not none and tab.stored(:local, "sources") is none
+  expect says_unsaved(tab)
+
+  go_to(tab, "survey")
+  paste_over(tab, :callbacks, edited)
+  expect not says_unsaved(tab)
+  tab.reload()
+  tab.click(css("[role=tab]", showing: "Callbacks"))
+  expect tab.value("Text of the callbacks") == edited
 }
