@@ -282,3 +282,65 @@ test "an edit that's unsaved keeps the notice, even if a ruling is saved meanwhi
   tab.click(css("[role=tab]", showing: "Callbacks"))
   expect tab.value("Text of the callbacks") == edited
 }
+
+table Move | target: Str {
+  rule     | "#cause-1 .callback button"
+  overrule | "#cause-1 .interview button"
+  reopen   | "#cause-1 footer button:last-child:not([aria-expanded])"
+  excuse   | "#cause-1 .verdict input"
+  pair     | ".doubt button:first-of-type"
+  undo     | "[aria-label=Undo]:enabled"
+  redo     | "[aria-label=Redo]:enabled"
+}
+
+data Turn { move: Move, is_full: Bool, is_in_other_tab: Bool }
+type Turns = List<Turn> where it.size <= 8
+
+fn shown(tab: BrowserTab) -> List<Text> { tab.texts(css("main")) }
+
+// A tab that's just been opened shows what a reload would.
+test "whenever a reload would lose a decision, the page says so" (turns: Turns) {
+  set_time_limit(120s)
+  tabs = [open_tab("/"), open_tab("/")]
+  export(tabs[0], ["Nana,Child,Female,7"], ["Rosa,Child,Female,8"])
+  var was_ever_full = false
+  for turn in turns {
+    for tab in tabs { tab.set_storage_full(turn.is_full) }
+
+    if turn.is_full { was_ever_full = true }
+    active = tabs[if turn.is_in_other_tab { 1 } else { 0 }]
+    if active.count(css(turn.move.target)) == 0 { continue }
+    active.click(css(turn.move.target))
+
+    fresh = open_tab("/")
+    for tab in tabs {
+      if shown(tab) != shown(fresh) { expect says_unsaved(tab) }
+      if not was_ever_full { expect not says_unsaved(tab) }
+    }
+
+    fresh.close()
+  }
+}
+
+test "each way of changing the survey says so when it can't be saved" {
+  set_time_limit(120s)
+  way = each("edit", "open", "Clear decisions", "Start blank", "Load the sample")
+  tab = open_tab("/?screen=survey")
+  export(tab, [elder], [elder])
+  tab.set_storage_full(true)
+  expect not says_unsaved(tab)
+  match way {
+    "edit" => paste_over(tab, Source.all[each(0..Source.all.size)], "changed")
+    "open" => {
+      tab.add_file("new.txt", "text/plain", "changed".bytes)
+      tab.drop_files(css(".editor"), ["new.txt"])
+    }
+    else => {
+      tab.click(way)
+      tab.click(if way == "Clear decisions" { "Clear them" } else { "Start over" })
+    }
+  }
+
+  wait(1m)
+  expect says_unsaved(tab)
+}
