@@ -58,6 +58,9 @@ are experimental and have been tried mostly in Chromium.
     answers, unless you've changed either one's pairing by hand. Case and spacing don't count.
     Everyone else is guessed from those who are left. This can be wrong, as when a callback
     renumbers its members. Such a pair is only in doubt by rule 2, so put it right under People.
+14. **Unsaved work never looks saved.** While the browser won't save a decision or one of the three
+    texts, every screen says so, and that a reload will lose it. That notice can't be dismissed, and
+    goes only when everything is saved. You can still work and download.
 
 ## Using it
 
@@ -258,7 +261,8 @@ saved or written to a file. They say nothing of code that panics. These are only
 - Finding a household's saved decisions, and putting each member's name beside their own answers.
 - Which members get a row in the downloaded record, its columns' order, how a number is written, the
   downloads of the counts and of the questions still to ask, and the CSV itself.
-- Making, excusing and saving a ruling, Undo, and leaving unreadable decisions alone.
+- Making, excusing and saving a ruling, Undo, leaving unreadable decisions alone, and saying what's
+  unsaved.
 - All that's drawn, including the sums in headings and each answer's basis in the record.
 
 site/src/reports/model.tests takes made-up surveys from their text to their downloads, and compares
@@ -315,6 +319,8 @@ checked at run time wherever it isn't proved.
 - With no form, a household says “Whole questionnaire” beside its answers checked. An interviewer with
   nothing checked sorts after the rates.
 - If the three saved texts can't be read, the page shows the sample's, with no notice.
+- Once there's room, the next decision saves all the decisions, and the next edit saves all three
+  texts. Neither saves the other. If another tab has saved its own meanwhile, this tab's stay unsaved.
 - Nothing is compared while any line has a problem, since an unread row would look like a slip.
 - A downloaded cell that a spreadsheet would run as a formula has a `'` put before it, which is
   taken off if that sheet is read back.

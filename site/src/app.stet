@@ -10,6 +10,7 @@ import ./views/follow_ups { CallSheet }
 import ./views/households { Households }
 import ./views/interviewers { Interviewers }
 import ./views/survey_screen { NothingToCompare, SurveyScreen }
+import ./views/unsaved { UnsavedWork }
 
 // Each of these erases every decision, and Undo can't bring them back.
 claim before desk.clear_decisions() { dialog.confirm returned true }
@@ -58,6 +59,7 @@ view Page(screen: Screen = :households, household: Text = "") at "/" {
       <UndoButtons/>
     </header>
     <title>"{screen.title} · Interview and Callback"</title>
+    <UnsavedWork/>
     if desk.are_decisions_unreadable { <UnreadableDecisions has_button={screen is not :survey}/> }
     match screen {
       :survey => <SurveyScreen/>

@@ -11,16 +11,24 @@ import ./sample/sample
 
 var history = undo.History<Map<Text, Decisions>>.new(max_steps: 100)
 
-live saved_sources = storage.slot("sources", sample.sources)
+live saved_sources = storage.slot("sources", sample.sources, shows_notice: false)
 
 // Undo would erase what another tab has decided, so it stops there.
-live saved_decisions =
-  storage.slot("decisions", sample.first_decisions, on.outside_change: @history.clear())
+live saved_decisions = storage.slot(
+  "decisions",
+  sample.first_decisions,
+  shows_notice: false,
+  on.outside_change: @history.clear(),
+)
 
 pub live sources = @saved_sources.value
 pub live is_sample = @sources == sample.sources
 pub live loaded = read_survey(@sources)
 pub live are_decisions_unreadable = @saved_decisions.is_unreadable
+
+// A slot is saved whole, so its latest save tells whether anything in it is unsaved.
+pub live are_sources_unsaved = @saved_sources.has_failed
+pub live are_decisions_unsaved = @saved_decisions.has_failed
 
 // The slot gives the sample's decisions in place of any that it can't read.
 pub live reviews = if @are_decisions_unreadable {

@@ -1,4 +1,5 @@
 import json
+import random
 import test_tabs { BrowserTab, css, open_tab, wait }
 import ./helpers { export, one_household }
 import ./sample/sample
@@ -293,32 +294,26 @@ table Move | target: Str {
   redo     | "[aria-label=Redo]:enabled"
 }
 
-data Turn { move: Move, is_full: Bool, is_in_other_tab: Bool }
-type Turns = List<Turn> where it.size <= 8
-
 fn shown(tab: BrowserTab) -> List<Text> { tab.texts(css("main")) }
 
-// A tab that's just been opened shows what a reload would.
-test "whenever a reload would lose a decision, the page says so" (turns: Turns) {
+// The onlooker decides nothing, so it shows what's saved, as a reload would.
+test "whenever a reload would lose a decision, the page says so" {
   set_time_limit(120s)
-  tabs = [open_tab("/"), open_tab("/")]
-  export(tabs[0], ["Nana,Child,Female,7"], ["Rosa,Child,Female,8"])
-  var was_ever_full = false
-  for turn in turns {
-    for tab in tabs { tab.set_storage_full(turn.is_full) }
+  var rng = random.new(each(0..12)), was_ever_full = false
+  (tabs, onlooker) = ([open_tab("/"), open_tab("/")], open_tab("/"))
+  export(onlooker, ["Nana,Child,Female,7"], ["Rosa,Child,Female,8"])
+  for _ in 0..12 {
+    is_full = rng.below(3) == 0
+    if is_full { was_ever_full = true }
+    active = tabs[if rng.below(4) == 0 { 1 } else { 0 }]
+    active.set_storage_full(is_full)
+    moves = Move.all.filter(it => active.count(css(it.target)) > 0)
+    active.click(css(moves[rng.below(moves.size)].target))
 
-    if turn.is_full { was_ever_full = true }
-    active = tabs[if turn.is_in_other_tab { 1 } else { 0 }]
-    if active.count(css(turn.move.target)) == 0 { continue }
-    active.click(css(turn.move.target))
-
-    fresh = open_tab("/")
     for tab in tabs {
-      if shown(tab) != shown(fresh) { expect says_unsaved(tab) }
+      if shown(tab) != shown(onlooker) { expect says_unsaved(tab) }
       if not was_ever_full { expect not says_unsaved(tab) }
     }
-
-    fresh.close()
   }
 }
 
@@ -343,4 +338,15 @@ test "each way of changing the survey says so when it can't be saved" {
 
   wait(1m)
   expect says_unsaved(tab)
+}
+
+test "the notice of unsaved work is in view from the last cause, on a phone too" {
+  set_time_limit(120s)
+  tab = open_tab("/")
+  tab.resize(each(1280, 360), 740)
+  tab.set_storage_full(true)
+  tab.click(css("#cause-4 .callback button"))
+  (bar, notice) = (tab.bounding_box(css(".shell > header")), tab.bounding_box(css(".unsaved")))
+  expect tab.bounding_box(css("h1")).y < 0.0 and (notice.y - bar.height).abs() <= 1.0
+  expect not tab.overflows_horizontally(css("html"))
 }
