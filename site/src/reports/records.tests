@@ -4,6 +4,7 @@ import ../reading/survey { Sources, Survey, read_survey }
 import ../rules/decisions { Decisions }
 import ../rules/questions { Kind }
 import ../rules/steps { listed }
+import ../sample/helpers { review_in, rule_on }
 import ../sample/sample
 
 const small = Sources {
@@ -157,4 +158,58 @@ test "each member has a name of their own, however they're paired" (first: Roste
   listed_names = names_in(survey, decisions)
   expect listed_names.size >= max(first.size, second.size)
   expect Set.of(listed_names.map(name => name.lower_ascii())).size == listed_names.size
+}
+
+fn download_of(sources: Sources, decisions: Map<Text, Decisions>) -> List<Text> {
+  survey = read_survey(sources)
+  csv.rows(records_csv(survey.questionnaire, survey.reviews(decisions)), ',')
+    .map(row => row.join(","))
+}
+
+test "with no questions for each person, a member whom one call lists is unsettled until ruled on" {
+  sources = Sources {
+    questionnaire: "tenure: Tenure?\nchoose Owned, Rented\n[Callbacks]\nroster: person",
+    interviews: "household,interviewer,person,tenure\nH,Kim,Ana,Owned\nH,Kim,Ghost,",
+    callbacks: "household,person\nH,Ana\nH,Chidi",
+  }
+
+  var decisions = Map<Text, Decisions>()
+  expect download_of(sources, decisions) == [
+    "household,interviewer,person,tenure,in household",
+    "H,Kim,Ana,Owned,yes",
+    "H,Kim,Ghost,Owned,unsettled",
+    "H,Kim,Chidi,Owned,unsettled",
+  ]
+
+  _ = rule_on(sources, edit decisions, "H", "Ghost person", "Not listed")
+  _ = rule_on(sources, edit decisions, "H", "Chidi person", "Listed")
+  expect download_of(sources, decisions)[1..] == ["H,Kim,Ana,Owned,yes", "H,Kim,Chidi,Owned,yes"]
+}
+
+test "a disputed member is unsettled though the household's answer skips all their questions" {
+  sources = Sources {
+    questionnaire: "farms: Farms?\nchoose Yes, No\n[Each person]\nhours: Hours?\nnumber\nif farms = Yes",
+    interviews: "household,interviewer,person,farms,hours\nH,Kim,Ana,No,\nH,Kim,Ghost,,",
+    callbacks: "household,person,farms,hours\nH,Ana,No,",
+  }
+
+  expect download_of(sources, Map())[1..]
+    == ["H,Kim,Ana,No,skipped,yes", "H,Kim,Ghost,No,skipped,unsettled"]
+}
+
+// The names in the sample's download whose last cell is this word.
+fn sample_members(word: Str, decisions: Map<Text, Decisions>) -> List<Text> {
+  rows = download_of(sample.sources, decisions).filter(row => row.ends_with(",{word}"))
+  rows.map(row => Text(row.split(',').list()[2]))
+}
+
+test "in the sample, only Chidi and Abuela are unsettled, and she only until she's confirmed" {
+  var decisions = Map<Text, Decisions>()
+  expect sample_members("unsettled", decisions) == ["Chidi", "Abuela"]
+  expect sample_members("yes", decisions).size == 16
+
+  review_in(sample.sources, decisions, "Navarro")
+    .record_partner(2, 1, edit decisions.get_or_insert("navarro", Decisions {}))
+  expect sample_members("unsettled", decisions) == ["Chidi"]
+  expect sample_members("yes", decisions).has("Abuela")
 }
