@@ -190,11 +190,14 @@ fn percentage(part: Int, whole: Int) -> Text {
 fn record_lines(settled: Record) -> List<Text> {
   members = people.filter(who => settled.get((who, "person")) is some(it) and it != "Not listed")
   if members.is_empty() {
-    return ["H,Kim,,{cells(settled, "", household_questions)},,,"]
+    return ["H,Kim,,{cells(settled, "", household_questions)},,,,"]
   }
 
   household = cells(settled, "", household_questions)
-  members.map(who => "H,Kim,{who},{household},{cells(settled, who, person_questions)}")
+  members.map(who => {
+    belongs = if settled[(who, "person")] == "Listed" { "yes" } else { "unsettled" }
+    "H,Kim,{who},{household},{cells(settled, who, person_questions)},{belongs}"
+  })
 }
 
 fn cells(record: Record, who: Text, questions: [Text]) -> Text {

@@ -213,3 +213,53 @@ test "in the sample, only Chidi and Abuela are unsettled, and she only until she
   expect sample_members("unsettled", decisions) == ["Chidi"]
   expect sample_members("yes", decisions).has("Abuela")
 }
+
+// How the two calls have someone. With other answers, or under another name, they're in doubt.
+type Listing = in_both | interview_only | callback_only | other_answers | other_name
+type Listings = List<(Listing, Bool?)> where it.size <= 4
+
+const given_names: List<Text> = ["Ana", "Bo", "Cy", "Di"]
+const other_names: List<Text> = ["Eve", "Flo", "Gus", "Hal"]
+
+// Each person's Bool is the decision about them, which is that they belong or are one person.
+test "a member says yes just when nothing is open about who they are" (listings: Listings) {
+  sheet = "household,interviewer,person,a,b\nH,Kim"
+  var sources = Sources {
+    questionnaire: "[Each person]\na: A?\nnumber\nb: B?\nnumber",
+    interviews: sheet,
+    callbacks: sheet,
+  }
+
+  for at, (listing, _) in listings {
+    name = if listing is :other_name { other_names[at] } else { given_names[at] }
+    answer = at * 10 + if listing is :other_answers { 5 } else { 0 }
+    if listing is not :callback_only {
+      sources.interviews.add("\nH,Kim,{given_names[at]},{at * 10},{at * 10}")
+    }
+
+    if listing is not :interview_only { sources.callbacks.add("\nH,Kim,{name},{answer},{answer}") }
+  }
+
+  var decisions = Map<Text, Decisions>(), expected = List<(Text, Text)>()
+  for at, (listing, decision) in listings {
+    name = given_names[at]
+    is_disputed = listing is :interview_only | :callback_only
+    is_decided = if is_disputed { decision is not none } else { decision == true }
+    if is_decided and is_disputed {
+      ruling = if decision == true { "Listed" } else { "Not listed" }
+      _ = rule_on(sources, edit decisions, "H", "{name} person", ruling)
+      if decision == false { continue }
+    } else if is_decided {
+      review = review_in(sources, decisions, "H")
+      person = review.interview.people.find_where(it => it.name == name) else panic("it's listed")
+      edit decided = decisions.get_or_insert("h", Decisions {})
+      review.record_partner(person, review.pairing.partners[person], edit decided)
+    }
+
+    expected.push((name, if is_decided or listing is :in_both { "yes" } else { "unsettled" }))
+  }
+
+  if expected.is_empty() { expected.push(("", "")) }
+  rows = download_of(sources, decisions)[1..].map(row => row.split(',').list().map(it => Text(it)))
+  expect rows.map(row => (copy row[2], copy row[row.size - 1])).sorted() == expected
+}
