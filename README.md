@@ -61,6 +61,10 @@ are experimental and have been tried mostly in Chromium.
 14. **Unsaved work never looks saved.** While the browser won't save a decision or one of the three
     texts, every screen says so, and that a reload will lose it. That notice can't be dismissed, and
     goes only when everything is saved. You can still work and download.
+15. **The download of settled records ends with `in household`.** That's `unsettled` if the member's
+    belonging is still open or their pair is in doubt, and otherwise `yes`, even where the form
+    doesn't compare members. It's blank on a row with no person. Someone who's settled as not
+    belonging has no row. If the download is read back as a sheet, that column isn't used.
 
 ## Using it
 
@@ -181,8 +185,9 @@ add some.
 - **A household is complete just when nothing in its record is disputed, waiting or unasked,** and no
   pair is in doubt. A cause is still to settle until it's ruled on or the settled path skips it.
 - **In the download, refused, unknown, skipped, unasked and unsettled each have a word of their
-  own,** and a member's cells are that member's settled answers and gaps. No cell says whether the
-  member belongs, so with no questions for each person, a disputed member looks settled.
+  own,** and a member's cells are that member's settled answers and gaps.
+- **A row only says `yes` under `in household` if that member is settled as belonging,** and their pair
+  isn't in doubt. That every other member's says `unsettled`, and no more do, is only tested.
 
 **Forms**
 

@@ -119,7 +119,7 @@ test "no decision is lost, however each of the three texts is spelled afterward"
   reviews = survey.reviews(decide_on_accented())
   expect reviews.map(review => review.progress()) == [:settled]
   expect plain(records_csv(survey.questionnaire, reviews).lines()[1])
-    == "peña,kim,mémé,maïs,pêcheuse,thé"
+    == "peña,kim,mémé,maïs,pêcheuse,thé,yes"
   expect plain(tallies_csv(tally(reviews)).lines()[1]) == "kim,1,2,0,2,1,1,4,50.0"
 }
 

@@ -55,24 +55,49 @@ table basis(interview: Entry, callback: Entry, settled: Entry) -> Text {
 pub fn records_csv(questionnaire: Questionnaire, reviews: [Review]) -> Text {
   var header: List<Text> = ["household", "interviewer", "person"]
   header.append(questionnaire.all().map(question => copy question.name))
+  header.push("in household")
   write_csv(header, reviews.flat_map(review => sheet_rows(review, questionnaire.person.size)))
 }
 
 fn sheet_rows(review: Review, person_size: Size) -> List<List<Text>> {
+  // A member who's disputed or in doubt never looks settled.
+  claim every row in result {
+    if row.last() == "yes" {
+      any at in 0..review.steps.size { is_settled_member(review, at) and row[2] == review.who(at) }
+    }
+  }
+
   start: List<Text> = [review.household(), review.interview.interviewer]
   household = cells(review, none)
   var rows = List<List<Text>>()
   for at, step in review.steps {
     if step.is_membership() and review.audit.settled[at] != Entry.answered(not_listed) {
-      rows.push(start + [review.who(at)] + household + cells(review, step.member))
+      own = cells(review, step.member)
+      rows.push(start + [review.who(at)] + household + own + [in_household(review, at)])
     }
   }
 
   if rows.is_empty() {
-    rows.push(start + [""] + household + List.filled(person_size, Text("")))
+    rows.push(start + [""] + household + List.filled(person_size + 1, Text("")))
   }
 
   rows
+}
+
+// Whether this step is a member's listing, and nothing is open about who they are.
+spec fn is_settled_member(review: Review, at: Int) -> Bool {
+  member = review.steps[at].member else return false
+  review.steps[at].is_membership()
+    and review.audit.settled[at] is :answered(answer)
+    and answer != not_listed
+    and every pair in review.doubtful_pairs { review.members.get(member) != pair }
+}
+
+// `at` is the step of a member's listing.
+fn in_household(review: Review, at: Size) -> Text {
+  member = review.members[review.steps[at].member else panic("a listing is a member's")]
+  is_open = review.audit.settled[at] is not :answered(_) or review.doubtful_pairs.has(member)
+  if is_open { "unsettled" } else { "yes" }
 }
 
 fn cells(review: Review, member: Size?) -> List<Text> {

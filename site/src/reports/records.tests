@@ -1,5 +1,6 @@
 import csv
 import ../rules/answers { Amount, Answer }
+import ../reading/sheets { Sheet }
 import ../reading/survey { Sources, Survey, read_survey }
 import ../rules/decisions { Decisions }
 import ../rules/questions { Kind }
@@ -27,12 +28,15 @@ fn lines_for(ruling: Answer?) -> List<Text> {
 
 test "the sheet keeps each kind of gap apart, and leaves out answers that are off the path" {
   expect lines_for(none) == [
-    "household,interviewer,person,a,b,c,d",
-    "H1,Kim,,1,skipped,unsettled,",
-    "H2,Kim,Al,2,refused,unasked,'=1+1",
-    "H2,Kim,Bo,2,refused,unasked,unsettled",
+    "household,interviewer,person,a,b,c,d,in household",
+    "H1,Kim,,1,skipped,unsettled,,",
+    "H2,Kim,Al,2,refused,unasked,'=1+1,yes",
+    "H2,Kim,Bo,2,refused,unasked,unsettled,unsettled",
   ]
 }
+
+// A download's last column is no question's.
+fn as_read_back(sheet: Sheet) -> Sheet { Sheet { ..sheet, ignored_columns: ["in household"] } }
 
 test "refused, unknown, skipped and unasked are written apart, and read back as they were" {
   sheet = "household,interviewer,a,b,c\nH1,Kim,unknown,,refused\nH2,Kim,refused,,Don't know\nH3,Kim,2.50,,Cook"
@@ -45,11 +49,12 @@ test "refused, unknown, skipped and unasked are written apart, and read back as 
   survey = read_survey(sources)
   text = records_csv(survey.questionnaire, survey.reviews(Map()))
   expect text.lines()[1..] == [
-    "H1,Kim,,unknown,skipped,refused",
-    "H2,Kim,,refused,skipped,unknown",
-    "H3,Kim,,2.5,unasked,Cook",
+    "H1,Kim,,unknown,skipped,refused,",
+    "H2,Kim,,refused,skipped,unknown,",
+    "H3,Kim,,2.5,unasked,Cook,",
   ]
-  expect read_survey(Sources { ..sources, interviews: text }).interviews == survey.interviews
+  expect read_survey(Sources { ..sources, interviews: text }).interviews
+    == as_read_back(survey.interviews)
 }
 
 test "nothing that's typed is written as a gap, or as another answer" (
@@ -66,7 +71,7 @@ test "nothing that's typed is written as a gap, or as another answer" (
 }
 
 test "a member has a row unless they're settled as not belonging" {
-  expect lines_for(listed)[3..] == ["H2,Kim,Bo,2,refused,unasked,x, y"]
+  expect lines_for(listed)[3..] == ["H2,Kim,Bo,2,refused,unasked,x, y,yes"]
   expect lines_for(not_listed).size == 3
 }
 
@@ -116,7 +121,7 @@ const pieces: List<Text> = ["=", "-", "@", "'", "\"", ",", " ", "07", "x"]
 
 test "whatever was read, its settled record reads back the same" (drawn: List<Piece>, rest: Text) {
   sources = survey_of("{drawn.map(piece => copy pieces[Int(piece)]).join("")}{rest}.")
-  expect read_survey(read_back(sources)).interviews == read_survey(sources).interviews
+  expect read_survey(read_back(sources)).interviews == as_read_back(read_survey(sources).interviews)
 }
 
 // The names in the person column of the settled records.
