@@ -1,6 +1,7 @@
 import json
 import random
 import test_tabs { BrowserTab, css, open_tab, wait }
+import unicode
 import ./helpers { export, one_household }
 import ./sample/sample
 
@@ -349,4 +350,58 @@ test "the notice of unsaved work is in view from the last cause, on a phone too"
   (bar, notice) = (tab.bounding_box(css(".shell > header")), tab.bounding_box(css(".unsaved")))
   expect tab.bounding_box(css("h1")).y < 0.0 and (notice.y - bar.height).abs() <= 1.0
   expect not tab.overflows_horizontally(css("html"))
+}
+
+const turkish = Sources {
+  questionnaire: "[Each person]\nage: Age?\nnumber\njob: Job?\ntext",
+  interviews: """
+    household,interviewer,person,age,job
+    Yılmaz,Ali,Işık,30,İşçi
+    İnce,Ali,İpek,60,Aşçı
+    İnce,Ali,İpek,20,Terzi
+    İnce,Ali,Kızı,9,Yok
+    """,
+  callbacks: """
+    household,person,age,job
+    Yılmaz,Işık,31,Balıkçı
+    İnce,İpek,61,Aşçı
+    İnce,İpek,20,Terzi
+    İnce,Şirin,9,Yok
+    """,
+}
+
+// The page saved this while ı and İ were letters of their own. It has rulings on Işık's age and
+// job, and on the elder İpek's age, and that Kızı is Şirin.
+const saved_with_dots = `{"yılmaz":{"rulings":[[{"question":"age","interview_name":"Işık","callback_name":"Işık","interview_row":{"name":"işık","answers":"age=30\njob=i\u0307şçi","has_namesake":false,"identical_above":0},"callback_row":{"name":"işık","answers":"age=31\njob=balıkçı","has_namesake":false,"identical_above":0}},{"answer":{"number":31.0000},"in_interview":{"number":30.0000},"in_callback":{"number":31.0000},"is_excused":false}],[{"question":"job","interview_name":"Işık","callback_name":"Işık","interview_row":{"name":"işık","answers":"age=30\njob=i\u0307şçi","has_namesake":false,"identical_above":0},"callback_row":{"name":"işık","answers":"age=31\njob=balıkçı","has_namesake":false,"identical_above":0}},{"answer":{"words":"Balıkçı"},"in_interview":{"words":"İşçi"},"in_callback":{"words":"Balıkçı"},"is_excused":false}]],"partner_rows":[],"partners":{}},"i\u0307nce":{"rulings":[[{"question":"age","interview_name":"İpek","callback_name":"İpek","interview_row":{"name":"i\u0307pek","answers":"age=60\njob=aşçı","has_namesake":true,"identical_above":0},"callback_row":{"name":"i\u0307pek","answers":"age=61\njob=aşçı","has_namesake":true,"identical_above":0}},{"answer":{"number":61.0000},"in_interview":{"number":60.0000},"in_callback":{"number":61.0000},"is_excused":false}]],"partner_rows":[[{"name":"kızı","answers":"age=9\njob=yok","has_namesake":false,"identical_above":0},{"name":"şirin","answers":"age=9\njob=yok","has_namesake":false,"identical_above":0}]],"partners":{}}}`
+
+fn open_turkish(sources: Sources) -> BrowserTab {
+  tab = open_tab("/")
+  tab.store(:local, "sources", json.encode(sources))
+  tab.store(:local, "decisions", saved_with_dots)
+  tab
+}
+
+test "decisions that were saved about Turkish names still apply, and can be changed" {
+  tab = open_turkish(turkish)
+  expect badges(tab) == ["Settled", "Settled"] and lapses(tab) == []
+  tab.click(css(".households nav strong", text: "İnce"))
+  expect lapses(tab) == [] and tab.texts(css(".choice[aria-pressed=true] strong")) == ["61"]
+
+  tab.click("Reopen")
+  expect badges(tab) == ["Settled", "1 to settle"]
+  tab.click(css(".interview .choice"))
+  tab.reload()
+  expect badges(tab) == ["Settled", "Settled"] and lapses(tab) == []
+}
+
+test "those decisions outlast an export in capitals, and can still be changed" {
+  tab = open_turkish(Sources {
+    ..turkish,
+    interviews: unicode.upper(turkish.interviews.replace("i", "İ")),
+  })
+
+  expect badges(tab) == ["Settled", "Settled"] and lapses(tab) == []
+  tab.click(css("#cause-1 button", text: "Reopen"))
+  tab.store(:local, "sources", json.encode(turkish))
+  expect badges(tab) == ["1 to settle", "Settled"] and lapses(tab) == []
 }

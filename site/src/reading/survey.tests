@@ -156,3 +156,27 @@ test "a choice with “within” in its name is still a choice" {
   choices = each("Late, Paid within 30 days", "Within 5%, Within 10%", "Paid within 30, Late")
   expect with_choices(choices, "a typo").problems(:questionnaire) == []
 }
+
+test "Turkish words and names match their own capitals, and are shown as they were written" {
+  survey = read_survey(Sources {
+    questionnaire: "job: Job?\ntext",
+    interviews: "household,interviewer,job\nH1,Ali,İŞÇİ\nH2,ALİ,Cook\nYılmaz,Ali,Cook",
+    callbacks: "household,job\nH1,İşçi\nH2,Cook\nYILMAZ,Cook",
+  })
+
+  reviews = survey.reviews(Map())
+  expect reviews.map(review => review.progress()) == [:agreed, :agreed, :agreed]
+  expect tally(reviews).map(it => (copy it.interviewer, it.households)) == [("Ali", 3)]
+  expect records_csv(survey.questionnaire, reviews).lines()[1..]
+    == ["H1,Ali,,İŞÇİ,", "H2,ALİ,,Cook,", "Yılmaz,Ali,,Cook,"]
+}
+
+test "a Turkish choice is read in capitals" {
+  expect with_choices("Evet, Hayır", "HAYIR").interviews.visits.map(it => copy it.answers[0])
+    == [some(:words("Hayır"))]
+}
+
+test "other accents still count" {
+  (first, second) = each(("Tomas", "Tomás"), ("İşçi", "Isci"), ("Iris", "Íris"), ("Zal", "Żal"))
+  expect plain(first) != plain(second) and plain(first) != plain(unicode.nfd(second))
+}
