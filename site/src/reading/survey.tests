@@ -180,3 +180,49 @@ test "other accents still count" {
   (first, second) = each(("Tomas", "Tomás"), ("İşçi", "Isci"), ("Iris", "Íris"), ("Zal", "Żal"))
   expect plain(first) != plain(second) and plain(first) != plain(unicode.nfd(second))
 }
+
+// Each list is the ways to write one letter.
+const alphabet: List<List<Text>> = [
+  ["i", "I", "ı", "İ", "I\u{307}", "i\u{307}"],
+  ["î", "Î", "i\u{302}"],
+  ["ị", "İ\u{323}", "ı\u{323}"],
+  ["s", "S"],
+  ["ş", "Ş", "S\u{327}"],
+  ["z", "Z"],
+  ["ż", "Z\u{307}"],
+]
+
+type Letter = Size where it < 7
+type Word = List<(Letter, u8, u8)> where 1 <= it.size <= 4
+
+fn write_letter(letter: Letter, way: u8) -> Text { alphabet[letter][way % alphabet[letter].size] }
+
+// One word, written in two ways.
+fn both_ways(word: Word) -> (Text, Text) {
+  (
+    word.map(((letter, way, _)) => write_letter(letter, way)).join(""),
+    word.map(((letter, _, way)) => write_letter(letter, way)).join(""),
+  )
+}
+
+test "two words are the same just when they have the same letters" (word: Word, other: Word) {
+  (first, second) = both_ways(word)
+  expect plain(first) == plain(second)
+  expect (plain(first) == plain(both_ways(other).0))
+    == (word.map(it => it.0) == other.map(it => it.0))
+}
+
+test "however a word is written, it's one household, interviewer, person, form and answer" (
+  word: Word,
+) {
+  (one, two) = both_ways(word)
+  survey = read_survey(Sources {
+    questionnaire: "a: A?\nchoose {one}, No\n[Each person]\nb: B?\ntext\nif a = {two}\n[Callbacks]\n{one}: a, b",
+    interviews: "household,interviewer,person,a,b\n{one},{one},{one},{one},{one}\nH,{two},,No",
+    callbacks: "household,form,person,a,b\n{two},{two},{two},{two},{two}\nH,,,No",
+  })
+
+  reviews = survey.reviews(Map())
+  expect reviews.map(review => review.progress()) == [:agreed, :agreed]
+  expect tally(reviews).map(it => (copy it.interviewer, it.households)) == [(one, 2)]
+}
