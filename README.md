@@ -65,6 +65,10 @@ are experimental and have been tried mostly in Chromium.
     belonging is still open or their pair is in doubt, and otherwise `yes`, even where the form
     doesn't compare members. It's blank on a row with no person. Someone who's settled as not
     belonging has no row. If the download is read back as a sheet, that column isn't used.
+16. **Wherever case is ignored in words and names, i, I, ı and İ are one letter,** since the page can't
+    know the language. The price is that Kır and Kir are the same word: one household, two namesakes,
+    or a choice that's listed twice. Other accents still count, and the page shows what was written.
+    Decisions that were saved while those letters were told apart keep their people and answers.
 
 ## Using it
 
@@ -263,7 +267,8 @@ saved or written to a file. They say nothing of code that panics. These are only
 - Guessing who everyone else is, which pairs are in doubt, and making and reading back a pairing by
   hand.
 - Counting the rulings that have lapsed.
-- Finding a household's saved decisions, and putting each member's name beside their own answers.
+- Finding a household's saved decisions, bringing older ones up to date, and putting each member's
+  name beside their own answers.
 - Which members get a row in the downloaded record, its columns' order, how a number is written, the
   downloads of the counts and of the questions still to ask, and the CSV itself.
 - Making, excusing and saving a ruling, Undo, leaving unreadable decisions alone, and saying what's
@@ -309,6 +314,8 @@ checked at run time wherever it isn't proved.
   member is renamed. A namesake's rulings and pairings also lapse if any answer of theirs is added,
   changed or removed, even by adding or removing its question. They come back if the edit is
   reversed. If two rulings come to be about one question and member, the later stands.
+- If decisions were saved under several spellings of one household, they all apply. Where two clash,
+  the one under the interview's spelling stands.
 - A ruling also counts as lapsed if a change gives its question another answer that nobody
   disputes, or has its member guessed to be someone else. Where two guesses tie, a new order of the
   rows can do that. One about a pairing that you've since changed by hand is only set aside, so long

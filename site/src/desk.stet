@@ -4,9 +4,10 @@ import extra/undo
 import widgets/toasts
 import ./reading/survey { Source, Sources, read_survey }
 import ./rules/answers { Answer }
-import ./rules/decisions { Decisions, Ruling, saved_id }
+import ./rules/decisions { Decisions, Ruling }
 import ./rules/questions { plain }
 import ./rules/reviews { Review }
+import ./rules/saved { gather, saved_ids }
 import ./sample/sample
 
 var history = undo.History<Map<Text, Decisions>>.new(max_steps: 100)
@@ -104,9 +105,15 @@ fn decide(review: Review, change: pure fn(edit Decisions)) {
   if not may_save() { return say_not_saved() }
 
   before = copy @saved_decisions.value
+  questions = copy @loaded.questionnaire.person
   @saved_decisions.change(all => {
-    id = saved_id(all, review.id())
-    change(edit all.get_or_insert(id, Decisions {}))
+    ids = saved_ids(all).get(plain(review.household())) else []
+    var decided = gather(all, ids, review.interview, review.callback, questions)
+    change(edit decided)
+
+    // They're kept under one id, or a ruling that's been reopened would come back from another.
+    all.retain((id, _) => not ids.has(id))
+    all[review.id()] = decided
   })
 
   if @saved_decisions.value != before { @history.record(before) }

@@ -405,3 +405,26 @@ test "those decisions outlast an export in capitals, and can still be changed" {
   tab.store(:local, "sources", json.encode(turkish))
   expect badges(tab) == ["1 to settle", "Settled"] and lapses(tab) == []
 }
+
+test "names that differ only in their i's are namesakes, and an answer stays with its row" {
+  tab = with_nurse(["Kır,Head,Female,44", "Kir,Head,Female,44"])
+  tab.reload()
+  expect jobs(tab) == ["nurse", "unasked"]
+  expect tab.texts(css(".follow-ups .eyebrow")) == ["Kır", "Kir (2)"]
+}
+
+// A household was ruled on as YILMAZ, and then again as Yılmaz, when those were two.
+const saved_twice = `{"yılmaz":{"rulings":[[{"question":"a"},{"answer":{"words":"new"}}]]},"yilmaz":{"rulings":[[{"question":"a"},{"answer":{"words":"old"}}],[{"question":"b"},{"answer":{"words":"only"}}]]}}`
+
+test "decisions under two spellings of a household all apply, and one that's cleared stays so" {
+  tab = open_tab("/")
+  sheet = "household,interviewer,a,b\nYılmaz,Kim"
+  blank = Sources { questionnaire: "a: A?\ntext\nb: B?\ntext", interviews: sheet, callbacks: sheet }
+  tab.store(:local, "sources", json.encode(blank))
+  tab.store(:local, "decisions", saved_twice)
+  expect jobs(tab) == ["new", "only"] and lapses(tab) == []
+  tab.click("Clear a for Household")
+  expect jobs(tab) == ["unasked", "only"]
+  tab.click("Undo")
+  expect jobs(tab) == ["new", "only"] and tab.is_visible("Undid a decision about Yılmaz.")
+}

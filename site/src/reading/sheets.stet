@@ -7,7 +7,7 @@ import ../rules/answers { Answer }
 import ../rules/forms { Form, compares_members, repeats }
 import ../rules/questions { Question, Questionnaire, means_no_answer, plain }
 import ../rules/steps { respell }
-import ../rules/visits { Person, Row, Visit }
+import ../rules/visits { Visit, list_person }
 import ./form_choices { FormChoices, find_forms }
 import ./form_lines { form_column }
 import ./problems { Mistake, Problem, mistake }
@@ -295,21 +295,5 @@ fn add_person(edit visit: Visit, name: Str, answers: List<Answer?>, questions: [
     fail mistake("This row has a person's answers, so name them in the person column.")
   }
 
-  // Namesakes are numbered, so that the page can tell them apart. Older decisions go by that too.
-  taken = Set.of(visit.people.map(person => plain(person.name)))
-  var unique_name: Text = name, number = 1
-  while taken.has(plain(unique_name)) {
-    number += 1
-    unique_name = "{name} ({number})"
-  }
-
-  var row = Row(name, answers, questions)
-  for edit other in visit.people {
-    if other.row.name != row.name { continue }
-    other.row.has_namesake = true
-    row.has_namesake = true
-    if other.row.answers == row.answers { row.identical_above += 1 }
-  }
-
-  visit.people.push(Person { name: unique_name, written_name: name, answers, row })
+  list_person(edit visit.people, name, answers, questions)
 }

@@ -1,4 +1,5 @@
 import ../rules/answers { Amount }
+import ../rules/visits { Person, Row }
 import ./questionnaire { read_questionnaire }
 
 const header = "household,interviewer,person,rooms,age"

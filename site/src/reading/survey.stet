@@ -1,8 +1,9 @@
 // Reads the three texts that make up a survey, and matches each interview with its callback.
 import json { Json }
-import ../rules/decisions { Decisions, saved_id }
+import ../rules/decisions { Decisions }
 import ../rules/questions { Questionnaire, plain }
 import ../rules/reviews { Review }
+import ../rules/saved { gather, saved_ids }
 import ../rules/visits { Visit }
 import ./problems { Problem }
 import ./questionnaire { read_questionnaire }
@@ -100,9 +101,11 @@ pub fn Survey.reviews(self, decisions: Map<Text, Decisions>) -> List<Review> {
   if @problem_count() > 0 { return [] }
 
   positions = positions_by_name(@callbacks.visits)
+  ids = saved_ids(decisions)
   @interviews.visits.filter_map(interview => {
-    callback = @callbacks.visits[try positions.get(plain(interview.household))]
-    decided = decisions.get(saved_id(decisions, interview.id())) else Decisions {}
+    name = plain(interview.household)
+    callback = @callbacks.visits[try positions.get(name)]
+    decided = gather(decisions, ids.get(name) else [], interview, callback, @questionnaire.person)
     Review(@questionnaire, interview, callback, decided)
   })
 }

@@ -2,7 +2,6 @@
 // by names and rows, so that it outlasts a new export or a new order of the questions.
 // Names are saved as they were spelled then, so each is looked up however it's spelled now.
 import json { Json }
-import unicode
 import ./answers { Answer }
 import ./pairing { Member }
 import ./questions { plain }
@@ -60,6 +59,8 @@ pub data Decisions {
   partner_rows: Map<Row, Row?> = Map(),
   // The same by names, for the pairings that were saved before rows were.
   partners: Map<Text, Text?> = Map(),
+  // This is false in those that were saved while ı and İ were letters of their own.
+  has_one_i: Bool = false,
 }
 
 pub Decisions is Json
@@ -113,17 +114,4 @@ pub fn Decisions.set_partner(edit self, person: Person, partner: Row?) {
   @partners.retain((saved, _) => plain(saved) != plain(person.name))
   @partner_rows.retain((saved, _) => not saved.is_same_as(person.row))
   @partner_rows[person.row] = partner
-}
-
-// The key of a household's decisions. Its id may have had its accents encoded another way when the
-// first of them was saved.
-pub fn saved_id(all: Map<Text, Decisions>, id: Str) -> Text {
-  if all.has(id) { return id }
-
-  composed = unicode.nfc(id)
-  for saved, _ in all {
-    if unicode.nfc(saved) == composed { return saved }
-  }
-
-  id
 }

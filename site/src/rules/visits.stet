@@ -14,14 +14,19 @@ pub data Row {
 }
 
 // Spelling doesn't count, and nor does the order of the questions.
-pub fn Row.new(name: Str, answers: [Answer?], questions: [Question]) -> Row {
+pub fn Row.new(
+  name: Str,
+  answers: [Answer?],
+  questions: [Question],
+  spell: fn(Str) -> Text = plain,
+) -> Row {
   var lines = List<Text>()
   for at, question in questions {
     answer = answers[at] else continue
-    lines.push("{plain(question.name)}={plain(show_answer(answer))}")
+    lines.push("{spell(question.name)}={spell(show_answer(answer))}")
   }
 
-  Row { name: plain(name), answers: lines.sorted().join("\n") }
+  Row { name: spell(name), answers: lines.sorted().join("\n") }
 }
 
 // Whether rows from two exports are one person's. The name is enough only if it's theirs alone in
@@ -39,6 +44,33 @@ pub data Person {
   row: Row,
 }
 
+// Adds someone to a call's people. `spell` gives the form in which names and answers are compared.
+pub fn list_person(
+  edit people: List<Person>,
+  name: Str,
+  answers: List<Answer?>,
+  questions: [Question],
+  spell: fn(Str) -> Text = plain,
+) {
+  // Namesakes are numbered, so that the page can tell them apart. Older decisions go by that too.
+  taken = Set.of(people.map(person => spell(person.name)))
+  var unique_name: Text = name, number = 1
+  while taken.has(spell(unique_name)) {
+    number += 1
+    unique_name = "{name} ({number})"
+  }
+
+  var row = Row(name, answers, questions, spell: spell)
+  for edit other in people {
+    if other.row.name != row.name { continue }
+    other.row.has_namesake = true
+    row.has_namesake = true
+    if other.row.answers == row.answers { row.identical_above += 1 }
+  }
+
+  people.push(Person { name: unique_name, written_name: name, answers, row })
+}
+
 // `answers` has an item for each of the household's questions. No two people have the same name.
 pub data Visit {
   household: Text,
@@ -48,5 +80,5 @@ pub data Visit {
   form: Form? = none,  // A callback that has one has no answers or people outside it.
 }
 
-// What the household's decisions are saved under, so a change to this would lose them.
+// What the household's decisions are saved under, and its address has.
 pub fn Visit.id(self) -> Text { ignore_case_and_spacing(@household) }

@@ -26,7 +26,7 @@ fn settle_some() -> Map<Text, Decisions> {
 }
 
 fn side_with_callback(review: Review) -> Decisions {
-  var chosen = Decisions {}
+  var chosen = Decisions { has_one_i: true }
   for cause in review.audit.causes() {
     step = review.steps[cause]
     chosen.rulings[step.spot] = step.ruling_for(step.in_callback else panic("the sample has a gap"))
