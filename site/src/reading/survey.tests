@@ -226,3 +226,21 @@ test "however a word is written, it's one household, interviewer, person, form a
   expect reviews.map(review => review.progress()) == [:agreed, :agreed]
   expect tally(reviews).map(it => (copy it.interviewer, it.households)) == [(one, 2)]
 }
+
+fn all_problems(survey: Survey) -> List<Text> {
+  Source.all.flat_map(
+    source => survey.problems(source).map(it => "{source.name} {it.line}: {it.message}")
+  )
+}
+
+test "a choice that ends like a tolerance isn't blamed for a mistake in a sheet" {
+  survey = read_survey(Sources {
+    questionnaire: "a: A?\nchoose Late, Paid within 30\nb: B?\nnumber",
+    interviews: "household,interviewer,a,b\nH,Kim,Late,x",
+    callbacks: "household,a,b\nH,Paid within 30,1",
+  })
+
+  problems = all_problems(survey)
+  expect problems.size == 1 and problems[0].starts_with("interviews 2: “x” isn't an answer to b")
+  expect survey.has_questionnaire()
+}
