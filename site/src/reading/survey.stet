@@ -44,6 +44,9 @@ pub data Survey {
 
 // The sheets are left unread until there's a sound questionnaire to read them by.
 pub fn read_survey(sources: Sources) -> Survey {
+  // Whatever is in the sheets, the questionnaire is only blamed for its own mistakes.
+  claim result.questionnaire_problems == read_questionnaire(sources.questionnaire).1
+
   (questionnaire, questionnaire_problems) = read_questionnaire(sources.questionnaire)
   var survey = Survey { questionnaire, questionnaire_problems }
   if survey.has_questionnaire() {
