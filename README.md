@@ -130,7 +130,8 @@ A number question may have a *tolerance*, which is an amount or a percentage.
   number. It's back if the tolerance is taken off.
 - Guessing and doubting people don't use tolerances.
 - Capitals, and a space before `%`, don't matter. A tolerance that's missing, negative or not one
-  number is a problem on its line, and so is one on another kind of question.
+  number is a problem on its line, and so is `text within 1`.
+- What follows `choose` is always choices, so `choose Late, Paid within 30` has no tolerance.
 
 ### Callbacks that repeat only some questions
 
@@ -251,13 +252,16 @@ add some.
   none just when nothing was checked. It only counts slips that are among the answers checked, so a
   household never has more of those than answers.
 
+**A questionnaire's problems** are those that it has when it's read alone, whatever is in the sheets.
+
 **The page** only starts a blank survey, loads the sample or clears the decisions after you've
 confirmed. That proof rests on Stet's experimental model of a page.
 
 ### Where the proofs stop
 
-They begin once the questionnaire and the sheets have been read, and end before anything is drawn,
-saved or written to a file. They say nothing of code that panics. These are only tested:
+Apart from the last two rules, they begin once the questionnaire and the sheets have been read, and
+end before anything is drawn, saved or written to a file. They say nothing of code that panics. These
+are only tested:
 
 - Reading the questionnaire, its tolerances, its forms and the sheets, and matching each interview
   with its callback. That includes keeping namesakes apart, and that no choice or free text is
@@ -305,9 +309,6 @@ checked at run time wherever it isn't proved.
   so a birthday across a rule's limit can still be a slip, which you can excuse. An interview's answer
   that the form leaves unchecked can decide such a rule, as an agreed one can.
 - A tolerance has at most 4 places, like any number, and a percentage may be over 100.
-- In `choose Late, Paid within 30`, the last words are part of a choice, as they always were. They're
-  only reported as a tolerance on the wrong kind of question while the survey has some other problem,
-  as it does once a rule or a sheet says just “Paid”.
 - An accepted pair that the settled path skips or waits for has that as its basis, and is still
   counted as close enough. If a household's only unequal answers are close enough, its calls “agree”.
 - A ruling lapses if either call's answer to that question is changed, or the question or the

@@ -8,7 +8,7 @@ import ../rules/questions {
 import ./conditions { name_letters, read_conditions }
 import ./form_lines { form_column, read_listed }
 import ./problems { Mistake, Problem, mistake }
-import ./tolerance_lines { after_within, only_for_numbers, read_tolerance }
+import ./tolerance_lines { after_within, read_tolerance }
 
 // The columns that an answer sheet has besides its questions.
 pub const reserved_names: List<Text> = ["household", "interviewer", "person"]
@@ -136,7 +136,7 @@ fn Reader.set_kind(edit self, kind: Kind) {
 // The kind is set even if the tolerance is faulty, so that only this line is a problem.
 fn Reader.set_tolerance(edit self, kind: Kind, typed: Str) {
   @set_kind(kind)
-  if kind is not :number { fail mistake(only_for_numbers) }
+  if kind is not :number { fail mistake("Only a number question can have a tolerance.") }
   at = @latest()
   @questions[at].tolerance = read_tolerance(typed)
 }

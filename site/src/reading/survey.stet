@@ -8,7 +8,6 @@ import ../rules/visits { Visit }
 import ./problems { Problem }
 import ./questionnaire { read_questionnaire }
 import ./sheets { Sheet, read_sheet }
-import ./tolerance_lines { find_tolerances_on_choices }
 
 pub table Source | title: Str      | file_name: Str {
   questionnaire  | "Questionnaire" | "questionnaire.txt"
@@ -59,12 +58,6 @@ pub fn read_survey(sources: Sources) -> Survey {
       drop_one_sided_people(edit survey.interviews, survey.callbacks, on_forms)
       drop_one_sided_people(edit survey.callbacks, survey.interviews, on_forms)
     }
-  }
-
-  // A choice may really be called “Paid within 30”, so a survey that reads that way is left alone.
-  if survey.problem_count() > 0 {
-    survey.questionnaire_problems.append(find_tolerances_on_choices(sources.questionnaire))
-    survey.questionnaire_problems.sort_by(problem => problem.line)
   }
 
   survey

@@ -143,10 +143,16 @@ fn with_choices(choices: Str, answer: Str) -> Survey {
   })
 }
 
-test "a tolerance after a list of choices is a problem on its line" {
-  survey = with_choices(each("Yes, No within 1", "Yes, No  WITHIN 10 %"), "No")
-  expect survey.problems(:questionnaire)
-    == [Problem { line: 2, message: "Only a number question can have a tolerance." }]
+test "what follows choose is never a tolerance, so a cell that leaves it off is the problem" {
+  last = each("No within 1", "No WITHIN 10 %")
+  survey = read_survey(Sources {
+    questionnaire: "a: A?\nchoose Yes, {last}",
+    interviews: "household,interviewer,a\nH,Kim,No",
+    callbacks: "household,a\nH,Yes",
+  })
+
+  expect all_problems(survey)
+    == ["interviews 2: “No” isn't an answer to a, which takes Yes, {last}, refused or unknown."]
 }
 
 test "a choice with “within” in its name is still a choice" {

@@ -2,9 +2,7 @@
 import ../rules/answers { Amount }
 import ../rules/questions { plain }
 import ../rules/tolerances { Tolerance }
-import ./problems { Problem, mistake }
-
-pub const only_for_numbers = "Only a number question can have a tolerance."
+import ./problems { mistake }
 
 // What follows “within”, if that's the text's first word.
 pub fn after_within(text: Str) -> Text? {
@@ -21,20 +19,4 @@ pub fn read_tolerance(typed: Str) -> Tolerance {
   if limit < 0 { fail mistake("A tolerance can't be negative.") }
 
   if percent is none { :amount(limit) } else { :percentage(limit) }
-}
-
-// The lines such as `choose Yes, No within 1`, whose last choice seems to have a tolerance after
-// it.
-pub fn find_tolerances_on_choices(questionnaire: Str) -> List<Problem> {
-  var found = List<Problem>()
-  for index, line in questionnaire.lines() {
-    words = plain(line)
-    choices = words.strip_prefix("choose ") else continue
-    (before, some(after)) = choices.cut_text(" within ") else continue
-    if not before.ends_with(",") and Amount.read(after.replace("%", "").trim()) is not none {
-      found.push(Problem { line: index + 1, message: only_for_numbers })
-    }
-  }
-
-  found
 }
