@@ -57,7 +57,7 @@ are experimental and have been tried mostly in Chromium.
 13. **A name that each call lists exactly once in a household is paired with itself,** whatever the
     answers, unless you've changed either one's pairing by hand. Case and spacing don't count.
     Everyone else is guessed from those who are left. This can be wrong, as when a callback
-    renumbers its members. Such a pair is only in doubt by rule 2, so put it right under People.
+    renumbers its members. Such a pair is only in doubt by rule 2, and People corrects it.
 14. **Unsaved work never looks saved.** While the browser won't save a decision or one of the three
     texts, every screen says so, and that a reload will lose it. That notice can't be dismissed, and
     goes only when everything is saved. You can still work and download.
@@ -192,7 +192,7 @@ add some.
 - **In the download, refused, unknown, skipped, unasked and unsettled each have a word of their
   own,** and a member's cells are that member's settled answers and gaps.
 - **A row only says `yes` under `in household` if that member is settled as belonging,** and their pair
-  isn't in doubt. That every other member's says `unsettled`, and no more do, is only tested.
+  isn't in doubt. That each such member does get `yes`, and the others `unsettled`, is only tested.
 
 **Forms**
 
@@ -348,6 +348,7 @@ checked at run time wherever it isn't proved.
 In site/src, rules/ has the comparison, reading/ the parsers, reports/ the counts and downloads, and
 drawing/ the map's layout. None of those has vars or views. desk.stet holds the state, and views/
 draws it. rules/layout.stet is only for the prover, and says what `lay_out` has to make.
+rules/saved.stet finds a household's saved decisions, and brings older ones up to date.
 
 The page uses Stet's look, data_table, code_view, undo, uploads, icons, dialog, toasts, tabs, menus,
 tooltips and shortcuts. These parts were left out:

@@ -80,5 +80,5 @@ pub data Visit {
   form: Form? = none,  // A callback that has one has no answers or people outside it.
 }
 
-// What the household's decisions are saved under, and its address has.
+// Names the household in the page's address, and among the saved decisions.
 pub fn Visit.id(self) -> Text { ignore_case_and_spacing(@household) }
