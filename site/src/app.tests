@@ -1,7 +1,7 @@
-import json
 import test_tabs { css, open_tab }
 import ./reading/survey { Sources }
 import ./sample/sample
+import ./testing/pages { badges, open_with, set_sources }
 
 with test_tabs
 
@@ -117,12 +117,11 @@ test "a refusal and an unknown are each settled, and drawn, as themselves" {
 }
 
 test "a difference under a household's answer says which member it's about" {
-  tab = open_tab("/")
-  tab.store(:local, "sources", json.encode(Sources {
+  tab = open_with(Sources {
     questionnaire: "cows: Cows?\nnumber\n[Each person]\nmilks: Milks?\ntext\nif cows > 0",
     interviews: "household,interviewer,person,cows,milks\nH1,Kim,Al,0\nH1,Kim,Bo",
     callbacks: "household,person,cows,milks\nH1,Bo,2,daily\nH1,Al,,never",
-  }))
+  })
 
   expect tab.texts(css(".cause .callback li")) == ["Al: Milks? never", "Bo: Milks? daily"]
 }
@@ -133,9 +132,9 @@ test "a double click is one step of Undo, which names its household" {
   tab.click(css(".households nav strong", text: "Haddad"))
   tab.click("Undo")
   expect tab.is_visible("Undid a decision about Okafor.") and tab.is_disabled("Undo")
-  expect tab.texts(css(".households nav .badge"))[0] == "4 to settle"
+  expect badges(tab)[0] == "4 to settle"
   tab.press("control+shift+z")
-  expect tab.texts(css(".households nav .badge"))[0] == "3 to settle"
+  expect badges(tab)[0] == "3 to settle"
 }
 
 test "each Undo and Redo names its household, whatever has become of the survey" {
@@ -148,7 +147,7 @@ test "each Undo and Redo names its household, whatever has become of the survey"
 
   tab = open_tab("/")
   tab.click(css("#cause-1 .callback button"))
-  tab.store(:local, "sources", json.encode(sources))
+  set_sources(tab, sources)
   for (button, verb) in [("Undo", "undid"), ("Redo", "redid")] {
     tab.click(button)
     expect tab.screen().lower_ascii().contains("{verb} a decision about okafor.")
@@ -159,8 +158,8 @@ test "two tabs keep each other's decisions, and Undo stops at the other tab's" {
   (first, second) = (open_tab("/"), open_tab("/"))
   first.click(css("#cause-1 .callback button"))
   second.click(css("#cause-2 .callback button"))
-  expect first.texts(css(".households nav .badge"))[0] == "2 to settle"
-  expect second.texts(css(".households nav .badge"))[0] == "2 to settle"
+  expect badges(first)[0] == "2 to settle"
+  expect badges(second)[0] == "2 to settle"
   expect first.is_disabled("Undo") and not second.is_disabled("Undo")
 }
 
@@ -186,12 +185,11 @@ test "random clicks and typing never break the page" {
 }
 
 test "a cause that the settled path leaves behind needs no ruling, and is no slip" {
-  tab = open_tab("/")
-  tab.store(:local, "sources", json.encode(Sources {
+  tab = open_with(Sources {
     questionnaire: "age: Age?\nnumber\njob: Job?\ntext\nif age >= 15",
     interviews: "household,interviewer,age,job\nH1,Kim,41,Cook",
     callbacks: "household,age,job\nH1,44,Nurse",
-  }))
+  })
 
   expect tab.has_text(css("#cause-2 .verdict"), "This only counts if the path reaches it")
   tab.click(css("#cause-2 .callback button"))
@@ -202,7 +200,7 @@ test "a cause that the settled path leaves behind needs no ruling, and is no sli
   tab.click("Refused")
   expect tab.has_text(css("#cause-2 .verdict"), "there's nothing to settle")
   expect tab.is_disabled(css("#cause-2 .callback button"))
-  expect tab.texts(css(".households nav .badge")) == ["Settled"]
+  expect badges(tab) == ["Settled"]
   expect tab.is_visible("This household's record is complete.")
     and not tab.is_visible("Next household")
 }
@@ -221,15 +219,15 @@ test "decisions outlast a new export that only tidies the names, and can still b
     callbacks: "household,person,age\n{household},{person},4",
   })
 
-  tab.store(:local, "sources", json.encode(exports[0]))
+  set_sources(tab, exports[0])
   tab.click(css(".callback .choice"))
-  tab.store(:local, "sources", json.encode(exports[1]))
-  expect tab.texts(css(".households nav .badge")) == ["Settled"]
+  set_sources(tab, exports[1])
+  expect badges(tab) == ["Settled"]
 
   tab.click("Not the interviewer's fault")
   expect tab.texts(css(".verdict p")) == ["Corrected, and not counted against Kim."]
   tab.click("Reopen")
-  expect tab.texts(css(".households nav .badge")) == ["1 to settle"]
-  tab.store(:local, "sources", json.encode(exports[0]))
-  expect tab.texts(css(".households nav .badge")) == ["1 to settle"]
+  expect badges(tab) == ["1 to settle"]
+  set_sources(tab, exports[0])
+  expect badges(tab) == ["1 to settle"]
 }

@@ -1,9 +1,9 @@
-import json
 import random
 import test_tabs { BrowserTab, css, open_tab, wait }
 import unicode
-import ./helpers { export, one_household }
+import ./helpers { one_household }
 import ./sample/sample
+import ./testing/pages { badges, export, fill, open_with, set_sources }
 
 with test_tabs
 
@@ -12,8 +12,7 @@ const younger: Text = "Ana,Child,Female,19"
 
 // Both calls list these rows, and the first person turns out to be a nurse.
 fn with_nurse(rows: [Text]) -> BrowserTab {
-  tab = open_tab("/")
-  export(tab, rows, rows)
+  tab = open_with(one_household(rows, rows))
   enter_job(tab, 1, "nurse")
   tab
 }
@@ -94,7 +93,7 @@ test "a namesake keeps an answer when her row is respelled, or the questions are
     relation: Relation?
       choose Child, Head
     """
-  tab.store(:local, "sources", json.encode(edited))
+  set_sources(tab, edited)
   expect jobs(tab) == ["unasked", "nurse"]
 }
 
@@ -138,7 +137,7 @@ test "decisions that can't be read are left alone until clearing them is confirm
   tab.reload()
   tab.click(css("#cause-1 .callback button"))
   expect tab.stored(:local, "decisions") == "broken" and says_unreadable(tab)
-  expect tab.texts(css(".households nav .badge"))[4] == "2 to settle"
+  expect badges(tab)[4] == "2 to settle"
   expect tab.texts(css(".done")) == ["1 of 8 finished"]
 
   tab.click("Clear decisions")
@@ -149,14 +148,15 @@ test "decisions that can't be read are left alone until clearing them is confirm
   tab.click("Clear them")
   tab.click(css("#cause-1 .callback button"))
   tab.reload()
-  expect not says_unreadable(tab) and tab.texts(css(".households nav .badge"))[0] == "3 to settle"
+  expect not says_unreadable(tab) and badges(tab)[0] == "3 to settle"
 }
 
 test "no control overwrites decisions that can't be read, however they were damaged" {
   set_time_limit(120s)
   damaged = each("broken", "", "[]", saved_by_names[..100], `{"h":{"rulings":7}}`)
-  tab = open_tab("/")
-  export(tab, [elder, "Nana,Child,Female,7"], ["Ana,Head,Female,45", "Rosa,Child,Female,7"])
+  tab = open_with(
+    one_household([elder, "Nana,Child,Female,7"], ["Ana,Head,Female,45", "Rosa,Child,Female,7"])
+  )
   tab.click(css(".callback .choice"))
   tab.click(css(".interview .choice"))
   tab.click("Undo")
@@ -171,7 +171,7 @@ test "no control overwrites decisions that can't be read, however they were dama
     tab.click(target)
   }
 
-  expect tab.texts(css(".households nav .badge")) == ["1 to settle"]
+  expect badges(tab) == ["1 to settle"]
   expect tab.count(css(".toast")) == 1 and tab.has_text(css(".toast"), "That wasn't saved")
   export(tab, [elder], [elder])
   enter_job(tab, 1, "nurse")
@@ -221,8 +221,6 @@ fn says_unsaved(tab: BrowserTab) -> Bool {
   tab.texts(css("[role=alert]")).any(it => it.contains("A reload will lose"))
 }
 
-fn badges(tab: BrowserTab) -> List<Text> { tab.texts(css(".households nav .badge")) }
-
 fn go_to(tab: BrowserTab, screen: Str) { tab.click(css(`header nav a[href$="` + screen + `"]`)) }
 
 test "every screen says that rulings are unsaved, until there's room and they're saved" {
@@ -257,18 +255,12 @@ test "every screen says that rulings are unsaved, until there's room and they're
   expect badges(tab)[0] == "Settled" and badges(tab)[3] == "Settled"
 }
 
-fn paste_over(tab: BrowserTab, source: Source, text: Str) {
-  tab.click(css("[role=tab]", showing: source.title))
-  tab.type("Text of the {source.name}", "")
-  tab.paste("Text of the {source.name}", text)
-}
-
 test "an edit that's unsaved keeps the notice, even if a ruling is saved meanwhile" {
   set_time_limit(120s)
   edited = sample.sources.callbacks.replace("Nurse", "Midwife")
   tab = open_tab("/?screen=survey")
   tab.set_storage_full(true)
-  paste_over(tab, :callbacks, edited)
+  fill(tab, :callbacks, edited)
   expect says_unsaved(tab)
 
   tab.set_storage_full(false)
@@ -278,7 +270,7 @@ test "an edit that's unsaved keeps the notice, even if a ruling is saved meanwhi
   expect says_unsaved(tab)
 
   go_to(tab, "survey")
-  paste_over(tab, :callbacks, edited)
+  fill(tab, :callbacks, edited)
   expect not says_unsaved(tab)
   tab.reload()
   tab.click(css("[role=tab]", showing: "Callbacks"))
@@ -326,7 +318,7 @@ test "each way of changing the survey says so when it can't be saved" {
   tab.set_storage_full(true)
   expect not says_unsaved(tab)
   match way {
-    "edit" => paste_over(tab, Source.all[each(0..Source.all.size)], "changed")
+    "edit" => fill(tab, Source.all[each(0..Source.all.size)], "changed")
     "open" => {
       tab.add_file("new.txt", "text/plain", "changed".bytes)
       tab.drop_files(css(".editor"), ["new.txt"])
@@ -375,8 +367,7 @@ const turkish = Sources {
 const saved_with_dots = `{"yılmaz":{"rulings":[[{"question":"age","interview_name":"Işık","callback_name":"Işık","interview_row":{"name":"işık","answers":"age=30\njob=i\u0307şçi","has_namesake":false,"identical_above":0},"callback_row":{"name":"işık","answers":"age=31\njob=balıkçı","has_namesake":false,"identical_above":0}},{"answer":{"number":31.0000},"in_interview":{"number":30.0000},"in_callback":{"number":31.0000},"is_excused":false}],[{"question":"job","interview_name":"Işık","callback_name":"Işık","interview_row":{"name":"işık","answers":"age=30\njob=i\u0307şçi","has_namesake":false,"identical_above":0},"callback_row":{"name":"işık","answers":"age=31\njob=balıkçı","has_namesake":false,"identical_above":0}},{"answer":{"words":"Balıkçı"},"in_interview":{"words":"İşçi"},"in_callback":{"words":"Balıkçı"},"is_excused":false}]],"partner_rows":[],"partners":{}},"i\u0307nce":{"rulings":[[{"question":"age","interview_name":"İpek","callback_name":"İpek","interview_row":{"name":"i\u0307pek","answers":"age=60\njob=aşçı","has_namesake":true,"identical_above":0},"callback_row":{"name":"i\u0307pek","answers":"age=61\njob=aşçı","has_namesake":true,"identical_above":0}},{"answer":{"number":61.0000},"in_interview":{"number":60.0000},"in_callback":{"number":61.0000},"is_excused":false}]],"partner_rows":[[{"name":"kızı","answers":"age=9\njob=yok","has_namesake":false,"identical_above":0},{"name":"şirin","answers":"age=9\njob=yok","has_namesake":false,"identical_above":0}]],"partners":{}}}`
 
 fn open_turkish(sources: Sources) -> BrowserTab {
-  tab = open_tab("/")
-  tab.store(:local, "sources", json.encode(sources))
+  tab = open_with(sources)
   tab.store(:local, "decisions", saved_with_dots)
   tab
 }
@@ -402,7 +393,7 @@ test "those decisions outlast an export in capitals, and can still be changed" {
 
   expect badges(tab) == ["Settled", "Settled"] and lapses(tab) == []
   tab.click(css("#cause-1 button", text: "Reopen"))
-  tab.store(:local, "sources", json.encode(turkish))
+  set_sources(tab, turkish)
   expect badges(tab) == ["1 to settle", "Settled"] and lapses(tab) == []
 }
 
@@ -417,10 +408,9 @@ test "names that differ only in their i's are namesakes, and an answer stays wit
 const saved_twice = `{"yılmaz":{"rulings":[[{"question":"a"},{"answer":{"words":"new"}}]]},"yilmaz":{"rulings":[[{"question":"a"},{"answer":{"words":"old"}}],[{"question":"b"},{"answer":{"words":"only"}}]]}}`
 
 test "decisions under two spellings of a household all apply, and one that's cleared stays so" {
-  tab = open_tab("/")
   sheet = "household,interviewer,a,b\nYılmaz,Kim"
   blank = Sources { questionnaire: "a: A?\ntext\nb: B?\ntext", interviews: sheet, callbacks: sheet }
-  tab.store(:local, "sources", json.encode(blank))
+  tab = open_with(blank)
   tab.store(:local, "decisions", saved_twice)
   expect jobs(tab) == ["new", "only"] and lapses(tab) == []
   tab.click("Clear a for Household")

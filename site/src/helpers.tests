@@ -1,6 +1,4 @@
 // A survey of one household, for the page tests of who is who.
-import json
-import test_tabs { BrowserTab }
 import ./reading/survey { Sources }
 
 const questionnaire = """
@@ -23,8 +21,4 @@ pub fn one_household(interview: [Text], callback: [Text]) -> Sources {
 
 fn sheet_of(rows: [Text]) -> Text {
   "household,interviewer,person,relation,sex,age,job\n{rows.map(row => "H,Kim,{row}\n").join("")}"
-}
-
-pub fn export(tab: BrowserTab, interview: [Text], callback: [Text]) {
-  tab.store(:local, "sources", json.encode(one_household(interview, callback)))
 }

@@ -1,6 +1,4 @@
 // The sample with forms, for the tests of callbacks that repeat only some questions.
-import json
-import test_tabs { BrowserTab, open_tab }
 import ../reading/survey { Sources, read_survey }
 import ../rules/decisions { Decisions }
 import ../rules/reviews { Review }
@@ -62,14 +60,6 @@ pub fn rule_on(
   }
 
   panic("the household has no such question")
-}
-
-// Opens the page on a survey, with no decisions.
-pub fn open_with(sources: Sources, address: Str) -> BrowserTab {
-  tab = open_tab(address)
-  tab.store(:local, "sources", json.encode(sources))
-  tab.store(:local, "decisions", json.encode(Map<Text, Decisions>()))
-  tab
 }
 
 // Writes `kind`, such as "number within 2", below one of the sample's number questions.

@@ -1,6 +1,6 @@
-import json
 import test_tabs { BrowserTab, css, open_tab }
 import ../reading/survey { Sources }
+import ../testing/pages { badges, open_with }
 
 with test_tabs
 
@@ -62,12 +62,11 @@ test "the download lists just the questions that have no answer yet" {
 }
 
 test "an answer that's off its call's path is only a hint, and a blank is a slip once it's filled" {
-  tab = open_tab("/")
-  tab.store(:local, "sources", json.encode(Sources {
+  tab = open_with(Sources {
     questionnaire: "a: A?\nnumber\nb: B?\nnumber\nif a > 2\nc: C?\nnumber",
     interviews: "household,interviewer,a,b,c\nH1,Kim,1,77,skipped",
     callbacks: "household,a,b,c\nH1,2",
-  }))
+  })
 
   tab.click("Another answer")
   tab.type(css(".cause input"), "3")
@@ -83,17 +82,16 @@ test "an answer that's off its call's path is only a hint, and a blank is a slip
 }
 
 test "a household isn't shown as complete until its last question is asked" {
-  tab = open_tab("/")
-  tab.store(:local, "sources", json.encode(Sources {
+  tab = open_with(Sources {
     questionnaire: "a: A?\ntext\nb: B?\ntext\nc: C?\ntext\nif b = refused",
     interviews: "household,interviewer,a,b,c\nH1,Kim",
     callbacks: "household,a,b,c\nH1",
-  }))
+  })
 
   expect tab.texts(css(".question small"))
     == ["Left blank.", "Left blank. More questions may follow."]
   for (wording, left) in [("A?", 2), ("B?", 1), ("C?", 1)] {
-    expect tab.texts(css(".households nav .badge")) == ["{left} to ask"]
+    expect badges(tab) == ["{left} to ask"]
     expect tab.texts(css("header nav .badge")) == ["{left}"]
     expect tab.texts(css(".done")) == ["0 of 1 finished"]
     expect not tab.is_visible("This household's record is complete.")
@@ -105,12 +103,11 @@ test "a household isn't shown as complete until its last question is asked" {
 }
 
 test "a question that one call left blank, and the other was led past, isn't called new" {
-  tab = open_tab("/")
-  tab.store(:local, "sources", json.encode(Sources {
+  tab = open_with(Sources {
     questionnaire: "a: A?\nnumber\nb: B?\nnumber\nif a > 1",
     interviews: "household,interviewer,a,b\nH1,Kim,1",
     callbacks: "household,a,b\nH1,2",
-  }))
+  })
 
   tab.click(css(".callback .choice"))
   expect tab.texts(css(".question small")) == ["Left blank. Asked if a > 1."]

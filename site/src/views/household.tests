@@ -1,8 +1,8 @@
-import json
 import test_tabs { BrowserTab, css, open_tab }
 import ../reading/survey { Source, Sources }
-import ../sample/helpers { home_and_roster, open_with, short_callbacks, with_kind }
+import ../sample/helpers { home_and_roster, short_callbacks, with_kind }
 import ../sample/sample
+import ../testing/pages { open_with, set_sources }
 
 with test_tabs
 
@@ -23,8 +23,7 @@ const farm = Sources {
 
 // Makes four rulings: a third answer, the question that it reaches, Ana's age, and that Bo belongs.
 fn settle_farm() -> BrowserTab {
-  tab = open_tab("/")
-  tab.store(:local, "sources", json.encode(farm))
+  tab = open_with(farm)
   tab.click(css("#cause-1 button", text: "Another answer"))
   tab.click("Shared")
   tab.type("Answer", "3")
@@ -65,10 +64,10 @@ test "each way that a text can take a ruling away is counted, and no other chang
   var edited = farm
   edited.set_text(source, farm.text(source).replace(from, to))
   expect edited != farm
-  tab.store(:local, "sources", json.encode(edited))
+  set_sources(tab, edited)
   expect tab.count(css(".household")) == 1 and lapsed_count(tab) == expected
 
-  tab.store(:local, "sources", json.encode(farm))
+  set_sources(tab, farm)
   expect lapsed_count(tab) == 0
 }
 
@@ -81,14 +80,14 @@ test "a ruling that another ruling's path leads past hasn't lapsed" {
 fn heading(tab: BrowserTab) -> List<Text> { tab.texts(css("h1")) + tab.texts(css(".coverage")) }
 
 test "a household shows its form and the answers checked, and only agrees on those" {
-  tab = open_with(short_callbacks(), "/")
+  tab = open_with(short_callbacks())
   expect heading(tab) == ["11 differences, 4 causes", "Form: short · 22 answers checked"]
   tab.visit("/?household=mensah")
   expect heading(tab)
     == ["The two calls agree on the 15 answers checked", "Form: short · 15 answers checked"]
   expect tab.is_visible("This household's record is complete.")
 
-  tab.store(:local, "sources", json.encode(home_and_roster()))
+  set_sources(tab, home_and_roster())
   tab.visit("/?household=tran")
   expect heading(tab)
     == ["The two calls agree on the 1 answer checked", "Form: home · 1 answer checked"]
@@ -132,7 +131,7 @@ test "a card lists the unchecked answers that its ruling dropped, until that's c
 }
 
 test "a dropped answer is on no other card" {
-  tab = open_with(short_callbacks(), "/")
+  tab = open_with(short_callbacks())
   for number in 1..=4 { tab.click(css("#cause-{number} .callback .choice")) }
 
   expect tab.texts(css(".unchecked-answers li")) == ["Are they looking for work? No"]
@@ -144,7 +143,7 @@ test "a household says how many of its answers checked are close enough" {
   expect heading(tab)[1] == "Form: short · 17 answers checked · 1 close enough"
   expect tab.is_visible("This household's record is complete.")
 
-  tab.store(:local, "sources", json.encode(with_kind(sample.sources, "hours", "number within 2")))
+  set_sources(tab, with_kind(sample.sources, "hours", "number within 2"))
   expect heading(tab)
     == ["1 difference, 1 cause", "Whole questionnaire · 28 answers checked · 1 close enough"]
 }
@@ -152,9 +151,9 @@ test "a household says how many of its answers checked are close enough" {
 test "a tolerance puts a ruling for the callback out of use, until it's taken off" {
   tab = open_with(sample.sources, "/?household=lindqvist")
   tab.click(css("#cause-2 .callback .choice"))
-  tab.store(:local, "sources", json.encode(with_kind(sample.sources, "hours", "number within 2")))
+  set_sources(tab, with_kind(sample.sources, "hours", "number within 2"))
   expect lapsed_count(tab) == 1 and tab.count(css(".cause")) == 1
 
-  tab.store(:local, "sources", json.encode(sample.sources))
+  set_sources(tab, sample.sources)
   expect lapsed_count(tab) == 0 and tab.has_text(css("#cause-2 .verdict"), "One slip by Priya Nair")
 }

@@ -1,6 +1,6 @@
-import json
 import test_tabs { BrowserTab, css, open_tab }
 import ../reading/survey { Sources }
+import ../testing/pages { open_with }
 
 with test_tabs
 
@@ -8,14 +8,7 @@ with test_tabs
 fn open_long_list() -> BrowserTab {
   rows = List.filled_by(20, at => "Flat {at} & co,{if at % 2 == 0 { "Kim" } else { "Lee" }},{at}")
   sheet = "household,interviewer,rooms\n{rows.join("\n")}"
-  tab = open_tab("/")
-  tab.store(:local, "sources", json.encode(Sources {
-    questionnaire: "rooms: Rooms?\nnumber",
-    interviews: sheet,
-    callbacks: sheet,
-  }))
-
-  tab
+  open_with(Sources { questionnaire: "rooms: Rooms?\nnumber", interviews: sheet, callbacks: sheet })
 }
 
 test "the finished households are counted" {

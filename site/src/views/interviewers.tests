@@ -1,7 +1,6 @@
-import json
 import test_tabs { BrowserTab, css, open_tab }
 import ../reading/survey { Sources }
-import ../sample/helpers { open_with }
+import ../testing/pages { open_with }
 
 with test_tabs
 
@@ -50,12 +49,11 @@ test "twelve differences from one missing person are one slip, until it's excuse
 
 test "an interviewer's bar has all their slips, however their name was typed" {
   set_time_limit(120s)
-  tab = open_tab("/")
-  tab.store(:local, "sources", json.encode(Sources {
+  tab = open_with(Sources {
     questionnaire: "a: A?\nnumber",
     interviews: "household,interviewer,a\nH1,Dana Reyes\nH2,dana reyes",
     callbacks: "household,a\nH1,1\nH2,1",
-  }))
+  })
 
   tab.click(css(".callback .choice"))
   tab.click("Next household")
@@ -86,14 +84,11 @@ test "rates sort as numbers, and with nothing checked there's a dash, which down
       at => "{household},{name},{if at < size { "P{at}" } else { "" }}",
     )
   )
-  tab = open_with(
-    Sources {
-      questionnaire: "a: A?\nnumber\n[Callbacks]\nfull: a, person\nroster: person",
-      interviews: "household,interviewer,person,a\nD,Di\n{rows.map(row => "{row},1").join("\n")}",
-      callbacks: "household,interviewer,person,a,form\nD,,,,roster\n{rows.map(row => "{row},2,full").join("\n")}",
-    },
-    "/",
-  )
+  tab = open_with(Sources {
+    questionnaire: "a: A?\nnumber\n[Callbacks]\nfull: a, person\nroster: person",
+    interviews: "household,interviewer,person,a\nD,Di\n{rows.map(row => "{row},1").join("\n")}",
+    callbacks: "household,interviewer,person,a,form\nD,,,,roster\n{rows.map(row => "{row},2,full").join("\n")}",
+  })
 
   for household in ["a", "b", "c"] {
     tab.visit("/?household={household}")

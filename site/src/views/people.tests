@@ -1,7 +1,7 @@
 import test_tabs { BrowserTab, css, open_tab, role }
-import ../helpers { export }
+import ../helpers { one_household }
 import ../reading/survey { Sources }
-import ../sample/helpers as samples { open_with }
+import ../testing/pages { open_with }
 
 with test_tabs
 
@@ -76,8 +76,7 @@ test "a cause on the map is reached from another tab" {
 fn doubts(tab: BrowserTab) -> List<Text> { tab.texts(css(".doubt p")) }
 
 test "like names are in doubt if two details disagree, and the notice shows those" {
-  tab = open_tab("/")
-  export(tab, ["Mario,Child,Male,30"], ["Maria,Child,Female,6"])
+  tab = open_with(one_household(["Mario,Child,Male,30"], ["Maria,Child,Female,6"]))
   expect doubts(tab) == [
     "Is “Mario” in the interview the same person as “Maria” in the callback? They disagree on sex (Male against Female) and age (30 against 6).",
   ]
@@ -90,17 +89,18 @@ test "like names are in doubt if two details disagree, and the notice shows thos
 }
 
 test "a birthday or a refusal is no second disagreement" {
-  tab = open_tab("/")
-  export(tab, ["Mario,Child,Male,30"], ["Maria,Child,Female,{each("31", "refused")}"])
+  tab = open_with(
+    one_household(["Mario,Child,Male,30"], ["Maria,Child,Female,{each("31", "refused")}"])
+  )
   expect tab.texts(css(".cause hgroup p")) == ["Mario", "Mario"] and doubts(tab) == []
 }
 
 test "people who are listed by number are in doubt when their answers are exchanged" {
-  tab = open_tab("/")
-  export(
-    tab,
-    ["1,Head,Male,40", "2,Child,Female,7", "3,Child,Male,12"],
-    ["1,Head,Male,40", "2,Child,Male,12", "3,Child,Female,7"],
+  tab = open_with(
+    one_household(
+      ["1,Head,Male,40", "2,Child,Female,7", "3,Child,Male,12"],
+      ["1,Head,Male,40", "2,Child,Male,12", "3,Child,Female,7"],
+    )
   )
   expect doubts(tab) == [
     "Is “2” in the interview the same person as “2” in the callback? They disagree on sex (Female against Male) and age (7 against 12).",
@@ -175,8 +175,7 @@ test "picking the partner that someone already has is no decision" {
 test "a partner's long name fits a phone" {
   set_time_limit(120s)
   row: Text = "María de la Santísima Trinidad Ruiz y Picasso,Head,Female,44"
-  tab = open_tab("/")
-  export(tab, [row], [row])
+  tab = open_with(one_household([row], [row]))
   tab.resize(360, 740)
   tab.click("People")
   expect not tab.overflows_horizontally(css("html"))
@@ -190,7 +189,7 @@ fn open_school(interview: [Text], callback: [Text]) -> BrowserTab {
     callbacks: "household,person,sex,age,school\nH,{callback.join("\nH,")}",
   }
 
-  tab = open_with(sources, "/")
+  tab = open_with(sources)
   tab.click("People")
   tab
 }

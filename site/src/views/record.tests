@@ -1,8 +1,8 @@
-import json
 import test_tabs { BrowserTab, css, open_tab, wait }
 import ../reading/survey { Sources }
-import ../sample/helpers { open_with, short_callbacks, with_kind }
+import ../sample/helpers { short_callbacks, with_kind }
 import ../sample/sample
+import ../testing/pages { open_with }
 
 with test_tabs
 
@@ -62,12 +62,11 @@ test "the record follows an Undo that takes a member away" {
 
 test "an answer that's off its call's path is shown beside that call, and isn't used" {
   set_time_limit(120s)
-  tab = open_tab("/")
-  tab.store(:local, "sources", json.encode(Sources {
+  tab = open_with(Sources {
     questionnaire: "a: A?\nnumber\nb: Stray?\nnumber\nif a > 1",
     interviews: "household,interviewer,a,b\nH1,Kim,1,77",
     callbacks: "household,a,b\nH1,1",
-  }))
+  })
 
   tab.click("Settled record")
   expect rows_about(tab, "Stray")

@@ -1,6 +1,7 @@
 import test_tabs { css, open_tab }
-import ../sample/helpers { open_with, short_callbacks, with_kind }
+import ../sample/helpers { short_callbacks, with_kind }
 import ../sample/sample
+import ../testing/pages { open_with }
 
 with test_tabs
 

@@ -1,5 +1,6 @@
 import test_tabs { BrowserTab, css, open_tab, wait }
 import ../sample/sample
+import ../testing/pages { badges, fill }
 
 with test_tabs
 
@@ -11,12 +12,6 @@ fn start_blank() -> BrowserTab {
   tab.click("Start blank")
   tab.click("Start over")
   tab
-}
-
-fn fill(tab: BrowserTab, source: Source, text: Str) {
-  tab.click(css("[role=tab]", showing: source.title))
-  tab.type("Text of the {source.name}", "")
-  tab.paste("Text of the {source.name}", text)
 }
 
 fn reading(tab: BrowserTab) -> List<Text> { tab.texts(css(".reading p")) }
@@ -154,7 +149,7 @@ test "starting over asks first, and forgets the decisions" {
   tab.click("Load the sample")
   tab.click("Start over")
   tab.click("Households")
-  expect tab.is_disabled("Undo") and tab.texts(css(".households nav .badge"))[0] == "4 to settle"
+  expect tab.is_disabled("Undo") and badges(tab)[0] == "4 to settle"
 }
 
 test "a blank survey keeps no decision for a household of the same name" {
@@ -197,7 +192,7 @@ test "clearing the decisions asks first, removes them all with their history, an
   tab.visit("/?household=navarro")
   tab.reload()
   expect tab.is_visible("Same person") and finished(tab) == ["1 of 8 finished"]
-  expect tab.texts(css(".households nav .badge"))[7] == "Calls agree"
+  expect badges(tab)[7] == "Calls agree"
   tab.click("Survey")
   for source in Source.all {
     tab.click(css("[role=tab]", text: source.title))

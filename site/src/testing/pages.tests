@@ -1,0 +1,33 @@
+// Ways to open the page, work on it and read it back, for all the page tests.
+import json
+import test_tabs { BrowserTab, css, open_tab }
+import ../helpers { one_household }
+import ../reading/survey { Source, Sources }
+
+// Opens the page on a survey, with no decisions.
+pub fn open_with(sources: Sources, address: Str = "/") -> BrowserTab {
+  tab = open_tab(address)
+  set_sources(tab, sources)
+  tab.store(:local, "decisions", "\{}")
+  tab
+}
+
+// Replaces all three texts, as another tab would, and keeps the decisions.
+pub fn set_sources(tab: BrowserTab, sources: Sources) {
+  tab.store(:local, "sources", json.encode(sources))
+}
+
+// Replaces the sheets with a new export of one household.
+pub fn export(tab: BrowserTab, interview: [Text], callback: [Text]) {
+  set_sources(tab, one_household(interview, callback))
+}
+
+// Replaces one text in the editor of the Survey screen.
+pub fn fill(tab: BrowserTab, source: Source, text: Str) {
+  tab.click(css("[role=tab]", showing: source.title))
+  tab.type("Text of the {source.name}", "")
+  tab.paste("Text of the {source.name}", text)
+}
+
+// How far each household in the list has got.
+pub fn badges(tab: BrowserTab) -> List<Text> { tab.texts(css(".households nav .badge")) }
