@@ -1,9 +1,9 @@
 import random
 import test_tabs { BrowserTab, css, open_tab, wait }
 import unicode
-import ./helpers { one_household }
 import ./sample/sample
 import ./testing/pages { badges, export, fill, open_with, set_sources }
+import ./testing/surveys { family, one_household }
 
 with test_tabs
 
@@ -12,7 +12,7 @@ const younger: Text = "Ana,Child,Female,19"
 
 // Both calls list these rows, and the first person turns out to be a nurse.
 fn with_nurse(rows: [Text]) -> BrowserTab {
-  tab = open_with(one_household(rows, rows))
+  tab = open_with(one_household(family, rows, rows))
   enter_job(tab, 1, "nurse")
   tab
 }
@@ -81,7 +81,7 @@ test "a household with lapsed rulings can be complete" {
 test "a namesake keeps an answer when her row is respelled, or the questions are reordered" {
   tab = with_nurse([elder, younger])
   rows: List<Text> = [younger, "ANA,head,female,44.0"]
-  var edited = one_household(rows, rows)
+  var edited = one_household(family, rows, rows)
   edited.questionnaire = """
     [Each person]
     AGE: Age?
@@ -155,7 +155,11 @@ test "no control overwrites decisions that can't be read, however they were dama
   set_time_limit(120s)
   damaged = each("broken", "", "[]", saved_by_names[..100], `{"h":{"rulings":7}}`)
   tab = open_with(
-    one_household([elder, "Nana,Child,Female,7"], ["Ana,Head,Female,45", "Rosa,Child,Female,7"])
+    one_household(
+      family,
+      [elder, "Nana,Child,Female,7"],
+      ["Ana,Head,Female,45", "Rosa,Child,Female,7"],
+    )
   )
   tab.click(css(".callback .choice"))
   tab.click(css(".interview .choice"))

@@ -1,10 +1,13 @@
-import ../sample/helpers { home_and_roster, short_callbacks, with_forms }
 import ../sample/sample
+import ../sample/variants { home_and_roster, short_callbacks, with_forms }
+import ../testing/surveys { complaints }
 import ./sheets { Sheet }
 import ./survey { Sources, read_survey }
 
+const two_forms = home_and_roster()
+
 fn callbacks_from(text: Str) -> Sheet {
-  read_survey(Sources { ..home_and_roster(), callbacks: text }).callbacks
+  read_survey(Sources { ..two_forms, callbacks: text }).callbacks
 }
 
 fn forms_in(sheet: Sheet) -> List<Text> {
@@ -12,12 +15,8 @@ fn forms_in(sheet: Sheet) -> List<Text> {
   sheet.visits.map(visit => "{visit.household} {visit.form?.name else "whole"}")
 }
 
-fn complaints(text: Str) -> List<Text> {
-  callbacks_from(text).problems.map(problem => "{problem.line}: {problem.message}")
-}
-
 test "a household's form is on any of its rows, in any capitals" {
-  expect forms_in(read_survey(home_and_roster()).callbacks) == ["Tran home", "Okafor roster"]
+  expect forms_in(read_survey(two_forms).callbacks) == ["Tran home", "Okafor roster"]
 
   sheet = callbacks_from("person,FORM,household\nAna,,A\nBo,roster,B\nCy, ROSTER,a\nDi,Roster,B")
   expect forms_in(sheet) == ["A roster", "B roster"] and sheet.ignored_columns == []
@@ -27,15 +26,17 @@ test "without the column, every household has the first form, and needs only its
   expect read_survey(short_callbacks()).callbacks.visits.map(it => copy it.form?.name)
     == List.filled(8, some(Text("short")))
   expect forms_in(callbacks_from("household,tenure\nA,Owned")) == ["A home"]
-  expect complaints("household,person\nA,Ana") == ["1: The first row has no column for tenure."]
+  expect complaints(:callbacks, "household,person\nA,Ana", survey: two_forms)
+    == ["1: The first row has no column for tenure."]
 }
 
 test "only the forms that are used need their columns" {
   expect forms_in(callbacks_from("household,form,tenure\nA,home,Owned")) == ["A home"]
-  expect complaints("household,form,tenure\nA,home\nB,roster")
+  expect complaints(:callbacks, "household,form,tenure\nA,home\nB,roster", survey: two_forms)
     == ["1: The first row has no column for person."]
-  expect complaints("household,form,tenure,Form") == ["1: The first row has two columns for form."]
-  expect complaints("household,form,tenure,rent,rent\nA,home")
+  expect complaints(:callbacks, "household,form,tenure,Form", survey: two_forms)
+    == ["1: The first row has two columns for form."]
+  expect complaints(:callbacks, "household,form,tenure,rent,rent\nA,home", survey: two_forms)
     == ["1: The first row has two columns for rent."]
 }
 
@@ -47,23 +48,24 @@ test "each thing that a household's form doesn't cover is a problem on its row" 
     (",,Emeka", ",home,Emeka", "4: An earlier row gives Okafor the form roster."),
   )
 
-  expect complaints(home_and_roster().callbacks.replace(from, to)) == [expected]
+  expect complaints(:callbacks, two_forms.callbacks.replace(from, to), survey: two_forms)
+    == [expected]
 }
 
 test "an answer outside the form is found above the row that names the form, and a gap is none" {
   rows = "A,,Ana,refused\nA,,Bo,skipped\nA,roster,Cy"
-  expect complaints("household,form,person,age\n{rows}")
+  expect complaints(:callbacks, "household,form,person,age\n{rows}", survey: two_forms)
     == ["2: The form roster doesn't repeat age, so leave that blank."]
 }
 
 test "a household with no form needs every column" {
-  found = complaints(home_and_roster().callbacks.replace("Home", ""))
+  found = complaints(:callbacks, two_forms.callbacks.replace("Home", ""), survey: two_forms)
   expect found.size == 1 and found[0].starts_with("1: The first row has no column for rent, ")
   expect found[0].ends_with("clinic, fee. Tran has no form, so it repeats every question.")
 }
 
 test "a row that isn't CSV is reported, and not the form that it hid" {
-  found = complaints("household,form,person\nA,,Ana\nA,roster,\"Bo")
+  found = complaints(:callbacks, "household,form,person\nA,,Ana\nA,roster,\"Bo", survey: two_forms)
   expect found.size == 1 and found[0].starts_with("3: This isn't CSV")
 }
 
@@ -79,7 +81,7 @@ test "a form column is unused in the interviews, and without a [Callbacks] secti
   expect survey.reviews(Map()) == read_survey(sample.sources).reviews(Map())
 
   interviews = with_form_column(sample.sources.interviews, "home")
-  expect read_survey(Sources { ..home_and_roster(), interviews }).interviews
+  expect read_survey(Sources { ..two_forms, interviews }).interviews
     == Sheet { ..survey.interviews, ignored_columns: ["form"] }
 }
 

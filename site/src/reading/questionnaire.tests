@@ -1,6 +1,7 @@
 import ../rules/paths { Check }
 import ../rules/tolerances { Tolerance }
 import ../sample/sample
+import ../testing/surveys { complaints }
 
 const opening = """
   [Household]
@@ -22,10 +23,6 @@ fn rule_for(lines: Str) -> List<List<(Size, Check)>> {
   (questionnaire, problems) = read_questionnaire("{opening}\n{lines}")
   expect problems == []
   questionnaire.person[1].rule.conditions.map(it => it.tests.map(test => (test.source, test.check)))
-}
-
-fn complaints(text: Str) -> List<Text> {
-  read_questionnaire(text).1.map(problem => "{problem.line}: {problem.message}")
 }
 
 test "questions go in their sections, with their kinds" {
@@ -70,29 +67,33 @@ test "a faulty condition is explained" {
     ("skip to 4", "Expected"),
   )
 
-  found = complaints("{opening}\n{case.0}")
+  found = complaints(:questionnaire, "{opening}\n{case.0}")
   expect found.size == 1 and found[0].starts_with("13: {case.1}")
 }
 
 test "every faulty question is reported, in order" {
-  expect complaints("number\na: A?\nA: Again?\nchoose x, X\nperson: Who?\nchoose x, refused") == [
-    "1: Begin with a question, such as “rooms: How many rooms are there?”",
-    "2: Below this question, write “choose yes, no”, “number” or “text”.",
-    "3: There's already a question called A.",
-    "4: “X” is listed twice.",
-    "5: The answer sheets use the name person.",
-    "6: Leave out “refused”, which any question can have.",
-  ]
+  expect complaints(
+    :questionnaire,
+    "number\na: A?\nA: Again?\nchoose x, X\nperson: Who?\nchoose x, refused",
+  )
+    == [
+      "1: Begin with a question, such as “rooms: How many rooms are there?”",
+      "2: Below this question, write “choose yes, no”, “number” or “text”.",
+      "3: There's already a question called A.",
+      "4: “X” is listed twice.",
+      "5: The answer sheets use the name person.",
+      "6: Leave out “refused”, which any question can have.",
+    ]
 }
 
 test "no choice can be spelled like a gap, a refusal or an unknown" {
   choice = each("Skipped", "unasked", "unsettled", "REFUSED", "unknown", "Don't know")
-  expect complaints("a: A?\nchoose yes, {choice}")
+  expect complaints(:questionnaire, "a: A?\nchoose yes, {choice}")
     == ["2: Leave out “{choice}”, which any question can have."]
 }
 
 test "a rule below a heading isn't given to the question above that heading" {
-  expect complaints("a: A?\nnumber\nb: B?\nnumber\n[Each person]\nif a > 1")
+  expect complaints(:questionnaire, "a: A?\nnumber\nb: B?\nnumber\n[Each person]\nif a > 1")
     == ["6: Begin with a question, such as “rooms: How many rooms are there?”"]
 }
 
@@ -110,7 +111,7 @@ test "no text makes the reader panic" (line: Text) {
 }
 
 test "a comma that may mark thousands is a problem, which offers both meanings" {
-  expect complaints("{opening}\nif rooms = 1,200\nif rooms != 100,200") == [
+  expect complaints(:questionnaire, "{opening}\nif rooms = 1,200\nif rooms != 100,200") == [
     "13: “1,200” can be read in two ways. Write “1200” or “1, 200”.",
     "14: “100,200” can be read in two ways. Write “100200” or “100, 200”.",
   ]
@@ -127,15 +128,16 @@ test "a comma in any test is a problem just when it's between a digit and exactl
   is_ambiguous =
     second == "5,500" or (first != "refused" and comma == "," and second is "500" | "050" | "500.5")
 
-  found = complaints("{opening}\nif {before} {first}{comma}{second}{after}")
+  found = complaints(:questionnaire, "{opening}\nif {before} {first}{comma}{second}{after}")
   expect found.map(it => it.starts_with("13: ") and it.contains("two ways"))
     == if is_ambiguous { [true][..] } else { [] }
 }
 
 test "a limit in thousands gets the same advice, and choices that are digits get none" {
-  expect complaints("{opening}\nif rooms >= 1,200,000")
+  expect complaints(:questionnaire, "{opening}\nif rooms >= 1,200,000")
     == ["13: “1,200,000” can be read in two ways. Write “1200000” or “1, 200, 000”."]
-  expect complaints("code: Code?\nchoose 1,200\nnext: Next?\ntext\nif code = 1,200") == []
+  expect complaints(:questionnaire, "code: Code?\nchoose 1,200\nnext: Next?\ntext\nif code = 1,200")
+    == []
 }
 
 // Each form's name, and what it lists.
@@ -170,21 +172,26 @@ test "each faulty form is a problem on its line, for its own reason" {
   )
 
   forms = "[Callbacks]\nhome: tenure\nroster: person"
-  expect complaints("{sample.sources.questionnaire}{forms}\n{line}") == ["118: {message}"]
+  expect complaints(:questionnaire, "{sample.sources.questionnaire}{forms}\n{line}")
+    == ["118: {message}"]
 }
 
 test "a form's gaps are all named, on either side of an “or”, and its name is taken all the same" {
   rules = "if rooms > 1 or job = refused\nmore: More?\ntext\nif travel = car"
-  expect complaints("{opening}\n{rules}\n[Callbacks]\na: rooms, last, more\na: rooms") == [
-    "18: The rule for last reads job, which this form leaves out. The rule for more reads travel, which this form leaves out.",
-    "19: There's already a form called a.",
-  ]
+  expect complaints(
+    :questionnaire,
+    "{opening}\n{rules}\n[Callbacks]\na: rooms, last, more\na: rooms",
+  )
+    == [
+      "18: The rule for last reads job, which this form leaves out. The rule for more reads travel, which this form leaves out.",
+      "19: There's already a form called a.",
+    ]
 }
 
 test "a question may only be called form if there's no [Callbacks] section" {
   questions = "a: A?\nnumber\nForm: Which form?\ntext"
-  expect complaints(questions) == []
-  expect complaints("{questions}\n[Callbacks]{each("", "\nshort: a")}")
+  expect complaints(:questionnaire, questions) == []
+  expect complaints(:questionnaire, "{questions}\n[Callbacks]{each("", "\nshort: a")}")
     == ["3: With a [Callbacks] section, the callbacks sheet uses the name form."]
 }
 
@@ -218,6 +225,6 @@ test "a faulty tolerance is a problem on its line, and on no other" {
     ("text within 1", "Only a number question can have a tolerance."),
   )
 
-  found = complaints("a: A?\n{line}\nb: B?\ntext\nif a = refused")
+  found = complaints(:questionnaire, "a: A?\n{line}\nb: B?\ntext\nif a = refused")
   expect found.size == 1 and found[0].starts_with("2: {message}")
 }

@@ -1,16 +1,14 @@
 import ../rules/answers { Amount }
 import ../rules/visits { Person, Row }
+import ../testing/surveys { complaints }
 import ./questionnaire { read_questionnaire }
+import ./survey { Sources }
 
+const rooms = Sources { questionnaire: "rooms: Rooms?\nnumber\n[Each person]\nage: Age?\nnumber" }
 const header = "household,interviewer,person,rooms,age"
 
 fn read_text(text: Str, needs_interviewer: Bool = true) -> Sheet {
-  questionnaire = read_questionnaire("rooms: Rooms?\nnumber\n[Each person]\nage: Age?\nnumber").0
-  read_sheet(text, questionnaire, needs_interviewer)
-}
-
-fn complaints(text: Str) -> List<Text> {
-  read_text(text).problems.map(problem => "{problem.line}: {problem.message}")
+  read_sheet(text, read_questionnaire(rooms.questionnaire).0, needs_interviewer)
 }
 
 fn person(name: Str, age: Answer, row: Row) -> Person {
@@ -70,9 +68,10 @@ test "an empty sheet has no visits" {
 }
 
 test "a faulty first row is explained" {
-  expect complaints("household,age")
+  expect complaints(:interviews, "household,age", survey: rooms)
     == ["1: The first row has no column for interviewer, person, rooms."]
-  expect complaints("{header},Age") == ["1: The first row has two columns for age."]
+  expect complaints(:interviews, "{header},Age", survey: rooms)
+    == ["1: The first row has two columns for age."]
 }
 
 test "each faulty row is reported with its line" {
@@ -80,7 +79,7 @@ test "each faulty row is reported with its line" {
     "A1,Kim,Ana,3,old", "", "A1,Kim,Bo,4", "A1,Lee", ",Kim", "B2", "A1,Kim,,,9",
     "A1,Kim,Cy,3,1,200",
   ]
-  expect complaints("{header}\n{rows.join("\n")}") == [
+  expect complaints(:interviews, "{header}\n{rows.join("\n")}", survey: rooms) == [
     "2: “old” isn't an answer to age, which takes a number such as 1200 or 2.5 (to at most 4 places), refused or unknown.",
     "4: An earlier row for A1 has a different answer to rooms.",
     "5: An earlier row says that Kim interviewed A1.",
@@ -92,11 +91,13 @@ test "each faulty row is reported with its line" {
 }
 
 test "an unclosed quote is reported" {
-  expect complaints("{header}\nA1,Kim,\"Ana,3,4")[0].starts_with("2: This isn't CSV: ")
+  expect complaints(:interviews, "{header}\nA1,Kim,\"Ana,3,4", survey: rooms)[0]
+    .starts_with("2: This isn't CSV: ")
 }
 
 test "in CSV, a quote in the middle of a cell is reported" {
-  expect complaints("{header}\nA1,Kim,Ana \"A,3,4")[0].starts_with("2: This isn't CSV: ")
+  expect complaints(:interviews, "{header}\nA1,Kim,Ana \"A,3,4", survey: rooms)[0]
+    .starts_with("2: This isn't CSV: ")
 }
 
 test "no text makes the reader panic" (rows: Text) {
@@ -162,7 +163,7 @@ test "a long sheet is read in good time, however its rows share households and n
 test "between semicolons, a point that may mark thousands is a problem" {
   rows = ["1.200", "-12.500", "1.2", "0.125", "1200.500", "1.234"].map(it => "{it};Kim;;{it}")
   text = "{header.replace(",", ";")}\n{rows.join("\n")}"
-  expect complaints(text) == [
+  expect complaints(:interviews, text, survey: rooms) == [
     "2: “1.200” can be read in two ways in a sheet with semicolons. For rooms, write “1200” or “1.2”.",
     "3: “-12.500” can be read in two ways in a sheet with semicolons. For rooms, write “-12500” or “-12.5”.",
     "7: “1.234” can be read in two ways in a sheet with semicolons. For rooms, write “1234” or “1.2340”.",

@@ -4,6 +4,7 @@ import random
 import ../reading/survey { Sources, read_survey }
 import ../rules/decisions { Decisions }
 import ../rules/reviews { Review }
+import ../testing/surveys { review_of }
 import ./call_sheet { call_sheet_csv }
 import ./records { record_rows, records_csv }
 import ./tallies { slip_rows, tallies_csv, tally }
@@ -310,14 +311,13 @@ fn key_at(review: Review, at: Size) -> (Text, Text) {
 }
 
 // Pairs namesakes and nobody else, and then makes the rulings, as the page would.
-fn review_of(sources: Sources, items: [Item]) -> Review {
-  survey = read_survey(sources)
+fn decide_on(sources: Sources, items: [Item]) -> Review {
   var decisions = Decisions {}
   for item in items.filter(it => it.question == "person" and it.interview == "Listed") {
     decisions.partners[item.who] = if item.callback == "Listed" { item.who } else { none }
   }
 
-  paired = copy survey.reviews(Map.of([decisions], it => (Text("h"), it)))[0]
+  paired = review_of(sources, decisions)
   for at, step in paired.steps {
     item = items.first_where(it => it.key() == key_at(paired, at)) else panic("no such item")
     answer = step.question.kind.read(item.ruling) else continue
@@ -326,7 +326,7 @@ fn review_of(sources: Sources, items: [Item]) -> Review {
     decisions.rulings[step.spot] = ruling
   }
 
-  copy survey.reviews(Map.of([decisions], it => (Text("h"), it)))[0]
+  review_of(sources, decisions)
 }
 
 fn rows_of(sheet: Str) -> List<Text> { sheet.lines()[1..].map(line => Text(line)).sorted() }
@@ -365,7 +365,7 @@ test "the downloads agree with a plain model of the brief" (seed: u32) {
     callbacks: sheet_text(items, people.reversed(), it => copy it.callback),
   }
 
-  review = review_of(sources, items)
+  review = decide_on(sources, items)
   interview = record_of(items, it => copy it.interview)
   var callback = record_of(items, it => copy it.callback)
   for item in items.filter(it => not it.is_repeated) { callback[item.key()] = "not checked" }

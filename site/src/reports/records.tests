@@ -1,12 +1,12 @@
 import csv
-import ../rules/answers { Amount, Answer }
 import ../reading/sheets { Sheet }
 import ../reading/survey { Sources, Survey, read_survey }
+import ../rules/answers { Amount, Answer }
 import ../rules/decisions { Decisions }
 import ../rules/questions { Kind }
 import ../rules/steps { listed }
-import ../sample/helpers { review_in, rule_on }
 import ../sample/sample
+import ../testing/surveys { one_household, review_in, rule_on, saved_under }
 
 const small = Sources {
   questionnaire: "a: A?\nnumber\nb: B?\ntext\nif a > 1\nc: C?\ntext\n[Each person]\nd: D?\ntext",
@@ -20,7 +20,7 @@ fn lines_for(ruling: Answer?) -> List<Text> {
   var chosen = Decisions {}
   if ruling is some(answer) { chosen.rulings[step.spot] = step.ruling_for(answer) }
 
-  reviews = survey.reviews(Map.of([chosen], it => (Text("h2"), it)))
+  reviews = survey.reviews(saved_under("h2", chosen))
   text = records_csv(survey.questionnaire, reviews)
   expect text.starts_with("\u{feff}")
   csv.rows(text, ',').map(row => row.join(","))
@@ -124,25 +124,16 @@ test "whatever was read, its settled record reads back the same" (drawn: List<Pi
   expect read_survey(read_back(sources)).interviews == as_read_back(read_survey(sources).interviews)
 }
 
+const ages = "[Each person]\nage: Age?\nnumber"
+
 // The names in the person column of the settled records.
 fn names_in(survey: Survey, decisions: Decisions) -> List<Text> {
-  reviews = survey.reviews(Map.of([decisions], it => (Text("h"), it)))
+  reviews = survey.reviews(saved_under("h", decisions))
   csv.rows(records_csv(survey.questionnaire, reviews), ',')[1..].map(row => copy row[2])
 }
 
-fn survey_with(interview: [Text], callback: [Text]) -> Survey {
-  sheets = [interview, callback].map(
-    rows => "household,interviewer,person,age\n{rows.map(row => "H,Kim,{row}\n").join("")}"
-  )
-  read_survey(Sources {
-    questionnaire: "[Each person]\nage: Age?\nnumber",
-    interviews: sheets[0],
-    callbacks: sheets[1],
-  })
-}
-
 test "a namesake whom only the callback lists can be told from the other" {
-  survey = survey_with(["Ana,60"], ["Ana,6", "Ana,60"])
+  survey = read_survey(one_household(ages, ["Ana,60"], ["Ana,6", "Ana,60"]))
   expect names_in(survey, Decisions {}) == ["Ana", "Ana (callback)"]
 }
 
@@ -152,7 +143,7 @@ type Roster = List<(Name, u8, Bool)> where 1 <= it.size <= 4
 test "each member has a name of their own, however they're paired" (first: Roster, second: Roster) {
   names: List<Text> = ["Ana", "ANA", "Ana (2)", "Ana (callback)"]
   rows = [first, second].map(roster => roster.map(((name, age, _)) => "{names[Int(name)]},{age}"))
-  survey = survey_with(rows[0], rows[1])
+  survey = read_survey(one_household(ages, rows[0], rows[1]))
   var decisions = Decisions {}
   for at, (_, _, is_split) in first {
     if is_split {

@@ -1,6 +1,7 @@
 import ../reading/survey { Sources, read_survey }
 import ../rules/decisions { Decisions }
-import ../sample/helpers { home_and_roster, rule_on, short_callbacks }
+import ../sample/variants { home_and_roster, short_callbacks }
+import ../testing/surveys { rule_on, saved_under }
 
 // A yes leads to two more questions, and a no leads to none. `d` is asked of everyone.
 const forks = Sources {
@@ -95,7 +96,7 @@ test "a question that two slips each hid counts under the first, even if that on
       chosen.set_ruling(step.spot, ruling)
     }
 
-    expect listed(survey.reviews(Map.of([chosen], it => (Text("h1"), it)))) == [expected]
+    expect listed(survey.reviews(saved_under("h1", chosen))) == [expected]
   }
 }
 
@@ -104,7 +105,7 @@ test "a slip's row has what was settled, even if neither call said it" {
   step = copy survey.reviews(Map())[0].steps[3]
   var chosen = Decisions {}
   chosen.rulings[step.spot] = step.ruling_for(:unknown)
-  rows = slip_rows(survey.reviews(Map.of([chosen], it => (Text("h1"), it))))
+  rows = slip_rows(survey.reviews(saved_under("h1", chosen)))
   expect rows.map(row => "{row.interviewer} {row.written} {row.settled}") == ["Lee 1 Unknown"]
 }
 

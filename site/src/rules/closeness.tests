@@ -2,24 +2,16 @@
 import ../reading/survey { Sources, read_survey }
 import ../reports/records { record_rows }
 import ../reports/tallies { Tally, tally }
-import ../sample/helpers { review_in, rule_on, short_callbacks, with_kind }
 import ../sample/sample
+import ../sample/variants { short_callbacks, with_kind }
+import ../testing/surveys { label, labels, one_household, review_in, review_of, row_for, rule_on }
 import ./decisions { Decisions }
 import ./reviews { Review }
 
-fn label(review: Review, at: Size) -> Text { "{review.who(at)} {review.steps[at].question.name}" }
-
-fn causes_in(review: Review) -> List<Text> { review.audit.causes().map(at => label(review, at)) }
+fn causes_in(review: Review) -> List<Text> { labels(review, review.audit.causes()) }
 
 fn close_in(review: Review) -> List<Text> {
   record_rows(review).filter(it => review.audit.is_close(it.at)).map(it => label(review, it.at))
-}
-
-// The callback's, settled and basis cells of the record's row for a question.
-fn row_for(review: Review, wanted: Str) -> Text {
-  row = record_rows(review).first_where(it => label(review, it.at) == wanted)
-    else panic("the record has no such row")
-  "{row.callback} | {row.settled} | {row.basis}"
 }
 
 fn tally_for(sources: Sources, decisions: Map<Text, Decisions>, interviewer: Str) -> Tally {
@@ -144,14 +136,7 @@ fn close_under(rule: Str, interview: Str, callback: Str, forms: Str = "") -> Lis
       if {rule}
     {forms}
     """
-  header = "household,interviewer,person,rent,sex,age,works,last\nH,Kim,Jo"
-  sources = Sources {
-    questionnaire,
-    interviews: "{header},{interview}",
-    callbacks: "{header},{callback}",
-  }
-
-  close_in(review_in(sources, Map(), "H"))
+  close_in(review_of(one_household(questionnaire, ["Jo,{interview}"], ["Jo,{callback}"])))
 }
 
 test "numbers that a rule tells apart are accepted only if agreed answers decide it anyway" {

@@ -2,6 +2,7 @@
 // be is worked out by a plain model of README.md's first rule.
 import unicode
 import ../reading/survey { Sources, read_survey }
+import ../testing/surveys { one_household, review_of, saved_under }
 import ./reviews { Review }
 
 type Age = Int where 30 <= it <= 32
@@ -52,19 +53,10 @@ fn Exports.follow_side(self, at: Size?) -> Size?? {
   some(some(try @follow(person)))
 }
 
-fn review_of(interview: [Line], callback: [Line], decisions: Decisions) -> Review {
-  sheets = [interview, callback].map(lines => {
-    rows = lines.map(line => "\nH,Kim,{line.name},{line.age}").join("")
-    "household,interviewer,person,age,note\nH,Kim{rows}"
-  })
-
-  survey = read_survey(Sources {
-    questionnaire: "[Each person]\nage: Age?\nnumber\nnote: Note?\ntext",
-    interviews: sheets[0],
-    callbacks: sheets[1],
-  })
-
-  copy survey.reviews(Map.of([decisions], it => (Text("h"), it)))[0]
+// The first row has no person, so the household is there even if a call lists nobody.
+fn exported(interview: [Line], callback: [Line]) -> Sources {
+  rows = [interview, callback].map(lines => [Text("")] + lines.map(it => "{it.name},{it.age}"))
+  one_household("[Each person]\nage: Age?\nnumber\nnote: Note?\ntext", rows[0], rows[1])
 }
 
 // A member's steps are their listing, their age and their note.
@@ -86,10 +78,10 @@ test "each ruling follows its own rows into the next export, and goes to nobody 
   first = exports_of(family, ["Ana", "Bo"])
   second = exports_of(other_family else family, ["Ana", "Bo"])
   var decisions = Decisions {}
-  before = review_of(first.then, second.then, decisions)
+  before = review_of(exported(first.then, second.then), decisions)
   for at, _ in before.members { write_note(before, at, "note {at}", edit decisions) }
 
-  after = review_of(first.now, second.now, decisions)
+  after = review_of(exported(first.now, second.now), decisions)
   var expected = after.members.map(member => {
     was = try before.members.find_where(
       it => first.follow_side(it.in_interview) == some(member.in_interview)
@@ -105,7 +97,7 @@ test "each ruling follows its own rows into the next export, and goes to nobody 
   for at, _ in after.members {
     write_note(after, at, "later {at}", edit decisions)
     expected[at] = Answer.words("later {at}")
-    expect notes(review_of(first.now, second.now, decisions)) == expected
+    expect notes(review_of(exported(first.now, second.now), decisions)) == expected
   }
 }
 
@@ -118,11 +110,11 @@ test "each pairing by hand follows its own rows into the next export, and goes t
   var decisions = Decisions {}
   var expected = List<Size?>.filled(first.now.size, none)
   for at in 0..min(first.then.size, second.then.size) {
-    review_of(first.then, second.then, decisions).record_partner(at, at, edit decisions)
+    review_of(exported(first.then, second.then), decisions).record_partner(at, at, edit decisions)
     if first.follow(at) is some(person) { expected[person] = second.follow(at) }
   }
 
-  expect review_of(first.now, second.now, decisions).pairing.partners == expected
+  expect review_of(exported(first.now, second.now), decisions).pairing.partners == expected
 }
 
 // These were three names and two jobs while ı and İ were letters of their own.
@@ -175,7 +167,7 @@ test "decisions that were saved while ı and İ were letters of their own keep t
   sheet = "household,interviewer,person,job,note{rows.join("")}"
   questionnaire = "[Each person]\njob: Job?\ntext\nnote: Note?\ntext"
   survey = read_survey(Sources { questionnaire, interviews: sheet, callbacks: sheet })
-  review = copy survey.reviews(Map.of([saved], it => (Text("i\u{307}nce"), it)))[0]
+  review = copy survey.reviews(saved_under("i\u{307}nce", saved))[0]
   expect review.pairing.partners
     == List.filled_by(family.size, at => Size.of((at + 1) % family.size))
   expect notes(review) == List.filled_by(family.size, at => some(Answer.words("note {at}")))

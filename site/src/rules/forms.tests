@@ -1,28 +1,17 @@
 // Households that were called back on a form, from their sheets to their settled records.
 import ../reading/survey { Sources, read_survey }
-import ../reports/records { record_rows, records_csv }
-import ../sample/helpers {
-  home_and_roster, review_in, rule_on, short_and_roster, short_callbacks, short_questions,
-  with_forms,
-}
+import ../reports/records { records_csv }
 import ../sample/sample
+import ../sample/variants {
+  home_and_roster, short_and_roster, short_callbacks, short_questions, with_forms,
+}
+import ../testing/surveys { labels, review_in, row_for, rule_on }
 import ./decisions { Decisions }
 import ./reviews { Review }
-
-fn labels(review: Review, positions: [Size]) -> List<Text> {
-  positions.map(at => "{review.who(at)} {review.steps[at].question.name}")
-}
 
 fn to_ask(review: Review) -> List<Text> { labels(review, review.audit.unasked()) }
 
 fn cuts(review: Review) -> List<Int> { review.slips().map(slip => slip.questions_cut()) }
-
-// The callback's, settled and basis cells of the record's row for a question.
-fn row_for(review: Review, label: Str) -> Text {
-  row = record_rows(review).first_where(it => labels(review, [it.at])[0] == label)
-    else panic("the record has no such row")
-  "{row.callback} | {row.settled} | {row.basis}"
-}
 
 test "only the questions of a short callback can be causes" {
   reviews = read_survey(short_callbacks()).reviews(Map())
@@ -155,9 +144,9 @@ test "a ruling on a blank or a missing member doesn't overrule an interview that
     "Ana person",
     "Not listed",
   )
-  for (form, label, kept) in [("person", "Household a", "1"), ("a", "Ana person", "Listed")] {
+  for (form, wanted, kept) in [("person", "Household a", "1"), ("a", "Ana person", "Listed")] {
     review = review_in(small("f: {form}", interviews, "H"), decisions, "H")
-    expect row_for(review, label) == "Not checked | {kept} | Not checked"
+    expect row_for(review, wanted) == "Not checked | {kept} | Not checked"
       and review.lapsed_count == 1
   }
 }

@@ -1,8 +1,8 @@
 // Ways to open the page, work on it and read it back, for all the page tests.
 import json
 import test_tabs { BrowserTab, css, open_tab }
-import ../helpers { one_household }
 import ../reading/survey { Source, Sources }
+import ./surveys { family, one_household }
 
 // Opens the page on a survey, with no decisions.
 pub fn open_with(sources: Sources, address: Str = "/") -> BrowserTab {
@@ -19,7 +19,7 @@ pub fn set_sources(tab: BrowserTab, sources: Sources) {
 
 // Replaces the sheets with a new export of one household.
 pub fn export(tab: BrowserTab, interview: [Text], callback: [Text]) {
-  set_sources(tab, one_household(interview, callback))
+  set_sources(tab, one_household(family, interview, callback))
 }
 
 // Replaces one text in the editor of the Survey screen.

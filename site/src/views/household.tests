@@ -1,6 +1,6 @@
 import test_tabs { BrowserTab, css, open_tab }
 import ../reading/survey { Source, Sources }
-import ../sample/helpers { home_and_roster, short_callbacks, with_kind }
+import ../sample/variants { home_and_roster, short_callbacks, with_kind }
 import ../sample/sample
 import ../testing/pages { open_with, set_sources }
 

@@ -1,7 +1,6 @@
 import test_tabs { BrowserTab, css, open_tab, role }
-import ../helpers { one_household }
-import ../reading/survey { Sources }
 import ../testing/pages { open_with }
+import ../testing/surveys { family, one_household }
 
 with test_tabs
 
@@ -76,7 +75,7 @@ test "a cause on the map is reached from another tab" {
 fn doubts(tab: BrowserTab) -> List<Text> { tab.texts(css(".doubt p")) }
 
 test "like names are in doubt if two details disagree, and the notice shows those" {
-  tab = open_with(one_household(["Mario,Child,Male,30"], ["Maria,Child,Female,6"]))
+  tab = open_with(one_household(family, ["Mario,Child,Male,30"], ["Maria,Child,Female,6"]))
   expect doubts(tab) == [
     "Is “Mario” in the interview the same person as “Maria” in the callback? They disagree on sex (Male against Female) and age (30 against 6).",
   ]
@@ -90,7 +89,7 @@ test "like names are in doubt if two details disagree, and the notice shows thos
 
 test "a birthday or a refusal is no second disagreement" {
   tab = open_with(
-    one_household(["Mario,Child,Male,30"], ["Maria,Child,Female,{each("31", "refused")}"])
+    one_household(family, ["Mario,Child,Male,30"], ["Maria,Child,Female,{each("31", "refused")}"])
   )
   expect tab.texts(css(".cause hgroup p")) == ["Mario", "Mario"] and doubts(tab) == []
 }
@@ -98,6 +97,7 @@ test "a birthday or a refusal is no second disagreement" {
 test "people who are listed by number are in doubt when their answers are exchanged" {
   tab = open_with(
     one_household(
+      family,
       ["1,Head,Male,40", "2,Child,Female,7", "3,Child,Male,12"],
       ["1,Head,Male,40", "2,Child,Male,12", "3,Child,Female,7"],
     )
@@ -175,29 +175,21 @@ test "picking the partner that someone already has is no decision" {
 test "a partner's long name fits a phone" {
   set_time_limit(120s)
   row: Text = "María de la Santísima Trinidad Ruiz y Picasso,Head,Female,44"
-  tab = open_with(one_household([row], [row]))
+  tab = open_with(one_household(family, [row], [row]))
   tab.resize(360, 740)
   tab.click("People")
   expect not tab.overflows_horizontally(css("html"))
 }
 
-// Each row has a person, sex, age and school.
-fn open_school(interview: [Text], callback: [Text]) -> BrowserTab {
-  sources = Sources {
-    questionnaire: "[Each person]\nsex: Sex?\nchoose M, F\nage: Age?\nnumber\nschool: School?\nchoose Yes, No\nif age >= 5",
-    interviews: "household,interviewer,person,sex,age,school\nH,Kim,{interview.join("\nH,Kim,")}",
-    callbacks: "household,person,sex,age,school\nH,{callback.join("\nH,")}",
-  }
-
-  tab = open_with(sources)
-  tab.click("People")
-  tab
-}
+const school = "[Each person]\nsex: Sex?\nchoose M, F\nage: Age?\nnumber\nschool: School?\nchoose Yes, No\nif age >= 5"
 
 test "two like names whose answers are exchanged aren't paired crosswise, except by hand" {
   (first, second) = each(("1001-03", "1001-04"), ("Mariana", "Mariama"))
   callback: List<Text> = ["{first},F,9,Yes", "{second},F,4,"]
-  tab = open_school(["{first},F,4,", "{second},F,9,Yes"], each(callback, callback.reversed()))
+  tab = open_with(
+    one_household(school, ["{first},F,4,", "{second},F,9,Yes"], each(callback, callback.reversed()))
+  )
+  tab.click("People")
   expect partner_of(tab, first) == first and partner_of(tab, second) == second
   expect tab.texts(css("h1")) == ["4 differences, 2 causes"] and doubts(tab) == []
   expect tab.texts(css(".coverage")) == ["Whole questionnaire · 6 answers checked"]
@@ -212,12 +204,14 @@ test "two like names whose answers are exchanged aren't paired crosswise, except
 }
 
 test "two unlike names whose answers are exchanged are each paired with itself, in doubt" {
-  tab = open_school(["Ana,F,4,", "Bob,M,9,Yes"], ["Ana,M,9,Yes", "Bob,F,4,"])
+  tab = open_with(one_household(school, ["Ana,F,4,", "Bob,M,9,Yes"], ["Ana,M,9,Yes", "Bob,F,4,"]))
+  tab.click("People")
   expect partner_of(tab, "Ana") == "Ana" and partner_of(tab, "Bob") == "Bob"
   expect tab.texts(css("h1")) == ["6 differences, 4 causes"] and doubts(tab).size == 2
 }
 
 test "a name that one call lists twice is paired by the answers" {
-  tab = open_school(["Ana,F,70,No", "Ana,F,9,Yes"], ["Ana,F,9,Yes"])
+  tab = open_with(one_household(school, ["Ana,F,70,No", "Ana,F,9,Yes"], ["Ana,F,9,Yes"]))
+  tab.click("People")
   expect partner_of(tab, "Ana") == "Not listed" and partner_of(tab, "Ana (2)") == "Ana"
 }

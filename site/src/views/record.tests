@@ -1,6 +1,6 @@
 import test_tabs { BrowserTab, css, open_tab, wait }
 import ../reading/survey { Sources }
-import ../sample/helpers { short_callbacks, with_kind }
+import ../sample/variants { short_callbacks, with_kind }
 import ../sample/sample
 import ../testing/pages { open_with }
 

@@ -1,5 +1,5 @@
 import test_tabs { css, open_tab }
-import ../sample/helpers { short_callbacks, with_kind }
+import ../sample/variants { short_callbacks, with_kind }
 import ../sample/sample
 import ../testing/pages { open_with }
 

@@ -1,7 +1,5 @@
-// The sample with forms, for the tests of callbacks that repeat only some questions.
-import ../reading/survey { Sources, read_survey }
-import ../rules/decisions { Decisions }
-import ../rules/reviews { Review }
+// The sample with forms or tolerances, for the tests of those.
+import ../reading/survey { Sources }
 import ./sample
 
 pub const short_questions = "tenure, farms, loan, relation, sex, age, works, hours, ill"
@@ -35,31 +33,6 @@ pub fn home_and_roster() -> Sources {
       Okafor,,Ada,
       """,
   )
-}
-
-pub fn review_in(sources: Sources, decisions: Map<Text, Decisions>, household: Str) -> Review {
-  read_survey(sources).reviews(decisions).first_where(it => it.household() == household)
-    else panic("that household isn't compared")
-}
-
-// Rules on a question that's labeled like "Erik pay", and returns the household as it then is.
-pub fn rule_on(
-  sources: Sources,
-  edit decisions: Map<Text, Decisions>,
-  household: Str,
-  label: Str,
-  typed: Str,
-) -> Review {
-  review = review_in(sources, decisions, household)
-  for at, step in review.steps {
-    if "{review.who(at)} {step.question.name}" != label { continue }
-    answer = step.question.kind.read(typed) else panic("that isn't an answer")
-    decisions.get_or_insert(review.id(), Decisions {})
-      .set_ruling(step.spot, step.ruling_for(answer))
-    return review_in(sources, decisions, household)
-  }
-
-  panic("the household has no such question")
 }
 
 // Writes `kind`, such as "number within 2", below one of the sample's number questions.
