@@ -31,3 +31,19 @@ pub fn fill(tab: BrowserTab, source: Source, text: Str) {
 
 // How far each household in the list has got.
 pub fn badges(tab: BrowserTab) -> List<Text> { tab.texts(css(".households nav .badge")) }
+
+// Answers one of the questions still to ask. Rows count from 1.
+pub fn enter_job(tab: BrowserTab, row: Int, job: Str) {
+  tab.type(css(".follow-ups li:nth-child({row}) input"), job)
+  tab.press("enter")
+}
+
+// Each member's job, in the interview's order.
+pub fn jobs(tab: BrowserTab) -> List<Text> {
+  List.filled_by(tab.count(css(".follow-ups li")), at => {
+    entries = tab.texts(css(".follow-ups li:nth-child({at + 1}) .entry"))
+    if entries is [job] { copy job } else { Text("unasked") }
+  })
+}
+
+pub fn lapses(tab: BrowserTab) -> List<Text> { tab.texts(css(".lapsed")) }

@@ -18,6 +18,10 @@ pub const family = """
     if age >= 15
   """
 
+// Two namesakes, as rows that answer `family`.
+pub const elder: Text = "Ana,Head,Female,44"
+pub const younger: Text = "Ana,Child,Female,19"
+
 // A survey of the household H, which Kim interviewed. Each row has a person, and then their answers
 // in the questionnaire's order.
 pub fn one_household(questionnaire: Str, interview: [Text], callback: [Text]) -> Sources {
