@@ -95,3 +95,23 @@ test "decisions under two spellings of a household all apply, and one that's cle
   tab.click("Undo")
   expect jobs(tab) == ["new", "only"] and tab.is_visible("Undid a decision about Yılmaz.")
 }
+
+// This is from before rows were saved, and from before i and ı were one letter.
+const saved_in_both_ways = `{"yılmaz":{"rulings":[[{"question":"age","interview_name":"Kızı","callback_name":"Şirin"},{"answer":{"number":"12"},"in_interview":{"number":"9"},"in_callback":{"number":"12"}}]],"partners":{"Kızı":"Şirin"}}}`
+
+test "a pairing by Turkish names applies, and outlasts reopening its ruling" {
+  tab = open_with(Sources {
+    questionnaire: "[Each person]\nage: Age?\nnumber",
+    interviews: "household,interviewer,person,age\nYılmaz,Ali,Kızı,9",
+    callbacks: "household,person,age\nYILMAZ,Şirin,12",
+  })
+
+  tab.store(:local, "decisions", saved_in_both_ways)
+  expect badges(tab) == ["Settled"] and lapses(tab) == []
+  expect tab.texts(css(".verdict p")) == ["One slip by Ali. Left the call the same length."]
+
+  tab.click("Reopen")
+  tab.reload()
+  expect tab.texts(css("h1")) == ["1 difference, 1 cause"] and tab.count(css(".doubt")) == 0
+  expect badges(tab) == ["1 to settle"]
+}

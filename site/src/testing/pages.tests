@@ -22,6 +22,10 @@ pub fn export(tab: BrowserTab, interview: [Text], callback: [Text]) {
   set_sources(tab, one_household(family, interview, callback))
 }
 
+pub fn go_to(tab: BrowserTab, screen: Str) {
+  tab.click(css(`header nav a[href$="` + screen + `"]`))
+}
+
 // Replaces one text in the editor of the Survey screen.
 pub fn fill(tab: BrowserTab, source: Source, text: Str) {
   tab.click(css("[role=tab]", showing: source.title))
@@ -47,3 +51,13 @@ pub fn jobs(tab: BrowserTab) -> List<Text> {
 }
 
 pub fn lapses(tab: BrowserTab) -> List<Text> { tab.texts(css(".lapsed")) }
+
+// What the Survey screen says of the text that's open.
+pub fn reading(tab: BrowserTab) -> List<Text> { tab.texts(css(".reading p")) }
+
+pub fn rows_of(tab: BrowserTab, cells: Str, columns: Size) -> List<Text> {
+  tab.texts(cells).chunks(columns).map(row => row.join(" | "))
+}
+
+// Each interviewer's row of totals.
+pub fn totals(tab: BrowserTab) -> List<Text> { rows_of(tab, css(".tallies tbody td"), 9) }

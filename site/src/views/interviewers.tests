@@ -1,14 +1,8 @@
-import test_tabs { BrowserTab, css, open_tab }
+import test_tabs { css, open_tab }
 import ../reading/survey { Sources }
-import ../testing/pages { open_with }
+import ../testing/pages { open_with, rows_of, totals }
 
 with test_tabs
-
-fn rows_of(tab: BrowserTab, cells: Str, columns: Size) -> List<Text> {
-  tab.texts(cells).chunks(columns).map(row => row.join(" | "))
-}
-
-fn totals(tab: BrowserTab) -> List<Text> { rows_of(tab, css(".tallies tbody td"), 9) }
 
 test "each interviewer's slips are counted, and only the shortening ones add to the bar" {
   set_time_limit(120s)

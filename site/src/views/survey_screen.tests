@@ -1,6 +1,6 @@
 import test_tabs { BrowserTab, css, open_tab, wait }
 import ../sample/sample
-import ../testing/pages { badges, fill }
+import ../testing/pages { badges, fill, reading }
 
 with test_tabs
 
@@ -13,8 +13,6 @@ fn start_blank() -> BrowserTab {
   tab.click("Start over")
   tab
 }
-
-fn reading(tab: BrowserTab) -> List<Text> { tab.texts(css(".reading p")) }
 
 test "the sample is summed up" {
   set_time_limit(120s)
@@ -54,6 +52,19 @@ test "a mistake is pointed out, and holds up the comparison until it's fixed" {
   fill(tab, :questionnaire, original)
   tab.click("Interviewers")
   expect tab.texts(css("h1")) == ["3 slips shortened a call"]
+}
+
+test "the sheets wait for a questionnaire whose wording or choices are missing" {
+  set_time_limit(120s)
+  tab = start_blank()
+  fill(tab, :questionnaire, "rooms:\n  number\npets: Any pets?\n  choose Yes,,No")
+  expect reading(tab) == [
+    "Line 1: Write the question after the colon.",
+    "Line 4: List the choices, with a comma between each two.",
+  ]
+
+  tab.click(css("[role=tab]", text: "Interviews"))
+  expect reading(tab) == ["This will be read once the questionnaire is ready."]
 }
 
 test "only the first few of many problems are listed" {

@@ -2,7 +2,7 @@ import random
 import test_tabs { BrowserTab, css, open_tab, wait }
 import ../reading/survey { Source }
 import ../sample/sample
-import ../testing/pages { badges, export, fill }
+import ../testing/pages { badges, export, fill, go_to }
 import ../testing/surveys { elder }
 
 with test_tabs
@@ -10,8 +10,6 @@ with test_tabs
 fn says_unsaved(tab: BrowserTab) -> Bool {
   tab.texts(css("[role=alert]")).any(it => it.contains("A reload will lose"))
 }
-
-fn go_to(tab: BrowserTab, screen: Str) { tab.click(css(`header nav a[href$="` + screen + `"]`)) }
 
 test "every screen says that rulings are unsaved, until there's room and they're saved" {
   set_time_limit(120s)
