@@ -5,9 +5,9 @@ import widgets/toasts
 import ./reading/survey { Source, Sources, read_survey }
 import ./rules/answers { Answer }
 import ./rules/decisions { Decisions, Ruling }
-import ./rules/questions { plain }
 import ./rules/reviews { Review }
 import ./rules/saved { gather, saved_ids }
+import ./rules/spelling { plain }
 import ./sample/sample
 
 var history = undo.History<Map<Text, Decisions>>.new(max_steps: 100)

@@ -1,7 +1,8 @@
 // Reads what follows `if` in a questionnaire, such as `age >= 15 and works = no, refused`.
 import ../rules/answers { Answer }
 import ../rules/paths { Check, Condition, Test, test_only_first }
-import ../rules/questions { Question, plain }
+import ../rules/questions { Question }
+import ../rules/spelling { plain }
 import ./problems { mistake }
 import ./thousands { refuse_thousands_comma }
 

@@ -3,7 +3,8 @@
 import csv
 import ../reports/files { unmark }
 import ../rules/forms { Form }
-import ../rules/questions { Questionnaire, plain }
+import ../rules/questions { Questionnaire }
+import ../rules/spelling { plain }
 import ../rules/visits { Visit }
 import ./form_lines { form_column }
 import ./problems { mistake }

@@ -1,7 +1,8 @@
 // Reads a line of a questionnaire's [Callbacks] section, such as `short: tenure, age`.
 import unicode
 import ../rules/forms { members_name }
-import ../rules/questions { Question, plain }
+import ../rules/questions { Question }
+import ../rules/spelling { plain }
 import ./problems { mistake }
 
 // The column in which the callbacks sheet gives each household's form.

@@ -2,9 +2,8 @@
 import unicode
 import ../rules/forms { Form }
 import ../rules/paths { test_only_first }
-import ../rules/questions {
-  Kind, Question, Questionnaire, means_no_answer, plain, read_nonresponse,
-}
+import ../rules/questions { Kind, Question, Questionnaire, means_no_answer, read_nonresponse }
+import ../rules/spelling { plain, tidy }
 import ./conditions { name_letters, read_conditions }
 import ./form_lines { form_column, read_listed }
 import ./problems { Mistake, Problem, mistake }
@@ -85,7 +84,7 @@ fn Reader.begin_section(edit self, heading: Str) {
 fn add_form(edit forms: List<Form>, line: Str, questions: [Question], household_size: Size) {
   (before, some(after)) = line.cut(':')
     else fail mistake("Write a form as its name and its questions, such as “short: rooms, age”.")
-  name = unicode.words(before).join(" ")
+  name = tidy(before)
   if name.is_empty() { fail mistake("Name the form before the colon.") }
   if forms.any(form => plain(form.name) == plain(name)) {
     fail mistake("There's already a form called {name}.")
@@ -142,7 +141,7 @@ fn Reader.set_tolerance(edit self, kind: Kind, typed: Str) {
 }
 
 fn Reader.set_choices(edit self, listed: Str) {
-  choices = listed.split(',').list().map(choice => unicode.words(choice).join(" "))
+  choices = listed.split(',').list().map(choice => tidy(choice))
   @set_kind(:choice(choices))
   for at, choice in choices {
     if choice.is_empty() {

@@ -5,8 +5,8 @@ import unicode
 import ../reports/files { unmark }
 import ../rules/answers { Answer }
 import ../rules/forms { Form, compares_members, repeats }
-import ../rules/questions { Question, Questionnaire, means_no_answer, plain }
-import ../rules/steps { respell }
+import ../rules/questions { Question, Questionnaire, means_no_answer }
+import ../rules/spelling { plain, respell, tidy }
 import ../rules/visits { Visit, list_person }
 import ./form_choices { FormChoices, find_forms }
 import ./form_lines { form_column }
@@ -184,7 +184,7 @@ fn Columns.uses(self, at: Size) -> Bool {
 // A row may stop short of its last columns, which are then blank.
 fn typed_in(row: [Text], column: Size?) -> Str { row.get(column else return "") else "" }
 
-pub fn cell(row: [Text], column: Size?) -> Text { unicode.words(typed_in(row, column)).join(" ") }
+pub fn cell(row: [Text], column: Size?) -> Text { tidy(typed_in(row, column)) }
 
 fn add_row(
   edit visits: Map<Text, Visit>,

@@ -1,9 +1,10 @@
 // Reads the three texts that make up a survey, and matches each interview with its callback.
 import json { Json }
 import ../rules/decisions { Decisions }
-import ../rules/questions { Questionnaire, plain }
+import ../rules/questions { Questionnaire }
 import ../rules/reviews { Review }
 import ../rules/saved { gather, saved_ids }
+import ../rules/spelling { plain }
 import ../rules/visits { Visit }
 import ./problems { Problem }
 import ./questionnaire { read_questionnaire }

@@ -1,6 +1,6 @@
 // Reads the tolerance that may end a line of a questionnaire, such as `number within 10%`.
 import ../rules/answers { Amount }
-import ../rules/questions { plain }
+import ../rules/spelling { plain }
 import ../rules/tolerances { Tolerance }
 import ./problems { mistake }
 

@@ -1,8 +1,8 @@
 // Counts each interviewer's slips.
 import fields
-import ../rules/questions { plain }
 import ../rules/reviews { Review }
 import ../rules/slips { Slip }
+import ../rules/spelling { plain }
 import ../rules/wording { show_entry }
 import ./files { write_csv }
 

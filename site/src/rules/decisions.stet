@@ -4,7 +4,7 @@
 import json { Json }
 import ./answers { Answer }
 import ./pairing { Member }
-import ./questions { plain }
+import ./spelling { plain }
 import ./visits { Person, Row }
 
 // One question, as it's put to one member. A name is empty if that call doesn't list the member,

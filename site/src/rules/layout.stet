@@ -4,7 +4,8 @@ import ./decisions { Spot }
 import ./forms { Form, repeats }
 import ./pairing { Member }
 import ./paths { Rule }
-import ./questions { Question, Questionnaire, plain }
+import ./questions { Question, Questionnaire }
+import ./spelling { plain }
 import ./steps { Step, listed, membership, not_listed }
 import ./visits { Person, Visit }
 

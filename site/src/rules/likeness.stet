@@ -3,8 +3,8 @@ import text_search
 import ./answers { Answer }
 import ./forms { Form, repeats }
 import ./pairing { Member, Pairing }
-import ./questions { Question, plain }
-import ./steps { is_same_answer }
+import ./questions { Question }
+import ./spelling { is_same_answer, plain }
 import ./visits { Person }
 
 // Names and answers each score up to this. A pair needs as much from the two together.

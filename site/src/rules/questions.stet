@@ -3,6 +3,7 @@ import unicode
 import ./answers { Amount, Answer }
 import ./forms { Form }
 import ./paths { Rule, test_only_first }
+import ./spelling { plain, tidy }
 import ./tolerances { Tolerance }
 
 pub type Kind = choice(List<Text>) | number | text
@@ -46,36 +47,6 @@ pub fn Questionnaire.new(
 
 pub fn Questionnaire.all(self) -> List<Question> { @household + @person }
 
-// The form in which two things that people typed are compared. It ignores case and spacing, and
-// whether an accented letter is one character or two. It takes i, I, ı and İ for one letter, since
-// which is whose capital depends on the language.
-pub fn plain(typed: Str) -> Text {
-  // Most of a sheet's cells are blank or one plain word, and this is many times quicker for those.
-  if typed.bytes.all(byte => byte is '!'..='~') { return typed.lower_ascii() }
-
-  with_one_i(plain_with_dots(typed))
-}
-
-// The same, but with ı and İ as letters of their own. Older decisions were saved in this form.
-pub fn plain_with_dots(typed: Str) -> Text { unicode.nfc(ignore_case_and_spacing(typed)) }
-
-// Takes text in lower case, where İ has become an i and then a dot.
-pub fn with_one_i(lowered: Str) -> Text {
-  if not lowered.contains("ı") and not lowered.contains("\u{307}") { return lowered }
-
-  var text = "", is_on_i = false
-  for letter in unicode.nfd(lowered.replace("ı", "i")).chars {
-    if unicode.mark_category(letter) is none { is_on_i = letter == 'i' }
-    if not (is_on_i and letter == '\u{307}') { text.push_char(letter) }
-  }
-
-  unicode.nfc(text)
-}
-
-pub fn ignore_case_and_spacing(typed: Str) -> Text {
-  unicode.lower(unicode.words(typed).join(" ")).replace("’", "'")
-}
-
 // Whether a cell says that there's no answer. The rules then decide if it was skipped or unasked.
 pub fn means_no_answer(typed: Str) -> Bool {
   plain(typed) is "" | "skipped" | "unasked" | "unsettled"
@@ -98,7 +69,7 @@ pub fn Kind.read(self, typed: Str) -> Answer? {
   match self {
     :choice(choices) => Answer.words(try choices.first_where(it => plain(it) == plain(typed)))
     :number => Answer.number(try Amount.read(unicode.trim(typed)))
-    :text => Answer.words(unicode.words(typed).join(" "))
+    :text => Answer.words(tidy(typed))
   }
 }
 
@@ -142,8 +113,4 @@ test "refused, unknown and skipped are told apart for every kind of question" {
   expect kind.read("unknown") == Answer.unknown and kind.read("Don’t know") == Answer.unknown
   expect kind.read("skipped") is none
   expect kind.read("Unasked") is none and kind.read("unsettled") is none
-}
-
-test "the quick way to make a word plain gives what the slow way does" (typed: Text) {
-  expect plain(typed) == with_one_i(plain_with_dots(typed))
 }

@@ -6,8 +6,9 @@ import ./lapses { is_set_aside, still_stands }
 import ./layout { is_laid_out, keeps_members_apart, means_the_same }
 import ./likeness { guess_pairing, keeps_names_together, may_be_two_people }
 import ./pairing { Member, Pairing }
-import ./questions { Questionnaire, plain }
+import ./questions { Questionnaire }
 import ./slips { Slip }
+import ./spelling { plain }
 import ./steps { Step, lay_out }
 import ./visits { Row, Visit }
 

@@ -1,6 +1,8 @@
 // Finds a household's decisions among all that are saved, however it was spelled when they were.
+import unicode
 import ./decisions { Decisions, Spot }
-import ./questions { Question, plain, plain_with_dots, with_one_i }
+import ./questions { Question }
+import ./spelling { in_lower_case, plain, with_one_i }
 import ./visits { Person, Row, Visit, list_person }
 
 // The ids that decisions are saved under, by their households' plain names.
@@ -66,6 +68,9 @@ fn update(saved: Decisions, interview: Renaming, callback: Renaming) -> Decision
 
   updated
 }
+
+// What `plain` gave while ı and İ were letters of their own.
+fn plain_with_dots(typed: Str) -> Text { unicode.nfc(in_lower_case(typed)) }
 
 // One call's people, as they were known then and as they are now. Kır and Kir have since become
 // namesakes, which changes their numbered names and their rows. With no namesakes, both are empty.

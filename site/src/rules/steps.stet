@@ -5,12 +5,12 @@ import ./answers { Answer }
 import ./decisions { Ruling, Spot }
 import ./forms { Form, compares_members, members_name, repeats }
 import ./layout {
-  are_household_steps, are_steps_of, is_laid_out, is_moved, keeps_members_apart, means_the_same,
-  one_more_member,
+  are_household_steps, are_steps_of, is_laid_out, is_moved, keeps_members_apart, one_more_member,
 }
 import ./pairing { Member }
 import ./paths { Condition, Rule, Test }
-import ./questions { Question, Questionnaire, plain }
+import ./questions { Question, Questionnaire }
+import ./spelling { is_same_answer, plain, respell }
 import ./visits { Person, Visit }
 
 pub const listed = Answer.words("Listed")
@@ -172,22 +172,4 @@ fn test_for_member(test: Test, household_size: Size, start: Size) -> Test {
   Test { ..test, source: start + 1 + test.source - household_size }
 }
 
-pub fn is_same_answer(first: Answer?, second: Answer?) -> Bool {
-  claim result == means_the_same(first, second)
-
-  respell_like(first, second) == second
-}
-
 fn respell_like(answer: Answer?, model: Answer?) -> Answer? { respell(try answer, model) }
-
-// Free text that differs from `model` only in its case or spacing is the same answer.
-pub fn respell(answer: Answer, model: Answer?) -> Answer {
-  claim means_the_same(result, answer)
-  claim (model == result) == means_the_same(answer, model)
-
-  match (answer, model) {
-    (:words(typed), some(:words(words))) if typed != words and plain(typed) == plain(words) =>
-      :words(words)
-    else => answer
-  }
-}

@@ -1,7 +1,8 @@
 // What was written down in one call to a household, whether an interview or a callback.
 import ./answers { Answer }
 import ./forms { Form }
-import ./questions { Question, ignore_case_and_spacing, plain }
+import ./questions { Question }
+import ./spelling { in_lower_case, plain }
 import ./wording { show_answer }
 
 // What a decision knows someone by, wherever their row stands in the sheet. It's saved, so a change
@@ -81,4 +82,4 @@ pub data Visit {
 }
 
 // Names the household in the page's address, and among the saved decisions.
-pub fn Visit.id(self) -> Text { ignore_case_and_spacing(@household) }
+pub fn Visit.id(self) -> Text { in_lower_case(@household) }

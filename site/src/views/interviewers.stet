@@ -2,7 +2,7 @@
 import extra/data_table { DataTable, column }
 import ../desk
 import ../reports/tallies { SlipRow, Tally, slip_rows, tallies_csv, tally }
-import ../rules/questions { plain }
+import ../rules/spelling { plain }
 import ./download { DownloadButton, download }
 
 pub view Interviewers() {
