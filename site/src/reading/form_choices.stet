@@ -2,11 +2,11 @@
 // needs, and what a household's first row may have, though it may only be given on the last.
 import csv
 import ../reports/files { unmark }
+import ../rules/fixed_columns { form_column, household_column }
 import ../rules/forms { Form }
 import ../rules/questions { Questionnaire }
 import ../rules/spelling { plain }
 import ../rules/visits { Visit }
-import ./form_lines { form_column }
 import ./problems { mistake }
 import ./sheets { cell }
 
@@ -32,7 +32,7 @@ pub fn find_forms(
   var choices = FormChoices { known, column: names.find(form_column) }
   while choices.column is not none and reader.next() {
     row = reader.row.map(it => unmark(it))
-    household = cell(row, names.find("household"))
+    household = cell(row, names.find(household_column))
     if household.is_empty() { continue }
 
     name = cell(row, choices.column)

@@ -5,9 +5,6 @@ import ../rules/questions { Question }
 import ../rules/spelling { plain }
 import ./problems { mistake }
 
-// The column in which the callbacks sheet gives each household's form.
-pub const form_column = "form"
-
 // Reads what follows a form's colon. The first `household_size` questions are the household's.
 pub fn read_listed(text: Str, questions: [Question], household_size: Size) -> Set<Text> {
   names = questions.map(question => plain(question.name))

@@ -1,16 +1,14 @@
 // Reads a questionnaire. README.md describes how one is written.
 import unicode
+import ../rules/fixed_columns { fixed_columns, form_column }
 import ../rules/forms { Form }
 import ../rules/paths { test_only_first }
 import ../rules/questions { Kind, Question, Questionnaire, means_no_answer, read_nonresponse }
 import ../rules/spelling { plain, tidy }
 import ./conditions { name_letters, read_conditions }
-import ./form_lines { form_column, read_listed }
+import ./form_lines { read_listed }
 import ./problems { Mistake, Problem, mistake }
 import ./tolerance_lines { after_within, read_tolerance }
-
-// The columns that an answer sheet has besides its questions.
-pub const reserved_names: List<Text> = ["household", "interviewer", "person"]
 
 type Reader {
   questions: List<Question> = [],
@@ -104,7 +102,7 @@ fn Reader.begin_question(edit self, name: Str, wording: Str, line: Size) {
   @awaiting_kind = line
   if plain(name) == form_column { @question_called_form = line }
   if is_taken { fail mistake("There's already a question called {name}.") }
-  if reserved_names.has(plain(name)) { fail mistake("The answer sheets use the name {name}.") }
+  if fixed_columns.has(plain(name)) { fail mistake("The answer sheets use the name {name}.") }
   if wording.is_empty() { fail mistake("Write the question after the colon.") }
 }
 

@@ -4,12 +4,14 @@ import csv
 import unicode
 import ../reports/files { unmark }
 import ../rules/answers { Answer }
-import ../rules/forms { Form, compares_members, repeats }
+import ../rules/fixed_columns { household_column }
+import ../rules/forms { Form, compares_members }
 import ../rules/questions { Question, Questionnaire, means_no_answer }
+import ../rules/sides { Side }
 import ../rules/spelling { plain, respell, tidy }
 import ../rules/visits { Visit, list_person }
+import ./columns { Columns, find_columns }
 import ./form_choices { FormChoices, find_forms }
-import ./form_lines { form_column }
 import ./problems { Mistake, Problem, mistake }
 import ./thousands { refuse_thousands_point }
 
@@ -20,20 +22,9 @@ pub data Sheet {
   problems: List<Problem> = [],
 }
 
-// Where each thing is in a row. A question needs no column if no household's form has it.
-type Columns {
-  count: Size,
-  household: Size,
-  interviewer: Size?,
-  person: Size?,
-  of_household: List<Size?>,
-  of_person: List<Size?>,
-}
-
-// The interviews are the sheet that needs an interviewer. Only the other can have forms.
-pub fn read_sheet(text: Str, questionnaire: Questionnaire, needs_interviewer: Bool) -> Sheet {
+pub fn read_sheet(text: Str, questionnaire: Questionnaire, side: Side) -> Sheet {
   var sheet = Sheet {}
-  _ = sheet.read_rows(text, questionnaire, needs_interviewer) catch failure {
+  _ = sheet.read_rows(text, questionnaire, side) catch failure {
     sheet.problems.push(match failure {
       csv.ParseError { line, kind } => Problem {
         line,
@@ -46,7 +37,7 @@ pub fn read_sheet(text: Str, questionnaire: Questionnaire, needs_interviewer: Bo
   sheet
 }
 
-fn Sheet.read_rows(edit self, text: Str, questionnaire: Questionnaire, needs_interviewer: Bool) {
+fn Sheet.read_rows(edit self, text: Str, questionnaire: Questionnaire, side: Side) {
   separator = find_separator(text)
 
   // A spreadsheet copies a quote as it is. In CSV, a bare one may mean that a cell has been split.
@@ -55,18 +46,14 @@ fn Sheet.read_rows(edit self, text: Str, questionnaire: Questionnaire, needs_int
   var reader = csv.reader(repaired, separator)
   if not reader.next() { return }
 
-  forms = if needs_interviewer {
-    FormChoices {}
-  } else {
+  forms = if side is :callback {
     find_forms(repaired, separator, questionnaire)
+  } else {
+    FormChoices {}
   }
 
-  columns = find_columns(reader.row, questionnaire, needs_interviewer, forms)
-  for at, name in reader.row {
-    if not columns.uses(at) and forms.column != at and not name.is_blank() {
-      @ignored_columns.push(name.trim())
-    }
-  }
+  columns = find_columns(reader.row, questionnaire, side, forms)
+  @ignored_columns = columns.unused(reader.row)
 
   var visits = Map<Text, Visit>()
   while reader.next() {
@@ -108,77 +95,7 @@ fn find_separator(text: Str) -> csv.Separator {
 fn has_household_column(text: Str, separator: csv.Separator) -> Bool {
   var reader = csv.reader(text, separator)
   has_row = reader.next() catch csv.ParseError(_) { return false }
-  has_row and reader.row.any(name => plain(name) == "household")
-}
-
-// The columns of a sheet that has room for every form.
-pub fn column_names(questionnaire: Questionnaire, needs_interviewer: Bool) -> List<Text> {
-  var names: List<Text> = ["household"]
-  if needs_interviewer { names.push("interviewer") }
-  if not needs_interviewer and questionnaire.forms is not none { names.push(form_column) }
-  has_roster = questionnaire.forms is some(forms) and forms.any(form => compares_members(form))
-  if has_roster or not questionnaire.person.is_empty() { names.push("person") }
-  names + questionnaire.all().map(question => copy question.name)
-}
-
-// The columns that a sheet has to have. `used` has none for the whole questionnaire.
-fn needed_columns(
-  questionnaire: Questionnaire,
-  needs_interviewer: Bool,
-  used: [Form?],
-) -> List<Text> {
-  var names: List<Text> = ["household"]
-  if needs_interviewer { names.push("interviewer") }
-  needs_people = used.any(form => if form is none {
-    not questionnaire.person.is_empty()
-  } else {
-    compares_members(form)
-  })
-
-  if needs_people { names.push("person") }
-  questions = questionnaire.all().map(question => copy question.name)
-  names + questions.filter(name => used.any(form => repeats(form, name)))
-}
-
-fn find_columns(
-  header: [Text],
-  questionnaire: Questionnaire,
-  needs_interviewer: Bool,
-  forms: FormChoices,
-) -> Columns {
-  names = header.map(plain)
-  needed = needed_columns(questionnaire, needs_interviewer, forms.used())
-  missing = needed.filter(name => not names.has(plain(name)))
-  if not missing.is_empty() {
-    var message = "The first row has no column for {missing.join(", ")}."
-    if forms.first_without_form() is some(household) {
-      message.add(" {household} has no form, so it repeats every question.")
-    }
-
-    fail mistake(message)
-  }
-
-  known = column_names(questionnaire, needs_interviewer)
-  if known.first_where(name => names.count(it => it == plain(name)) > 1) is some(repeated) {
-    fail mistake("The first row has two columns for {repeated}.")
-  }
-
-  Columns {
-    count: header.size,
-    household: position(names, "household"),
-    interviewer: if needs_interviewer { position(names, "interviewer") } else { none },
-    person: names.find("person"),
-    of_household: questionnaire.household.map(question => names.find(plain(question.name))),
-    of_person: questionnaire.person.map(question => names.find(plain(question.name))),
-  }
-}
-
-fn position(names: [Text], name: Str) -> Size {
-  names.find(plain(name)) else panic("the columns have been checked")
-}
-
-fn Columns.uses(self, at: Size) -> Bool {
-  [some(@household), @interviewer, @person].has(at) or @of_household.has(at) or @of_person.has(at)
+  has_row and reader.row.any(name => plain(name) == household_column)
 }
 
 // A row may stop short of its last columns, which are then blank.
@@ -210,7 +127,7 @@ fn add_row(
     form: forms.form_of(household),
   })
 
-  forms.check_name(cell(row, forms.column), visit)
+  forms.check_name(cell(row, columns.form), visit)
   if visit.form is some(form) { refuse_uncovered(row, columns, questionnaire, form) }
 
   if columns.interviewer is not none { set_interviewer(edit visit, cell(row, columns.interviewer)) }

@@ -7,8 +7,8 @@ import ./survey { Sources }
 const rooms = Sources { questionnaire: "rooms: Rooms?\nnumber\n[Each person]\nage: Age?\nnumber" }
 const header = "household,interviewer,person,rooms,age"
 
-fn read_text(text: Str, needs_interviewer: Bool = true) -> Sheet {
-  read_sheet(text, read_questionnaire(rooms.questionnaire).0, needs_interviewer)
+fn read_text(text: Str, side: Side = :interview) -> Sheet {
+  read_sheet(text, read_questionnaire(rooms.questionnaire).0, side)
 }
 
 fn person(name: Str, age: Answer, row: Row) -> Person {
@@ -35,7 +35,7 @@ test "a household's rows are gathered, wherever they are" {
 test "cells pasted from a spreadsheet are read by their columns' names" {
   sheet = read_text(
     "\u{feff}AGE\tgps\tPerson\tRooms\tHousehold\r\n7\t1,2\tBo\tunknown\tA1\r\n",
-    needs_interviewer: false,
+    side: :callback,
   )
   expect sheet.problems == [] and sheet.ignored_columns == ["gps"]
   expect sheet.visits[0].answers == [Answer.unknown]
@@ -44,8 +44,11 @@ test "cells pasted from a spreadsheet are read by their columns' names" {
 
 test "a household's words may be repeated on its rows in another case, but not changed" {
   questionnaire = read_questionnaire("crop: Crop?\ntext").0
-  sheet =
-    read_sheet("household,crop\nA1,Sweet potato\nA1,SWEET  potato\nA1,Yam", questionnaire, false)
+  sheet = read_sheet(
+    "household,crop\nA1,Sweet potato\nA1,SWEET  potato\nA1,Yam",
+    questionnaire,
+    :callback,
+  )
   expect sheet.visits[0].answers == [Answer.words("Sweet potato")]
   expect sheet.problems.map(problem => problem.line) == [4]
 }
@@ -112,7 +115,7 @@ test "a cell that's pasted from a spreadsheet may have quotes in it" {
 
 test "semicolons in the answers aren't taken for the separator" {
   questionnaire = read_questionnaire("crops: Crops?\ntext").0
-  sheet = read_sheet("household,crops\nA1\nB2,rice; yam\nC3,rice; tea", questionnaire, false)
+  sheet = read_sheet("household,crops\nA1\nB2,rice; yam\nC3,rice; tea", questionnaire, :callback)
   expect sheet.problems == [] and sheet.visits[1].answers == [Answer.words("rice; yam")]
 }
 
@@ -142,7 +145,7 @@ test "each answer is read as it was, whatever its punctuation and the sheet's la
     lines.push(layout.write(if answer is some(words) { ["H{at}", words] } else { ["H{at}"] }))
   }
 
-  sheet = read_sheet(lines.join("\n"), read_questionnaire("note: Note?\ntext").0, false)
+  sheet = read_sheet(lines.join("\n"), read_questionnaire("note: Note?\ntext").0, :callback)
   expect sheet.problems == []
   expect sheet.visits.map(visit => copy visit.answers[0])
     == answers.map(answer => answer.map(words => Answer.words(words)))
@@ -193,7 +196,7 @@ test "a number is refused just where it may be in thousands, and otherwise keeps
 
 test "between semicolons, words that look like thousands are read as they are" {
   questionnaire = read_questionnaire("note: Note?\ntext\ncode: Code?\nchoose 1.200, 2").0
-  sheet = read_sheet("household;note;code\n1.200;1.200;1.200", questionnaire, false)
+  sheet = read_sheet("household;note;code\n1.200;1.200;1.200", questionnaire, :callback)
   expect sheet.problems == []
     and sheet.visits[0].answers == [Answer.words("1.200"), Answer.words("1.200")]
 }
@@ -202,21 +205,21 @@ test "text after a closing quote is kept between tabs, in any row, and refused e
   typed = each(`"Boda" driver`, `"Boda" or "Piki"`, `"a, b; c" d`, `"" none`, `""Boda"" driver`)
   questionnaire = read_questionnaire("job: Job?\ntext").0
   text = "household\t{typed}\tjob\nA1\tx, y, z\t{typed}\nB2\nC3"
-  sheet = read_sheet(text, questionnaire, false)
+  sheet = read_sheet(text, questionnaire, :callback)
   expect sheet.problems == [] and sheet.ignored_columns == [typed]
   expect sheet.visits[0].answers == [Answer.words(typed)]
 
   separator = each(",", ";", "|")
-  strict = read_sheet("household{separator}job\nA1{separator}{typed}", questionnaire, false)
+  strict = read_sheet("household{separator}job\nA1{separator}{typed}", questionnaire, :callback)
   expect strict.problems.size == 1 and strict.problems[0].message.starts_with("This isn't CSV")
 }
 
 test "a pasted quote that's closed in a later cell or row doesn't join them" {
   questionnaire = read_questionnaire("job: Job?\ntext\ntool: Tool?\ntext").0
   rows = each("A1\t\"Boda\t5\" pipe", "A1\t\"Boda\nB2\t5\" pipe")
-  expect read_sheet("household\tjob\ttool\n{rows}", questionnaire, false).problems.size == 1
+  expect read_sheet("household\tjob\ttool\n{rows}", questionnaire, :callback).problems.size == 1
 
   quoted_tab = "household\tjob\ttool\nA1\t\"\"\"Boda\"\"\tdriver\"\tbike"
-  expect read_sheet(quoted_tab, questionnaire, false).visits[0].answers
+  expect read_sheet(quoted_tab, questionnaire, :callback).visits[0].answers
     == [Answer.words(`"Boda" driver`), Answer.words("bike")]
 }

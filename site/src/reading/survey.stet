@@ -1,6 +1,7 @@
 // Reads the three texts that make up a survey, and matches each interview with its callback.
 import json { Json }
 import ../rules/decisions { Decisions }
+import ../rules/fixed_columns { person_column }
 import ../rules/questions { Questionnaire }
 import ../rules/reviews { Review }
 import ../rules/saved { gather, saved_ids }
@@ -50,8 +51,8 @@ pub fn read_survey(sources: Sources) -> Survey {
   (questionnaire, questionnaire_problems) = read_questionnaire(sources.questionnaire)
   var survey = Survey { questionnaire, questionnaire_problems }
   if survey.has_questionnaire() {
-    survey.interviews = read_sheet(sources.interviews, questionnaire, needs_interviewer: true)
-    survey.callbacks = read_sheet(sources.callbacks, questionnaire, needs_interviewer: false)
+    survey.interviews = read_sheet(sources.interviews, questionnaire, :interview)
+    survey.callbacks = read_sheet(sources.callbacks, questionnaire, :callback)
     if questionnaire.person.is_empty() {
       on_forms = Set.of(
         survey.callbacks.visits.filter(it => it.form is not none).map(it => plain(it.household))
@@ -73,7 +74,7 @@ fn drop_one_sided_people(edit sheet: Sheet, other: Sheet, on_forms: Set<Text>) {
     if not on_forms.has(plain(visit.household)) { visit.people.clear() }
   }
 
-  if not lists_people(sheet) { sheet.ignored_columns.push("person") }
+  if not lists_people(sheet) { sheet.ignored_columns.push(person_column) }
 }
 
 fn lists_people(sheet: Sheet) -> Bool { sheet.visits.any(visit => not visit.people.is_empty()) }

@@ -2,6 +2,7 @@
 import fields
 import ../rules/answers { Entry }
 import ../rules/audit { Audit }
+import ../rules/fixed_columns { fixed_columns }
 import ../rules/questions { Questionnaire }
 import ../rules/reviews { Review }
 import ../rules/steps { not_listed }
@@ -53,9 +54,8 @@ table basis(interview: Entry, callback: Entry, settled: Entry) -> Text {
 // Has a row for each member, which repeats their household's answers. Someone who was settled as
 // not belonging is left out.
 pub fn records_csv(questionnaire: Questionnaire, reviews: [Review]) -> Text {
-  var header: List<Text> = ["household", "interviewer", "person"]
-  header.append(questionnaire.all().map(question => copy question.name))
-  header.push("in household")
+  header =
+    fixed_columns + questionnaire.all().map(question => copy question.name) + ["in household"]
   write_csv(header, reviews.flat_map(review => sheet_rows(review, questionnaire.person.size)))
 }
 

@@ -1,7 +1,8 @@
 // A version of the callback, which repeats only some of the questions.
+import ./fixed_columns { person_column }
 
 // What a form lists to have the members compared. No question can have this name.
-pub const members_name = "person"
+pub const members_name = person_column
 
 // `listed` has each question's name as the questionnaire spells it. It has `members_name` too if
 // the form compares members, whether or not its author wrote that.

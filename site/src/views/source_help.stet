@@ -1,8 +1,9 @@
 // How to write each of the survey's texts.
 import ../desk
-import ../reading/sheets { column_names }
+import ../reading/columns { column_names }
 import ../reading/survey { Source }
 import ../reports/files { write_csv }
+import ../rules/sides { Side }
 import ./download { DownloadButton, download }
 
 const example = """
@@ -84,7 +85,8 @@ pub view QuestionnaireHelp() {
 }
 
 pub view SheetHelp(source: Source) {
-  live columns = column_names(desk.loaded.questionnaire, source is :interviews)
+  live side = if source is :interviews { Side.interview } else { Side.callback }
+  live columns = column_names(desk.loaded.questionnaire, @side)
 
   <h2>"Laying out the sheet"</h2>
   <p>"Use CSV, or cells pasted from a spreadsheet, with a row for each person."</p>
