@@ -1,14 +1,12 @@
-// Finds each callback's form before its sheet is read. The form decides which columns the sheet
+// Finds each callback's form before its answers are read. The form decides which columns the sheet
 // needs, and what a household's first row may have, though it may only be given on the last.
-import csv
-import ../reports/files { unmark }
 import ../rules/fixed_columns { form_column, household_column }
 import ../rules/forms { Form }
 import ../rules/questions { Questionnaire }
 import ../rules/spelling { plain }
 import ../rules/visits { Visit }
+import ./grid { Grid }
 import ./problems { mistake }
-import ./sheets { cell }
 
 // What a household's rows say. `form` is the first that they name which the questionnaire has.
 pub data Choice { household: Text, form: Form? = none, has_unknown_name: Bool = false }
@@ -20,22 +18,17 @@ pub data FormChoices {
   by_household: Map<Text, Choice> = Map(),
 }
 
-// `text` is the callbacks sheet.
-pub fn find_forms(
-  text: Str,
-  separator: csv.Separator,
-  questionnaire: Questionnaire,
-) -> FormChoices {
+pub fn find_forms(callbacks: Grid, questionnaire: Questionnaire) -> FormChoices {
   known = questionnaire.forms else return FormChoices {}
-  var reader = csv.reader(text, separator)
-  names: List<Text> = if reader.next() { reader.row.map(plain) } else { [] }
+  names = callbacks.header.map(plain)
   var choices = FormChoices { known, column: names.find(form_column) }
-  while choices.column is not none and reader.next() {
-    row = reader.row.map(it => unmark(it))
-    household = cell(row, names.find(household_column))
+  if choices.column is none { return choices }
+
+  for row in callbacks.rows {
+    household = row.name_in(names.find(household_column))
     if household.is_empty() { continue }
 
-    name = cell(row, choices.column)
+    name = row.name_in(choices.column)
     named = choices.named(name)
     edit choice = choices.by_household.get_or_insert(plain(household), Choice { household })
     if named is none and not name.is_empty() { choice.has_unknown_name = true }

@@ -1,17 +1,16 @@
-// Reads a sheet of answers, which has a column for each question and a row for each person. The
-// household's own answers may be on any of its rows, and so may a callback's form.
+// Builds visits from a sheet of answers, which has a column for each question and a row for each
+// person. The household's own answers may be on any of its rows, and so may a callback's form.
 import csv
 import unicode
-import ../reports/files { unmark }
 import ../rules/answers { Answer }
-import ../rules/fixed_columns { household_column }
 import ../rules/forms { Form, compares_members }
 import ../rules/questions { Question, Questionnaire, means_no_answer }
 import ../rules/sides { Side }
-import ../rules/spelling { plain, respell, tidy }
+import ../rules/spelling { plain, respell }
 import ../rules/visits { Visit, list_person }
 import ./columns { Columns, find_columns }
 import ./form_choices { FormChoices, find_forms }
+import ./grid { GridRow, read_grid }
 import ./problems { Mistake, Problem, mistake }
 import ./thousands { refuse_thousands_point }
 
@@ -23,99 +22,57 @@ pub data Sheet {
 }
 
 pub fn read_sheet(text: Str, questionnaire: Questionnaire, side: Side) -> Sheet {
-  var sheet = Sheet {}
-  _ = sheet.read_rows(text, questionnaire, side) catch failure {
-    sheet.problems.push(match failure {
-      csv.ParseError { line, kind } => Problem {
-        line,
-        message: "This isn't CSV: {kind.message()}.",
-      }
-      Mistake { message } => Problem { line: 1, message }
-    })
+  grid = read_grid(text)
+  faults = [grid.fault].filter_map(fault => copy fault)
+  forms = if side is :callback { find_forms(grid, questionnaire) } else { FormChoices {} }
+
+  // A form may be named below a fault, and then nothing above it can be judged.
+  if grid.header.is_empty() or (grid.fault is not none and forms.column is not none) {
+    return Sheet { problems: faults }
   }
 
-  sheet
-}
-
-fn Sheet.read_rows(edit self, text: Str, questionnaire: Questionnaire, side: Side) {
-  separator = find_separator(text)
-
-  // A spreadsheet copies a quote as it is. In CSV, a bare one may mean that a cell has been split.
-  quotes: csv.QuoteMode = if separator == '\t' { :allow_stray } else { :strict }
-  repaired = csv.repair(text, separator, csv.Leniency { quotes })
-  var reader = csv.reader(repaired, separator)
-  if not reader.next() { return }
-
-  forms = if side is :callback {
-    find_forms(repaired, separator, questionnaire)
-  } else {
-    FormChoices {}
+  columns = find_columns(grid.header, questionnaire, side, forms) catch Mistake { message } {
+    return Sheet { problems: [Problem { line: 1, message }] }
   }
 
-  columns = find_columns(reader.row, questionnaire, side, forms)
-  @ignored_columns = columns.unused(reader.row)
-
-  var visits = Map<Text, Visit>()
-  while reader.next() {
-    if reader.row.all(cell => cell.is_blank()) { continue }
-    if separator == '\t' and reader.row.any(cell => joins_cells(cell, text)) {
-      message = "A quote opens in one cell of this row, and closes in another."
-      @problems.push(Problem { line: reader.line, message })
-      continue
-    }
-
-    row = reader.row.map(cell => unmark(cell))
+  var visits = Map<Text, Visit>(), problems = List<Problem>()
+  for row in grid.rows {
     _ = add_row(
       edit visits,
       row,
       columns,
       forms,
       questionnaire,
-      separator,
+      grid.separator,
     ) catch Mistake { message } {
-      @problems.push(Problem { line: reader.line, message })
+      problems.push(Problem { line: row.line, message })
     }
   }
 
-  @visits = visits.values()
+  Sheet {
+    visits: if grid.fault is none { visits.values() } else { [] },
+    ignored_columns: columns.unused(grid.header),
+    problems: problems + faults,
+  }
 }
-
-// A cell that's taken as it's written, quotes and all, can't have a tab of its own. So this was two
-// cells, and the rest of its row would be read under the wrong questions.
-fn joins_cells(cell: Str, text: Str) -> Bool {
-  cell.starts_with("\"") and cell.has('\t') and text.contains(cell)
-}
-
-// The first row decides if it can, since a guess may be swayed by the punctuation in the answers.
-fn find_separator(text: Str) -> csv.Separator {
-  separators: List<csv.Separator> = [',', ';', '\t', '|']
-  separators.first_where(it => has_household_column(text, it)) else csv.guess_separator(text)
-}
-
-fn has_household_column(text: Str, separator: csv.Separator) -> Bool {
-  var reader = csv.reader(text, separator)
-  has_row = reader.next() catch csv.ParseError(_) { return false }
-  has_row and reader.row.any(name => plain(name) == household_column)
-}
-
-// A row may stop short of its last columns, which are then blank.
-fn typed_in(row: [Text], column: Size?) -> Str { row.get(column else return "") else "" }
-
-pub fn cell(row: [Text], column: Size?) -> Text { tidy(typed_in(row, column)) }
 
 fn add_row(
   edit visits: Map<Text, Visit>,
-  row: [Text],
+  row: GridRow,
   columns: Columns,
   forms: FormChoices,
   questionnaire: Questionnaire,
   separator: csv.Separator,
 ) {
-  if row.size > columns.count and row[columns.count..].any(extra => not extra.is_blank()) {
+  if row.has_joined_cells {
+    fail mistake("A quote opens in one cell of this row, and closes in another.")
+  }
+
+  if row.cells.size > columns.count and row.cells[columns.count..].any(it => not it.is_blank()) {
     fail mistake("This row has more cells than the first. Put quotes round a cell with a comma.")
   }
 
-  household = cell(row, columns.household)
+  household = row.name_in(columns.household)
   if household.is_empty() { fail mistake("Say which household this row belongs to.") }
 
   no_answers = List<Answer?>.filled(questionnaire.household.size, none)
@@ -127,10 +84,13 @@ fn add_row(
     form: forms.form_of(household),
   })
 
-  forms.check_name(cell(row, columns.form), visit)
+  forms.check_name(row.name_in(columns.form), visit)
   if visit.form is some(form) { refuse_uncovered(row, columns, questionnaire, form) }
 
-  if columns.interviewer is not none { set_interviewer(edit visit, cell(row, columns.interviewer)) }
+  if columns.interviewer is not none {
+    set_interviewer(edit visit, row.name_in(columns.interviewer))
+  }
+
   add_answers(
     edit visit,
     read_answers(row, columns.of_household, questionnaire.household, separator),
@@ -138,14 +98,14 @@ fn add_row(
   )
   add_person(
     edit visit,
-    cell(row, columns.person),
+    row.name_in(columns.person),
     read_answers(row, columns.of_person, questionnaire.person, separator),
     questionnaire.person,
   )
 }
 
-fn refuse_uncovered(row: [Text], columns: Columns, questionnaire: Questionnaire, form: Form) {
-  if not compares_members(form) and not cell(row, columns.person).is_empty() {
+fn refuse_uncovered(row: GridRow, columns: Columns, questionnaire: Questionnaire, form: Form) {
+  if not compares_members(form) and not row.name_in(columns.person).is_empty() {
     fail mistake("The form {form.name} doesn't compare members, so leave the person blank.")
   }
 
@@ -153,23 +113,23 @@ fn refuse_uncovered(row: [Text], columns: Columns, questionnaire: Questionnaire,
   refuse_answers(row, columns.of_person, questionnaire.person, form)
 }
 
-fn refuse_answers(row: [Text], columns: [Size?], questions: [Question], form: Form) {
+fn refuse_answers(row: GridRow, columns: [Size?], questions: [Question], form: Form) {
   for at, question in questions {
-    if not form.listed.has(question.name) and not means_no_answer(typed_in(row, columns[at])) {
+    if not form.listed.has(question.name) and not means_no_answer(row.typed_in(columns[at])) {
       fail mistake("The form {form.name} doesn't repeat {question.name}, so leave that blank.")
     }
   }
 }
 
 fn read_answers(
-  row: [Text],
+  row: GridRow,
   columns: [Size?],
   questions: [Question],
   separator: csv.Separator,
 ) -> List<Answer?> {
   var answers = List<Answer?>()
   for at, question in questions {
-    answers.push(read_answer(typed_in(row, columns[at]), question, separator))
+    answers.push(read_answer(row.typed_in(columns[at]), question, separator))
   }
 
   answers

@@ -98,6 +98,13 @@ test "an unclosed quote is reported" {
     .starts_with("2: This isn't CSV: ")
 }
 
+test "the rows above one that isn't CSV are checked, and give no visits" {
+  sheet = read_text("{header},gps\nA1,Kim\nB2\nC3,Kim,\"Ana\nD4")
+  expect sheet.problems.map(problem => problem.line) == [3, 4]
+  expect sheet.visits == [] and sheet.ignored_columns == ["gps"]
+  expect read_text("\"{header}").problems.map(problem => problem.line) == [1]
+}
+
 test "in CSV, a quote in the middle of a cell is reported" {
   expect complaints(:interviews, "{header}\nA1,Kim,Ana \"A,3,4", survey: rooms)[0]
     .starts_with("2: This isn't CSV: ")
