@@ -8,7 +8,8 @@ import ./files { write_csv }
 
 pub type Percentage = Decimal(1)
 
-pub data Tally {
+// The figures of one household, or their sums over an interviewer's households.
+data Tally {
   interviewer: Text,
   households: Int = 0,
   differences: Int = 0,
@@ -18,11 +19,23 @@ pub data Tally {
   // This is for the slips that shortened a call, so no other slip offsets it.
   questions_cut: Int = 0,
   checked: Int = 0,
-  checked_slips: Int = 0,  // The checked answers that are slips. Only their rate is shown.
-  slip_rate: Percentage? = none,
+  checked_slips: Int = 0,  // The checked answers that are slips.
 }
 
-pub Tally is fields.Fields { writes_null = true }
+// An interviewer's totals as they're shown. The download's columns are these fields, in this order.
+pub data TallyRow {
+  interviewer: Text,
+  households: Int,
+  differences: Int,
+  open_causes: Int,
+  slips: Int,
+  shortening_slips: Int,
+  questions_cut: Int,
+  checked: Int,
+  slip_rate: Percentage?,
+}
+
+pub TallyRow is fields.Fields { writes_null = true }
 
 // Whether `rate` is the nearest tenth to `part` as a percentage of `whole`, with halves rounded up.
 spec fn is_rate_of(rate: Percentage?, part: Int, whole: Int) -> Bool {
@@ -51,7 +64,6 @@ pub data SlipRow {
 
 pub SlipRow is fields.Fields
 
-// The figures of one household.
 fn tally_of(review: Review) -> Tally {
   claim result.interviewer == review.interview.interviewer and result.households == 1
   claim result.differences == review.audit.difference_count()
@@ -62,7 +74,6 @@ fn tally_of(review: Review) -> Tally {
   claim result.checked == review.audit.checked_count()
   claim result.checked_slips == review.checked_slip_count()
 
-  (checked, checked_slips) = (review.audit.checked_count(), review.checked_slip_count())
   slips = review.slips()
   shortening = slips.filter(slip => slip.shortened_the_call())
   Tally {
@@ -73,13 +84,12 @@ fn tally_of(review: Review) -> Tally {
     slips: slips.size,
     shortening_slips: shortening.size,
     questions_cut: shortening.sum(slip => slip.questions_cut()),
-    checked,
-    checked_slips,
-    slip_rate: rate_of(checked_slips, checked),
+    checked: review.audit.checked_count(),
+    checked_slips: review.checked_slip_count(),
   }
 }
 
-// Whether each figure is the sum over these households, and the rate is that of the sums.
+// Whether each figure is the sum over these households.
 spec fn is_sum_of(total: Tally, households: [Tally]) -> Bool {
   total.households == households.sum(it => it.households)
     and total.differences == households.sum(it => it.differences)
@@ -89,7 +99,6 @@ spec fn is_sum_of(total: Tally, households: [Tally]) -> Bool {
     and total.questions_cut == households.sum(it => it.questions_cut)
     and total.checked == households.sum(it => it.checked)
     and total.checked_slips == households.sum(it => it.checked_slips)
-    and is_rate_of(total.slip_rate, total.checked_slips, total.checked)
 }
 
 // The households that someone interviewed, however their name was typed.
@@ -112,11 +121,40 @@ spec fn adds_up(totals: [Tally], households: [Tally]) -> Bool {
     }
 }
 
-// Has the interviewers with the most shortening slips first.
-pub fn tally(reviews: [Review]) -> List<Tally> {
-  claim adds_up(result, reviews.map(tally_of))
+// Whether the row has the total's own figures, and their rate.
+spec fn shows(row: TallyRow, total: Tally) -> Bool {
+  row.interviewer == total.interviewer
+    and row.households == total.households
+    and row.differences == total.differences
+    and row.open_causes == total.open_causes
+    and row.slips == total.slips
+    and row.shortening_slips == total.shortening_slips
+    and row.questions_cut == total.questions_cut
+    and row.checked == total.checked
+    and is_rate_of(row.slip_rate, total.checked_slips, total.checked)
+}
 
-  add_up(reviews.map(tally_of))
+// Has the interviewers with the most shortening slips first.
+pub fn tally(reviews: [Review]) -> List<TallyRow> {
+  spec totals = add_up(reviews.map(tally_of))
+  claim adds_up(totals, reviews.map(tally_of))
+  claim result.size == totals.size and every at, row in result { shows(row, totals[at]) }
+
+  add_up(reviews.map(tally_of)).map(tally_row)
+}
+
+fn tally_row(total: Tally) -> TallyRow {
+  TallyRow {
+    interviewer: total.interviewer,
+    households: total.households,
+    differences: total.differences,
+    open_causes: total.open_causes,
+    slips: total.slips,
+    shortening_slips: total.shortening_slips,
+    questions_cut: total.questions_cut,
+    checked: total.checked,
+    slip_rate: rate_of(total.checked_slips, total.checked),
+  }
 }
 
 fn add_up(households: [Tally]) -> List<Tally> {
@@ -165,7 +203,6 @@ fn Tally.add(edit self, other: Tally) {
   @questions_cut += other.questions_cut
   @checked += other.checked
   @checked_slips += other.checked_slips
-  @slip_rate = rate_of(@checked_slips, @checked)
 }
 
 // Has the slips that cut the most questions first.
@@ -197,11 +234,7 @@ fn slip_row(review: Review, slip: Slip) -> SlipRow {
   }
 }
 
-pub fn tallies_csv(tallies: [Tally]) -> Text {
-  header = shown_fields(Tally { interviewer: "" }).map(field => copy field.name)
-  write_csv(header, tallies.map(it => shown_fields(it).map(field => copy field.text)))
-}
-
-fn shown_fields(total: Tally) -> List<fields.NamedValue> {
-  fields.values(total).filter(field => field.name != "checked_slips")
+pub fn tallies_csv(rows: [TallyRow]) -> Text {
+  header = fields.values(tally_row(Tally { interviewer: "" })).map(field => copy field.name)
+  write_csv(header, rows.map(row => fields.values(row).map(field => copy field.text)))
 }

@@ -1,7 +1,7 @@
 // Households whose questions have tolerances, from their sheets to their settled records.
 import ../reading/survey { Sources, read_survey }
 import ../reports/records { record_rows }
-import ../reports/tallies { Tally, tally }
+import ../reports/tallies { TallyRow, tally }
 import ../sample/sample
 import ../sample/variants { short_callbacks, with_kind }
 import ../testing/surveys { label, labels, one_household, review_in, review_of, row_for, rule_on }
@@ -14,7 +14,7 @@ fn close_in(review: Review) -> List<Text> {
   record_rows(review).filter(it => review.audit.is_close(it.at)).map(it => label(review, it.at))
 }
 
-fn tally_for(sources: Sources, decisions: Map<Text, Decisions>, interviewer: Str) -> Tally {
+fn tally_for(sources: Sources, decisions: Map<Text, Decisions>, interviewer: Str) -> TallyRow {
   tally(read_survey(sources).reviews(decisions)).first_where(it => it.interviewer == interviewer)
     else panic("they interviewed nobody")
 }

@@ -1,7 +1,7 @@
 // Each interviewer's slips, and how many of them shortened a call.
 import extra/data_table { DataTable, column }
 import ../desk
-import ../reports/tallies { SlipRow, Tally, slip_rows, tallies_csv, tally }
+import ../reports/tallies { SlipRow, TallyRow, slip_rows, tallies_csv, tally }
 import ../rules/spelling { plain }
 import ./download { DownloadButton, download }
 
@@ -35,7 +35,7 @@ pub view Interviewers() {
   </main>
 }
 
-view TallyTable(counts: List<Tally>, slips: List<SlipRow>) {
+view TallyTable(counts: List<TallyRow>, slips: List<SlipRow>) {
   live most_cut = counts.map(it => it.questions_cut).max() else 0
   live columns = [
     column("interviewer", "Interviewer", width: 160),
@@ -63,7 +63,7 @@ view TallyTable(counts: List<Tally>, slips: List<SlipRow>) {
 }
 
 // A bar with a piece for each slip, as long as the questions that it cut.
-view CutBar(count: Tally, slips: [SlipRow], most: Int) {
+view CutBar(count: TallyRow, slips: [SlipRow], most: Int) {
   <div class="cut">
     <div class="bar" aria-hidden="true">
       for slip in slips key slip.id {
