@@ -5,11 +5,11 @@ import widgets/shortcuts
 import widgets/toasts
 import widgets/tooltips
 import ./desk
-import ./views/clear_decisions { UnreadableDecisions }
 import ./views/follow_ups { CallSheet }
 import ./views/households { Households }
 import ./views/interviewers { Interviewers }
 import ./views/survey_screen { NothingToCompare, SurveyScreen }
+import ./views/unreadable { UnreadableDecisions }
 import ./views/unsaved { UnsavedWork }
 
 // Each of these erases every decision, and Undo can't bring them back.

@@ -61,9 +61,9 @@ fn Reader.read_line(edit self, line: Str, number: Size) {
     "if" => @add_conditions(rest)
     "choose" => @set_choices(rest)
     "number" if rest.is_empty() => @set_kind(:number)
-    "number" if after_within(rest) is some(typed) => @set_tolerance(:number, typed)
+    "number" if after_within(rest) is some(typed) => @set_number_within(typed)
     "text" if rest.is_empty() => @set_kind(:text)
-    "text" if after_within(rest) is some(typed) => @set_tolerance(:text, typed)
+    "text" if after_within(rest) is not none => @refuse_text_within()
     else => fail mistake("Expected “name: wording”, “choose …”, “number”, “text” or “if …”.")
   }
 }
@@ -131,11 +131,16 @@ fn Reader.set_kind(edit self, kind: Kind) {
 }
 
 // The kind is set even if the tolerance is faulty, so that only this line is a problem.
-fn Reader.set_tolerance(edit self, kind: Kind, typed: Str) {
-  @set_kind(kind)
-  if kind is not :number { fail mistake("Only a number question can have a tolerance.") }
+fn Reader.set_number_within(edit self, typed: Str) {
+  @set_kind(:number)
   at = @latest()
   @questions[at].tolerance = read_tolerance(typed)
+}
+
+// The question is still free text, for the same reason.
+fn Reader.refuse_text_within(edit self) {
+  @set_kind(:text)
+  fail mistake("Only a number question can have a tolerance.")
 }
 
 fn Reader.set_choices(edit self, listed: Str) {

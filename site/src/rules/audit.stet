@@ -132,8 +132,8 @@ pub fn Audit.new(
 }
 
 // Only a cause with no ruling is disputed, and it takes a ruling to answer one or to make a slip.
-pub spec fn fits_ruling(interview: Entry, callback: Entry, settled: Entry, is_ruled: Bool) -> Bool {
-  is_open_cause = is_cause(interview, callback) and not is_ruled
+pub spec fn fits_ruling(interview: Entry, compared: Entry, settled: Entry, is_ruled: Bool) -> Bool {
+  is_open_cause = is_cause(interview, compared) and not is_ruled
   (settled is :disputed) == (is_open_cause and settled.is_on_path())
     and if is_slip(interview, settled) { is_ruled }
 }
@@ -173,7 +173,6 @@ pub fn Audit.checked_count(self) -> Size {
 }
 
 pub fn Audit.causes(self) -> List<Size> {
-  claim every at in 0..@rules.size { result.has(at) == is_cause(@interview[at], @compared[at]) }
   claim result.map(at => Int(at))
     == range_list(0, @rules.size).filter(at => is_cause(@interview[at], @compared[at]))
 
@@ -215,7 +214,6 @@ pub fn Audit.drops(self) -> List<Drop> {
 }
 
 pub fn Audit.unasked(self) -> List<Size> {
-  claim every at in 0..@rules.size { result.has(at) == (@settled[at] is :unasked) }
   claim result.map(at => Int(at))
     == range_list(0, @rules.size).filter(at => @settled[at] is :unasked)
 

@@ -4,11 +4,11 @@ import ./causes { is_cause }
 import ./paths { Rule, follows }
 
 // What the settled record holds for a question that its path has reached.
-fn merge(interview: Entry, callback: Entry, ruling: Answer?) -> Entry {
-  is_disputed = is_cause(interview, callback)
+fn merge(interview: Entry, compared: Entry, ruling: Answer?) -> Entry {
+  is_disputed = is_cause(interview, compared)
   if not is_disputed {
     if interview is :answered(answer) { return :answered(answer) }
-    if callback is :answered(answer) { return :answered(answer) }
+    if compared is :answered(answer) { return :answered(answer) }
   }
 
   match ruling {
@@ -30,16 +30,17 @@ pub spec fn could_be_met(rule: Rule, earlier: [Entry]) -> Bool {
   }
 }
 
-// Walks the questionnaire again, along the answers that are agreed or ruled on.
+// Walks the questionnaire again, along the answers that are agreed or ruled on. `compared` is the
+// callback's record, with the interview's number in place of each that's close enough.
 pub fn settle(
   rules: [Rule],
   interview: [Entry],
-  callback: [Entry],
+  compared: [Entry],
   rulings: [Answer?],
 ) -> List<Entry> {
-  require interview.size == rules.size and callback.size == rules.size
+  require interview.size == rules.size and compared.size == rules.size
   proved require (every entry in interview { not entry.is_undecided() })
-    and (every entry in callback { not entry.is_undecided() })
+    and (every entry in compared { not entry.is_undecided() })
   require rulings.size == rules.size
 
   // The record holds answers only on its own path.
@@ -70,27 +71,27 @@ pub fn settle(
   // No answer is made up, or turned into another. Each was given to that very question.
   claim every at, entry in result {
     if entry is :answered(answer) {
-      interview[at] == entry or callback[at] == entry or rulings[at] == answer
+      interview[at] == entry or compared[at] == entry or rulings[at] == answer
     }
   }
 
   // Where the calls disagree, nobody but the supervisor chooses.
   claim every at, entry in result {
-    if entry.is_on_path() and is_cause(interview[at], callback[at]) {
+    if entry.is_on_path() and is_cause(interview[at], compared[at]) {
       entry.answer() == rulings[at] and if rulings[at] is none { entry is :disputed }
     }
   }
 
   // Nothing else is called a dispute.
   claim every at, entry in result {
-    if entry is :disputed { is_cause(interview[at], callback[at]) }
+    if entry is :disputed { is_cause(interview[at], compared[at]) }
   }
 
   // An answer that nobody disputes is kept, whatever the rulings say.
   claim every at, entry in result {
-    if entry.is_on_path() and not is_cause(interview[at], callback[at]) {
+    if entry.is_on_path() and not is_cause(interview[at], compared[at]) {
       (if interview[at] is :answered(_) { entry == interview[at] })
-        and (if callback[at] is :answered(_) { entry == callback[at] })
+        and (if compared[at] is :answered(_) { entry == compared[at] })
     }
   }
 
@@ -99,7 +100,7 @@ pub fn settle(
     (entry is :unasked)
       == (rules[at].is_met(result[..at])
         and interview[at].answer() is none
-        and callback[at].answer() is none
+        and compared[at].answer() is none
         and rulings[at] is none)
   }
 
@@ -107,7 +108,7 @@ pub fn settle(
   for at, rule in rules {
     record.push(
       if rule.is_met(record) {
-        merge(interview[at], callback[at], rulings[at])
+        merge(interview[at], compared[at], rulings[at])
       } else if is_ruled_out(rule, record) {
         :skipped
       } else {
@@ -132,27 +133,27 @@ pub fn is_ruled_out(rule: Rule, earlier: [Entry]) -> Bool {
 pub proof fn what_is_settled_stays(
   rules: [Rule],
   interview: [Entry],
-  callback: [Entry],
+  compared: [Entry],
   so_far: [Answer?],
   later: [Answer?],
   count: Size,
 ) {
-  require interview.size == rules.size and callback.size == rules.size
+  require interview.size == rules.size and compared.size == rules.size
   require every entry in interview { not entry.is_undecided() }
-  require every entry in callback { not entry.is_undecided() }
+  require every entry in compared { not entry.is_undecided() }
   require so_far.size == rules.size and later.size == rules.size and count <= rules.size
   require every at, ruling in so_far { ruling is none or later[at] == ruling }
 
   claim only_fills_in(
-    settle(rules, interview, callback, so_far)[..count],
-    settle(rules, interview, callback, later)[..count],
+    settle(rules, interview, compared, so_far)[..count],
+    settle(rules, interview, compared, later)[..count],
   )
 
   if count > 0 {
     at = count - 1
-    before = settle(rules, interview, callback, so_far)
-    after = settle(rules, interview, callback, later)
-    what_is_settled_stays(rules, interview, callback, so_far, later, at)
+    before = settle(rules, interview, compared, so_far)
+    after = settle(rules, interview, compared, later)
+    what_is_settled_stays(rules, interview, compared, so_far, later, at)
     verdict_stays(rules[at], before[..at], after[..at])
   }
 }

@@ -1,3 +1,4 @@
+// The button that removes every decision, once that's confirmed.
 import widgets/dialog
 import widgets/toasts
 import ../desk
@@ -19,15 +20,4 @@ action clear_if_confirmed() {
 
 pub view ClearDecisionsButton() {
   <button on.click={clear_if_confirmed()}>"Clear decisions"</button>
-}
-
-// `has_button` is false on a screen that has its own.
-pub view UnreadableDecisions(has_button: Bool) {
-  <div class="unreadable alert danger" role="alert">
-    <p>
-      <strong>"Your saved decisions can't be read."</strong>
-      " None is used, and no new one is taken, until you clear them or start over."
-    </p>
-    if has_button { <ClearDecisionsButton/> }
-  </div>
 }
