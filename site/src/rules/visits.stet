@@ -15,19 +15,14 @@ pub data Row {
 }
 
 // Spelling doesn't count, and nor does the order of the questions.
-pub fn Row.new(
-  name: Str,
-  answers: [Answer?],
-  questions: [Question],
-  spell: fn(Str) -> Text = plain,
-) -> Row {
+pub fn Row.new(name: Str, answers: [Answer?], questions: [Question]) -> Row {
   var lines = List<Text>()
   for at, question in questions {
     answer = answers[at] else continue
-    lines.push("{spell(question.name)}={spell(show_answer(answer))}")
+    lines.push("{plain(question.name)}={plain(show_answer(answer))}")
   }
 
-  Row { name: spell(name), answers: lines.sorted().join("\n") }
+  Row { name: plain(name), answers: lines.sorted().join("\n") }
 }
 
 // Whether rows from two exports are one person's. The name is enough only if it's theirs alone in
@@ -45,23 +40,22 @@ pub data Person {
   row: Row,
 }
 
-// Adds someone to a call's people. `spell` gives the form in which names and answers are compared.
+// Adds someone to a call's people.
 pub fn list_person(
   edit people: List<Person>,
   name: Str,
   answers: List<Answer?>,
   questions: [Question],
-  spell: fn(Str) -> Text = plain,
 ) {
-  // Namesakes are numbered, so that the page can tell them apart. Older decisions go by that too.
-  taken = Set.of(people.map(person => spell(person.name)))
+  // Namesakes are numbered, so that the page can tell them apart. Saved decisions may name them so.
+  taken = Set.of(people.map(person => plain(person.name)))
   var unique_name: Text = name, number = 1
-  while taken.has(spell(unique_name)) {
+  while taken.has(plain(unique_name)) {
     number += 1
     unique_name = "{name} ({number})"
   }
 
-  var row = Row(name, answers, questions, spell: spell)
+  var row = Row(name, answers, questions)
   for edit other in people {
     if other.row.name != row.name { continue }
     other.row.has_namesake = true
@@ -81,5 +75,8 @@ pub data Visit {
   form: Form? = none,  // A callback that has one has no answers or people outside it.
 }
 
-// Names the household in the page's address, and among the saved decisions.
+// Names the household in the page's address, and is what its decisions are saved under. It isn't
+// the `plain` name, by which households are matched, since that has come to ignore more and
+// addresses have to stay as they were. So one household may have several ids, which all have its
+// plain name.
 pub fn Visit.id(self) -> Text { in_lower_case(@household) }
