@@ -4,13 +4,13 @@ import extra/undo
 import widgets/toasts
 import ./reading/survey { Source, Sources, read_survey }
 import ./rules/answers { Answer }
-import ./rules/decisions { Decisions, Ruling }
+import ./rules/decisions { Change, Ruling }
 import ./rules/reviews { Review }
-import ./rules/saved { gather, saved_ids }
+import ./rules/saved { Saved, save_change }
 import ./rules/spelling { plain }
 import ./sample/sample
 
-var history = undo.History<Map<Text, Decisions>>.new(max_steps: 100)
+var history = undo.History<Saved>.new(max_steps: 100)
 
 live saved_sources = storage.slot("sources", sample.sources, shows_notice: false)
 
@@ -50,7 +50,7 @@ pub fn start_blank() { start_over(Sources {}, Map()) }
 
 pub fn load_sample() { start_over(sample.sources, sample.first_decisions) }
 
-fn start_over(fresh: Sources, decided: Map<Text, Decisions>) {
+fn start_over(fresh: Sources, decided: Saved) {
   @saved_sources.set(fresh)
 
   // Clearing comes first, since setting the slot to its default leaves unreadable text in place.
@@ -68,20 +68,18 @@ pub fn rule(review: Review, at: Size, answer: Answer) {
   step = review.steps[at]
   ruling = step.ruling_for(answer)
   if review.rulings[at]?.answer == ruling.answer { return }
-  decide(review, it => it.set_ruling(step.spot, ruling))
+  decide(review, :set_ruling(step.spot, ruling))
 }
 
-pub fn reopen(review: Review, at: Size) {
-  decide(review, it => it.remove_ruling(review.steps[at].spot))
-}
+pub fn reopen(review: Review, at: Size) { decide(review, :remove_ruling(review.steps[at].spot)) }
 
 pub fn excuse(review: Review, at: Size, is_excused: Bool) {
   ruling = review.rulings[at] else panic("a slip has a ruling")
-  decide(review, it => it.set_ruling(review.steps[at].spot, Ruling { ..ruling, is_excused }))
+  decide(review, :set_ruling(review.steps[at].spot, Ruling { ..ruling, is_excused }))
 }
 
 pub fn pair(review: Review, person: Size, partner: Size?) {
-  decide(review, it => review.record_partner(person, partner, edit it))
+  decide(review, review.pair_by_hand(person, partner))
 }
 
 // Any save would overwrite decisions that can't be read. Another tab may have only just left those.
@@ -101,21 +99,12 @@ action say_not_saved() {
 }
 
 // Makes one change to a household's decisions, as one step of Undo.
-fn decide(review: Review, change: pure fn(edit Decisions)) {
+fn decide(review: Review, change: Change) {
   if not may_save() { return say_not_saved() }
 
   before = copy @saved_decisions.value
   questions = copy @loaded.questionnaire.person
-  @saved_decisions.change(all => {
-    ids = saved_ids(all).get(plain(review.household())) else []
-    var decided = gather(all, ids, review.interview, review.callback, questions)
-    change(edit decided)
-
-    // They're kept under one id, or a ruling that's been reopened would come back from another.
-    all.retain((id, _) => not ids.has(id))
-    all[review.id()] = decided
-  })
-
+  @saved_decisions.change(all => save_change(edit all, change, review, questions))
   if @saved_decisions.value != before { @history.record(before) }
 }
 
@@ -130,7 +119,7 @@ pub fn step_forward() {
 }
 
 // The household that changes may not be the one on the screen, so a toast names it.
-fn restore(restored: Map<Text, Decisions>, verb: Str) {
+fn restore(restored: Saved, verb: Str) {
   current = copy @saved_decisions.value
   ids = restored.keys() + current.keys()
   id = ids.first_where(it => restored.get(it) != current.get(it))

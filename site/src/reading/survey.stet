@@ -1,10 +1,9 @@
 // Reads the three texts that make up a survey, and matches each interview with its callback.
 import json { Json }
-import ../rules/decisions { Decisions }
 import ../rules/fixed_columns { person_column }
 import ../rules/questions { Questionnaire }
 import ../rules/reviews { Review }
-import ../rules/saved { gather, saved_ids }
+import ../rules/saved { Index, Saved }
 import ../rules/spelling { plain }
 import ../rules/visits { Visit }
 import ./problems { Problem }
@@ -94,16 +93,14 @@ pub fn Survey.problems(self, source: Source) -> [Problem] {
 pub fn Survey.problem_count(self) -> Int { Source.all.sum(source => @problems(source).size) }
 
 // Nothing is compared while there's a problem, since a row that wasn't read would look like a slip.
-// `decisions` goes by each household's id.
-pub fn Survey.reviews(self, decisions: Map<Text, Decisions>) -> List<Review> {
+pub fn Survey.reviews(self, saved: Saved) -> List<Review> {
   if @problem_count() > 0 { return [] }
 
   positions = positions_by_name(@callbacks.visits)
-  ids = saved_ids(decisions)
+  index = Index(saved)
   @interviews.visits.filter_map(interview => {
-    name = plain(interview.household)
-    callback = @callbacks.visits[try positions.get(name)]
-    decided = gather(decisions, ids.get(name) else [], interview, callback, @questionnaire.person)
+    callback = @callbacks.visits[try positions.get(plain(interview.household))]
+    decided = index.decisions_for(interview, callback, @questionnaire.person)
     Review(@questionnaire, interview, callback, decided)
   })
 }

@@ -2,6 +2,7 @@ import csv
 import unicode
 import ../reports/records { records_csv }
 import ../reports/tallies { tallies_csv, tally }
+import ../testing/surveys { decide, review_in, rule_on }
 
 const small = Sources {
   questionnaire: "rooms: Rooms?\nnumber",
@@ -84,14 +85,14 @@ const accented = Sources {
 }
 
 // Pairs the two names by hand, and then settles a choice, some free text and a follow-up.
-fn decide_on_accented() -> Map<Text, Decisions> {
-  survey = read_survey(accented)
-  var decisions = Map<Text, Decisions>()
-  unpaired = copy survey.reviews(decisions)[0]
-  unpaired.record_partner(0, 0, edit decisions.get_or_insert(unpaired.id(), Decisions {}))
-  steps = copy survey.reviews(decisions)[0].steps
-  for (at, words) in [(0, "Maïs"), (2, "Pêcheuse"), (3, "Thé")] {
-    decisions[unpaired.id()].rulings[steps[at].spot] = steps[at].ruling_for(:words(words))
+fn decide_on_accented() -> Saved {
+  var decisions: Saved = Map()
+  unpaired = review_in(accented, decisions, "Peña")
+  decide(accented, edit decisions, unpaired, unpaired.pair_by_hand(0, 0))
+  for (wanted, typed) in [
+    ("Household crop", "Maïs"), ("Mémé job", "Pêcheuse"), ("Mémé drink", "Thé"),
+  ] {
+    _ = rule_on(accented, edit decisions, "Peña", wanted, typed)
   }
 
   decisions

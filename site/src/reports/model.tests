@@ -2,7 +2,7 @@
 // The model goes by names and by the text of each cell, and calls none of the page's code.
 import random
 import ../reading/survey { Sources, read_survey }
-import ../rules/decisions { Decisions }
+import ../rules/decisions { Decisions, HandPair }
 import ../rules/reviews { Review }
 import ../testing/surveys { review_of }
 import ./call_sheet { call_sheet_csv }
@@ -313,8 +313,10 @@ fn key_at(review: Review, at: Size) -> (Text, Text) {
 // Pairs namesakes and nobody else, and then makes the rulings, as the page would.
 fn decide_on(sources: Sources, items: [Item]) -> Review {
   var decisions = Decisions {}
-  for item in items.filter(it => it.question == "person" and it.interview == "Listed") {
-    decisions.partners[item.who] = if item.callback == "Listed" { item.who } else { none }
+  guessed = review_of(sources)
+  for person in guessed.interview.people {
+    partner = guessed.callback.people.first_where(it => it.name == person.name)?.row
+    decisions.pairs.push(HandPair { person: person.row, partner })
   }
 
   paired = review_of(sources, decisions)

@@ -2,11 +2,12 @@ import csv
 import ../reading/sheets { Sheet }
 import ../reading/survey { Sources, Survey, read_survey }
 import ../rules/answers { Amount, Answer }
-import ../rules/decisions { Decisions }
+import ../rules/decisions { Decisions, HandPair }
 import ../rules/questions { Kind }
+import ../rules/saved { Saved }
 import ../rules/steps { listed }
 import ../sample/sample
-import ../testing/surveys { one_household, review_in, rule_on, saved_under }
+import ../testing/surveys { decide, one_household, review_in, rule_on, saved_under }
 
 const small = Sources {
   questionnaire: "a: A?\nnumber\nb: B?\ntext\nif a > 1\nc: C?\ntext\n[Each person]\nd: D?\ntext",
@@ -147,7 +148,10 @@ test "each member has a name of their own, however they're paired" (first: Roste
   var decisions = Decisions {}
   for at, (_, _, is_split) in first {
     if is_split {
-      decisions.partners[survey.interviews.visits[0].people[at].name] = none
+      decisions.pairs.push(HandPair {
+        person: survey.interviews.visits[0].people[at].row,
+        partner: none,
+      })
     }
   }
 
@@ -156,7 +160,7 @@ test "each member has a name of their own, however they're paired" (first: Roste
   expect Set.of(listed_names.map(name => name.lower_ascii())).size == listed_names.size
 }
 
-fn download_of(sources: Sources, decisions: Map<Text, Decisions>) -> List<Text> {
+fn download_of(sources: Sources, decisions: Saved) -> List<Text> {
   survey = read_survey(sources)
   csv.rows(records_csv(survey.questionnaire, survey.reviews(decisions)), ',')
     .map(row => row.join(","))
@@ -169,7 +173,7 @@ test "with no questions for each person, a member whom one call lists is unsettl
     callbacks: "household,person\nH,Ana\nH,Chidi",
   }
 
-  var decisions = Map<Text, Decisions>()
+  var decisions: Saved = Map()
   expect download_of(sources, decisions) == [
     "household,interviewer,person,tenure,in household",
     "H,Kim,Ana,Owned,yes",
@@ -194,18 +198,18 @@ test "a disputed member is unsettled though the household's answer skips all the
 }
 
 // The names in the sample's download whose last cell is this word.
-fn sample_members(word: Str, decisions: Map<Text, Decisions>) -> List<Text> {
+fn sample_members(word: Str, decisions: Saved) -> List<Text> {
   rows = download_of(sample.sources, decisions).filter(row => row.ends_with(",{word}"))
   rows.map(row => Text(row.split(',').list()[2]))
 }
 
 test "in the sample, only Chidi and Abuela are unsettled, and she only until she's confirmed" {
-  var decisions = Map<Text, Decisions>()
+  var decisions: Saved = Map()
   expect sample_members("unsettled", decisions) == ["Chidi", "Abuela"]
   expect sample_members("yes", decisions).size == 16
 
-  review_in(sample.sources, decisions, "Navarro")
-    .record_partner(2, 1, edit decisions.get_or_insert("navarro", Decisions {}))
+  navarro = review_in(sample.sources, decisions, "Navarro")
+  decide(sample.sources, edit decisions, navarro, navarro.pair_by_hand(2, 1))
   expect sample_members("unsettled", decisions) == ["Chidi"]
   expect sample_members("yes", decisions).has("Abuela")
 }
@@ -236,7 +240,7 @@ test "a member says yes just when nothing is open about who they are" (listings:
     if listing is not :interview_only { sources.callbacks.add("\nH,Kim,{name},{answer},{answer}") }
   }
 
-  var decisions = Map<Text, Decisions>(), expected = List<(Text, Text)>()
+  var decisions: Saved = Map(), expected = List<(Text, Text)>()
   for at, (listing, decision) in listings {
     name = given_names[at]
     is_disputed = listing is :interview_only | :callback_only
@@ -248,8 +252,8 @@ test "a member says yes just when nothing is open about who they are" (listings:
     } else if is_decided {
       review = review_in(sources, decisions, "H")
       person = review.interview.people.find_where(it => it.name == name) else panic("it's listed")
-      edit decided = decisions.get_or_insert("h", Decisions {})
-      review.record_partner(person, review.pairing.partners[person], edit decided)
+      confirmation = review.pair_by_hand(person, review.pairing.partners[person])
+      decide(sources, edit decisions, review, confirmation)
     }
 
     expected.push((name, if is_decided or listing is :in_both { "yes" } else { "unsettled" }))

@@ -1,5 +1,6 @@
 import ../reading/survey { Sources, read_survey }
 import ../rules/decisions { Decisions }
+import ../rules/saved { Saved, SavedHousehold }
 import ../sample/variants { home_and_roster, short_callbacks }
 import ../testing/surveys { rule_on, saved_under }
 
@@ -40,15 +41,17 @@ fn settled_reviews(excused: Str) -> List<Review> {
 
 fn side_with_callbacks(sources: Sources, is_excused: fn(Review, Text) -> Bool) -> List<Review> {
   survey = read_survey(sources)
-  var decisions = Map<Text, Decisions>()
+  var decisions: Saved = Map()
   for review in survey.reviews(Map()) {
-    edit chosen = decisions.get_or_insert(review.id(), Decisions {})
+    var chosen = Decisions {}
     for cause in review.audit.causes() {
       step = review.steps[cause]
       var ruling = step.ruling_for(step.in_callback else panic("the callbacks have no gaps"))
       ruling.is_excused = is_excused(review, step.question.name)
       chosen.rulings[step.spot] = ruling
     }
+
+    decisions[review.id()] = SavedHousehold(chosen)
   }
 
   survey.reviews(decisions)
@@ -150,7 +153,7 @@ test "interviewers who were checked on short callbacks are compared by their rat
 
 test "a slip outside the form is counted, but isn't in the rate" {
   sources = home_and_roster()
-  var decisions = Map<Text, Decisions>()
+  var decisions: Saved = Map()
   _ = rule_on(sources, edit decisions, "Tran", "Bao ill", "No")
   _ = rule_on(sources, edit decisions, "Okafor", "Chidi person", "Listed")
   expect counts(read_survey(sources).reviews(decisions))
@@ -164,7 +167,7 @@ test "nor is a slip that the callback was led past, while a blank in both calls 
     callbacks: "household,a,b,c,d\nH,no",
   }
 
-  var decisions = Map<Text, Decisions>()
+  var decisions: Saved = Map()
   for (question, typed) in [("a", "yes"), ("b", "1"), ("d", "1")] {
     _ = rule_on(sources, edit decisions, "H", "Household {question}", typed)
   }

@@ -5,8 +5,8 @@ import ../reports/tallies { TallyRow, tally }
 import ../sample/sample
 import ../sample/variants { short_callbacks, with_kind }
 import ../testing/surveys { label, labels, one_household, review_in, review_of, row_for, rule_on }
-import ./decisions { Decisions }
 import ./reviews { Review }
+import ./saved { Saved }
 
 fn causes_in(review: Review) -> List<Text> { labels(review, review.audit.causes()) }
 
@@ -14,7 +14,7 @@ fn close_in(review: Review) -> List<Text> {
   record_rows(review).filter(it => review.audit.is_close(it.at)).map(it => label(review, it.at))
 }
 
-fn tally_for(sources: Sources, decisions: Map<Text, Decisions>, interviewer: Str) -> TallyRow {
+fn tally_for(sources: Sources, decisions: Saved, interviewer: Str) -> TallyRow {
   tally(read_survey(sources).reviews(decisions)).first_where(it => it.interviewer == interviewer)
     else panic("they interviewed nobody")
 }
@@ -79,7 +79,7 @@ test "a birthday leaves a household complete" {
 
 test "a cause that's settled within the tolerance is still a slip" {
   sources = with_kofi_aged(42)
-  var decisions = Map<Text, Decisions>()
+  var decisions: Saved = Map()
   expect causes_in(review_in(sources, decisions, "Mensah")) == ["Kofi age"]
   mensah = rule_on(sources, edit decisions, "Mensah", "Kofi age", "41")
   expect row_for(mensah, "Kofi age") == "42 | 41 | Your ruling" and close_in(mensah) == []
@@ -88,7 +88,7 @@ test "a cause that's settled within the tolerance is still a slip" {
 
 test "a ruling on an accepted pair lapses unless it's for the interview, and is back without it" {
   (ruled, slips) = each(("38", 1), ("37", 1), ("36", 0))
-  var decisions = Map<Text, Decisions>()
+  var decisions: Saved = Map()
   _ = rule_on(sample.sources, edit decisions, "Lindqvist", "Maja hours", ruled)
 
   tolerant = review_in(hours_within_2(), decisions, "Lindqvist")
@@ -111,7 +111,7 @@ test "a question outside the form isn't close enough, but not checked" {
 
 test "ages on either side of a rule's limit are one cause, as they are with no tolerance" {
   sources = each(sample.sources, short_callbacks())
-  var decisions = Map<Text, Decisions>()
+  var decisions: Saved = Map()
   exact = rule_on(sources, edit decisions, "Navarro", "Mateo age", "16")
   tolerant = review_in(with_kind(sources, "age", "number within 2"), decisions, "Navarro")
   expect causes_in(tolerant) == ["Mateo age"] and tolerant.audit == exact.audit
@@ -188,7 +188,7 @@ test "an accepted pair is only in the record while the settled path reaches it" 
     callbacks: "household,a,b\nH,2,6",
   }
 
-  var decisions = Map<Text, Decisions>()
+  var decisions: Saved = Map()
   expect row_for(review_in(sources, decisions, "H"), "Household b")
     == "6 | Waiting | Not yet settled"
   expect row_for(rule_on(sources, edit decisions, "H", "Household a", "2"), "Household b")

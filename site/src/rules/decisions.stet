@@ -1,15 +1,13 @@
-// What the supervisor has decided about one household. It's saved apart from the answers, and goes
-// by names and rows, so that it outlasts a new export or a new order of the questions.
-// Names are saved as they were spelled then, so each is looked up however it's spelled now.
-import json { Json }
+// What the supervisor has decided about one household. It goes by names and rows, and not by
+// positions, so that it outlasts a new export or a new order of the questions. A name is kept as it
+// was spelled then, so each is looked up however it's spelled now.
 import ./answers { Answer }
 import ./pairing { Member }
 import ./spelling { plain }
 import ./visits { Person, Row }
 
-// One question, as it's put to one member. A name is empty if that call doesn't list the member,
-// and both are for the household's own questions. There's a row for each name, except in a spot
-// that was saved before rows were.
+// One question, as it's put to one member. A call that doesn't list the member has an empty name
+// and no row, and so do both for the household's own questions.
 pub data Spot {
   question: Text,
   interview_name: Text = "",
@@ -40,6 +38,7 @@ pub fn Spot.member_in(self, interview: [Person], callback: [Person]) -> Member? 
   member
 }
 
+// The rows decide if there are two, and otherwise the names do.
 fn is_same_person(name: Str, row: Row?, other_name: Str, other_row: Row?) -> Bool {
   if row is some(first) and other_row is some(second) { return first.is_same_as(second) }
   plain(name) == plain(other_name)
@@ -53,65 +52,57 @@ pub data Ruling {
   is_excused: Bool = false,  // The interview is wrong, but not through the interviewer's fault.
 }
 
+// Someone in the interview, and who they were settled to be in the callback, which may be nobody.
+pub data HandPair { person: Row, partner: Row? }
+
 pub data Decisions {
   rulings: Map<Spot, Ruling> = Map(),
-  // From each row in the interview to its partner's in the callback, once a pairing is confirmed.
-  partner_rows: Map<Row, Row?> = Map(),
-  // The same by names, for the pairings that were saved before rows were.
-  partners: Map<Text, Text?> = Map(),
-  // This is false in those that were saved while ı and İ were letters of their own.
-  has_one_i: Bool = false,
+  pairs: List<HandPair> = [],  // The latest is last.
 }
 
-pub Decisions is Json
+// One decision, which is one step of Undo.
+pub type Change = set_ruling(Spot, Ruling) | remove_ruling(Spot) | set_pairs(List<HandPair>)
+
+pub fn Decisions.apply(edit self, change: Change) {
+  match change {
+    :set_ruling(spot, ruling) => @set_ruling(spot, ruling)
+    :remove_ruling(spot) => @remove_ruling(spot)
+    :set_pairs(pairs) => for pair in pairs { @set_pair(pair) }
+  }
+}
 
 pub fn Decisions.set_ruling(edit self, spot: Spot, ruling: Ruling) {
   claim @rulings.get(spot) == ruling
-  claim @partners == old @partners and @partner_rows == old @partner_rows
+  claim @pairs == old @pairs
   claim every other, kept in old @rulings { other.is_same_as(spot) or @rulings.get(other) == kept }
 
   @remove_ruling(spot)
   @rulings[spot] = ruling
 }
 
-pub fn Decisions.remove_ruling(edit self, spot: Spot) {
+fn Decisions.remove_ruling(edit self, spot: Spot) {
   claim every saved, _ in @rulings { not saved.is_same_as(spot) }
-  claim @partners == old @partners and @partner_rows == old @partner_rows
+  claim @pairs == old @pairs
   claim every other, kept in old @rulings { other.is_same_as(spot) or @rulings.get(other) == kept }
 
   @rulings.retain((saved, _) => not saved.is_same_as(spot))
 }
 
-// The pairings by hand whose people are still in the sheets, with the latest last. One that has
-// nobody in the callback says that the person was settled as having no partner.
+fn Decisions.set_pair(edit self, pair: HandPair) {
+  @pairs.retain(earlier => not earlier.person.is_same_as(pair.person))
+  @pairs.push(pair)
+}
+
+// Where each pair is in the sheets now, for those whose people are still there.
 pub fn Decisions.hand_pairs(self, interview: [Person], callback: [Person]) -> List<Member> {
-  var pairs = List<Member>()
-  for in_interview, person in interview {
-    chosen = @partner_named(person.name) else continue
-    in_callback = callback.find_where(it => chosen is some(name) and plain(it.name) == plain(name))
-    if chosen is none or in_callback is not none {
-      pairs.push(Member { in_interview, in_callback })
+  var members = List<Member>()
+  for HandPair { person, partner } in @pairs {
+    in_interview = interview.find_where(it => it.row.is_same_as(person)) else continue
+    in_callback = callback.find_where(it => partner is some(row) and it.row.is_same_as(row))
+    if partner is none or in_callback is not none {
+      members.push(Member { in_interview, in_callback })
     }
   }
 
-  for row, chosen in @partner_rows {
-    in_interview = interview.find_where(it => it.row.is_same_as(row)) else continue
-    in_callback = callback.find_where(it => chosen is some(other) and it.row.is_same_as(other))
-    if chosen is none or in_callback is not none {
-      pairs.push(Member { in_interview, in_callback })
-    }
-  }
-
-  pairs
-}
-
-fn Decisions.partner_named(self, name: Str) -> Text?? {
-  if @partners.has(name) { return @partners.get(name) }
-  @partners.get(try @partners.keys().first_where(saved => plain(saved) == plain(name)))
-}
-
-pub fn Decisions.set_partner(edit self, person: Person, partner: Row?) {
-  @partners.retain((saved, _) => plain(saved) != plain(person.name))
-  @partner_rows.retain((saved, _) => not saved.is_same_as(person.row))
-  @partner_rows[person.row] = partner
+  members
 }

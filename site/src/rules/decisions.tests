@@ -1,8 +1,7 @@
 // Makes decisions on one export of the sheets, and looks for them in the next. Where each should
 // be is worked out by a plain model of README.md's first rule.
-import unicode
-import ../reading/survey { Sources, read_survey }
-import ../testing/surveys { one_household, review_of, saved_under }
+import ../reading/survey { Sources }
+import ../testing/surveys { one_household, review_of }
 import ./reviews { Review }
 
 type Age = Int where 30 <= it <= 32
@@ -110,66 +109,9 @@ test "each pairing by hand follows its own rows into the next export, and goes t
   var decisions = Decisions {}
   var expected = List<Size?>.filled(first.now.size, none)
   for at in 0..min(first.then.size, second.then.size) {
-    review_of(exported(first.then, second.then), decisions).record_partner(at, at, edit decisions)
+    decisions.apply(review_of(exported(first.then, second.then), decisions).pair_by_hand(at, at))
     if first.follow(at) is some(person) { expected[person] = second.follow(at) }
   }
 
   expect review_of(exported(first.now, second.now), decisions).pairing.partners == expected
-}
-
-// These were three names and two jobs while ı and İ were letters of their own.
-const dotted_names: List<Text> = ["Kır", "Kir", "KİR", "Işık"]
-const dotted_jobs: List<Text> = ["Aşçı", "Aşçi", "Terzi"]
-
-type DottedName = Size where it < 4
-type DottedJob = Size where it < 3
-type DottedFamily = List<(DottedName, DottedJob)> where 1 <= it.size <= 4
-
-// Someone's numbered name and their row, as the page saved them then.
-fn as_saved_with_dots(family: DottedFamily, at: Size) -> (Text, Row) {
-  (name, job) = (dotted_names[family[at].0], dotted_jobs[family[at].1])
-  above = family[..at].count(it => it.0 == family[at].0)
-  row = Row {
-    name: unicode.lower(name),
-    answers: "job={unicode.lower(job)}",
-    has_namesake: family.count(it => it.0 == family[at].0) > 1,
-    identical_above: family[..at].count(it => it == family[at]),
-  }
-
-  (if above == 0 { name } else { "{name} ({above + 1})" }, row)
-}
-
-// Each person is paired by hand with the callback's next, and has a note.
-test "decisions that were saved while ı and İ were letters of their own keep their people" (
-  family: DottedFamily,
-  has_rows: Bool,
-) {
-  var saved = Decisions {}
-  for at, _ in family {
-    (name, row) = as_saved_with_dots(family, at)
-    (other_name, other_row) = as_saved_with_dots(family, (at + 1) % family.size)
-    var spot = Spot { question: "note", interview_name: name, callback_name: other_name }
-    if has_rows {
-      (spot.interview_row, spot.callback_row) = (row, other_row)
-      saved.partner_rows[row] = other_row
-    } else {
-      saved.partners[name] = other_name
-    }
-
-    saved.rulings[spot] = Ruling {
-      answer: :words("note {at}"),
-      in_interview: none,
-      in_callback: none,
-    }
-  }
-
-  rows = family.map(((name, job)) => "\nİnce,Kim,{dotted_names[name]},{dotted_jobs[job]}")
-  sheet = "household,interviewer,person,job,note{rows.join("")}"
-  questionnaire = "[Each person]\njob: Job?\ntext\nnote: Note?\ntext"
-  survey = read_survey(Sources { questionnaire, interviews: sheet, callbacks: sheet })
-  review = copy survey.reviews(saved_under("i\u{307}nce", saved))[0]
-  expect review.pairing.partners
-    == List.filled_by(family.size, at => Size.of((at + 1) % family.size))
-  expect notes(review) == List.filled_by(family.size, at => some(Answer.words("note {at}")))
-  expect review.lapsed_count == 0
 }

@@ -6,8 +6,8 @@ import ../sample/variants {
   home_and_roster, short_and_roster, short_callbacks, short_questions, with_forms,
 }
 import ../testing/surveys { labels, review_in, row_for, rule_on }
-import ./decisions { Decisions }
 import ./reviews { Review }
+import ./saved { Saved }
 
 fn to_ask(review: Review) -> List<Text> { labels(review, review.audit.unasked()) }
 
@@ -31,7 +31,7 @@ test "only the questions of a short callback can be causes" {
 
 test "unchecked questions that a slip hid are to ask, and it stays one slip as they're answered" {
   sources = short_callbacks()
-  var decisions = Map<Text, Decisions>()
+  var decisions: Saved = Map()
   _ = rule_on(sources, edit decisions, "Okafor", "Household farms", "Yes")
   okafor = rule_on(sources, edit decisions, "Okafor", "Household loan", "Yes")
   expect to_ask(okafor) == ["hectares", "crop", "sold", "farm_loan"].map(it => "Household {it}")
@@ -46,7 +46,7 @@ test "unchecked questions that a slip hid are to ask, and it stays one slip as t
 
 test "unchecked answers leave the record with their branch, and come back with it" {
   sources = short_callbacks()
-  var decisions = Map<Text, Decisions>()
+  var decisions: Saved = Map()
   idle = rule_on(sources, edit decisions, "Petrov", "Ivan works", "No")
   for question in ["job", "hours", "employer", "pay", "side_job"] {
     expect row_for(idle, "Ivan {question}").ends_with("| Skipped | Off the path")
@@ -61,7 +61,7 @@ test "unchecked answers leave the record with their branch, and come back with i
 
 test "the interview's members stand if the form doesn't compare them" {
   sources = home_and_roster()
-  var decisions = Map<Text, Decisions>()
+  var decisions: Saved = Map()
   tran = review_in(sources, decisions, "Tran")
   expect tran.audit.causes() == [] and tran.audit.checked_count() == 1
   expect to_ask(tran) == ["Bao ill"]
@@ -80,7 +80,7 @@ test "the interview's members stand if the form doesn't compare them" {
 
 test "a roster compares who is listed, and nothing that they said" {
   sources = home_and_roster()
-  var decisions = Map<Text, Decisions>()
+  var decisions: Saved = Map()
   okafor = review_in(sources, decisions, "Okafor")
   expect okafor.audit.checked_count() == 4 and okafor.audit.difference_count() == 1
   expect labels(okafor, okafor.audit.causes()) == ["Chidi person"] and okafor.doubtful_pairs == []
@@ -135,7 +135,7 @@ fn small(forms: Str, interviews: Str, callbacks: Str) -> Sources {
 
 test "a ruling on a blank or a missing member doesn't overrule an interview that's now unchecked" {
   interviews = "H,Kim,1,Ana,5,5,5"
-  var decisions = Map<Text, Decisions>()
+  var decisions: Saved = Map()
   _ = rule_on(small("f: a, person", interviews, "H"), edit decisions, "H", "Household a", "2")
   _ = rule_on(
     small("f: a, person", interviews, "H"),

@@ -1,21 +1,57 @@
-// Reads the forms in which earlier versions of the page saved decisions. Only saved.stet needs
-// this.
+// Earlier versions of the page saved decisions in two other forms, which saved.stet reads by this.
+//
+// At first they had no rows, and knew people by their numbered names, such as "Ana (2)". Those stay
+// as they are until they're replaced, since today's rows may not be the ones that were meant. A
+// ruling needs no help, as a Spot with no rows goes by its names. The pairings are in `partners`.
+//
+// Until `has_one_i` was saved, ı and İ were letters of their own. Those decisions are rewritten
+// whenever they're read.
 import unicode
-import ./decisions { Decisions, Spot }
+import ./decisions { Decisions, HandPair, Spot }
 import ./questions { Question }
-import ./spelling { in_lower_case, with_one_i }
+import ./saved { SavedHousehold }
+import ./spelling { in_lower_case, plain, with_one_i }
 import ./visits { Person, Row }
 import ./wording { show_answer }
 
+// The pairings by name whose people are in the sheets now, in the interview's order.
+pub fn pairs_by_name(
+  partners: Map<Text, Text?>,
+  interview: [Person],
+  callback: [Person],
+) -> List<HandPair> {
+  interview.filter_map(person => {
+    chosen = try partner_named(partners, person.name)
+    name = chosen else return HandPair { person: person.row, partner: none }
+    partner = try callback.first_where(it => plain(it.name) == plain(name))
+    HandPair { person: person.row, partner: partner.row }
+  })
+}
+
+// The outer none says that nothing is saved for this name, and the inner that it has no partner.
+fn partner_named(partners: Map<Text, Text?>, name: Str) -> Text?? {
+  if partners.has(name) { return partners.get(name) }
+  partners.get(try partners.keys().first_where(saved => plain(saved) == plain(name)))
+}
+
+// Drops the pairings by name of those in the interview who have just been paired again.
+pub fn forget_names(edit partners: Map<Text, Text?>, pairs: [HandPair], interview: [Person]) {
+  for person in interview {
+    if pairs.any(pair => pair.person == person.row) {
+      partners.retain((saved, _) => plain(saved) != plain(person.name))
+    }
+  }
+}
+
 // Rewrites decisions that were saved while ı and İ were letters of their own.
 pub fn with_one_letter_i(
-  saved: Decisions,
+  saved: SavedHousehold,
   in_interview: [Person],
   in_callback: [Person],
   questions: [Question],
-) -> Decisions {
+) -> SavedHousehold {
   (interview, callback) = (Renaming(in_interview, questions), Renaming(in_callback, questions))
-  var updated = Decisions { has_one_i: true }
+  var updated = SavedHousehold(Decisions {})
   for spot, ruling in saved.rulings {
     updated.rulings[
       Spot {

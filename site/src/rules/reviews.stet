@@ -1,7 +1,7 @@
 // One household's interview and callback, compared and settled as far as the decisions go.
 import ./audit { Audit, fits_ruling }
 import ./causes { is_checked }
-import ./decisions { Decisions, Ruling, Spot }
+import ./decisions { Change, Decisions, HandPair, Ruling, Spot }
 import ./lapses { is_set_aside, still_stands }
 import ./layout { is_laid_out, keeps_members_apart, means_the_same }
 import ./likeness { guess_pairing, keeps_names_together, may_be_two_people }
@@ -318,12 +318,17 @@ pub fn Review.progress(self) -> Progress {
   if @audit.causes().is_empty() { :agreed } else { :settled }
 }
 
-// Pairs someone in the interview by hand. Whoever loses their partner by it is recorded too.
-pub fn Review.record_partner(self, person: Size, partner: Size?, edit decisions: Decisions) {
-  var pairing = copy @pairing
+// The change that pairs someone in the interview by hand. It has whoever loses their partner too.
+pub fn Review.pair_by_hand(self, person: Size, partner: Size?) -> Change {
+  var pairing = copy @pairing, pairs = List<HandPair>()
   pairing.set(person, partner)
   for at, now in pairing.partners {
     if at != person and now == @pairing.partners[at] { continue }
-    decisions.set_partner(@interview.people[at], now.map(it => copy @callback.people[it].row))
+    pairs.push(HandPair {
+      person: @interview.people[at].row,
+      partner: now.map(it => copy @callback.people[it].row),
+    })
   }
+
+  :set_pairs(pairs)
 }

@@ -125,20 +125,26 @@ test "of rulings that were saved under two spellings, the one for today's is use
 
 test "a pairing by hand replaces one that was saved under another spelling" {
   var decisions = Decisions {}
-  farm(["nana,no,9"], ["Rosa,no,9"]).record_partner(0, 0, edit decisions)
-  farm(["Nana,no,9"], ["Rosa,no,9"], decisions).record_partner(0, none, edit decisions)
+  decisions.apply(farm(["nana,no,9"], ["Rosa,no,9"]).pair_by_hand(0, 0))
+  decisions.apply(farm(["Nana,no,9"], ["Rosa,no,9"], decisions).pair_by_hand(0, none))
   expect farm(["nana,no,9"], ["Rosa,no,9"], decisions).pairing.partners == [none]
 }
 
+fn nana_is_rosa() -> Decisions {
+  var decisions = Decisions {}
+  decisions.apply(farm(["Nana,no,9"], ["Rosa,no,9"]).pair_by_hand(0, 0))
+  decisions
+}
+
 test "a chosen pairing replaces the guess, until its partner leaves the sheet" {
-  decisions = Decisions { partners: Map.of(["Nana"], name => (Text(name), some(Text("Rosa")))) }
+  decisions = nana_is_rosa()
   expect farm(["Nana,no,9"], ["Rosa,no,9"]).progress() == :to_settle(2)
   expect farm(["Nana,no,9"], ["Rosa,no,9"], decisions).progress() == :agreed
   expect farm(["Nana,no,9"], ["Nana,no,9"], decisions).progress() == :agreed
 }
 
 test "confirming one partner doesn't confirm the next guess, once that partner has left the sheet" {
-  decisions = Decisions { partners: Map.of(["Nana"], name => (Text(name), some(Text("Rosa")))) }
+  decisions = nana_is_rosa()
   questionnaire = "[Each person]\nage: Age?\nnumber\nyear: Year?\nnumber"
   progress = ["Rosa", "Ines"].map(name => {
     sources = one_household(questionnaire, ["Nana,9,4"], ["{name},9,4"])
@@ -157,7 +163,7 @@ test "each pairing by hand is read back from the decisions" (choices: List<(Posi
   var expected: List<Size?> = [2, none, 0]
   for (person, choice) in choices {
     partner: Size? = choice.map(it => Size(it))
-    farm(interview, callback, decisions).record_partner(person, partner, edit decisions)
+    decisions.apply(farm(interview, callback, decisions).pair_by_hand(person, partner))
     expected = expected.map(other => if other == partner { none } else { other })
     expected[person] = partner
     expect farm(interview, callback, decisions).pairing.partners == expected
@@ -176,14 +182,14 @@ test "pairing by hand makes no ruling lapse, whichever pairings were ruled on" (
       decisions.set_ruling(review.steps[cause].spot, review.steps[cause].ruling_for(:refused))
     }
 
-    review.record_partner(person, choice.map(it => Size(it)), edit decisions)
+    decisions.apply(review.pair_by_hand(person, choice.map(it => Size(it))))
     expect farm(interview, callback, decisions).lapsed_count == 0
   }
 }
 
 test "a ruling that a pairing by hand set aside lapses when its answer or its person changes" {
   var decisions = ruling(farm(["Bo,no,13"], ["Bo,no,14"]), 2, :number(14))
-  farm(["Bo,no,13"], ["Bo,no,14"], decisions).record_partner(0, none, edit decisions)
+  decisions.apply(farm(["Bo,no,13"], ["Bo,no,14"], decisions).pair_by_hand(0, none))
   callbacks: List<Text> = ["Bo,no,14", "Bo,no,12", "Cy,no,14"]
   expect callbacks.map(row => farm(["Bo,no,13"], [row], decisions).lapsed_count) == [0, 1, 1]
 }
@@ -243,7 +249,7 @@ test "a pair of like names is in doubt just when two of everyone's questions dis
   expect review.doubtful_pairs == if figures + words >= 2 { review.members } else { [] }
 
   var confirmed = Decisions {}
-  review.record_partner(0, 0, edit confirmed)
+  confirmed.apply(review.pair_by_hand(0, 0))
   expect review_of(sources, confirmed).doubtful_pairs == []
 }
 
@@ -251,7 +257,7 @@ test "a ruling about two people who are no longer paired lapses, and goes to nei
   interview: List<Text> = ["Mariana,no,4", "Mariama,,9"]
   callback: List<Text> = ["Mariana,no,9", "Mariama,,5"]
   var crosswise = Decisions {}
-  farm(interview, callback).record_partner(0, 1, edit crosswise)
+  crosswise.apply(farm(interview, callback).pair_by_hand(0, 1))
   decisions = ruling(farm(interview, callback, crosswise), 2, :number(5))
 
   review = farm(interview, callback, decisions)

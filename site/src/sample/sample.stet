@@ -2,6 +2,7 @@
 import ../reading/survey { Sources, read_survey }
 import ../rules/decisions { Decisions }
 import ../rules/reviews { Review }
+import ../rules/saved { Saved, SavedHousehold }
 
 const questionnaire: Str = embed "questionnaire.txt"
 const interviews: Str = embed "interviews.csv"
@@ -12,13 +13,13 @@ pub const sources = Sources { questionnaire, interviews, callbacks }
 // These begin settled in the callback's favor, so that there are some slips to show.
 const settled_households: List<Text> = ["Mwangi", "Tran", "Petrov"]
 
-pub const first_decisions: Map<Text, Decisions> = settle_some()
+pub const first_decisions: Saved = settle_some()
 
-fn settle_some() -> Map<Text, Decisions> {
-  var settled = Map<Text, Decisions>()
+fn settle_some() -> Saved {
+  var settled: Saved = Map()
   for review in read_survey(sources).reviews(Map()) {
     if settled_households.has(review.household()) {
-      settled[review.id()] = side_with_callback(review)
+      settled[review.id()] = SavedHousehold(side_with_callback(review))
     }
   }
 
@@ -26,7 +27,7 @@ fn settle_some() -> Map<Text, Decisions> {
 }
 
 fn side_with_callback(review: Review) -> Decisions {
-  var chosen = Decisions { has_one_i: true }
+  var chosen = Decisions {}
   for cause in review.audit.causes() {
     step = review.steps[cause]
     chosen.rulings[step.spot] = step.ruling_for(step.in_callback else panic("the sample has a gap"))

@@ -2,8 +2,9 @@
 import ../reading/questionnaire { read_questionnaire }
 import ../reading/survey { Source, Sources, read_survey }
 import ../reports/records { record_rows }
-import ../rules/decisions { Decisions }
+import ../rules/decisions { Change, Decisions }
 import ../rules/reviews { Review }
+import ../rules/saved { Saved, SavedHousehold, save_change }
 
 pub const family = """
   [Each person]
@@ -34,11 +35,11 @@ pub fn one_household(questionnaire: Str, interview: [Text], callback: [Text]) ->
 }
 
 // All the saved decisions, when one household has any.
-pub fn saved_under(id: Str, decisions: Decisions) -> Map<Text, Decisions> {
-  Map.of([decisions], it => (Text(id), it))
+pub fn saved_under(id: Str, decisions: Decisions) -> Saved {
+  Map.of([decisions], it => (Text(id), SavedHousehold(it)))
 }
 
-pub fn review_in(sources: Sources, decisions: Map<Text, Decisions>, household: Str) -> Review {
+pub fn review_in(sources: Sources, decisions: Saved, household: Str) -> Review {
   read_survey(sources).reviews(decisions).first_where(it => it.household() == household)
     else panic("that household isn't compared")
 }
@@ -62,10 +63,15 @@ fn find_step(review: Review, wanted: Str) -> Size {
     else panic("the household has no such question")
 }
 
+// Saves a change, as the page would.
+pub fn decide(sources: Sources, edit decisions: Saved, review: Review, change: Change) {
+  save_change(edit decisions, change, review, read_questionnaire(sources.questionnaire).0.person)
+}
+
 // Rules on the step that has this label, and returns the household as it then is.
 pub fn rule_on(
   sources: Sources,
-  edit decisions: Map<Text, Decisions>,
+  edit decisions: Saved,
   household: Str,
   wanted: Str,
   typed: Str,
@@ -73,7 +79,7 @@ pub fn rule_on(
   review = review_in(sources, decisions, household)
   step = review.steps[find_step(review, wanted)]
   answer = step.question.kind.read(typed) else panic("that isn't an answer")
-  decisions.get_or_insert(review.id(), Decisions {}).set_ruling(step.spot, step.ruling_for(answer))
+  decide(sources, edit decisions, review, :set_ruling(step.spot, step.ruling_for(answer)))
   review_in(sources, decisions, household)
 }
 
