@@ -24,16 +24,16 @@ pub fn find_forms(callbacks: Grid, questionnaire: Questionnaire) -> FormChoices 
   var choices = FormChoices { known, column: names.find(form_column) }
   if choices.column is none { return choices }
 
-  for row in callbacks.rows {
+  callbacks.each_row(row => {
     household = row.name_in(names.find(household_column))
-    if household.is_empty() { continue }
+    if household.is_empty() { return }
 
     name = row.name_in(choices.column)
     named = choices.named(name)
     edit choice = choices.by_household.get_or_insert(plain(household), Choice { household })
     if named is none and not name.is_empty() { choice.has_unknown_name = true }
     if choice.form is none { choice.form = named }
-  }
+  })
 
   choices
 }

@@ -3,47 +3,50 @@ import csv
 import ../reports/files { unmark }
 import ../rules/fixed_columns { household_column }
 import ../rules/spelling { plain, tidy }
-import ./problems { Problem }
 
-pub data Grid {
-  separator: csv.Separator,
-  header: List<Text> = [],   // This is empty if there's no first row to read.
-  rows: List<GridRow> = [],  // Blank rows are left out.
-  fault: Problem? = none,    // Where the text stops being CSV. Only the rows above that are here.
+pub type Grid {
+  pub readonly separator: csv.Separator,
+  pub readonly header: List<Text>,  // This is empty if the text has no rows.
+  text: Str,
+  repaired: Text,  // The same as strict CSV, with its lines where they were.
 }
 
-pub data GridRow { line: Size, cells: List<Text>, has_joined_cells: Bool }
+pub type GridRow { pub readonly line: Size, cells: [Text], pub readonly has_joined_cells: Bool }
 
-// A row may stop short of its last columns, which are then blank.
-pub fn GridRow.typed_in(self, column: Size?) -> Str { @cells.get(column else return "") else "" }
-
-pub fn GridRow.name_in(self, column: Size?) -> Text { tidy(@typed_in(column)) }
-
+// Fails if the first row isn't CSV.
 pub fn read_grid(text: Str) -> Grid {
-  var grid = Grid { separator: find_separator(text) }
-  _ = grid.read_rows(text) catch csv.ParseError { line, kind } {
-    grid.fault = Problem { line, message: "This isn't CSV: {kind.message()}." }
-  }
+  separator = find_separator(text)
 
-  grid
+  // A spreadsheet copies a quote as it is. In CSV, a bare one may mean that a cell has been split.
+  quotes: csv.QuoteMode = if separator == '\t' { :allow_stray } else { :strict }
+  repaired = csv.repair(text, separator, csv.Leniency { quotes })
+  var reader = csv.reader(repaired, separator)
+  header: List<Text> = if reader.next() { copy reader.row } else { [] }
+  Grid { separator, header, text, repaired }
 }
 
-fn Grid.read_rows(edit self, text: Str) {
-  // A spreadsheet copies a quote as it is. In CSV, a bare one may mean that a cell has been split.
-  is_pasted = @separator == '\t'
-  quotes: csv.QuoteMode = if is_pasted { :allow_stray } else { :strict }
-  repaired = csv.repair(text, @separator, csv.Leniency { quotes })
-  var reader = csv.reader(repaired, @separator)
-  if reader.next() { @header = reader.row }
+// Goes through the rows below the first that aren't blank, and fails at one that isn't CSV. They're
+// read one at a time, which is quicker than keeping all of a large sheet's.
+pub fn Grid.each_row(self, read_row: fn(GridRow)) {
+  var reader = csv.reader(@repaired, @separator)
+  if not reader.next() { return }
 
   while reader.next() {
     if reader.row.all(cell => cell.is_blank()) { continue }
-    @rows.push(GridRow {
-      line: reader.line,
-      cells: reader.row.map(cell => unmark(cell)),
-      has_joined_cells: is_pasted and reader.row.any(cell => joins_cells(cell, text)),
-    })
+    has_joined_cells = @separator == '\t' and reader.row.any(cell => joins_cells(cell, @text))
+    read_row(GridRow { line: reader.line, cells: reader.row, has_joined_cells })
   }
+}
+
+// A row may stop short of its last columns, which are then blank.
+pub fn GridRow.typed_in(self, column: Size?) -> Text {
+  unmark(@cells.get(column else return "") else "")
+}
+
+pub fn GridRow.name_in(self, column: Size?) -> Text { tidy(@typed_in(column)) }
+
+pub fn GridRow.goes_past(self, column_count: Size) -> Bool {
+  @cells.size > column_count and @cells[column_count..].any(cell => not unmark(cell).is_blank())
 }
 
 // A cell that's taken as it's written, quotes and all, can't have a tab of its own. So this was two

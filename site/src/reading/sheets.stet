@@ -22,21 +22,30 @@ pub data Sheet {
 }
 
 pub fn read_sheet(text: Str, questionnaire: Questionnaire, side: Side) -> Sheet {
+  var sheet = Sheet {}
+  _ = sheet.read_rows(text, questionnaire, side) catch failure {
+    sheet.problems.push(match failure {
+      csv.ParseError { line, kind } => Problem {
+        line,
+        message: "This isn't CSV: {kind.message()}.",
+      }
+      Mistake { message } => Problem { line: 1, message }
+    })
+  }
+
+  sheet
+}
+
+fn Sheet.read_rows(edit self, text: Str, questionnaire: Questionnaire, side: Side) {
   grid = read_grid(text)
-  faults = [grid.fault].filter_map(fault => copy fault)
+  if grid.header.is_empty() { return }
+
   forms = if side is :callback { find_forms(grid, questionnaire) } else { FormChoices {} }
+  columns = find_columns(grid.header, questionnaire, side, forms)
+  @ignored_columns = columns.unused(grid.header)
 
-  // A form may be named below a fault, and then nothing above it can be judged.
-  if grid.header.is_empty() or (grid.fault is not none and forms.column is not none) {
-    return Sheet { problems: faults }
-  }
-
-  columns = find_columns(grid.header, questionnaire, side, forms) catch Mistake { message } {
-    return Sheet { problems: [Problem { line: 1, message }] }
-  }
-
-  var visits = Map<Text, Visit>(), problems = List<Problem>()
-  for row in grid.rows {
+  var visits = Map<Text, Visit>()
+  grid.each_row(row => {
     _ = add_row(
       edit visits,
       row,
@@ -45,15 +54,11 @@ pub fn read_sheet(text: Str, questionnaire: Questionnaire, side: Side) -> Sheet 
       questionnaire,
       grid.separator,
     ) catch Mistake { message } {
-      problems.push(Problem { line: row.line, message })
+      @problems.push(Problem { line: row.line, message })
     }
-  }
+  })
 
-  Sheet {
-    visits: if grid.fault is none { visits.values() } else { [] },
-    ignored_columns: columns.unused(grid.header),
-    problems: problems + faults,
-  }
+  @visits = visits.values()
 }
 
 fn add_row(
@@ -68,7 +73,7 @@ fn add_row(
     fail mistake("A quote opens in one cell of this row, and closes in another.")
   }
 
-  if row.cells.size > columns.count and row.cells[columns.count..].any(it => not it.is_blank()) {
+  if row.goes_past(columns.count) {
     fail mistake("This row has more cells than the first. Put quotes round a cell with a comma.")
   }
 

@@ -13,6 +13,9 @@ pub fn write_csv(header: [Text], rows: [List<Text>]) -> Text {
 // Takes off the ' that `write_csv` puts before a formula. One that it wouldn't have put there, as
 // in '007, is somebody's own and stays.
 pub fn unmark(cell: Str) -> Text {
+  // Every cell of a sheet comes through here, and few have a mark.
+  if not cell.has('\'') { return cell }
+
   bare = csv.unescape_formula(cell)
   if bare == cell { return cell }
 
