@@ -83,7 +83,7 @@ test "an excused slip is neither counted nor listed" {
   expect listed(settled_reviews("H3")) == ["H2 a 2", "H1 d 0", "H4 a -2"]
 }
 
-// README.md gives the owner's reason.
+// README.md gives the reason, under “Slips”.
 test "a question that two slips each hid counts under the first, even if that one is excused" {
   survey = read_survey(Sources {
     questionnaire: "a: A?\nnumber\nb: B?\nnumber\nc: C?\nnumber\nif a = 1 {each("and", "or")} b = 1",

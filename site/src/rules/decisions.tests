@@ -1,5 +1,6 @@
 // Makes decisions on one export of the sheets, and looks for them in the next. Where each should
-// be is worked out by a plain model of README.md's first rule.
+// be is worked out by a plain model of the rule that a decision stays with its person, which is in
+// README.md under “Decisions, when the texts change”.
 import ../reading/survey { Sources }
 import ../testing/surveys { one_household, review_of }
 import ./reviews { Review }
