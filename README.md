@@ -61,7 +61,7 @@ survey that you can try. To publish it, run `stet release`, which writes the sit
 
 8. Open **Interviewers**. The sentence about counts that may change has gone, and Kim has this row.
 
-   | Called back | Differences | To settle | Slips | Shortened a call | Questions cut | Checked | Slip rate |
+   | Called back | Differences | To settle | Slips | Shortened a call | Questions cut by those slips | Checked | Slip rate |
    |-|-|-|-|-|-|-|-|
    | 2 | 6 | 0 | 2 | 1 | 2 | 2 | 100.0% |
 
@@ -238,8 +238,8 @@ pay: What did they earn?
 - Numbers that a rule tells apart are still accepted if other answers decide that rule anyway. Those
   have to be answers that no ruling can change, and that the calls agree on exactly or the form
   leaves unchecked. So under `if sex = Female and age <= 49`, a man's 49 and 50 can be close enough.
-- A space before `%` doesn't matter. A tolerance that's missing, negative or not one number is a
-  problem on its line, and so is `text within 1`.
+- Capitals, and a space before `%`, don't matter. A tolerance that's missing, negative or not one
+  number is a problem on its line, and so is `text within 1`.
 
 ### Callbacks that repeat only some questions
 
